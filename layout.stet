@@ -1,0 +1,105 @@
+// A control block's layout, as its data sheet gives it, checked once and indexed for planning.
+
+import ./masks { Kind, Masks }
+
+// `at` is the field's lowest bit, where bit 0 is the word's least significant.
+pub data Field { name: Text, kind: Kind, at: Int, width: Int = 1 }
+
+// Each bit of a word has to be in exactly one field or one of the three masks of reserved bits.
+// There's no default, since a field that was left out by mistake would be overwritten.
+pub data Word {
+  address: u64,
+  width: Int,
+  fields: List<Field>,
+  must_be_zero: u64 = 0,
+  must_be_one: u64 = 0,
+  // These are written back as they were read.
+  must_keep: u64 = 0,
+}
+
+pub type LayoutError =
+  | bad_word_width(address: u64)
+  | duplicate_address(address: u64)
+  | duplicate_field(field: Text)
+  | field_outside_word(field: Text)
+  | field_overlaps(field: Text)
+  | bad_reserved_bits(address: u64, bits: u64)
+  | undescribed_bits(address: u64, bits: u64)
+
+pub LayoutError is Shown {
+  fn text(self) -> Text {
+    match self {
+      :bad_word_width(address) => "word {hex(address)} has to be 1 to 64 bits wide"
+      :duplicate_address(address) => "two words have the address {hex(address)}"
+      :duplicate_field(field) => "two fields are named {field}"
+      :field_outside_word(field) => "{field} is empty or doesn't fit in its word"
+      :field_overlaps(field) => "{field} overlaps another field or reserved bits"
+      :bad_reserved_bits(address, bits) =>
+        "bits {hex(bits)} of word {hex(address)} are reserved twice or lie outside it"
+      :undescribed_bits(address, bits) =>
+        "bits {hex(bits)} of word {hex(address)} are neither in a field nor reserved"
+    }
+  }
+}
+
+pub fn hex(number: u64) -> Text { "0x{number.hex(2)}" }
+
+// Where a field is. `word` is a position in the layout's list of words.
+pub data Place { word: Size, kind: Kind, mask: u64 }
+
+pub type Layout {
+  pub readonly words: List<Word>,
+  internal readonly masks: List<Masks>,
+  internal readonly places: Map<Text, Place>,
+}
+
+pub fn Layout.new(words: [Word]) -> Layout fails LayoutError {
+  var masks = List<Masks>(), places = Map<Text, Place>(), addresses = Set<u64>()
+  for index, word in words {
+    if addresses.has(word.address) { fail :duplicate_address(word.address) }
+    addresses.add(word.address)
+    masks.push(word.masks())
+
+    for field in word.fields {
+      if places.has(field.name) { fail :duplicate_field(field.name) }
+      places[field.name] = Place { word: index, kind: field.kind, mask: field.mask() }
+    }
+  }
+
+  Layout { words: copy words, masks, places }
+}
+
+fn Word.masks(self) -> Masks fails LayoutError {
+  if not 1 <= @width <= 64 { fail :bad_word_width(@address) }
+  whole = low_bits(@width)
+  var masks = Masks {
+    must_be_zero: @must_be_zero,
+    must_be_one: @must_be_one,
+    must_keep: @must_keep,
+  }
+
+  twice = (@must_be_zero & @must_be_one) | ((@must_be_zero | @must_be_one) & @must_keep)
+  bad = twice | (masks.described() & ~whole)
+  if bad != 0 { fail :bad_reserved_bits(@address, bad) }
+
+  for field in @fields {
+    if not (1 <= field.width <= @width and 0 <= field.at <= @width - field.width) {
+      fail :field_outside_word(field.name)
+    }
+
+    mask = field.mask()
+    if (mask & masks.described()) != 0 { fail :field_overlaps(field.name) }
+    masks.of_kind(field.kind) |= mask
+  }
+
+  if masks.described() != whole { fail :undescribed_bits(@address, whole & ~masks.described()) }
+  masks
+}
+
+fn Field.mask(self) -> u64 { low_bits(@width) << @at }
+
+fn low_bits(count: Int) -> u64 {
+  require 1 <= count <= 64
+
+  u64.max_value() >> (64 - count)
+}

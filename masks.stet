@@ -1,0 +1,45 @@
+// How the bits of a word behave when it's read or written.
+
+// How a field behaves.
+pub type Kind =
+  | setting  // Keeps what was written, and can be read back.
+  | write_only  // Keeps what was written, but a read of it means nothing.
+  | live  // Like a setting, but the block changes it too, as a trip turns off an enable bit.
+  | status  // Only the block changes it. Writes are ignored.
+  | clear_on_read  // Flags that any read of their word clears. Writes are ignored.
+  | clear_on_one  // Flags that are cleared by writing a one.
+  | clear_on_zero  // Flags that are cleared by writing a zero.
+  | trigger  // Writing anything but zero starts an action. A read of it means nothing.
+
+// A word's bits, grouped by how they behave.
+pub data Masks {
+  setting: u64 = 0,
+  write_only: u64 = 0,
+  live: u64 = 0,
+  status: u64 = 0,
+  clear_on_read: u64 = 0,
+  clear_on_one: u64 = 0,
+  clear_on_zero: u64 = 0,
+  trigger: u64 = 0,
+  must_be_zero: u64 = 0,
+  must_be_one: u64 = 0,
+  must_keep: u64 = 0,
+}
+
+pub fn Masks.of_kind(self, kind: Kind) -> edit u64 {
+  match kind {
+    :setting => @setting
+    :write_only => @write_only
+    :live => @live
+    :status => @status
+    :clear_on_read => @clear_on_read
+    :clear_on_one => @clear_on_one
+    :clear_on_zero => @clear_on_zero
+    :trigger => @trigger
+  }
+}
+
+pub fn Masks.described(self) -> u64 {
+  @setting | @write_only | @live | @status | @clear_on_read | @clear_on_one | @clear_on_zero
+    | @trigger | @must_be_zero | @must_be_one | @must_keep
+}

@@ -1,0 +1,172 @@
+// A simulated control block, which stands in for the bus and records what each access does.
+//
+// It works a field at a time from the layout as it was declared, and shares none of the planner's
+// masks, so that it can show the planner's mistakes.
+
+pub module
+
+import ./fieldplan { Bus }
+import ./layout { Field, Layout, Word, hex }
+
+// An access, or one of the effects that follow it.
+pub type Event =
+  | read(address: u64, value: u64)
+  | wrote(address: u64, value: u64)
+  | changed(field: Text, from: u64, to: u64)
+  | cleared(field: Text, bits: u64)
+  | fired(field: Text, code: u64)
+  | broke_reserved(address: u64, bits: u64)
+  | bus_failed(address: u64)
+
+pub Event is Shown {
+  fn text(self) -> Text {
+    match self {
+      :read(address, value) => "read {hex(address)} -> {hex(value)}"
+      :wrote(address, value) => "write {hex(address)} <- {hex(value)}"
+      :changed(field, from, to) => "{field} changed from {from} to {to}"
+      :cleared(field, bits) => "{field} cleared (bits {hex(bits)})"
+      :fired(field, code) => "{field} fired (code {code})"
+      :broke_reserved(address, bits) =>
+        "reserved bits {hex(bits)} of {hex(address)} written wrongly"
+      :bus_failed(address) => "bus failed at {hex(address)}"
+    }
+  }
+}
+
+// An access fails either before it reaches the block, or after it has taken effect.
+pub type BusFault = request_lost | reply_lost
+
+pub type Block {
+  words: Map<u64, Word>,
+  values: Map<Text, FieldValue>,
+  // The number of accesses that will still succeed, and what happens to the next.
+  planned_fault: (Size, BusFault)? = none,
+  events: List<Event> = [],
+}
+
+data FieldValue { value: u64, largest: u64 }
+
+// What the `must_keep` bits of every word hold. It's mixed, so that a constant write shows.
+const kept_pattern: u64 = 0xa5a5_a5a5_a5a5_a5a5
+
+// Makes a block whose fields are all zero.
+pub fn Block.new(layout: Layout) -> Block {
+  var values = Map<Text, FieldValue>()
+  for word in layout.words {
+    for field in word.fields {
+      values[field.name] = FieldValue { value: 0, largest: extract(field, u64.max_value()) }
+    }
+  }
+
+  Block { words: Map.of(layout.words, word => (word.address, word)), values }
+}
+
+// Returns what a field holds, with no side effects, or none if there's no such field.
+pub fn Block.peek(self, field: Str) -> u64? { @values.get(field)?.value }
+
+// Changes a field from the hardware's side, as when a fault is raised. The field has to exist, and
+// the value has to fit it.
+pub fn Block.poke(edit self, field: Str, value: u64) {
+  edit held = @values.get(field) else panic("the block has no such field")
+  if value > held.largest { panic("the value doesn't fit the field") }
+  held.value = value
+}
+
+// Makes one access fail, after the given number of others.
+pub fn Block.fail_after(edit self, accesses: Size, fault: BusFault) {
+  @planned_fault = (accesses, fault)
+}
+
+// Returns what has happened since the last call, in order.
+pub fn Block.take_events(edit self) -> List<Event> { replace(edit @events, []) }
+
+pub Block is Bus {
+  fn read(edit self, address: u64, width: Int) -> Bus.read {
+    fault = @next_fault(address, width)
+    if fault is not some(:request_lost) {
+      value = @read_word(address)
+      if fault is none { return :value(value) }
+    }
+
+    @events.push(:bus_failed(address))
+    :failed
+  }
+
+  fn write(edit self, address: u64, width: Int, value: u64) -> Bus.write {
+    fault = @next_fault(address, width)
+    if fault is not some(:request_lost) and value.bit_width() <= width {
+      @write_word(address, value)
+      if fault is none { return :done }
+    }
+
+    @events.push(:bus_failed(address))
+    :failed
+  }
+}
+
+// An access that matches no word of the layout never reaches one.
+fn Block.next_fault(edit self, address: u64, width: Int) -> BusFault? {
+  if @words.get(address)?.width != width { return :request_lost }
+  (accesses, fault) = try @planned_fault.take()
+  if accesses == 0 { return fault }
+  @planned_fault = (accesses - 1, fault)
+  none
+}
+
+fn Block.read_word(edit self, address: u64) -> u64 {
+  word = @words[address]
+  var value = word.must_be_one | (word.must_keep & kept_pattern), effects = List<Event>()
+  for field in word.fields {
+    edit held = @values[field.name]
+
+    // What can't be read back comes back inverted, so that relying on it shows.
+    is_junk = field.kind is :write_only | :trigger
+    value |= (if is_junk { held.largest - held.value } else { held.value }) << field.at
+    if field.kind is :clear_on_read and held.value != 0 {
+      effects.push(:cleared(field.name, replace(edit held.value, 0)))
+    }
+  }
+
+  @events.push(:read(address, value))
+  @events.append(effects)
+  value
+}
+
+fn Block.write_word(edit self, address: u64, value: u64) {
+  word = @words[address]
+  @events.push(:wrote(address, value))
+
+  wrong = (value & word.must_be_zero)
+    | (~value & word.must_be_one)
+    | ((value ^ kept_pattern) & word.must_keep)
+  if wrong != 0 { @events.push(:broke_reserved(address, wrong)) }
+
+  for field in word.fields {
+    effect = write_field(field, edit @values[field.name].value, extract(field, value))
+    if effect is some(event) { @events.push(event) }
+  }
+}
+
+fn write_field(field: Field, edit held: u64, written: u64) -> Event? {
+  match field.kind {
+    :setting | :write_only | :live => if written == held {
+      none
+    } else {
+      :changed(field.name, replace(edit held, written), written)
+    }
+    :status | :clear_on_read => none
+    :clear_on_one => clear_flags(field, edit held, written)
+    :clear_on_zero => clear_flags(field, edit held, ~written)
+    :trigger => if written == 0 { none } else { :fired(field.name, written) }
+  }
+}
+
+fn clear_flags(field: Field, edit flags: u64, bits: u64) -> Event? {
+  cleared = flags & bits
+  flags &= ~bits
+  if cleared == 0 { none } else { :cleared(field.name, cleared) }
+}
+
+fn extract(field: Field, word: u64) -> u64 {
+  (word <<% (64 - field.at - field.width)) >> (64 - field.width)
+}

@@ -1,0 +1,67 @@
+import fieldplan { Bus }
+import fieldplan/simulator { Block, BusFault }
+import ./drive { control, drive_layout, motion, thermal, tuning }
+
+fn read_word(edit block: Block, address: u64) -> Bus.read {
+  with Bus = edit block { Bus.read(address, 16) }
+}
+
+fn write_word(edit block: Block, address: u64, value: u64) -> Bus.write {
+  with Bus = edit block { Bus.write(address, 16, value) }
+}
+
+test "writing back what was read erases a fault and fires a trigger" {
+  var block = Block(drive_layout())
+  block.poke("faults", 0b101)
+  expect read_word(edit block, control) == :value(0x8558)
+  expect write_word(edit block, control, 0x8558 | 2) == :done
+  expect block.take_events() == [
+    :read(control, 0x8558),
+    :wrote(control, 0x855a),
+    :changed("mode", 0, 2),
+    :fired("start", 1),
+    :cleared("faults", 0b101),
+  ]
+}
+
+test "a word written from scratch erases a flag and breaks reserved bits" {
+  var block = Block(drive_layout())
+  block.poke("stalled", 1)
+  expect write_word(edit block, control, 0x1000) == :done
+  expect block.take_events()
+    == [:wrote(control, 0x1000), :broke_reserved(control, 0x9500), :cleared("stalled", 1)]
+}
+
+test "a flag that clears when read survives a write, and is seen once" {
+  var block = Block(drive_layout())
+  block.poke("overheated", 1)
+  block.poke("temperature", 1)
+  expect write_word(edit block, thermal, each(0, 0xff00)) == :done
+  expect read_word(edit block, thermal) == :value(0x0500)
+  expect block.take_events().last() == :cleared("overheated", 1)
+  expect read_word(edit block, thermal) == :value(0x0400)
+}
+
+test "a write-only field holds its value, but reads as junk" {
+  var block = Block(drive_layout())
+  expect write_word(edit block, tuning, 0x0321) == :done
+  expect block.peek("gain") == 1 and block.peek("damping") == 2
+  expect read_word(edit block, tuning) == :value(0xf3de)
+}
+
+test "an access that fits no word fails" {
+  var block = Block(drive_layout())
+  expect read_word(edit block, each(0x01, 0x08)) == :failed
+  expect write_word(edit block, motion, 0x1_0001) == :failed
+  expect block.peek("speed") == 0
+}
+
+test "a write whose reply is lost still takes effect" {
+  fault = each(BusFault.all)
+  var block = Block(drive_layout())
+  block.fail_after(1, fault)
+  expect write_word(edit block, motion, 1) == :done
+  expect write_word(edit block, motion, 2) == :failed
+  expect block.peek("speed") == if fault is :reply_lost { 2 } else { 1 }
+  expect write_word(edit block, motion, 3) == :done
+}

@@ -43,3 +43,19 @@ pub fn Masks.described(self) -> u64 {
   @setting | @write_only | @live | @status | @clear_on_read | @clear_on_one | @clear_on_zero
     | @trigger | @must_be_zero | @must_be_one | @must_keep
 }
+
+// Whether no bit is in two of the masks.
+pub spec fn Masks.are_disjoint(self) -> Bool {
+  stored = @setting | @write_only | @live
+  ignored = @status | @clear_on_read
+  pulsed = @clear_on_one | @clear_on_zero | @trigger
+  reserved = @must_be_zero | @must_be_one | @must_keep
+
+  are_apart(@setting, @write_only, @live)
+    and are_apart(@clear_on_one, @clear_on_zero, @trigger)
+    and are_apart(@must_be_zero, @must_be_one, @must_keep)
+    and are_apart(@status, @clear_on_read, reserved)
+    and are_apart(stored, pulsed, ignored | reserved)
+}
+
+spec fn are_apart(a: u64, b: u64, c: u64) -> Bool { (a & b) == 0 and ((a | b) & c) == 0 }

@@ -45,7 +45,12 @@ pub LayoutError is Shown {
 pub fn hex(number: u64) -> Text { "0x{number.hex(2)}" }
 
 // Where a field is. `word` is a position in the layout's list of words.
-pub data Place { word: Size, kind: Kind, mask: u64 }
+pub data Place { word: Size, kind: Kind, shift: Shift, mask: u64 }
+
+pub type Shift = Int where 0 <= it < 64
+
+// Returns the field's value, given its word's.
+pub fn Place.extract(self, word: u64) -> u64 { (word & @mask) >> @shift }
 
 pub type Layout {
   pub readonly words: List<Word>,
@@ -62,7 +67,12 @@ pub fn Layout.new(words: [Word]) -> Layout fails LayoutError {
 
     for field in word.fields {
       if places.has(field.name) { fail :duplicate_field(field.name) }
-      places[field.name] = Place { word: index, kind: field.kind, mask: field.mask() }
+      places[field.name] = Place {
+        word: index,
+        kind: field.kind,
+        shift: field.at,
+        mask: field.mask(),
+      }
     }
   }
 

@@ -4,7 +4,7 @@ fn byte(take fields: List<Field>) -> Word { Word { address: 4, width: 8, fields 
 test "a field is found by its name" {
   fault = Field { name: "fault", kind: :clear_on_one, at: 7 }
   layout = Layout([Word { ..byte([setting("mode", 1, 3), fault]), must_be_zero: 0x71 }])
-  expect layout.places.get("mode") == Place { word: 0, kind: :setting, mask: 0x0e }
+  expect layout.places.get("mode") == Place { word: 0, kind: :setting, shift: 1, mask: 0x0e }
   expect layout.masks == [Masks { setting: 0x0e, clear_on_one: 0x80, must_be_zero: 0x71 }]
 }
 

@@ -1,0 +1,73 @@
+// What a caller can ask for, and what each request means in bits.
+
+import ./compose { Patch }
+import ./layout { Layout, Place }
+import ./masks { Kind }
+
+pub type Change =
+  // Stores a value in a setting, or in a write-only or live field.
+  | set(field: Str, value: u64)
+  // Clears all of a field's flags, in whichever way they're cleared.
+  | clear(field: Str)
+  // Clears just some of them, such as those that were seen. They have to be cleared by writing.
+  | clear_bits(field: Str, bits: u64)
+  // Fires a trigger of one bit.
+  | fire(field: Str)
+  // Fires a trigger by writing a code, which can't be zero.
+  | fire_with(field: Str, code: u64)
+  // Returns a field's value. If its flags clear when read, this clears them.
+  | get(field: Str)
+
+internal fn Change.field(self) -> Str {
+  match self {
+    :set(field, _) | :clear_bits(field, _) | :fire_with(field, _) => field
+    :clear(field) | :fire(field) | :get(field) => field
+  }
+}
+
+// Why a request wasn't carried out. Nothing has been read or written.
+pub type Refusal =
+  | unknown_field(field: Text)
+  | wrong_kind(field: Text, kind: Kind)
+  | too_large(field: Text, value: u64)
+  | needs_code(field: Text)
+
+pub Refusal is Shown {
+  fn text(self) -> Text {
+    match self {
+      :unknown_field(field) => "there's no field named {field}"
+      :wrong_kind(field, kind) => "that can't be done to {field}, whose kind is {kind.name}"
+      :too_large(field, value) => "{value} doesn't fit in {field}"
+      :needs_code(field) => "{field} has to be fired with a code other than zero"
+    }
+  }
+}
+
+// How a change is made. A `report` is a read whose value the caller gets.
+pub type Action = write(Patch) | report | clear_by_reading
+
+pub fn locate(layout: Layout, field: Str) -> Place fails Refusal {
+  layout.places.get(field) else fail :unknown_field(field)
+}
+
+pub fn action_for(change: Change, place: Place) -> Action fails Refusal {
+  match (change, place.kind) {
+    (:set(field, value), :setting | :write_only | :live) =>
+      :write(Patch { set: place.mask, values: positioned(field, place, value) })
+    (:clear(_), :clear_on_one | :clear_on_zero) => :write(Patch { pulses: place.mask })
+    (:clear(_), :clear_on_read) => :clear_by_reading
+    (:clear_bits(field, bits), :clear_on_one | :clear_on_zero) =>
+      :write(Patch { pulses: positioned(field, place, bits) })
+    (:fire(_), :trigger) if place.mask.is_power_of_two() => :write(Patch { pulses: place.mask })
+    (:fire(field) | :fire_with(field, 0), :trigger) => fail :needs_code(field)
+    (:fire_with(field, code), :trigger) => :write(Patch { pulses: positioned(field, place, code) })
+    (:get(_), kind) if kind is not :write_only | :trigger => :report
+    else => fail :wrong_kind(change.field(), place.kind)
+  }
+}
+
+// Moves a value to its field's bits.
+pub fn positioned(field: Str, place: Place, value: u64) -> u64 fails Refusal {
+  if (value & ~(place.mask >> place.shift)) != 0 { fail :too_large(field, value) }
+  value << place.shift
+}

@@ -31,6 +31,14 @@ pub type Refusal =
   | wrong_kind(field: Text, kind: Kind)
   | too_large(field: Text, value: u64)
   | needs_code(field: Text)
+  // A read that was asked for would clear a flag that wasn't named with it.
+  | would_clear(flag: Text)
+  // A write needs a neighbor that isn't remembered, and reading it would clear the flag.
+  | unsafe_to_read(neighbor: Text, flag: Text)
+  // A write needs a write-only neighbor that isn't remembered.
+  | unreadable_neighbor(neighbor: Text)
+  // A write needs a neighbor that the block may change at any moment.
+  | live_neighbor(neighbor: Text)
 
 pub Refusal is Shown {
   fn text(self) -> Text {
@@ -39,6 +47,12 @@ pub Refusal is Shown {
       :wrong_kind(field, kind) => "that can't be done to {field}, whose kind is {kind.name}"
       :too_large(field, value) => "{value} doesn't fit in {field}"
       :needs_code(field) => "{field} has to be fired with a code other than zero"
+      :would_clear(flag) => "the read would also clear {flag}"
+      :unsafe_to_read(neighbor, flag) =>
+        "{neighbor} isn't remembered, and reading it would clear {flag}"
+      :unreadable_neighbor(neighbor) => "{neighbor} isn't remembered, and can't be read back"
+      :live_neighbor(neighbor) =>
+        "the block changes {neighbor} by itself, so each write to its word has to set it"
     }
   }
 }

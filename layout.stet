@@ -79,6 +79,16 @@ pub fn Layout.new(words: [Word]) -> Layout fails LayoutError {
   Layout { words: copy words, masks, places }
 }
 
+// Names whatever holds the lowest of the given bits, for a message.
+internal fn Layout.name_at(self, word: Size, bits: u64) -> Text {
+  bit = bits.trailing_zeros()
+  for field in @words[word].fields {
+    if field.at <= bit < field.at + field.width { return field.name }
+  }
+
+  "reserved bit {bit} of word {hex(@words[word].address)}"
+}
+
 fn Word.masks(self) -> Masks fails LayoutError {
   if not 1 <= @width <= 64 { fail :bad_word_width(@address) }
   whole = low_bits(@width)

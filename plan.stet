@@ -1,0 +1,113 @@
+// Turns a list of changes into reads and writes, or refuses it. Nothing here touches the bus.
+
+import ./change { Change, Refusal, action_for, locate }
+import ./compose { compose, neighbors }
+import ./layout { Layout, Place, hex }
+import ./memory { Memory, learnable_bits, steady_bits }
+import ./visit { Hazard, Visit }
+
+// The reads and writes that carry out a request.
+pub type Plan {
+  internal readonly stops: List<Stop>,
+  // The fields whose values are returned, in order.
+  internal readonly reports: List<Place>,
+}
+
+// A visit, and how it's to be made.
+pub data Stop {
+  visit: Visit,
+  address: u64,
+  // How many of the plan's reports come from this stop's read.
+  report_count: Size = 0,
+  reads: Bool = false,
+  // The word to write is `bits`, with the present values of the neighbors in `kept`.
+  bits: u64 = 0,
+  kept: u64 = 0,
+}
+
+// One access of a plan. A write sends `bits`, and in `kept` whatever the word holds by then.
+pub type Step = read(address: u64) | write(address: u64, bits: u64, kept: u64)
+
+pub Step is Shown {
+  fn text(self) -> Text {
+    match self {
+      :read(address) => "read {hex(address)}"
+      :write(address, bits, 0) => "write {hex(address)} <- {hex(bits)}"
+      :write(address, bits, kept) => "write {hex(address)} <- {hex(bits)}, keeping bits {hex(kept)}"
+    }
+  }
+}
+
+pub fn Plan.steps(self) -> List<Step> {
+  var steps = List<Step>()
+  for stop in @stops {
+    if stop.reads { steps.push(:read(stop.address)) }
+    if stop.visit.writes() { steps.push(:write(stop.address, stop.bits, stop.kept)) }
+  }
+
+  steps
+}
+
+// `memories` has what's remembered of each of the layout's words.
+pub fn make_plan(layout: Layout, memories: [Memory], changes: [Change]) -> Plan fails Refusal {
+  var plan = gather(layout, changes)
+
+  // What the plan's earlier stops add to the memories. Once a block has been set up there's nothing
+  // left to learn, and this stays empty.
+  var learned = Map<Size, u64>()
+  for edit stop in plan.stops {
+    word = stop.visit.word
+    masks = layout.masks[word]
+    known = memories[word].known | (learned.get(word) else 0)
+    stop.reads = stop.visit.needs_read(masks, known) catch hazard {
+      fail explain(layout, word, hazard)
+    }
+
+    if stop.visit.writes() {
+      stop.bits = compose(masks, stop.visit.patch, present: 0)
+      stop.kept = neighbors(masks, stop.visit.patch)
+    }
+
+    revealed: u64 = if stop.reads { learnable_bits(masks) } else { 0 }
+    known_after = known | revealed | (stop.visit.patch.set & steady_bits(masks))
+    if known_after != known { learned[word] = known_after }
+  }
+
+  plan
+}
+
+// Groups each run of changes that can share their accesses into one stop.
+fn gather(layout: Layout, changes: [Change]) -> Plan fails Refusal {
+  var stops = List<Stop>(), reports = List<Place>()
+  for change in changes {
+    place = locate(layout, change.field())
+    action = action_for(change, place)
+    if not (stops.last() is some(last) and last.visit.can_add(place, action)) {
+      stops.push(Stop {
+        visit: Visit { word: place.word },
+        address: layout.words[place.word].address,
+      })
+    }
+
+    edit stop = stops[stops.size - 1]
+    stop.visit.add(place, action)
+    if action is :report {
+      reports.push(place)
+      stop.report_count += 1
+    }
+  }
+
+  Plan { stops, reports }
+}
+
+// Puts a hazard in terms of the caller's fields.
+fn explain(layout: Layout, word: Size, hazard: Hazard) -> Refusal {
+  match hazard {
+    :clears(flags) => :would_clear(layout.name_at(word, flags))
+    :unreadable(bits) if (bits & layout.masks[word].live) != 0 =>
+      :live_neighbor(layout.name_at(word, bits & layout.masks[word].live))
+    :unreadable(bits) => :unreadable_neighbor(layout.name_at(word, bits))
+    :shielded(bits, flags) =>
+      :unsafe_to_read(layout.name_at(word, bits), layout.name_at(word, flags))
+  }
+}

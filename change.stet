@@ -39,6 +39,10 @@ pub type Refusal =
   | unreadable_neighbor(neighbor: Text)
   // A write needs a neighbor that the block may change at any moment.
   | live_neighbor(neighbor: Text)
+  // The plan relies on a value that this driver doesn't remember. A new plan may read it.
+  | forgotten(neighbor: Text)
+  // The plan was made for another layout.
+  | wrong_layout
 
 pub Refusal is Shown {
   fn text(self) -> Text {
@@ -53,6 +57,8 @@ pub Refusal is Shown {
       :unreadable_neighbor(neighbor) => "{neighbor} isn't remembered, and can't be read back"
       :live_neighbor(neighbor) =>
         "the block changes {neighbor} by itself, so each write to its word has to set it"
+      :forgotten(neighbor) => "the plan relies on {neighbor}, which isn't remembered now"
+      :wrong_layout => "the plan was made for another layout"
     }
   }
 }

@@ -5,9 +5,9 @@ pub module
 
 import ./change
 import ./layout as layouts
-import ./masks as word_masks
-import ./memory { Memory }
-import ./plan as plans
+import ./masks as word_masks { Masks }
+import ./memory { Memory, learnable_bits, steady_bits }
+import ./plan as plans { Stop }
 
 pub type Kind = word_masks.Kind
 pub type Field = layouts.Field
@@ -43,4 +43,63 @@ pub fn Driver.new(take layout: Layout) -> Driver {
 // next to each other share an access.
 pub fn Driver.plan(self, changes: [Change]) -> Plan fails Refusal uses nothing {
   plans.make_plan(@layout, @memories, changes)
+}
+
+// The bus failed partway through a plan. The first `steps_done` steps took effect, the next one may
+// have, and the rest weren't tried. `values` has what had been read, which may be the only record
+// of a flag that was cleared.
+pub data Interrupted { steps_done: Size, values: List<u64> }
+
+pub Interrupted is Shown {
+  fn text(self) -> Text {
+    "the bus failed after {@steps_done.with_noun("step", "steps")}"
+  }
+}
+
+// Runs a plan, and returns a value for each `:get` in it, in order.
+pub fn Driver.run(edit self, plan: Plan) -> List<u64> fails Refusal | Interrupted uses Bus {
+  plan.check(@layout, @memories)
+  @carry_out(plan)
+}
+
+// Plans the changes and runs them.
+pub fn Driver.apply(edit self, changes: [Change]) -> List<u64> fails Refusal | Interrupted
+    uses Bus {
+  @carry_out(@plan(changes))
+}
+
+fn Driver.carry_out(edit self, plan: Plan) -> List<u64> fails Interrupted {
+  var values = List<u64>(), steps_done = 0
+  for stop in plan.stops {
+    masks = @layout.masks[stop.visit.word]
+    width = @layout.words[stop.visit.word].width
+    edit memory = @memories[stop.visit.word]
+
+    if stop.reads {
+      :value(word) = Bus.read(stop.address, width) else fail Interrupted { steps_done, values }
+      memory.learn(learnable_bits(masks), word)
+      for _ in 0..stop.report_count { values.push(plan.reports[values.size].extract(word)) }
+      steps_done += 1
+    }
+
+    if stop.visit.writes() {
+      if not write_word(stop, masks, width, edit memory) { fail Interrupted { steps_done, values } }
+      steps_done += 1
+    }
+  }
+
+  values
+}
+
+// Returns false if the bus failed.
+fn write_word(stop: Stop, masks: Masks, width: Int, edit memory: Memory) -> Bool {
+  require (stop.kept & ~memory.known) == 0
+
+  word = stop.bits | (memory.bits & stop.kept)
+
+  // Until the bus answers, the fields being set could hold either their old values or their new.
+  memory.known &= ~stop.visit.patch.set
+  if Bus.write(stop.address, width, word) is not :done { return false }
+  memory.learn(stop.visit.patch.set & steady_bits(masks), word)
+  true
 }

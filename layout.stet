@@ -1,5 +1,7 @@
 // A control block's layout, as its data sheet gives it, checked once and indexed for planning.
 
+import bytes { Bytes }
+import sha256
 import ./masks { Kind, Masks }
 
 // `at` is the field's lowest bit, where bit 0 is the word's least significant.
@@ -16,6 +18,8 @@ pub data Word {
   // These are written back as they were read.
   must_keep: u64 = 0,
 }
+
+Word is Bytes
 
 pub type LayoutError =
   | bad_word_width(address: u64)
@@ -56,6 +60,8 @@ pub type Layout {
   pub readonly words: List<Word>,
   internal readonly masks: List<Masks>,
   internal readonly places: Map<Text, Place>,
+  // Ties a plan to its layout, without comparing every word on each run.
+  internal readonly digest: [u8; 32],
 }
 
 pub fn Layout.new(words: [Word]) -> Layout fails LayoutError {
@@ -76,7 +82,7 @@ pub fn Layout.new(words: [Word]) -> Layout fails LayoutError {
     }
   }
 
-  Layout { words: copy words, masks, places }
+  Layout { words: copy words, masks, places, digest: sha256.sha256(bytes.encode(words)) }
 }
 
 // Names whatever holds the lowest of the given bits, for a message.

@@ -6,8 +6,10 @@ import ./layout { Layout, Place, hex }
 import ./memory { Memory, learnable_bits, steady_bits }
 import ./visit { Hazard, Visit }
 
-// The reads and writes that carry out a request.
+// The reads and writes that carry out a request. It holds no neighbor's value, only which
+// bits to keep, so it can be run again after they've changed.
 pub type Plan {
+  layout_digest: [u8; 32],
   internal readonly stops: List<Stop>,
   // The fields whose values are returned, in order.
   internal readonly reports: List<Place>,
@@ -23,6 +25,8 @@ pub data Stop {
   // The word to write is `bits`, with the present values of the neighbors in `kept`.
   bits: u64 = 0,
   kept: u64 = 0,
+  // The kept bits that have to be remembered before the plan starts.
+  assumed: u64 = 0,
 }
 
 // One access of a plan. A write sends `bits`, and in `kept` whatever the word holds by then.
@@ -63,17 +67,27 @@ pub fn make_plan(layout: Layout, memories: [Memory], changes: [Change]) -> Plan 
       fail explain(layout, word, hazard)
     }
 
+    revealed: u64 = if stop.reads { learnable_bits(masks) } else { 0 }
     if stop.visit.writes() {
       stop.bits = compose(masks, stop.visit.patch, present: 0)
       stop.kept = neighbors(masks, stop.visit.patch)
+      stop.assumed = stop.kept & memories[word].known & ~revealed
     }
 
-    revealed: u64 = if stop.reads { learnable_bits(masks) } else { 0 }
     known_after = known | revealed | (stop.visit.patch.set & steady_bits(masks))
     if known_after != known { learned[word] = known_after }
   }
 
   plan
+}
+
+// Refuses a plan that was made earlier, unless it's still safe.
+internal fn Plan.check(self, layout: Layout, memories: [Memory]) fails Refusal {
+  if @layout_digest != layout.digest { fail :wrong_layout }
+  for stop in @stops {
+    forgotten = stop.assumed & ~memories[stop.visit.word].known
+    if forgotten != 0 { fail :forgotten(layout.name_at(stop.visit.word, forgotten)) }
+  }
 }
 
 // Groups each run of changes that can share their accesses into one stop.
@@ -97,7 +111,7 @@ fn gather(layout: Layout, changes: [Change]) -> Plan fails Refusal {
     }
   }
 
-  Plan { stops, reports }
+  Plan { layout_digest: layout.digest, stops, reports }
 }
 
 // Puts a hazard in terms of the caller's fields.

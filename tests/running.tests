@@ -1,0 +1,98 @@
+import fieldplan { Bus, Change, Driver, Interrupted, Layout }
+import fieldplan/simulator { Block, BusFault }
+import ./drive { control, drive_layout, motion, thermal }
+import ./rig { Rig }
+
+test "changing a setting leaves the faults beside it" {
+  var rig = Rig()
+  rig.block.poke("faults", 0b111)
+  rig.block.poke("stalled", 1)
+  rig.block.poke("reverse", 1)
+  expect rig.apply([:set("mode", 2)]) == []
+  expect rig.block.take_events()
+    == [:read(control, 0x85fc), :wrote(control, 0x8586), :changed("mode", 0, 2)]
+}
+
+test "acknowledging the faults that were seen leaves one that came later" {
+  var rig = Rig()
+  rig.block.poke("faults", 0b001)
+  seen = rig.apply([:get("faults")])[0]
+  rig.block.poke("faults", 0b101)
+  _ = rig.apply([:clear_bits("faults", seen)])
+  expect rig.block.peek("faults") == 0b100
+}
+
+test "a remembered neighbor saves a read that would lose a flag" {
+  var rig = Rig()
+  rig.block.poke("derating", 7)
+  rig.block.poke("temperature", 41)
+  rig.block.poke("fan_failed", 1)
+  expect rig.apply([:get("temperature"), :get("overheated"), :get("fan_failed")]) == [41, 0, 1]
+  _ = rig.block.take_events()
+
+  rig.block.poke("overheated", 1)
+  _ = rig.apply([:set("fan", 3)])
+  expect rig.block.take_events() == [:wrote(thermal, 0x73), :changed("fan", 0, 3)]
+}
+
+test "a refusal comes before any access, even for the changes ahead of it" {
+  var rig = Rig()
+  expect rig.apply([:set("mode", 1), :set("gain", 1)]) fails :unreadable_neighbor("damping")
+  expect rig.block.take_events() == []
+}
+
+test "a plan that's run later keeps its neighbors' latest values" {
+  var rig = Rig()
+  _ = rig.apply([:set("gain", 1), :set("damping", 2)])
+  plan = rig.driver.plan([:set("gain", 5)])
+  _ = rig.apply([:set("damping", 9)])
+  _ = rig.run(plan)
+  expect rig.block.peek("gain") == 5 and rig.block.peek("damping") == 9
+}
+
+test "a plan runs on another block of the same layout, and on no other" {
+  plan = Driver(drive_layout()).plan([:set("speed", 5)])
+  var twin = Rig(), other = Rig(Layout(drive_layout().words[1..]))
+  _ = twin.run(plan)
+  expect twin.block.peek("speed") == 5
+  expect other.run(plan) fails :wrong_layout
+  expect other.block.take_events() == []
+}
+
+test "a field whose write failed is forgotten, and a plan that needs it is refused whole" {
+  var rig = Rig()
+  _ = rig.apply([:set("gain", 1), :set("damping", 2)])
+  plan = rig.driver.plan([:set("speed", 1), :set("damping", 3)])
+  rig.block.fail_after(0, each(BusFault.all))
+  expect rig.apply([:set("gain", 4)]) fails Interrupted { steps_done: 0, .. }
+  _ = rig.block.take_events()
+
+  expect rig.run(plan) fails :forgotten("gain")
+  expect rig.block.take_events() == []
+
+  _ = rig.apply([:set("gain", 4)])
+  _ = rig.run(plan)
+  expect rig.block.peek("gain") == 4 and rig.block.peek("damping") == 3
+}
+
+test "a flag that was read before the bus failed isn't lost, and nothing follows the failure" {
+  var rig = Rig()
+  rig.block.poke("overheated", 1)
+  rig.block.fail_after(1, each(BusFault.all))
+  failing: Change = each(:set("speed", 0), :get("speed"))
+  expect rig.apply([
+    :get("overheated"),
+    :get("fan_failed"),
+    failing,
+    :fire("start"),
+  ]) fails Interrupted { steps_done: 1, values: [1, 0] }
+  expect rig.block.take_events().last() == :bus_failed(motion)
+}
+
+test "a write that gets no answer counts as failed" with Bus = Block(drive_layout()) {
+  var driver = Driver(drive_layout())
+  _ = driver.apply([:set("gain", 1), :set("damping", 2)])
+  Bus.write.answer_next(each(:timed_out, :canceled, :malformed))
+  expect driver.apply([:set("gain", 4)]) fails Interrupted { steps_done: 0, .. }
+  expect driver.plan([:set("damping", 3)]) fails :unreadable_neighbor("gain")
+}

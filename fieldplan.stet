@@ -3,7 +3,7 @@
 
 pub module
 
-import ./change
+import ./change { locate, positioned }
 import ./layout as layouts
 import ./masks as word_masks { Masks }
 import ./memory { Memory, learnable_bits, steady_bits }
@@ -37,6 +37,34 @@ pub unique type Driver { layout: Layout, memories: List<Memory> }
 pub fn Driver.new(take layout: Layout) -> Driver {
   memories = List.filled(layout.words.size, Memory {})
   Driver { layout, memories }
+}
+
+// Tells the driver that the block has just been reset. It then remembers the layout's reset values,
+// and nothing else.
+pub fn Driver.assume_reset(edit self) {
+  for index, word in @layout.words {
+    @memories[index] = match word.reset {
+      some(bits) => Memory { known: steady_bits(@layout.masks[index]), bits }
+      none => Memory {}
+    }
+  }
+}
+
+// Tells the driver what a setting or a write-only field holds, as when a boot loader has set it.
+pub fn Driver.assume(edit self, field: Str, value: u64) fails Refusal {
+  place = locate(@layout, field)
+  if place.kind is not :setting | :write_only { fail :wrong_kind(field, place.kind) }
+  @memories[place.word].learn(place.mask, positioned(field, place, value))
+}
+
+// Forgets everything. Call it when something else may have written to the block.
+pub fn Driver.forget(edit self) { @memories.fill(Memory {}) }
+
+// Returns what's remembered of a field, without touching the block.
+pub fn Driver.remembered(self, field: Str) -> u64? fails Refusal {
+  place = locate(@layout, field)
+  memory = @memories[place.word]
+  if (place.mask & ~memory.known) == 0 { place.extract(memory.bits) } else { none }
 }
 
 // Plans the changes in the order given, without touching the block. Changes to one word that are

@@ -17,6 +17,8 @@ pub data Word {
   must_be_one: u64 = 0,
   // These are written back as they were read.
   must_keep: u64 = 0,
+  // What the word holds after a reset, if the data sheet says.
+  reset: u64? = none,
 }
 
 Word is Bytes
@@ -29,6 +31,7 @@ pub type LayoutError =
   | field_overlaps(field: Text)
   | bad_reserved_bits(address: u64, bits: u64)
   | undescribed_bits(address: u64, bits: u64)
+  | reset_too_large(address: u64)
 
 pub LayoutError is Shown {
   fn text(self) -> Text {
@@ -42,6 +45,7 @@ pub LayoutError is Shown {
         "bits {hex(bits)} of word {hex(address)} are reserved twice or lie outside it"
       :undescribed_bits(address, bits) =>
         "bits {hex(bits)} of word {hex(address)} are neither in a field nor reserved"
+      :reset_too_large(address) => "the reset value of word {hex(address)} doesn't fit in it"
     }
   }
 }
@@ -98,6 +102,8 @@ internal fn Layout.name_at(self, word: Size, bits: u64) -> Text {
 fn Word.masks(self) -> Masks fails LayoutError {
   if not 1 <= @width <= 64 { fail :bad_word_width(@address) }
   whole = low_bits(@width)
+  if @reset is some(reset) and reset > whole { fail :reset_too_large(@address) }
+
   var masks = Masks {
     must_be_zero: @must_be_zero,
     must_be_one: @must_be_one,

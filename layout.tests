@@ -46,6 +46,12 @@ test "every bit is described exactly once" {
   expect Layout([twice]) fails :bad_reserved_bits(4, 0x10)
 }
 
+test "a reset value has to fit its word" {
+  word = byte([setting("a", 0, 8)])
+  _ = Layout([Word { ..word, reset: 0xff }])
+  expect Layout([Word { ..word, reset: 0x100 }]) fails :reset_too_large(4)
+}
+
 test "any words are either accepted or refused with a reason" (words: List<Word>) {
   layout = Layout(words) catch error {
     expect not "{error}".is_empty()

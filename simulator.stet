@@ -46,15 +46,17 @@ pub type Block {
 
 data FieldValue { value: u64, largest: u64 }
 
-// What the `must_keep` bits of every word hold. It's mixed, so that a constant write shows.
-const kept_pattern: u64 = 0xa5a5_a5a5_a5a5_a5a5
+// What a word's `must_keep` bits hold. With no reset value they're mixed, so that a write of all
+// zeros or all ones shows.
+fn kept_bits(word: Word) -> u64 { word.must_keep & (word.reset else 0xa5a5_a5a5_a5a5_a5a5) }
 
-// Makes a block whose fields are all zero.
+// Makes a block that has just been reset. Fields with no reset value start at zero.
 pub fn Block.new(layout: Layout) -> Block {
   var values = Map<Text, FieldValue>()
   for word in layout.words {
     for field in word.fields {
-      values[field.name] = FieldValue { value: 0, largest: extract(field, u64.max_value()) }
+      value = extract(field, word.reset else 0)
+      values[field.name] = FieldValue { value, largest: extract(field, u64.max_value()) }
     }
   }
 
@@ -115,7 +117,7 @@ fn Block.next_fault(edit self, address: u64, width: Int) -> BusFault? {
 
 fn Block.read_word(edit self, address: u64) -> u64 {
   word = @words[address]
-  var value = word.must_be_one | (word.must_keep & kept_pattern), effects = List<Event>()
+  var value = word.must_be_one | kept_bits(word), effects = List<Event>()
   for field in word.fields {
     edit held = @values[field.name]
 
@@ -138,7 +140,7 @@ fn Block.write_word(edit self, address: u64, value: u64) {
 
   wrong = (value & word.must_be_zero)
     | (~value & word.must_be_one)
-    | ((value ^ kept_pattern) & word.must_keep)
+    | ((value & word.must_keep) ^ kept_bits(word))
   if wrong != 0 { @events.push(:broke_reserved(address, wrong)) }
 
   for field in word.fields {

@@ -43,6 +43,7 @@ pub fn drive_layout() -> Layout {
     Word {
       address: tuning,
       width: 16,
+      reset: 0x0084,
       fields: [
         Field { name: "gain", kind: :write_only, at: 0, width: 4 },
         Field { name: "damping", kind: :write_only, at: 4, width: 4 },

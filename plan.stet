@@ -96,6 +96,10 @@ fn gather(layout: Layout, changes: [Change]) -> Plan fails Refusal {
   for change in changes {
     place = locate(layout, change.field())
     action = action_for(change, place)
+
+    // Clearing no flags does nothing, so it mustn't come between the changes around it.
+    if action is :write(patch) and patch.touched() == 0 { continue }
+
     if not (stops.last() is some(last) and last.visit.can_add(place, action)) {
       stops.push(Stop {
         visit: Visit { word: place.word },

@@ -35,6 +35,11 @@ test "asking for nothing takes no steps" {
   expect steps([:clear_bits("faults", 0)]) == []
 }
 
+test "clearing no flags doesn't split the changes around it" {
+  expect steps([:set("fan", 3), :clear_bits("faults", 0), :set("derating", 1)])
+    == [:write(thermal, 0x13, 0)]
+}
+
 test "a neighbor isn't read at the cost of a flag" {
   expect steps([:set("fan", 3)]) fails :unsafe_to_read("derating", "overheated")
   expect steps([:set("fan", 3), :set("derating", 1)]) == [:write(thermal, 0x13, 0)]

@@ -1,0 +1,60 @@
+// Random layouts, and requests that suit them.
+
+import fieldplan { Change, Field, Kind, Word }
+import random { Rng }
+
+pub fn largest(width: Int) -> u64 { u64.max_value() >> (64 - width) }
+
+pub fn random_bits(edit rng: Rng, width: Int) -> u64 {
+  ((u64(rng.below(1 << 32)) << 32) | u64(rng.below(1 << 32))) & largest(width)
+}
+
+// There are few words and few fields, so that requests often meet in one word.
+pub fn random_words(edit rng: Rng) -> List<Word> {
+  List.filled_by(1 + rng.below(3), index => random_word(edit rng, address: u64(index) * 8))
+}
+
+fn random_word(edit rng: Rng, address: u64) -> Word {
+  width = [3, 8, 16, 32, 64][rng.below(5)]
+  var word = Word { address, width, fields: [] }, at = 0
+  if rng.below(2) == 0 { word.reset = random_bits(edit rng, width) }
+
+  while at < width {
+    size = if rng.below(3) == 0 { 1 } else { 1 + rng.below(width - at) }
+    mask = largest(size) << at
+    match rng.below(12) {
+      0 => word.must_be_zero |= mask
+      1 => word.must_be_one |= mask
+      2 => word.must_keep |= mask
+      else => {
+        kind: Kind = if rng.below(4) == 0 { :setting } else { Kind.all[rng.below(Kind.all.size)] }
+        word.fields.push(Field { name: "field_{address}_{at}", kind, at, width: size })
+      }
+    }
+
+    at += size
+  }
+
+  word
+}
+
+pub fn random_change(edit rng: Rng, field: Field) -> Change {
+  value = random_bits(edit rng, field.width)
+  if field.kind is not :write_only | :trigger and rng.below(4) == 0 { return :get(field.name) }
+
+  match field.kind {
+    :setting | :write_only | :live => :set(field.name, value)
+    :status => :get(field.name)
+    :clear_on_read => :clear(field.name)
+    :clear_on_one | :clear_on_zero => if rng.below(2) == 0 {
+      :clear(field.name)
+    } else {
+      :clear_bits(field.name, value)
+    }
+    :trigger => if field.width == 1 {
+      :fire(field.name)
+    } else {
+      :fire_with(field.name, max(value, 1))
+    }
+  }
+}

@@ -1,0 +1,182 @@
+// Long sessions on random blocks, while the hardware raises flags and the bus fails.
+
+import fieldplan { Change, Field, Interrupted, Layout, Plan, Word }
+import random
+import fieldplan/simulator { Block, BusFault, Event }
+import ./model { Access, accesses_for, look_up, name_of, reserved_name }
+import ./random_blocks { random_bits, random_change, random_words }
+import ./rig { Rig }
+
+// All that a caller can observe of a request.
+data Outcome { fields: Map<Text, u64>, fired: List<(Text, u64)> = [], values: List<u64> = [] }
+
+fn fields_of(words: [Word]) -> List<Field> { words.flat_map(word => word.fields) }
+
+fn snapshot(block: Block, words: [Word]) -> Map<Text, u64> {
+  Map.of(fields_of(words), field => (field.name, block.peek(field.name) else panic("no field")))
+}
+
+// What would happen if each field could be reached alone, and the changes were made one by one.
+fn ideal_outcome(words: [Word], take fields: Map<Text, u64>, changes: [Change]) -> Outcome {
+  var outcome = Outcome { fields }
+  for change in changes {
+    match change {
+      :set(name, value) => outcome.fields[name] = value
+      :clear(name) => outcome.fields[name] = 0
+      :clear_bits(name, bits) => outcome.fields[name] &= ~bits
+      :fire(name) => outcome.fired.push((name, 1))
+      :fire_with(name, code) => outcome.fired.push((name, code))
+      :get(name) => {
+        outcome.values.push(outcome.fields[name])
+        if look_up(words, name).1.kind is :clear_on_read { outcome.fields[name] = 0 }
+      }
+    }
+  }
+
+  // Triggers that share a write fire together, so they have no order.
+  outcome.fired.sort()
+  outcome
+}
+
+fn fired_in(events: [Event]) -> List<(Text, u64)> {
+  var fired = List<(Text, u64)>()
+  for event in events {
+    if event is :fired(name, code) { fired.push((name, code)) }
+  }
+
+  fired.sorted()
+}
+
+fn access_of(event: Event) -> Access? {
+  match event {
+    :read(address, _) => :read(address)
+    :wrote(address, _) => :write(address)
+    else => none
+  }
+}
+
+// `kept` names the reserved bits that the driver should know, since it can't be asked about those.
+data Session { words: List<Word>, rig: Rig, kept: Set<Text> = Set() }
+
+fn Session.known(self) -> Set<Text> {
+  var known = copy @kept
+  for field in fields_of(@words) {
+    if @rig.driver.remembered(field.name) is some(value) {
+      expect @rig.block.peek(field.name) == value
+      known.add(field.name)
+    }
+  }
+
+  known
+}
+
+// Runs a plan and checks its effects. Returns its accesses, or none if the bus failed.
+fn Session.run(edit self, plan: Plan, changes: [Change]) -> List<Access>? {
+  before = snapshot(@rig.block, @words)
+  var steps_done = plan.steps().size
+  returned: List<u64>? = (some(@rig.run(plan))) catch Interrupted(interrupted) {
+    steps_done = interrupted.steps_done
+    none
+  }
+
+  after = snapshot(@rig.block, @words)
+  events = @rig.block.take_events()
+
+  // These hold even if the run was cut short.
+  named = changes.map(change => name_of(change))
+  expect after.all((name, value) => named.has(name) or before[name] == value)
+  expect fired_in(events).all(((name, _)) => named.has(name))
+  expect not events.any(event => event is :broke_reserved(_, _))
+
+  accesses = events.filter_map(access_of)
+  for word in @words {
+    if accesses[..steps_done].has(:read(word.address)) { @kept.add(reserved_name(word)) }
+  }
+
+  values = try returned
+  expect Outcome { fields: after, fired: fired_in(events), values }
+    == ideal_outcome(@words, before, changes)
+  accesses
+}
+
+type Ending = done | refused | interrupted
+
+// Checks a request against the plain planner, and runs it if it's accepted.
+fn Session.request(edit self, changes: [Change]) -> Ending {
+  expected = accesses_for(@words, @known(), changes)
+  plan = @rig.driver.plan(changes) catch _ {
+    expect expected is none
+    return :refused
+  }
+
+  expect expected is not none
+  accesses = @run(plan, changes) else return :interrupted
+  expect expected == accesses
+  :done
+}
+
+fn random_request(edit rng: random.Rng, fields: [Field]) -> List<Change> {
+  var changes = List<Change>()
+  for _ in 0..=rng.below(5) {
+    changes.push(random_change(edit rng, fields[rng.below(fields.size)]))
+  }
+
+  changes
+}
+
+fn play(seed: Int) -> List<Ending> {
+  var rng = random.new(seed), endings = List<Ending>()
+  words = random_words(edit rng)
+  fields = fields_of(words)
+  if fields.is_empty() { return [] }
+
+  var session = Session { words, rig: Rig(Layout(words)) }
+  if rng.below(2) == 0 {
+    session.rig.driver.assume_reset()
+    session.kept.extend(words.filter(word => word.reset is not none).map(reserved_name))
+  } else {
+    for field in fields {
+      session.rig.block.poke(field.name, random_bits(edit rng, field.width))
+    }
+  }
+
+  var saved = List<(Plan, List<Change>)>()
+  for _ in 0..30 {
+    for field in fields {
+      if field.kind is not :setting | :write_only | :trigger {
+        session.rig.block.poke(field.name, random_bits(edit rng, field.width))
+      }
+    }
+
+    if rng.below(6) == 0 {
+      session.rig.block.fail_after(rng.below(3), BusFault.all[rng.below(2)])
+    }
+
+    if rng.below(20) == 0 {
+      session.rig.driver.forget()
+      session.kept = Set()
+    }
+
+    changes = random_request(edit rng, fields)
+    ending = session.request(changes)
+    endings.push(ending)
+    if ending is :done { saved.push((session.rig.driver.plan(changes), changes)) }
+
+    // An old plan has to be as harmless as a new one, or else be refused.
+    if rng.choice(saved) is some((plan, old_changes)) {
+      _ = session.run(plan, old_changes) catch :forgotten(_) {
+        expect session.rig.block.take_events() == []
+      }
+    }
+  }
+
+  endings
+}
+
+test "a session on any block keeps the rules" (seed: Int) { _ = play(seed) }
+
+test "sessions often end in each way" {
+  var endings = List<Ending>()
+  for seed in 0..500 { endings.append(play(seed)) }
+  for kind in Ending.all { expect endings.count(ending => ending == kind) > 500 }
+}

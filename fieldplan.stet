@@ -73,6 +73,14 @@ pub fn Driver.plan(self, changes: [Change]) -> Plan fails Refusal uses nothing {
   plans.make_plan(@layout, @memories, changes)
 }
 
+// Reorders changes so that those to one word are together, for a shorter plan. Use it only if the
+// order between words doesn't matter. The change that's listed last stays last.
+pub fn Driver.group_by_word(self, changes: [Change]) -> List<Change> fails Refusal {
+  from changes
+
+  plans.group_by_word(@layout, changes)
+}
+
 // The bus failed partway through a plan. The first `steps_done` steps took effect, the next one may
 // have, and the rest weren't tried. `values` has what had been read, which may be the only record
 // of a flag that was cleared.

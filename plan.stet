@@ -90,6 +90,22 @@ internal fn Plan.check(self, layout: Layout, memories: [Memory]) fails Refusal {
   }
 }
 
+// Gathers each word's changes where its last one stood, and keeps their order.
+pub fn group_by_word(layout: Layout, changes: [Change]) -> List<Change> fails Refusal {
+  from changes
+
+  var words = List<Size>(), last_use = Map<Size, Size>()
+  for index, change in changes {
+    word = locate(layout, change.field()).word
+    words.push(word)
+    last_use[word] = index
+  }
+
+  var order = List.filled_by(changes.size, index => index)
+  order.sort_by_int(index => last_use[words[index]])
+  order.map(index => changes[index])
+}
+
 // Groups each run of changes that can share their accesses into one stop.
 fn gather(layout: Layout, changes: [Change]) -> Plan fails Refusal {
   var stops = List<Stop>(), reports = List<Place>()

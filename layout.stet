@@ -21,7 +21,8 @@ pub data Word {
   reset: u64? = none,
 }
 
-Word is Bytes
+// The bytes are only hashed.
+Word is Bytes { is_saved = false }
 
 pub type LayoutError =
   | bad_word_width(address: u64)

@@ -1,6 +1,6 @@
 // A control block's layout, as its data sheet gives it, checked once and indexed for planning.
 
-import bytes { Bytes }
+import json { Json }
 import sha256
 import ./masks { Kind, Masks }
 
@@ -21,8 +21,8 @@ pub data Word {
   reset: u64? = none,
 }
 
-// The bytes are only hashed.
-Word is Bytes { is_saved = false }
+// This is only for a layout's digest.
+Word is Json
 
 pub type LayoutError =
   | bad_word_width(address: u64)
@@ -87,7 +87,7 @@ pub fn Layout.new(words: [Word]) -> Layout fails LayoutError {
     }
   }
 
-  Layout { words: copy words, masks, places, digest: sha256.sha256(bytes.encode(words)) }
+  Layout { words: copy words, masks, places, digest: sha256.sha256(json.encode(words)) }
 }
 
 // Names whatever holds the lowest of the given bits, for a message.

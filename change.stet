@@ -67,10 +67,14 @@ pub Refusal is Shown {
 pub type Action = write(Patch) | report | clear_by_reading
 
 pub fn locate(layout: Layout, field: Str) -> Place fails Refusal {
+  claim if succeeds { result.matches(layout.masks) }
+
   layout.places.get(field) else fail :unknown_field(field)
 }
 
 pub fn action_for(change: Change, place: Place) -> Action fails Refusal {
+  claim if succeeds { result.suits(place) }
+
   match (change, place.kind) {
     (:set(field, value), :setting | :write_only | :live) =>
       :write(Patch { set: place.mask, values: positioned(field, place, value) })
@@ -88,6 +92,20 @@ pub fn action_for(change: Change, place: Place) -> Action fails Refusal {
 
 // Moves a value to its field's bits.
 pub fn positioned(field: Str, place: Place, value: u64) -> u64 fails Refusal {
+  claim if succeeds {
+    (result & ~place.mask) == 0 and place.extract(result) == value
+  }
+
   if (value & ~(place.mask >> place.shift)) != 0 { fail :too_large(field, value) }
   value << place.shift
+}
+
+// Whether a write stays inside its own field, and is made in the way that its kind calls for.
+pub spec fn Action.suits(self, place: Place) -> Bool {
+  :write(patch) = self else return true
+
+  ((patch.set | patch.pulses) & ~place.mask) == 0
+    and (patch.values & ~patch.set) == 0
+    and (patch.set == 0 or place.kind is :setting | :write_only | :live)
+    and (patch.pulses == 0 or place.kind is :clear_on_one | :clear_on_zero | :trigger)
 }

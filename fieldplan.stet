@@ -94,6 +94,8 @@ pub Interrupted is Shown {
 
 // Runs a plan, and returns a value for each `:get` in it, in order.
 pub fn Driver.run(edit self, plan: Plan) -> List<u64> fails Refusal | Interrupted uses Bus {
+  claim if fails Refusal { Bus.read never called and Bus.write never called }
+
   plan.check(@layout, @memories)
   @carry_out(plan)
 }
@@ -101,6 +103,8 @@ pub fn Driver.run(edit self, plan: Plan) -> List<u64> fails Refusal | Interrupte
 // Plans the changes and runs them.
 pub fn Driver.apply(edit self, changes: [Change]) -> List<u64> fails Refusal | Interrupted
     uses Bus {
+  claim if fails Refusal { Bus.read never called and Bus.write never called }
+
   @carry_out(@plan(changes))
 }
 

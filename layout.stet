@@ -68,15 +68,30 @@ pub type Layout {
   // Ties a plan to its layout, without comparing every word on each run.
   internal readonly digest: [u8; 32],
 }
+  claim every masks in @masks { masks.are_disjoint() }
+  claim all_match(@places, @masks)
+
+// Whether a field's bits are in its word's mask for its kind.
+pub spec fn Place.matches(self, masks: [Masks]) -> Bool {
+  @word < masks.size and masks[@word].covers(@kind, @mask)
+}
+
+spec fn all_match(places: Map<Text, Place>, masks: [Masks]) -> Bool {
+  every _, place in places { place.matches(masks) }
+}
 
 pub fn Layout.new(words: [Word]) -> Layout fails LayoutError {
   var masks = List<Masks>(), places = Map<Text, Place>(), addresses = Set<u64>()
   for index, word in words {
+    invariant masks.size == index and all_match(places, masks)
+
     if addresses.has(word.address) { fail :duplicate_address(word.address) }
     addresses.add(word.address)
     masks.push(word.masks())
 
     for field in word.fields {
+      invariant all_match(places, masks)
+
       if places.has(field.name) { fail :duplicate_field(field.name) }
       places[field.name] = Place {
         word: index,
@@ -101,6 +116,11 @@ internal fn Layout.name_at(self, word: Size, bits: u64) -> Text {
 }
 
 fn Word.masks(self) -> Masks fails LayoutError {
+  claim if succeeds { result.are_disjoint() }
+  claim if succeeds {
+    every field in @fields { result.covers(field.kind, field.mask()) }
+  }
+
   if not 1 <= @width <= 64 { fail :bad_word_width(@address) }
   whole = low_bits(@width)
   if @reset is some(reset) and reset > whole { fail :reset_too_large(@address) }
@@ -115,14 +135,17 @@ fn Word.masks(self) -> Masks fails LayoutError {
   bad = twice | (masks.described() & ~whole)
   if bad != 0 { fail :bad_reserved_bits(@address, bad) }
 
-  for field in @fields {
+  for index, field in @fields {
+    invariant masks.are_disjoint()
+    invariant every done in @fields[..index] { masks.covers(done.kind, done.mask()) }
+
     if not (1 <= field.width <= @width and 0 <= field.at <= @width - field.width) {
       fail :field_outside_word(field.name)
     }
 
     mask = field.mask()
     if (mask & masks.described()) != 0 { fail :field_overlaps(field.name) }
-    masks.of_kind(field.kind) |= mask
+    masks.add(field.kind, mask)
   }
 
   if masks.described() != whole { fail :undescribed_bits(@address, whole & ~masks.described()) }

@@ -39,10 +39,25 @@ pub fn Masks.of_kind(self, kind: Kind) -> edit u64 {
   }
 }
 
+pub fn Masks.add(edit self, kind: Kind, mask: u64) {
+  claim if (old self).are_disjoint() and (mask & (old self).described()) == 0 { @are_disjoint() }
+  claim @covers(kind, mask)
+  claim every other: Kind {
+    every bits: u64 {
+      if (old self).covers(other, bits) { @covers(other, bits) }
+    }
+  }
+
+  @of_kind(kind) |= mask
+}
+
 pub fn Masks.described(self) -> u64 {
   @setting | @write_only | @live | @status | @clear_on_read | @clear_on_one | @clear_on_zero
     | @trigger | @must_be_zero | @must_be_one | @must_keep
 }
+
+// Whether all of these bits are of the given kind.
+pub spec fn Masks.covers(self, kind: Kind, bits: u64) -> Bool { (bits & ~@of_kind(kind)) == 0 }
 
 // Whether no bit is in two of the masks.
 pub spec fn Masks.are_disjoint(self) -> Bool {

@@ -54,6 +54,10 @@ pub fn Plan.steps(self) -> List<Step> {
 
 // `memories` has what's remembered of each of the layout's words.
 pub fn make_plan(layout: Layout, memories: [Memory], changes: [Change]) -> Plan fails Refusal {
+  claim if succeeds {
+    every stop in result.stops { stop.is_sound(layout) }
+  }
+
   var plan = gather(layout, changes)
 
   // What the plan's earlier stops add to the memories. Once a block has been set up there's nothing
@@ -108,8 +112,14 @@ pub fn group_by_word(layout: Layout, changes: [Change]) -> List<Change> fails Re
 
 // Groups each run of changes that can share their accesses into one stop.
 fn gather(layout: Layout, changes: [Change]) -> Plan fails Refusal {
+  claim if succeeds {
+    every stop in result.stops { stop.suits(layout) }
+  }
+
   var stops = List<Stop>(), reports = List<Place>()
   for change in changes {
+    invariant every stop in stops { stop.suits(layout) }
+
     place = locate(layout, change.field())
     action = action_for(change, place)
 
@@ -144,4 +154,19 @@ fn explain(layout: Layout, word: Size, hazard: Hazard) -> Refusal {
     :shielded(bits, flags) =>
       :unsafe_to_read(layout.name_at(word, bits), layout.name_at(word, flags))
   }
+}
+
+spec fn Stop.suits(self, layout: Layout) -> Bool {
+  @visit.word < layout.masks.size and @visit.patch.suits(layout.masks[@visit.word])
+}
+
+// Whether the stop's read clears only flags that it fetches, and its write is one that the law in
+// proved.stet covers.
+spec fn Stop.is_sound(self, layout: Layout) -> Bool {
+  if not @suits(layout) { return false }
+  masks = layout.masks[@visit.word]
+
+  (not @reads or (masks.clear_on_read & ~@visit.fetched) == 0)
+    and (not @visit.writes()
+      or @bits == compose(masks, @visit.patch, 0) and @kept == neighbors(masks, @visit.patch))
 }

@@ -24,6 +24,9 @@ pub proof fn a_write_does_only_what_was_asked(
   spec written = compose(masks, patch, believed)
   spec after = after_write(masks, held, written)
 
+  // A plan composes the word without its neighbors, and the driver adds them as it runs.
+  claim written == (compose(masks, patch, 0) | (believed & neighbors(masks, patch)))
+
   // No other bit is cleared or altered.
   claim ((after ^ held) & ~(patch.set | patch.pulses)) == 0
 

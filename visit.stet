@@ -35,6 +35,13 @@ pub fn Visit.can_add(self, place: Place, action: Action) -> Bool {
 }
 
 pub fn Visit.add(edit self, place: Place, action: Action) {
+  claim @word == old @word
+  claim every masks: Masks {
+    if (old @patch).suits(masks) and action.suits(place) and masks.covers(place.kind, place.mask) {
+      @patch.suits(masks)
+    }
+  }
+
   match action {
     :write(patch) => @patch = Patch {
       set: @patch.set | patch.set,

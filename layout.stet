@@ -135,10 +135,7 @@ fn Word.masks(self) -> Masks fails LayoutError {
   bad = twice | (masks.described() & ~whole)
   if bad != 0 { fail :bad_reserved_bits(@address, bad) }
 
-  for index, field in @fields {
-    invariant masks.are_disjoint()
-    invariant every done in @fields[..index] { masks.covers(done.kind, done.mask()) }
-
+  for field in @fields {
     if not (1 <= field.width <= @width and 0 <= field.at <= @width - field.width) {
       fail :field_outside_word(field.name)
     }

@@ -9,5 +9,12 @@
 1. Changing one field never clears, triggers or alters another.
 2. Reserved bits are always written as my layout demands.
 3. If a plan needs a neighbor's value that is neither remembered nor safely readable, it's refused before anything is written.
-4. A request that can be carried out safely isn't refused, and does just what I asked.
+4. A request that can be carried out safely, in the order I gave, isn't refused, and does just what I asked.
 5. What the package remembers is what the block holds, even after the bus has failed.
+
+## Other rules
+- A `:set` is always written, even if the field is remembered to hold that value.
+- Naming a field twice in a row makes two accesses, so a setting can be pulsed. A `:get` that follows a write to its word reads after it.
+- Clearing no bits makes no access. A value that's too large, or a trigger's code of zero, is refused.
+- After a failed write, the fields that it was setting are forgotten, and their neighbors aren't. Nothing is retried or undone.
+- Addresses have no unit, so two words only clash if their addresses are equal.

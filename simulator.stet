@@ -5,6 +5,7 @@
 
 pub module
 
+import ./change { Refusal }
 import ./fieldplan { Bus }
 import ./layout { Field, Layout, Word, hex }
 
@@ -66,11 +67,10 @@ pub fn Block.new(layout: Layout) -> Block {
 // Returns what a field holds, with no side effects, or none if there's no such field.
 pub fn Block.peek(self, field: Str) -> u64? { @values.get(field)?.value }
 
-// Changes a field from the hardware's side, as when a fault is raised. The field has to exist, and
-// the value has to fit it.
-pub fn Block.poke(edit self, field: Str, value: u64) {
-  edit held = @values.get(field) else panic("the block has no such field")
-  if value > held.largest { panic("the value doesn't fit the field") }
+// Changes a field from the hardware's side, as when a fault is raised.
+pub fn Block.poke(edit self, field: Str, value: u64) fails Refusal {
+  edit held = @values.get(field) else fail :unknown_field(field)
+  if value > held.largest { fail :too_large(field, value) }
   held.value = value
 }
 

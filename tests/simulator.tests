@@ -65,3 +65,10 @@ test "a write whose reply is lost still takes effect" {
   expect block.peek("speed") == if fault is :reply_lost { 2 } else { 1 }
   expect write_word(edit block, motion, 3) == :done
 }
+
+test "only a value that fits a real field can be poked" {
+  var block = Block(drive_layout())
+  expect block.poke("", 1) fails :unknown_field("")
+  expect block.poke("mode", 4) fails :too_large("mode", 4)
+  expect block.peek("mode") == 0
+}

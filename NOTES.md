@@ -17,4 +17,5 @@
 - Naming a field twice in a row makes two accesses, so a setting can be pulsed. A `:get` that follows a write to its word reads after it.
 - Clearing no bits makes no access. A value that's too large, or a trigger's code of zero, is refused.
 - After a failed write, the fields that it was setting are forgotten, and their neighbors aren't. Nothing is retried or undone.
+- A saved plan's steps never change. If it lacks a neighbor, it's refused even where a new plan for the same request could read it.
 - Addresses have no unit, so two words only clash if their addresses are equal.

@@ -58,7 +58,7 @@ A word has 1 to 64 bits. Each is in exactly one field, or in one of the reserved
 | Call | What it does |
 |-|-|
 | `plan(changes)` | Returns a plan, whose `steps()` you can print, or fails with a `Refusal` that names the field in the way. |
-| `run(plan)` | Runs it, and returns a value for each `:get`. You can keep a plan and run it again. It uses the neighbors' latest values, and is refused if they've been forgotten. |
+| `run(plan)` | Runs it, and returns a value for each `:get`. You can keep a plan and run it again. It uses the neighbors' latest values, and is refused if it needs one that's been forgotten, and that it doesn't read or set first. |
 | `apply(changes)` | Does both. |
 | `group_by_word(changes)` | Reorders changes for a shorter plan, if their order doesn't matter. |
 | `assume_reset()`, `assume(name, value)` | Tell it what the block holds. It starts out knowing nothing. |

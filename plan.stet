@@ -3,6 +3,7 @@
 import ./change { Change, Refusal, action_for, locate }
 import ./compose { compose, neighbors }
 import ./layout { Layout, Place, hex }
+import ./masks { Masks }
 import ./memory { Memory, learnable_bits, steady_bits }
 import ./visit { Hazard, Visit }
 
@@ -25,8 +26,6 @@ pub data Stop {
   // The word to write is `bits`, with the present values of the neighbors in `kept`.
   bits: u64 = 0,
   kept: u64 = 0,
-  // The kept bits that have to be remembered before the plan starts.
-  assumed: u64 = 0,
 }
 
 // One access of a plan. A write sends `bits`, and in `kept` whatever the word holds by then.
@@ -58,28 +57,21 @@ pub fn make_plan(layout: Layout, memories: [Memory], changes: [Change]) -> Plan 
     every stop in result.stops { stop.is_sound(layout) }
   }
 
-  var plan = gather(layout, changes)
-
-  // What the plan's earlier stops add to the memories. Once a block has been set up there's nothing
-  // left to learn, and this stays empty.
-  var learned = Map<Size, u64>()
+  var plan = gather(layout, changes), outlook = Outlook {}
   for edit stop in plan.stops {
     word = stop.visit.word
     masks = layout.masks[word]
-    known = memories[word].known | (learned.get(word) else 0)
+    known = outlook.known(memories, word)
     stop.reads = stop.visit.needs_read(masks, known) catch hazard {
       fail explain(layout, word, hazard)
     }
 
-    revealed: u64 = if stop.reads { learnable_bits(masks) } else { 0 }
     if stop.visit.writes() {
       stop.bits = compose(masks, stop.visit.patch, present: 0)
       stop.kept = neighbors(masks, stop.visit.patch)
-      stop.assumed = stop.kept & memories[word].known & ~revealed
     }
 
-    known_after = known | revealed | (stop.visit.patch.set & steady_bits(masks))
-    if known_after != known { learned[word] = known_after }
+    outlook.pass(stop, masks, known)
   }
 
   plan
@@ -88,10 +80,37 @@ pub fn make_plan(layout: Layout, memories: [Memory], changes: [Change]) -> Plan 
 // Refuses a plan that was made earlier, unless it's still safe.
 internal fn Plan.check(self, layout: Layout, memories: [Memory]) fails Refusal {
   if @layout_digest != layout.digest { fail :wrong_layout }
+
+  // Usually nothing has been forgotten, and it's quicker not to follow what each stop reveals.
+  if @stops.all(stop => (stop.kept & ~memories[stop.visit.word].known) == 0) { return }
+
+  var outlook = Outlook {}
   for stop in @stops {
-    forgotten = stop.assumed & ~memories[stop.visit.word].known
-    if forgotten != 0 { fail :forgotten(layout.name_at(stop.visit.word, forgotten)) }
+    word = stop.visit.word
+    masks = layout.masks[word]
+    known = outlook.known(memories, word)
+    forgotten = stop.kept & ~(known | stop.revealed(masks))
+    if forgotten != 0 { fail :forgotten(layout.name_at(word, forgotten)) }
+    outlook.pass(stop, masks, known)
   }
+}
+
+// What a plan's earlier stops will have added to the memories. Once a block has been set up there's
+// nothing left to learn, and this stays empty.
+data Outlook { learned: Map<Size, u64> = Map() }
+
+fn Outlook.known(self, memories: [Memory], word: Size) -> u64 {
+  @learned.get(word) else memories[word].known
+}
+
+// Moves past a stop. `known` is what's known of its word before it.
+fn Outlook.pass(edit self, stop: Stop, masks: Masks, known: u64) {
+  known_after = known | stop.revealed(masks) | (stop.visit.patch.set & steady_bits(masks))
+  if known_after != known { @learned[stop.visit.word] = known_after }
+}
+
+fn Stop.revealed(self, masks: Masks) -> u64 {
+  if @reads { learnable_bits(masks) } else { 0 }
 }
 
 // Gathers each word's changes where its last one stood, and keeps their order.

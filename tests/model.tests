@@ -49,25 +49,32 @@ fn groups_of(words: [Word], changes: [Change]) -> List<Group> {
   groups
 }
 
+fn readable_names(word: Word) -> List<Text> {
+  var names = word.fields.filter(field => field.kind is :setting).map(field => field.name)
+  if word.must_keep != 0 { names.push(reserved_name(word)) }
+  names
+}
+
+// The neighbors that the group's write has to carry, and that aren't known.
+fn Group.missing(self, known: Set<Text>) -> List<Text> {
+  if @written.is_empty() { return [] }
+  unreadable = @word.fields.filter(field => field.kind is :write_only | :live)
+  needed = readable_names(@word) + unreadable.map(field => field.name)
+  needed.filter(name => not @written.has(name) and not known.has(name))
+}
+
+fn Group.note_written(self, edit known: Set<Text>) {
+  for field in @word.fields {
+    if field.kind is :setting | :write_only and @written.has(field.name) { known.add(field.name) }
+  }
+}
+
 // Returns the accesses that the changes need, or none if they have to be refused.
 pub fn accesses_for(words: [Word], take known: Set<Text>, changes: [Change]) -> List<Access>? {
   var accesses = List<Access>()
   for group in groups_of(words, changes) {
     word = group.word
-    var readable = word.fields.filter(field => field.kind is :setting).map(field => field.name)
-    if word.must_keep != 0 { readable.push(reserved_name(word)) }
-    unreadable = word.fields.filter(field => field.kind is :write_only | :live)
-
-    needed: List<Text> = if group.written.is_empty() {
-      []
-    } else {
-      readable + unreadable.map(field => field.name)
-    }
-
-    missing = needed.filter(name => not group.written.has(name) and not known.has(name))
-    if not missing.all(name => readable.has(name)) { return none }
-
-    if not (missing.is_empty() and group.fetched.is_empty()) {
+    if not (group.missing(known).is_empty() and group.fetched.is_empty()) {
       if word.fields.any(
         field => field.kind is :clear_on_read and not group.fetched.has(field.name)
       ) {
@@ -75,16 +82,35 @@ pub fn accesses_for(words: [Word], take known: Set<Text>, changes: [Change]) -> 
       }
 
       accesses.push(:read(word.address))
-      known.extend(readable)
+      known.extend(readable_names(word))
     }
 
+    if not group.missing(known).is_empty() { return none }
     if not group.written.is_empty() { accesses.push(:write(word.address)) }
-    for field in word.fields {
-      if field.kind is :setting | :write_only and group.written.has(field.name) {
-        known.add(field.name)
-      }
-    }
+    group.note_written(edit known)
   }
 
   accesses
+}
+
+// Whether the accesses that were once planned for these changes would have every neighbor now.
+pub fn can_repeat(
+  words: [Word],
+  take known: Set<Text>,
+  changes: [Change],
+  accesses: [Access],
+) -> Bool {
+  var next = 0
+  for group in groups_of(words, changes) {
+    if accesses[next] is :read(_) {
+      known.extend(readable_names(group.word))
+      next += 1
+    }
+
+    if not group.missing(known).is_empty() { return false }
+    if not group.written.is_empty() { next += 1 }
+    group.note_written(edit known)
+  }
+
+  true
 }

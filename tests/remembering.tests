@@ -1,3 +1,5 @@
+import fieldplan { Field, Interrupted, Layout, Word }
+import fieldplan/simulator { BusFault }
 import ./drive { control, tuning }
 import ./rig { Rig }
 
@@ -46,4 +48,37 @@ test "after forgetting, an old plan is refused and a new one reads again" {
   rig.driver.forget()
   expect rig.run(plan) fails :forgotten("mode")
   expect rig.driver.plan([:fire("start")]).steps().first() == :read(control)
+}
+
+test "an old plan doesn't rely on memory for a neighbor that it sets first" {
+  profile: List<Field> = [
+    Field { name: "speed", kind: :write_only, at: 0, width: 4 },
+    Field { name: "ramp", kind: :write_only, at: 4, width: 3 },
+    Field { name: "load", kind: :trigger, at: 7 },
+  ]
+
+  target = Field { name: "target", kind: :setting, at: 0, width: 8 }
+  var rig = Rig(Layout([
+    Word { address: 0, width: 8, fields: profile, reset: 0x11 },
+    Word { address: 1, width: 8, fields: [target] },
+  ]))
+
+  rig.driver.assume_reset()
+  plan = rig.driver.plan([:set("speed", 5), :set("ramp", 2), :set("target", 9), :fire("load")])
+  rig.block.fail_after(0, each(BusFault.all))
+  expect rig.run(plan) fails Interrupted { steps_done: 0, .. }
+
+  _ = rig.run(plan)
+  expect rig.block.take_events().last_items(2) == [:wrote(0, 0xa5), :fired("load", 1)]
+}
+
+test "an old plan doesn't rely on memory for a neighbor that it reads first" {
+  var rig = Rig()
+  _ = rig.apply([:set("mode", 1)])
+  plan = rig.driver.plan([:get("faults"), :set("speed", 9), :fire("start")])
+  rig.driver.forget()
+  rig.block.poke("mode", 3)
+
+  _ = rig.run(plan)
+  expect rig.block.take_events().last_items(2) == [:wrote(control, 0x858b), :fired("start", 1)]
 }

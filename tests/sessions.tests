@@ -3,7 +3,7 @@
 import fieldplan { Change, Field, Interrupted, Layout, Plan, Word }
 import random
 import fieldplan/simulator { Block, BusFault, Event }
-import ./model { Access, accesses_for, look_up, name_of, reserved_name }
+import ./model { Access, accesses_for, can_repeat, look_up, name_of, reserved_name }
 import ./random_blocks { random_bits, random_change, random_words }
 import ./rig { Rig }
 
@@ -99,7 +99,7 @@ fn Session.run(edit self, plan: Plan, changes: [Change]) -> List<Access>? {
   accesses
 }
 
-type Ending = done | refused | interrupted
+type Ending = done | refused | interrupted | repeated | forgotten
 
 // Checks a request against the plain planner, and runs it if it's accepted.
 fn Session.request(edit self, changes: [Change]) -> Ending {
@@ -113,6 +113,28 @@ fn Session.request(edit self, changes: [Change]) -> Ending {
   accesses = @run(plan, changes) else return :interrupted
   expect expected == accesses
   :done
+}
+
+data Saved { plan: Plan, changes: List<Change>, accesses: List<Access> }
+
+fn Session.save(self, changes: [Change]) -> Saved {
+  from changes
+
+  accesses = accesses_for(@words, @known(), changes) else panic("the request was just carried out")
+  Saved { plan: @rig.driver.plan(changes), changes, accesses }
+}
+
+// An old plan has to be as harmless as a new one. It's refused just when it lacks a neighbor.
+fn Session.repeat(edit self, saved: Saved) -> Ending {
+  if not can_repeat(@words, @known(), saved.changes, saved.accesses) {
+    expect @rig.run(saved.plan) fails :forgotten(_)
+    expect @rig.block.take_events() == []
+    return :forgotten
+  }
+
+  accesses = @run(saved.plan, saved.changes) else return :interrupted
+  expect accesses == saved.accesses
+  :repeated
 }
 
 fn random_request(edit rng: random.Rng, fields: [Field]) -> List<Change> {
@@ -140,7 +162,7 @@ fn play(seed: Int) -> List<Ending> {
     }
   }
 
-  var saved = List<(Plan, List<Change>)>()
+  var saved = List<Saved>()
   for _ in 0..30 {
     for field in fields {
       if field.kind is not :setting | :write_only | :trigger {
@@ -160,14 +182,8 @@ fn play(seed: Int) -> List<Ending> {
     changes = random_request(edit rng, fields)
     ending = session.request(changes)
     endings.push(ending)
-    if ending is :done { saved.push((session.rig.driver.plan(changes), changes)) }
-
-    // An old plan has to be as harmless as a new one, or else be refused.
-    if rng.choice(saved) is some((plan, old_changes)) {
-      _ = session.run(plan, old_changes) catch :forgotten(_) {
-        expect session.rig.block.take_events() == []
-      }
-    }
+    if ending is :done { saved.push(session.save(changes)) }
+    if rng.choice(saved) is some(earlier) { endings.push(session.repeat(earlier)) }
   }
 
   endings

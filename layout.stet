@@ -1,5 +1,7 @@
 // A control block's layout, as its data sheet gives it, checked once and indexed for planning.
 
+part proofs/layout
+
 import json { Json }
 import sha256
 import ./masks { Kind, Masks }
@@ -68,29 +70,38 @@ pub type Layout {
   // Ties a plan to its layout, without comparing every word on each run.
   internal readonly digest: [u8; 32],
 }
-  claim every masks in @masks { masks.are_disjoint() }
+  // The masks and places say just what the words declare.
+  claim masks_match(@masks, @words)
+  claim has_every_field(@places, @words)
+  claim has_only_fields(@places, @words)
   claim all_match(@places, @masks)
+  // Nothing can be reached by way of something else.
+  claim are_apart(@places)
+  claim have_own_addresses(@words)
 
-// Whether a field's bits are in its word's mask for its kind.
+// Whether a field has bits, and they're in its word's mask for its kind.
 pub spec fn Place.matches(self, masks: [Masks]) -> Bool {
-  @word < masks.size and masks[@word].covers(@kind, @mask)
-}
-
-spec fn all_match(places: Map<Text, Place>, masks: [Masks]) -> Bool {
-  every _, place in places { place.matches(masks) }
+  @mask != 0 and @word < masks.size and masks[@word].covers(@kind, @mask)
 }
 
 pub fn Layout.new(words: [Word]) -> Layout fails LayoutError {
+  claim if succeeds { result.words == words }
+
   var masks = List<Masks>(), places = Map<Text, Place>(), addresses = Set<u64>()
   for index, word in words {
-    invariant masks.size == index and all_match(places, masks)
+    invariant masks_match(masks, words[..index]), all_match(places, masks), are_apart(places)
+    invariant has_every_field(places, words[..index]), has_only_fields(places, words)
+    invariant have_own_addresses(words[..index])
+    invariant every earlier in words[..index] { addresses.has(earlier.address) }
 
     if addresses.has(word.address) { fail :duplicate_address(word.address) }
     addresses.add(word.address)
     masks.push(word.masks())
 
-    for field in word.fields {
-      invariant all_match(places, masks)
+    for at, field in word.fields {
+      invariant all_match(places, masks), are_apart(places)
+      invariant has_every_field(places, words[..index]), has_only_fields(places, words)
+      invariant every earlier in word.fields[..at] { has_field(places, index, earlier) }
 
       if places.has(field.name) { fail :duplicate_field(field.name) }
       places[field.name] = Place {
@@ -116,9 +127,11 @@ internal fn Layout.name_at(self, word: Size, bits: u64) -> Text {
 }
 
 fn Word.masks(self) -> Masks fails LayoutError {
-  claim if succeeds { result.are_disjoint() }
+  claim if succeeds { @is_described_by(result) and have_own_bits(@fields) }
   claim if succeeds {
-    every field in @fields { result.covers(field.kind, field.mask()) }
+    every field in @fields {
+      field.bits() != 0 and result.covers(field.kind, field.bits())
+    }
   }
 
   if not 1 <= @width <= 64 { fail :bad_word_width(@address) }
@@ -135,13 +148,23 @@ fn Word.masks(self) -> Masks fails LayoutError {
   bad = twice | (masks.described() & ~whole)
   if bad != 0 { fail :bad_reserved_bits(@address, bad) }
 
-  for field in @fields {
+  for at, field in @fields {
+    invariant masks == @masks_with(@fields[..at]), masks.are_disjoint()
+    invariant have_own_bits(@fields[..at])
+    invariant every earlier in @fields[..at] {
+      earlier.bits() != 0 and masks.covers(earlier.kind, earlier.bits())
+    }
+
     if not (1 <= field.width <= @width and 0 <= field.at <= @width - field.width) {
       fail :field_outside_word(field.name)
     }
 
     mask = field.mask()
     if (mask & masks.described()) != 0 { fail :field_overlaps(field.name) }
+    prove every earlier in @fields[..at] { (earlier.bits() & mask) == 0 } by {
+      free_bits_are_in_no_field(masks, earlier.kind, earlier.bits(), mask)
+    }
+
     masks.add(field.kind, mask)
   }
 
@@ -149,10 +172,16 @@ fn Word.masks(self) -> Masks fails LayoutError {
   masks
 }
 
-fn Field.mask(self) -> u64 { low_bits(@width) << @at }
+fn Field.mask(self) -> u64 {
+  require 1 <= @width <= 64, 0 <= @at <= 64 - @width
+  claim result == @bits(), result != 0
+
+  low_bits(@width) << @at
+}
 
 fn low_bits(count: Int) -> u64 {
   require 1 <= count <= 64
+  claim result == bits_below(count)
 
   u64.max_value() >> (64 - count)
 }

@@ -1,6 +1,7 @@
 // What a caller can ask for, and what each request means in bits.
 
 import ./compose { Patch }
+import ./effects { asked_by, done_by_action, is_valid }
 import ./layout { Layout, Place }
 import ./masks { Kind }
 
@@ -67,13 +68,23 @@ pub Refusal is Shown {
 pub type Action = write(Patch) | report | clear_by_reading
 
 pub fn locate(layout: Layout, field: Str) -> Place fails Refusal {
-  claim if succeeds { result.matches(layout.masks) }
+  claim succeeds == layout.places.has(field)
+  claim if succeeds {
+    layout.places.get(field) == result and result.matches(layout.masks)
+  }
 
   layout.places.get(field) else fail :unknown_field(field)
 }
 
 pub fn action_for(change: Change, place: Place) -> Action fails Refusal {
-  claim if succeeds { result.suits(place) }
+  claim succeeds == is_valid(change, place)
+  claim if succeeds {
+    result.suits(place) and (result is :report) == (change is :get(_))
+  }
+
+  claim if succeeds and has_bit(place.mask, place.shift) {
+    done_by_action(result, place) == asked_by(change, place)
+  }
 
   match (change, place.kind) {
     (:set(field, value), :setting | :write_only | :live) =>

@@ -79,9 +79,9 @@ pub type Layout {
   claim are_apart(@places)
   claim have_own_addresses(@words)
 
-// Whether a field has bits, and they're in its word's mask for its kind.
+// Whether a field has a bit where it starts, and all its bits are in its word's mask for its kind.
 pub spec fn Place.matches(self, masks: [Masks]) -> Bool {
-  @mask != 0 and @word < masks.size and masks[@word].covers(@kind, @mask)
+  has_bit(@mask, @shift) and @word < masks.size and masks[@word].covers(@kind, @mask)
 }
 
 pub fn Layout.new(words: [Word]) -> Layout fails LayoutError {
@@ -130,7 +130,7 @@ fn Word.masks(self) -> Masks fails LayoutError {
   claim if succeeds { @is_described_by(result) and have_own_bits(@fields) }
   claim if succeeds {
     every field in @fields {
-      field.bits() != 0 and result.covers(field.kind, field.bits())
+      has_bit(field.bits(), field.at) and result.covers(field.kind, field.bits())
     }
   }
 
@@ -152,7 +152,7 @@ fn Word.masks(self) -> Masks fails LayoutError {
     invariant masks == @masks_with(@fields[..at]), masks.are_disjoint()
     invariant have_own_bits(@fields[..at])
     invariant every earlier in @fields[..at] {
-      earlier.bits() != 0 and masks.covers(earlier.kind, earlier.bits())
+      has_bit(earlier.bits(), earlier.at) and masks.covers(earlier.kind, earlier.bits())
     }
 
     if not (1 <= field.width <= @width and 0 <= field.at <= @width - field.width) {
@@ -174,7 +174,7 @@ fn Word.masks(self) -> Masks fails LayoutError {
 
 fn Field.mask(self) -> u64 {
   require 1 <= @width <= 64, 0 <= @at <= 64 - @width
-  claim result == @bits(), result != 0
+  claim result == @bits(), has_bit(result, @at)
 
   low_bits(@width) << @at
 }

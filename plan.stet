@@ -1,7 +1,10 @@
 // Turns a list of changes into reads and writes, or refuses it. Nothing here touches the bus.
 
+part proofs/plan
+
 import ./change { Change, Refusal, action_for, locate }
 import ./compose { compose, neighbors }
+import ./effects { asked_by, asked_of, done_by_action, done_by_visit, is_valid, merged }
 import ./layout { Layout, Place, hex }
 import ./masks { Masks }
 import ./memory { Memory, learnable_bits, steady_bits }
@@ -26,6 +29,8 @@ pub data Stop {
   // The word to write is `bits`, with the present values of the neighbors in `kept`.
   bits: u64 = 0,
   kept: u64 = 0,
+  // The part of the request that it carries out.
+  changes: ProofOnly<List<Change>> = proof_only([]),
 }
 
 // One access of a plan. A write sends `bits`, and in `kept` whatever the word holds by then.
@@ -53,6 +58,7 @@ pub fn Plan.steps(self) -> List<Step> {
 
 // `memories` has what's remembered of each of the layout's words.
 pub fn make_plan(layout: Layout, memories: [Memory], changes: [Change]) -> Plan fails Refusal {
+  claim if succeeds { result.fulfills(layout, changes) }
   claim if succeeds {
     every stop in result.stops { stop.is_sound(layout) }
   }
@@ -131,18 +137,23 @@ pub fn group_by_word(layout: Layout, changes: [Change]) -> List<Change> fails Re
 
 // Groups each run of changes that can share their accesses into one stop.
 fn gather(layout: Layout, changes: [Change]) -> Plan fails Refusal {
+  claim succeeds == are_valid(changes, layout)
+  claim if succeeds { result.fulfills(layout, changes) }
   claim if succeeds {
     every stop in result.stops { stop.suits(layout) }
   }
 
   var stops = List<Stop>(), reports = List<Place>()
-  for change in changes {
-    invariant every stop in stops { stop.suits(layout) }
+  for at, change in changes {
+    invariant are_valid(changes[..at], layout)
+    invariant every stop in stops { stop.suits(layout) and stop.does_its_changes(layout) }
+    invariant divide(stops, changes[..at]), reports == places_to_report(layout, changes[..at])
 
     place = locate(layout, change.field())
     action = action_for(change, place)
 
     // Clearing no flags does nothing, so it mustn't come between the changes around it.
+    proof only_clearing_no_bits_is_idle(change, place, action)
     if action is :write(patch) and patch.touched() == 0 { continue }
 
     if not (stops.last() is some(last) and last.visit.can_add(place, action)) {
@@ -152,12 +163,17 @@ fn gather(layout: Layout, changes: [Change]) -> Plan fails Refusal {
       })
     }
 
+    spec before = stops
     edit stop = stops[stops.size - 1]
+    proof one_more_change(layout, stop.visit, stop.changes, change, place, action)
     stop.visit.add(place, action)
+    stop.changes = proof_only(stop.changes + [change])
     if action is :report {
       reports.push(place)
       stop.report_count += 1
     }
+
+    proof last_stop_grows(before, stops, changes[..at], change)
   }
 
   Plan { layout_digest: layout.digest, stops, reports }
@@ -173,19 +189,4 @@ fn explain(layout: Layout, word: Size, hazard: Hazard) -> Refusal {
     :shielded(bits, flags) =>
       :unsafe_to_read(layout.name_at(word, bits), layout.name_at(word, flags))
   }
-}
-
-spec fn Stop.suits(self, layout: Layout) -> Bool {
-  @visit.word < layout.masks.size and @visit.patch.suits(layout.masks[@visit.word])
-}
-
-// Whether the stop's read clears only flags that it fetches, and its write is one that the law in
-// proved.stet covers.
-spec fn Stop.is_sound(self, layout: Layout) -> Bool {
-  if not @suits(layout) { return false }
-  masks = layout.masks[@visit.word]
-
-  (not @reads or (masks.clear_on_read & ~@visit.fetched) == 0)
-    and (not @visit.writes()
-      or @bits == compose(masks, @visit.patch, 0) and @kept == neighbors(masks, @visit.patch))
 }

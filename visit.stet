@@ -2,6 +2,7 @@
 
 import ./change { Action }
 import ./compose { Patch, neighbors }
+import ./effects { merged }
 import ./layout { Place }
 import ./masks { Masks }
 import ./memory { learnable_bits }
@@ -35,7 +36,7 @@ pub fn Visit.can_add(self, place: Place, action: Action) -> Bool {
 }
 
 pub fn Visit.add(edit self, place: Place, action: Action) {
-  claim @word == old @word
+  claim self == merged(old self, place, action)
   claim every masks: Masks {
     if (old @patch).suits(masks) and action.suits(place) and masks.covers(place.kind, place.mask) {
       @patch.suits(masks)

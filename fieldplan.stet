@@ -32,6 +32,7 @@ pub port Bus {
 // One control block's layout, and what's remembered of its words. It has to be the block's only
 // writer. It can't be copied, since a copy's memory would go stale.
 pub unique type Driver { layout: Layout, memories: List<Memory> }
+  claim @memories.size == @layout.words.size
 
 // Makes a driver that remembers nothing yet.
 pub fn Driver.new(take layout: Layout) -> Driver {

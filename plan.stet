@@ -58,13 +58,32 @@ pub fn Plan.steps(self) -> List<Step> {
 
 // `memories` has what's remembered of each of the layout's words.
 pub fn make_plan(layout: Layout, memories: [Memory], changes: [Change]) -> Plan fails Refusal {
-  claim if succeeds { result.fulfills(layout, changes) }
+  proved require memories.size == layout.words.size
   claim if succeeds {
-    every stop in result.stops { stop.is_sound(layout) }
+    are_valid(changes, layout) and result.fulfills(layout, changes)
+  }
+
+  claim if succeeds { result.is_for(layout) and result.is_safe(layout, memories) }
+
+  // Valid changes are only refused if a visit would do harm, whether or not its word was read.
+  claim if fails and gather(layout, changes) returns draft {
+    any at, visit in draft.visits() {
+      not is_safe_after(draft.visits()[..at], visit, false, layout, memories)
+        and not is_safe_after(draft.visits()[..at], visit, true, layout, memories)
+    }
   }
 
   var plan = gather(layout, changes), outlook = Outlook {}
-  for edit stop in plan.stops {
+  spec draft = plan
+  spec visits = draft.visits()
+  for at, edit stop in plan.stops {
+    invariant plan.fills_in(draft), outlook.follows(visits[..at], layout, memories)
+    invariant every i in at..plan.stops.size { plan.stops[i].kept == 0 }
+    invariant every i in 0..at {
+      plan.stops[i].is_sound(layout)
+        and is_safe_after(visits[..i], visits[i], plan.stops[i].reads, layout, memories)
+    }
+
     word = stop.visit.word
     masks = layout.masks[word]
     known = outlook.known(memories, word)
@@ -77,7 +96,9 @@ pub fn make_plan(layout: Layout, memories: [Memory], changes: [Change]) -> Plan 
       stop.kept = neighbors(masks, stop.visit.patch)
     }
 
+    spec before = outlook
     outlook.pass(stop, masks, known)
+    proof one_more_visit(before, outlook, visits, at, layout, memories)
   }
 
   plan
@@ -85,19 +106,38 @@ pub fn make_plan(layout: Layout, memories: [Memory], changes: [Change]) -> Plan 
 
 // Refuses a plan that was made earlier, unless it's still safe.
 internal fn Plan.check(self, layout: Layout, memories: [Memory]) fails Refusal {
+  proved require memories.size == layout.words.size
+  claim if @is_for(layout) { succeeds == @is_safe(layout, memories) }
+
   if @layout_digest != layout.digest { fail :wrong_layout }
 
   // Usually nothing has been forgotten, and it's quicker not to follow what each stop reveals.
-  if @stops.all(stop => (stop.kept & ~memories[stop.visit.word].known) == 0) { return }
+  if @stops.all(stop => (stop.kept & ~memories[stop.visit.word].known) == 0) {
+    proof safe_if_all_is_remembered(self, layout, memories)
+    return
+  }
 
   var outlook = Outlook {}
-  for stop in @stops {
+  spec visits = @visits()
+  for at, stop in @stops {
+    invariant if @is_for(layout) {
+      outlook.follows(visits[..at], layout, memories) and every i in 0..at {
+        is_safe_after(visits[..i], visits[i], @stops[i].reads, layout, memories)
+      }
+    }
+
     word = stop.visit.word
     masks = layout.masks[word]
     known = outlook.known(memories, word)
     forgotten = stop.kept & ~(known | stop.revealed(masks))
+    proof safe_unless_forgotten(stop, visits[..at], layout, memories)
     if forgotten != 0 { fail :forgotten(layout.name_at(word, forgotten)) }
+
+    spec before = outlook
     outlook.pass(stop, masks, known)
+    proof if @is_for(layout) {
+      one_more_visit(before, outlook, visits, at, layout, memories)
+    }
   }
 }
 
@@ -111,7 +151,12 @@ fn Outlook.known(self, memories: [Memory], word: Size) -> u64 {
 
 // Moves past a stop. `known` is what's known of its word before it.
 fn Outlook.pass(edit self, stop: Stop, masks: Masks, known: u64) {
+  claim if stop.visit.is_safe(masks, known, stop.reads) and not is_idle(stop.visit) {
+    @extends(old self, stop.visit.word, known, known | settles(stop.visit, masks))
+  }
+
   known_after = known | stop.revealed(masks) | (stop.visit.patch.set & steady_bits(masks))
+  proof a_safe_stop_settles(stop, masks, known)
   if known_after != known { @learned[stop.visit.word] = known_after }
 }
 
@@ -138,15 +183,21 @@ pub fn group_by_word(layout: Layout, changes: [Change]) -> List<Change> fails Re
 // Groups each run of changes that can share their accesses into one stop.
 fn gather(layout: Layout, changes: [Change]) -> Plan fails Refusal {
   claim succeeds == are_valid(changes, layout)
-  claim if succeeds { result.fulfills(layout, changes) }
   claim if succeeds {
-    every stop in result.stops { stop.suits(layout) }
+    result.fulfills(layout, changes) and result.layout_digest == layout.digest
+  }
+
+  claim if succeeds {
+    every stop in result.stops { stop.suits(layout) and stop.kept == 0 }
   }
 
   var stops = List<Stop>(), reports = List<Place>()
   for at, change in changes {
     invariant are_valid(changes[..at], layout)
-    invariant every stop in stops { stop.suits(layout) and stop.does_its_changes(layout) }
+    invariant every stop in stops {
+      stop.suits(layout) and stop.kept == 0 and stop.does_its_changes(layout)
+    }
+
     invariant divide(stops, changes[..at]), reports == places_to_report(layout, changes[..at])
 
     place = locate(layout, change.field())

@@ -54,17 +54,96 @@ spec fn Stop.suits(self, layout: Layout) -> Bool {
   @visit.word < layout.masks.size
     and @address == layout.words[@visit.word].address
     and @visit.patch.suits(layout.masks[@visit.word])
+    and not is_idle(@visit)
 }
 
-// Whether the stop's read clears only flags that it fetches, and its write is one that the law in
-// proved.stet covers.
-spec fn Stop.is_sound(self, layout: Layout) -> Bool {
+spec fn is_idle(visit: Visit) -> Bool { visit.fetched == 0 and not visit.writes() }
+
+// Whether the stop reads what it fetches and clears no other flag, and its write is one that the
+// law in proved.stet covers.
+pub spec fn Stop.is_sound(self, layout: Layout) -> Bool {
   if not @suits(layout) { return false }
   masks = layout.masks[@visit.word]
 
-  (not @reads or (masks.clear_on_read & ~@visit.fetched) == 0)
-    and (not @visit.writes()
-      or @bits == compose(masks, @visit.patch, 0) and @kept == neighbors(masks, @visit.patch))
+  (if @reads { (masks.clear_on_read & ~@visit.fetched) == 0 } else { @visit.fetched == 0 })
+    and if @visit.writes() {
+      @bits == compose(masks, @visit.patch, 0) and @kept == neighbors(masks, @visit.patch)
+    } else {
+      @kept == 0
+    }
+}
+
+// What's true of any plan that was made for this layout, whatever was remembered then.
+internal spec fn Plan.is_for(self, layout: Layout) -> Bool {
+  @layout_digest == layout.digest and every stop in @stops { stop.is_sound(layout) }
+}
+
+// Whether each write will have its neighbors' values by the time that it's made.
+internal spec fn Plan.is_safe(self, layout: Layout, memories: [Memory]) -> Bool {
+  every at, stop in @stops {
+    is_safe_after(@visits()[..at], stop.visit, stop.reads, layout, memories)
+  }
+}
+
+internal spec fn Plan.visits(self) -> [Visit] { @stops.map(stop => stop.visit) }
+
+spec fn is_safe_after(
+  earlier: [Visit],
+  visit: Visit,
+  reads: Bool,
+  layout: Layout,
+  memories: [Memory],
+) -> Bool {
+  masks = layout.masks.get(visit.word) else return false
+  memory = memories.get(visit.word) else return false
+  visit.is_safe(masks, memory.known | settled_by(earlier, visit.word, masks), reads)
+}
+
+// The bits of a word whose values are known after these visits. A write settles all that stay as
+// they're written, since it either sets or carries each of them.
+pub spec fn settled_by(visits: [Visit], word: Int, masks: Masks) -> u64 {
+  last = visits.last() else return 0
+  earlier = settled_by(visits[..visits.size - 1], word, masks)
+  if last.word == word { earlier | settles(last, masks) } else { earlier }
+}
+
+pub spec fn settles(visit: Visit, masks: Masks) -> u64 {
+  if visit.writes() {
+    masks.setting | masks.must_keep | masks.write_only
+  } else if visit.fetched != 0 {
+    masks.setting | masks.must_keep
+  } else {
+    0
+  }
+}
+
+spec fn Outlook.follows(self, visits: [Visit], layout: Layout, memories: [Memory]) -> Bool {
+  memories.size == layout.masks.size and every word, memory in memories {
+    (@learned.get(word) else memory.known)
+      == (memory.known | settled_by(visits, word, layout.masks[word]))
+  }
+}
+
+// Whether just one word's entry has changed, from `known` to `known_after`.
+spec fn Outlook.extends(self, before: Outlook, word: Size, known: u64, known_after: u64) -> Bool {
+  every other: Size {
+    @learned.get(other)
+      == if other == word and known_after != known {
+        some(known_after)
+      } else {
+        before.learned.get(other)
+      }
+  }
+}
+
+// Whether the plan differs from the draft only in how its visits are to be made.
+spec fn Plan.fills_in(self, draft: Plan) -> Bool {
+  @layout_digest == draft.layout_digest
+    and @reports == draft.reports
+    and @stops.size == draft.stops.size
+    and every at, stop in @stops {
+      stop == Stop { ..draft.stops[at], reads: stop.reads, bits: stop.bits, kept: stop.kept }
+    }
 }
 
 proof fn only_clearing_no_bits_is_idle(change: Change, place: Place, action: change.Action) {
@@ -86,6 +165,7 @@ proof fn one_more_change(
   require action.suits(place), done_by_action(action, place) == asked_by(change, place)
   claim does_just(merged(visit, place, action), changes + [change], layout)
   claim reads_come_first(merged(visit, place, action), changes + [change], layout)
+  claim not is_idle(merged(visit, place, action))
 
   prove is_read(change, layout) == (action is not :write(_))
 
@@ -109,4 +189,74 @@ proof fn last_stop_grows(before: [Stop], after: [Stop], changes: [Change], chang
   claim divide(after, changes + [change])
 
   prove before == before[..last] + [before[last]], after == after[..last] + [after[last]]
+}
+
+proof fn one_more_visit(
+  before: Outlook,
+  after: Outlook,
+  visits: [Visit],
+  at: Size,
+  layout: Layout,
+  memories: [Memory],
+) {
+  spec word = visits[at].word
+  spec known = before.learned.get(word) else memories[word].known
+
+  require at < visits.size, word < memories.size, before.follows(visits[..at], layout, memories)
+  require after.extends(before, word, known, known | settles(visits[at], layout.masks[word]))
+
+  claim after.follows(visits[..at + 1], layout, memories)
+
+  prove every other, memory in memories {
+    (after.learned.get(other) else memory.known)
+      == (memory.known | settled_by(visits[..at + 1], other, layout.masks[other]))
+  } by {
+    settling_adds_up(visits, at, other, layout.masks[other], memory.known)
+  }
+}
+
+pub proof fn settling_adds_up(visits: [Visit], at: Size, word: Int, masks: Masks, known: u64) {
+  spec before = known | settled_by(visits[..at], word, masks)
+
+  require at < visits.size
+
+  claim (known | settled_by(visits[..at + 1], word, masks))
+    == if visits[at].word == word { before | settles(visits[at], masks) } else { before }
+
+  prove visits[..at + 1][..at] == visits[..at]
+}
+
+proof fn a_safe_stop_settles(stop: Stop, masks: Masks, known: u64) {
+  claim if stop.visit.is_safe(masks, known, stop.reads) and not is_idle(stop.visit) {
+    (known | stop.revealed(masks) | (stop.visit.patch.set & steady_bits(masks)))
+      == (known | settles(stop.visit, masks))
+  }
+}
+
+proof fn safe_unless_forgotten(stop: Stop, earlier: [Visit], layout: Layout, memories: [Memory]) {
+  spec masks = layout.masks[stop.visit.word]
+  spec known = memories[stop.visit.word].known | settled_by(earlier, stop.visit.word, masks)
+
+  require memories.size == layout.words.size
+
+  claim if stop.is_sound(layout) {
+    is_safe_after(earlier, stop.visit, stop.reads, layout, memories)
+      == ((stop.kept & ~(known | stop.revealed(masks))) == 0)
+  }
+}
+
+proof fn safe_if_all_is_remembered(plan: Plan, layout: Layout, memories: [Memory]) {
+  require memories.size == layout.words.size
+  claim if plan.is_for(layout)
+      and every stop in plan.stops { (stop.kept & ~memories[stop.visit.word].known) == 0 } {
+    plan.is_safe(layout, memories)
+  }
+
+  prove every at, stop in plan.stops {
+    if stop.is_sound(layout) and (stop.kept & ~memories[stop.visit.word].known) == 0 {
+      is_safe_after(plan.visits()[..at], stop.visit, stop.reads, layout, memories)
+    }
+  } by {
+    safe_unless_forgotten(stop, plan.visits()[..at], layout, memories)
+  }
 }

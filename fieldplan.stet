@@ -3,7 +3,10 @@
 
 pub module
 
+part proofs/fieldplan
+
 import ./change { locate, positioned }
+import ./compose { compose, neighbors }
 import ./layout as layouts
 import ./masks as word_masks { Masks }
 import ./memory { Memory, learnable_bits, steady_bits }
@@ -33,6 +36,10 @@ pub port Bus {
 // writer. It can't be copied, since a copy's memory would go stale.
 pub unique type Driver { layout: Layout, memories: List<Memory> }
   claim @memories.size == @layout.words.size
+  // Nothing that the block can change by itself is ever remembered.
+  claim are_steady(@memories, @layout.masks)
+  claim every method { identical(@layout, old @layout) }
+  claim every pub method except [run, apply] { Bus.read never called and Bus.write never called }
 
 // Makes a driver that remembers nothing yet.
 pub fn Driver.new(take layout: Layout) -> Driver {
@@ -55,6 +62,7 @@ pub fn Driver.assume_reset(edit self) {
 pub fn Driver.assume(edit self, field: Str, value: u64) fails Refusal {
   place = locate(@layout, field)
   if place.kind is not :setting | :write_only { fail :wrong_kind(field, place.kind) }
+  prove (place.mask & ~steady_bits(@layout.masks[place.word])) == 0
   @memories[place.word].learn(place.mask, positioned(field, place, value))
 }
 
@@ -71,6 +79,10 @@ pub fn Driver.remembered(self, field: Str) -> u64? fails Refusal {
 // Plans the changes in the order given, without touching the block. Changes to one word that are
 // next to each other share an access.
 pub fn Driver.plan(self, changes: [Change]) -> Plan fails Refusal uses nothing {
+  claim if succeeds { result.is_for(@layout) and result.fulfills(@layout, changes) }
+  claim if succeeds { result.is_safe(@layout, @memories) }
+  claim succeeds == (plans.make_plan(@layout, @memories, changes) succeeds)
+
   plans.make_plan(@layout, @memories, changes)
 }
 
@@ -96,6 +108,19 @@ pub Interrupted is Shown {
 // Runs a plan, and returns a value for each `:get` in it, in order.
 pub fn Driver.run(edit self, plan: Plan) -> List<u64> fails Refusal | Interrupted uses Bus {
   claim if fails Refusal { Bus.read never called and Bus.write never called }
+  claim if plan.is_for(old @layout) {
+    (fails Refusal) == (not plan.is_safe(old @layout, old @memories))
+  }
+
+  // The bus gets the plan's steps, in order, until one fails, and the memory stays true.
+  claim before Bus.read(address, width) { (old self).may_read(plan, address, width) }
+  claim before Bus.write(address, width, value) {
+    (old self).may_write(plan, address, width, value)
+  }
+
+  claim if succeeds { has_made(plan.stops) }
+  claim if fails Interrupted(_) { not none_has_failed() }
+  claim if plan.is_for(old @layout) { (old self).stays_true_as(@memories) }
 
   plan.check(@layout, @memories)
   @carry_out(plan)
@@ -106,12 +131,38 @@ pub fn Driver.apply(edit self, changes: [Change]) -> List<u64> fails Refusal | I
     uses Bus {
   claim if fails Refusal { Bus.read never called and Bus.write never called }
 
+  // It keeps to its plan as `run` does.
+  claim before Bus.read(address, width) {
+    (old self).may_read((old self).plan(changes), address, width)
+  }
+
+  claim before Bus.write(address, width, value) {
+    (old self).may_write((old self).plan(changes), address, width, value)
+  }
+
+  claim (fails Refusal) == (not (old self).plan(changes) succeeds)
+  claim if succeeds { has_made((old self).plan(changes).stops) }
+  claim if fails Interrupted(_) { not none_has_failed() }
+  claim (old self).stays_true_as(@memories)
+
   @carry_out(@plan(changes))
 }
 
 fn Driver.carry_out(edit self, plan: Plan) -> List<u64> fails Interrupted {
+  claim before Bus.read(address, width) { (old self).may_read(plan, address, width) }
+  claim before Bus.write(address, width, value) {
+    (old self).may_write(plan, address, width, value)
+  }
+
+  claim if succeeds { has_made(plan.stops) } else { not none_has_failed() }
+  claim if plan.is_for(old @layout) { (old self).stays_true_as(@memories) }
+
   var values = List<u64>(), steps_done = 0
-  for stop in plan.stops {
+  for at, stop in plan.stops {
+    invariant identical(@layout, old @layout), has_made(plan.stops[..at])
+    invariant are_steady(@memories, @layout.masks)
+    invariant if plan.is_for(old @layout) { (old self).stays_true_as(@memories) }
+
     masks = @layout.masks[stop.visit.word]
     width = @layout.words[stop.visit.word].width
     edit memory = @memories[stop.visit.word]
@@ -137,9 +188,11 @@ fn write_word(stop: Stop, masks: Masks, width: Int, edit memory: Memory) -> Bool
   require (stop.kept & ~memory.known) == 0
 
   word = stop.bits | (memory.bits & stop.kept)
+  proof a_write_carries_what_is_held(stop, masks, memory, word)
+  proof a_write_keeps_memory_true(stop, masks, memory, word)
 
   // Until the bus answers, the fields being set could hold either their old values or their new.
-  memory.known &= ~stop.visit.patch.set
+  memory.forget(stop.visit.patch.set)
   if Bus.write(stop.address, width, word) is not :done { return false }
   memory.learn(stop.visit.patch.set & steady_bits(masks), word)
   true

@@ -12,6 +12,41 @@ pub fn steady_bits(masks: Masks) -> u64 { masks.setting | masks.write_only | mas
 pub fn learnable_bits(masks: Masks) -> u64 { masks.setting | masks.must_keep }
 
 pub fn Memory.learn(edit self, mask: u64, word: u64) {
+  claim @known == (old @known | mask)
+  claim every held: u64 {
+    if (old self).is_true_of(held) and ((word ^ held) & mask) == 0 { @is_true_of(held) }
+  }
+
+  claim every masks: Masks {
+    if (old self).is_steady(masks) and (mask & ~steady_bits(masks)) == 0 { @is_steady(masks) }
+  }
+
   @known |= mask
   @bits = (@bits & ~mask) | (word & mask)
 }
+
+pub fn Memory.forget(edit self, mask: u64) {
+  claim self == (old self).without(mask)
+  claim every held: u64 {
+    if (old self).is_true_of(held) { @is_true_of(held) }
+  }
+
+  claim every masks: Masks {
+    if (old self).is_steady(masks) { @is_steady(masks) }
+  }
+
+  @known &= ~mask
+}
+
+// Whether all that's remembered agrees with what the word holds.
+pub spec fn Memory.is_true_of(self, held: u64) -> Bool {
+  opaque
+  ((@bits ^ held) & @known) == 0
+}
+
+pub spec fn Memory.is_steady(self, masks: Masks) -> Bool {
+  opaque
+  (@known & ~(masks.setting | masks.write_only | masks.must_keep)) == 0
+}
+
+pub spec fn Memory.without(self, mask: u64) -> Memory { Memory { ..self, known: @known & ~mask } }

@@ -1,0 +1,137 @@
+// What the driver's claims mean, in terms of its calls of the bus.
+
+part of fieldplan
+
+spec fn are_steady(memories: [Memory], masks: [Masks]) -> Bool {
+  memories.size == masks.size and every word, memory in memories { memory.is_steady(masks[word]) }
+}
+
+// What the driver can't see of one word: what it held when the run began, and whether a write that
+// failed reached it. The claims hold for every such case.
+spec data Unseen { word: Size, start: u64, failed_write_lands: Bool }
+
+// What the word's settings, write-only fields and kept bits hold after these writes.
+spec fn Unseen.stored(self, address: u64, writes: [CallOf<Bus.write>]) -> u64 {
+  last = writes.last() else return @start
+  if last.args.address == address and (last.result is some(:done) or @failed_write_lands) {
+    last.args.value
+  } else {
+    @stored(address, writes[..writes.size - 1])
+  }
+}
+
+// Whether each read of the word gave what its settings and kept bits held at the time. Inside the
+// `after`, the calls are only those that followed that read.
+spec fn Unseen.reads_back(self, address: u64, masks: Masks, writes: [CallOf<Bus.write>]) -> Bool {
+  after Bus.read(from, _) returned :value(value) {
+    from != address
+      or Bus.write.calls.size <= writes.size
+        and agree_where_readable(
+          masks,
+          value,
+          @stored(address, writes[..writes.size - Bus.write.calls.size]),
+        )
+  }
+}
+
+spec fn agree_where_readable(masks: Masks, a: u64, b: u64) -> Bool {
+  ((a ^ b) & (masks.setting | masks.must_keep)) == 0
+}
+
+// All that's assumed of the block: what the driver remembered at the start was true, and settings
+// read back as they were left.
+spec fn Driver.could_face(self, unseen: Unseen) -> Bool {
+  unseen.word < @memories.size
+    and @memories[unseen.word].is_true_of(unseen.start)
+    and unseen.reads_back(
+      @layout.words[unseen.word].address,
+      @layout.masks[unseen.word],
+      Bus.write.calls,
+    )
+}
+
+spec fn Driver.stays_true_as(self, memories: [Memory]) -> Bool {
+  memories.size == @memories.size and every unseen: Unseen {
+    not @could_face(unseen)
+      or memories[unseen.word].is_true_of(
+        unseen.stored(@layout.words[unseen.word].address, Bus.write.calls)
+      )
+  }
+}
+
+spec fn read_count(stops: [Stop]) -> Int { stops.count(stop => stop.reads) }
+spec fn write_count(stops: [Stop]) -> Int { stops.count(stop => stop.visit.writes()) }
+
+spec fn has_made(stops: [Stop]) -> Bool {
+  Bus.read.calls.size == read_count(stops)
+    and Bus.write.calls.size == write_count(stops)
+    and none_has_failed()
+}
+
+spec fn none_has_failed() -> Bool {
+  (every Bus.read returned answer { answer is :value(_) })
+    and every Bus.write returned answer { answer is :done }
+}
+
+// Whether this read is the plan's next step.
+spec fn Driver.may_read(self, plan: Plan, address: u64, width: Int) -> Bool {
+  not plan.is_for(@layout) or any at, stop in plan.stops {
+    has_made(plan.stops[..at]) and stop.reads and @reaches(stop, address, width)
+  }
+}
+
+// Whether this write is the plan's next step, and carries what its neighbors really hold.
+spec fn Driver.may_write(self, plan: Plan, address: u64, width: Int, value: u64) -> Bool {
+  not plan.is_for(@layout) or any at, stop in plan.stops {
+    Bus.read.calls.size == read_count(plan.stops[..at + 1])
+      and Bus.write.calls.size == write_count(plan.stops[..at])
+      and none_has_failed()
+      and stop.visit.writes()
+      and @reaches(stop, address, width)
+      and @is_composed(stop, value)
+  }
+}
+
+spec fn Driver.is_composed(self, stop: Stop, value: u64) -> Bool {
+  (value & ~stop.kept) == stop.bits and every unseen: Unseen {
+    unseen.word != stop.visit.word
+      or not @could_face(unseen)
+      or value == compose(
+        @layout.masks[unseen.word],
+        stop.visit.patch,
+        unseen.stored(stop.address, Bus.write.calls),
+      )
+  }
+}
+
+spec fn Driver.reaches(self, stop: Stop, address: u64, width: Int) -> Bool {
+  @layout.words.get(stop.visit.word) is some(word)
+    and address == word.address
+    and width == word.width
+}
+
+spec fn is_planned_for(stop: Stop, masks: Masks) -> Bool {
+  patch = stop.visit.patch
+  masks.are_disjoint()
+    and patch.suits(masks)
+    and stop.bits == compose(masks, patch, 0)
+    and stop.kept == neighbors(masks, patch)
+}
+
+proof fn a_write_carries_what_is_held(stop: Stop, masks: Masks, memory: Memory, word: u64) {
+  require (stop.kept & ~memory.known) == 0, word == (stop.bits | (memory.bits & stop.kept))
+  claim if is_planned_for(stop, masks) { (word & ~stop.kept) == stop.bits }
+  claim every held: u64 {
+    if is_planned_for(stop, masks) and memory.is_true_of(held) {
+      word == compose(masks, stop.visit.patch, held)
+    }
+  }
+}
+
+// Apart from the fields that it sets, a word that's written agrees with all that's remembered.
+proof fn a_write_keeps_memory_true(stop: Stop, masks: Masks, memory: Memory, word: u64) {
+  require word == (stop.bits | (memory.bits & stop.kept))
+  claim if is_planned_for(stop, masks) and memory.is_steady(masks) {
+    memory.without(stop.visit.patch.set).is_true_of(word)
+  }
+}

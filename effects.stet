@@ -113,3 +113,17 @@ proof fn only_own_bits_count(a: Patch, b: Patch, place: Place) {
   require (a.pulses & place.mask) == (b.pulses & place.mask)
   claim done_by_patch(a, place) == done_by_patch(b, place)
 }
+
+pub proof fn nothing_is_asked_unless_named(name: Str, place: Place, changes: [Change]) {
+  require every change in changes { change.field() != name }
+  claim asked_of(name, place, changes).is_empty()
+}
+
+pub proof fn each_change_is_asked(change: Change, place: Place, changes: [Change], effect: Effect) {
+  require changes.has(change), asked_by(change, place).has(effect)
+  claim asked_of(change.field(), place, changes).has(effect)
+
+  if changes[changes.size - 1] != change {
+    each_change_is_asked(change, place, changes[..changes.size - 1], effect)
+  }
+}

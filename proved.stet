@@ -1,7 +1,13 @@
-// The law that a composed word obeys, stated against what the hardware does with it.
+// The laws that a composed word obeys, stated against what the hardware does with it, and against
+// what the caller declared and asked for.
 
+import ./change { Change }
 import ./compose { Patch, compose, neighbors }
-import ./masks { Masks }
+import ./effects { Effect, asked_by, done_by_visit }
+import ./layout { Field, Layout, Place, bits_below }
+import ./masks { Kind, Masks }
+import ./plan { Stop }
+import ./visit { Visit }
 
 // What a word holds after `written` is written to it.
 spec fn after_write(masks: Masks, held: u64, written: u64) -> u64 {
@@ -42,4 +48,127 @@ pub proof fn a_write_does_only_what_was_asked(
   claim (written & masks.must_be_one) == masks.must_be_one
   claim (written & masks.must_keep) == (held & masks.must_keep)
   claim (written & ~masks.described()) == 0
+}
+
+// The laws below are about any stop of an accepted plan, and this is the word that `Driver.run` is
+// proved to write for it.
+spec fn word_for(stop: Stop, layout: Layout, held: u64) -> u64 {
+  compose(layout.masks.get(stop.visit.word) else Masks {}, stop.visit.patch, held)
+}
+
+pub proof fn reserved_bits_are_written_as_declared(layout: Layout, stop: Stop, held: u64) {
+  require stop.is_sound(layout)
+
+  spec word = layout.words[stop.visit.word]
+  spec written = word_for(stop, layout, held)
+
+  claim (written & word.must_be_zero) == 0
+  claim (written & word.must_be_one) == word.must_be_one
+  claim (written & word.must_keep) == (held & word.must_keep)
+  claim (written & ~bits_below(word.width)) == 0
+
+  a_write_does_only_what_was_asked(layout.masks[stop.visit.word], stop.visit.patch, held, held)
+}
+
+// The bits that have no effect when they're written to a field of this kind.
+spec fn harmless(kind: Kind, held: u64) -> u64 {
+  match kind {
+    :setting | :write_only | :live => held
+    :clear_on_zero => u64.max_value()
+    :clear_on_one | :trigger | :status | :clear_on_read => 0
+  }
+}
+
+pub proof fn an_unnamed_field_is_left_alone(layout: Layout, stop: Stop, field: Field, held: u64) {
+  require stop.is_sound(layout), stop.does_its_changes(layout)
+  require layout.words[stop.visit.word].fields.has(field)
+  require every change in stop.changes { change.field() != field.name }
+
+  claim (word_for(stop, layout, held) & field.bits()) == (harmless(field.kind, held) & field.bits())
+  claim not (stop.reads and field.kind is :clear_on_read)
+
+  place = layout.places[field.name]
+  effects.nothing_is_asked_unless_named(field.name, place, stop.changes)
+  untouched_bits_are_harmless(layout.masks[place.word], stop.visit, place, held)
+}
+
+pub proof fn each_change_is_made(
+  layout: Layout,
+  stop: Stop,
+  change: Change,
+  place: Place,
+  effect: Effect,
+  held: u64,
+) {
+  require stop.is_sound(layout), stop.does_its_changes(layout), stop.changes.has(change)
+  require layout.places.get(change.field()) == place, asked_by(change, place).has(effect)
+
+  claim stop.address == layout.words[place.word].address
+  claim if effect is :fetch {
+    stop.reads
+  } else {
+    stop.visit.writes() and has_effect(word_for(stop, layout, held), place, effect)
+  }
+
+  effects.each_change_is_asked(change, place, stop.changes, effect)
+  touched_bits_take_effect(layout.masks[place.word], stop.visit, place, effect, held)
+}
+
+spec fn has_effect(written: u64, place: Place, effect: Effect) -> Bool {
+  match effect {
+    :store(_, value) => place.extract(written) == value
+    :pulse(value) =>
+      place.extract(if place.kind is :clear_on_zero { ~written } else { written }) == value
+    :fetch => false
+  }
+}
+
+proof fn touched_bits_take_effect(
+  masks: Masks,
+  visit: Visit,
+  place: Place,
+  effect: Effect,
+  held: u64,
+) {
+  spec patch = visit.patch
+  spec written = compose(masks, patch, held)
+
+  require masks.are_disjoint(), masks.covers(place.kind, place.mask)
+  require done_by_visit(visit, place).has(effect), place.word != visit.word or patch.suits(masks)
+  require if effect is :store(bits, _) { bits == place.mask }
+
+  claim place.word == visit.word
+  claim if effect is :fetch {
+    visit.fetched != 0
+  } else {
+    visit.writes() and has_effect(written, place, effect)
+  }
+
+  prove place.word == visit.word
+  touched_bits_are_written(masks, patch, place.kind, place.mask, held)
+}
+
+proof fn touched_bits_are_written(masks: Masks, patch: Patch, kind: Kind, mask: u64, held: u64) {
+  spec written = compose(masks, patch, held)
+
+  require masks.are_disjoint(), masks.covers(kind, mask), patch.suits(masks)
+
+  claim if (patch.set & mask) == mask { (written & mask) == (patch.values & mask) }
+  claim if (patch.pulses & mask) != 0 { kind is :clear_on_one | :clear_on_zero | :trigger }
+  claim if kind is :clear_on_one | :trigger { (written & mask) == (patch.pulses & mask) }
+  claim if kind is :clear_on_zero { (~written & mask) == (patch.pulses & mask) }
+
+  cases kind
+}
+
+proof fn untouched_bits_are_harmless(masks: Masks, visit: Visit, place: Place, held: u64) {
+  require masks.are_disjoint(), masks.covers(place.kind, place.mask), visit.patch.suits(masks)
+  require place.word == visit.word, done_by_visit(visit, place).is_empty()
+  claim (compose(masks, visit.patch, held) & place.mask)
+    == (harmless(place.kind, held) & place.mask)
+  claim (visit.fetched & place.mask) == 0
+
+  prove ((visit.patch.set | visit.patch.pulses | visit.fetched) & place.mask) == 0
+
+  cases place.kind
 }

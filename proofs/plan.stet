@@ -24,7 +24,7 @@ spec fn places_to_report(layout: Layout, changes: [Change]) -> [Place] {
   changes.filter_map(change => if change is :get(field) { layout.places.get(field) } else { none })
 }
 
-spec fn Stop.does_its_changes(self, layout: Layout) -> Bool {
+pub spec fn Stop.does_its_changes(self, layout: Layout) -> Bool {
   not @changes.is_empty()
     and does_just(@visit, @changes, layout)
     and reads_come_first(@visit, @changes, layout)

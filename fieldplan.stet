@@ -9,7 +9,7 @@ import ./change { locate, positioned }
 import ./compose { compose, neighbors }
 import ./layout as layouts
 import ./masks as word_masks { Masks }
-import ./memory { Memory, learnable_bits, steady_bits }
+import ./memory { Memory, known_bits_are_held, learnable_bits, steady_bits }
 import ./plan as plans { Stop }
 
 pub type Kind = word_masks.Kind
@@ -43,6 +43,8 @@ pub unique type Driver { layout: Layout, memories: List<Memory> }
 
 // Makes a driver that remembers nothing yet.
 pub fn Driver.new(take layout: Layout) -> Driver {
+  claim identical(result.layout, layout) and result.knows_nothing()
+
   memories = List.filled(layout.words.size, Memory {})
   Driver { layout, memories }
 }
@@ -50,6 +52,15 @@ pub fn Driver.new(take layout: Layout) -> Driver {
 // Tells the driver that the block has just been reset. It then remembers the layout's reset values,
 // and nothing else.
 pub fn Driver.assume_reset(edit self) {
+  claim every index, word in @layout.words {
+    if word.reset is some(reset) {
+      @memories[index].is_true_of(reset)
+        and @memories[index].known == steady_bits(@layout.masks[index])
+    } else {
+      @memories[index].known == 0
+    }
+  }
+
   for index, word in @layout.words {
     @memories[index] = match word.reset {
       some(bits) => Memory { known: steady_bits(@layout.masks[index]), bits }
@@ -60,6 +71,21 @@ pub fn Driver.assume_reset(edit self) {
 
 // Tells the driver what a setting or a write-only field holds, as when a boot loader has set it.
 pub fn Driver.assume(edit self, field: Str, value: u64) fails Refusal {
+  claim if fails { @memories == old @memories } else { @remembered(field) == value }
+
+  // If the caller is right, the memory stays true.
+  claim if succeeds and @layout.places.get(field) is some(place) {
+    every word, memory in old @memories {
+      every held: u64 {
+        if memory.is_true_of(held)
+            and (word != place.word
+              or ((positioned(field, place, value) ^ held) & place.mask) == 0) {
+          @memories[word].is_true_of(held)
+        }
+      }
+    }
+  }
+
   place = locate(@layout, field)
   if place.kind is not :setting | :write_only { fail :wrong_kind(field, place.kind) }
   prove (place.mask & ~steady_bits(@layout.masks[place.word])) == 0
@@ -67,12 +93,23 @@ pub fn Driver.assume(edit self, field: Str, value: u64) fails Refusal {
 }
 
 // Forgets everything. Call it when something else may have written to the block.
-pub fn Driver.forget(edit self) { @memories.fill(Memory {}) }
+pub fn Driver.forget(edit self) {
+  claim @knows_nothing()
+
+  @memories.fill(Memory {})
+}
 
 // Returns what's remembered of a field, without touching the block.
 pub fn Driver.remembered(self, field: Str) -> u64? fails Refusal {
+  claim if succeeds and result is some(value) and @layout.places.get(field) is some(place) {
+    every held: u64 {
+      if @memories[place.word].is_true_of(held) { place.extract(held) == value }
+    }
+  }
+
   place = locate(@layout, field)
   memory = @memories[place.word]
+  proof known_bits_are_held(memory, place.mask)
   if (place.mask & ~memory.known) == 0 { place.extract(memory.bits) } else { none }
 }
 

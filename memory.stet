@@ -13,6 +13,7 @@ pub fn learnable_bits(masks: Masks) -> u64 { masks.setting | masks.must_keep }
 
 pub fn Memory.learn(edit self, mask: u64, word: u64) {
   claim @known == (old @known | mask)
+  claim (mask & ~@known) == 0 and (@bits & mask) == (word & mask)
   claim every held: u64 {
     if (old self).is_true_of(held) and ((word ^ held) & mask) == 0 { @is_true_of(held) }
   }
@@ -50,3 +51,11 @@ pub spec fn Memory.is_steady(self, masks: Masks) -> Bool {
 }
 
 pub spec fn Memory.without(self, mask: u64) -> Memory { Memory { ..self, known: @known & ~mask } }
+
+pub proof fn known_bits_are_held(memory: Memory, mask: u64) {
+  claim every held: u64 {
+    if memory.is_true_of(held) and (mask & ~memory.known) == 0 {
+      (held & mask) == (memory.bits & mask)
+    }
+  }
+}

@@ -6,6 +6,10 @@ spec fn are_steady(memories: [Memory], masks: [Masks]) -> Bool {
   memories.size == masks.size and every word, memory in memories { memory.is_steady(masks[word]) }
 }
 
+spec fn Driver.knows_nothing(self) -> Bool {
+  every memory in @memories { memory.known == 0 }
+}
+
 // What the driver can't see of one word: what it held when the run began, and whether a write that
 // failed reached it. The claims hold for every such case.
 spec data Unseen { word: Size, start: u64, failed_write_lands: Bool }

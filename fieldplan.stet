@@ -11,6 +11,7 @@ import ./layout as layouts
 import ./masks as word_masks { Masks }
 import ./memory { Memory, known_bits_are_held, learnable_bits, steady_bits }
 import ./plan as plans { Stop }
+import ./visit { Visit }
 
 pub type Kind = word_masks.Kind
 pub type Field = layouts.Field
@@ -186,6 +187,8 @@ pub fn Driver.apply(edit self, changes: [Change]) -> List<u64> fails Refusal | I
 }
 
 fn Driver.carry_out(edit self, plan: Plan) -> List<u64> fails Interrupted {
+  spec is_accepted = plan.is_for(old @layout) and plan.is_safe(old @layout, old @memories)
+
   claim before Bus.read(address, width) { (old self).may_read(plan, address, width) }
   claim before Bus.write(address, width, value) {
     (old self).may_write(plan, address, width, value)
@@ -194,19 +197,29 @@ fn Driver.carry_out(edit self, plan: Plan) -> List<u64> fails Interrupted {
   claim if succeeds { has_made(plan.stops) } else { not none_has_failed() }
   claim if plan.is_for(old @layout) { (old self).stays_true_as(@memories) }
 
+  // A plan that was accepted never turns out to lack a neighbor once it has begun.
+  claim before write_word(stop, _, _, memory) {
+    if is_accepted { (stop.kept & ~memory.known) == 0 }
+  }
+
   var values = List<u64>(), steps_done = 0
   for at, stop in plan.stops {
     invariant identical(@layout, old @layout), has_made(plan.stops[..at])
     invariant are_steady(@memories, @layout.masks)
     invariant if plan.is_for(old @layout) { (old self).stays_true_as(@memories) }
+    invariant if is_accepted { (old self).has_learned(plan.visits()[..at], @memories) }
 
+    proof plans.safe_unless_forgotten(stop, plan.visits()[..at], @layout, old @memories)
+    spec before = @memories
     masks = @layout.masks[stop.visit.word]
     width = @layout.words[stop.visit.word].width
     edit memory = @memories[stop.visit.word]
 
     if stop.reads {
       :value(word) = Bus.read(stop.address, width) else fail Interrupted { steps_done, values }
+      prove (learnable_bits(masks) & ~steady_bits(masks)) == 0
       memory.learn(learnable_bits(masks), word)
+      prove memory.is_steady(masks)
       for _ in 0..stop.report_count { values.push(plan.reports[values.size].extract(word)) }
       steps_done += 1
     }
@@ -215,6 +228,8 @@ fn Driver.carry_out(edit self, plan: Plan) -> List<u64> fails Interrupted {
       if not write_word(stop, masks, width, edit memory) { fail Interrupted { steps_done, values } }
       steps_done += 1
     }
+
+    proof if is_accepted { one_more_stop(old self, plan, at, before, @memories) }
   }
 
   values
@@ -223,6 +238,20 @@ fn Driver.carry_out(edit self, plan: Plan) -> List<u64> fails Interrupted {
 // Returns false if the bus failed.
 fn write_word(stop: Stop, masks: Masks, width: Int, edit memory: Memory) -> Bool {
   require (stop.kept & ~memory.known) == 0
+  claim if (old memory).is_steady(masks) { memory.is_steady(masks) }
+  claim if result and (old memory).is_steady(masks) {
+    memory.known == (old memory.known | (stop.visit.patch.set & steady_bits(masks)))
+  }
+
+  // What's remembered afterward is true of the word that was sent. If the bus failed, it's also
+  // true of what was there before.
+  claim every Bus.write(_, _, value) returned _ {
+    if is_planned_for(stop, masks) and (old memory).is_steady(masks) { memory.is_true_of(value) }
+  }
+
+  claim every held: u64 {
+    if not result and (old memory).is_true_of(held) { memory.is_true_of(held) }
+  }
 
   word = stop.bits | (memory.bits & stop.kept)
   proof a_write_carries_what_is_held(stop, masks, memory, word)
@@ -232,5 +261,6 @@ fn write_word(stop: Stop, masks: Masks, width: Int, edit memory: Memory) -> Bool
   memory.forget(stop.visit.patch.set)
   if Bus.write(stop.address, width, word) is not :done { return false }
   memory.learn(stop.visit.patch.set & steady_bits(masks), word)
+  prove if is_planned_for(stop, masks) and (old memory).is_steady(masks) { memory.is_true_of(word) }
   true
 }

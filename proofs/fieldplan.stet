@@ -63,6 +63,12 @@ spec fn Driver.stays_true_as(self, memories: [Memory]) -> Bool {
   }
 }
 
+spec fn Driver.has_learned(self, visits: [Visit], memories: [Memory]) -> Bool {
+  memories.size == @memories.size and every word, memory in @memories {
+    memories[word].known == (memory.known | plans.settled_by(visits, word, @layout.masks[word]))
+  }
+}
+
 spec fn read_count(stops: [Stop]) -> Int { stops.count(stop => stop.reads) }
 spec fn write_count(stops: [Stop]) -> Int { stops.count(stop => stop.visit.writes()) }
 
@@ -138,4 +144,43 @@ proof fn a_write_keeps_memory_true(stop: Stop, masks: Masks, memory: Memory, wor
   claim if is_planned_for(stop, masks) and memory.is_steady(masks) {
     memory.without(stop.visit.patch.set).is_true_of(word)
   }
+}
+
+spec fn known_after(stop: Stop, masks: Masks, known: u64) -> u64 {
+  after_read = if stop.reads { known | learnable_bits(masks) } else { known }
+  if stop.visit.writes() {
+    after_read | (stop.visit.patch.set & steady_bits(masks))
+  } else {
+    after_read
+  }
+}
+
+proof fn one_more_stop(start: Driver, plan: Plan, at: Size, before: [Memory], after: [Memory]) {
+  spec visits = plan.visits()
+  spec stop = plan.stops[at]
+  spec word = stop.visit.word
+  spec masks = start.layout.masks[word]
+
+  require at < plan.stops.size,
+    plan.is_for(start.layout),
+    plan.is_safe(start.layout, start.memories)
+  require start.has_learned(visits[..at], before), after.size == before.size
+  require after[word].known == known_after(stop, masks, before[word].known)
+  require every other, memory in before { other == word or after[other] == memory }
+
+  claim start.has_learned(visits[..at + 1], after)
+
+  a_safe_stop_is_learned(stop, masks, before[word].known)
+  prove every other, memory in start.memories {
+    after[other].known
+      == (memory.known | plans.settled_by(visits[..at + 1], other, start.layout.masks[other]))
+  } by {
+    plans.settling_adds_up(visits, at, other, start.layout.masks[other], memory.known)
+  }
+}
+
+proof fn a_safe_stop_is_learned(stop: Stop, masks: Masks, known: u64) {
+  require stop.visit.is_safe(masks, known, stop.reads),
+    stop.visit.fetched != 0 or stop.visit.writes()
+  claim known_after(stop, masks, known) == (known | plans.settles(stop.visit, masks))
 }

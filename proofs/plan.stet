@@ -233,7 +233,12 @@ proof fn a_safe_stop_settles(stop: Stop, masks: Masks, known: u64) {
   }
 }
 
-proof fn safe_unless_forgotten(stop: Stop, earlier: [Visit], layout: Layout, memories: [Memory]) {
+pub proof fn safe_unless_forgotten(
+  stop: Stop,
+  earlier: [Visit],
+  layout: Layout,
+  memories: [Memory],
+) {
   spec masks = layout.masks[stop.visit.word]
   spec known = memories[stop.visit.word].known | settled_by(earlier, stop.visit.word, masks)
 

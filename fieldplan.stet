@@ -7,7 +7,7 @@ part proofs/fieldplan
 
 import ./change { locate, positioned }
 import ./compose { compose, neighbors }
-import ./layout as layouts
+import ./layout as layouts { Place }
 import ./masks as word_masks { Masks }
 import ./memory { Memory, known_bits_are_held, learnable_bits, steady_bits }
 import ./plan as plans { Stop }
@@ -156,8 +156,8 @@ pub fn Driver.run(edit self, plan: Plan) -> List<u64> fails Refusal | Interrupte
     (old self).may_write(plan, address, width, value)
   }
 
-  claim if succeeds { has_made(plan.stops) }
-  claim if fails Interrupted(_) { not none_has_failed() }
+  claim if succeeds { has_finished(plan, result) }
+  claim if fails Interrupted(interrupted) { interrupted.tells_of(plan) }
   claim if plan.is_for(old @layout) { (old self).stays_true_as(@memories) }
 
   plan.check(@layout, @memories)
@@ -179,8 +179,8 @@ pub fn Driver.apply(edit self, changes: [Change]) -> List<u64> fails Refusal | I
   }
 
   claim (fails Refusal) == (not (old self).plan(changes) succeeds)
-  claim if succeeds { has_made((old self).plan(changes).stops) }
-  claim if fails Interrupted(_) { not none_has_failed() }
+  claim if succeeds { has_finished((old self).plan(changes), result) }
+  claim if fails Interrupted(interrupted) { interrupted.tells_of((old self).plan(changes)) }
   claim (old self).stays_true_as(@memories)
 
   @carry_out(@plan(changes))
@@ -194,7 +194,8 @@ fn Driver.carry_out(edit self, plan: Plan) -> List<u64> fails Interrupted {
     (old self).may_write(plan, address, width, value)
   }
 
-  claim if succeeds { has_made(plan.stops) } else { not none_has_failed() }
+  claim if succeeds { has_finished(plan, result) }
+  claim if fails interrupted { interrupted.tells_of(plan) }
   claim if plan.is_for(old @layout) { (old self).stays_true_as(@memories) }
 
   // A plan that was accepted never turns out to lack a neighbor once it has begun.
@@ -205,6 +206,8 @@ fn Driver.carry_out(edit self, plan: Plan) -> List<u64> fails Interrupted {
   var values = List<u64>(), steps_done = 0
   for at, stop in plan.stops {
     invariant identical(@layout, old @layout), has_made(plan.stops[..at])
+    invariant values == values_read(plan, Bus.read.calls)
+    invariant steps_done == Bus.read.calls.size + Bus.write.calls.size
     invariant are_steady(@memories, @layout.masks)
     invariant if plan.is_for(old @layout) { (old self).stays_true_as(@memories) }
     invariant if is_accepted { (old self).has_learned(plan.visits()[..at], @memories) }
@@ -220,7 +223,8 @@ fn Driver.carry_out(edit self, plan: Plan) -> List<u64> fails Interrupted {
       prove (learnable_bits(masks) & ~steady_bits(masks)) == 0
       memory.learn(learnable_bits(masks), word)
       prove memory.is_steady(masks)
-      for _ in 0..stop.report_count { values.push(plan.reports[values.size].extract(word)) }
+      proof next_reading_stop(plan.stops, at)
+      report(plan.reports, stop.report_count, word, edit values)
       steps_done += 1
     }
 
@@ -233,6 +237,17 @@ fn Driver.carry_out(edit self, plan: Plan) -> List<u64> fails Interrupted {
   }
 
   values
+}
+
+// Adds the values of the next `count` fields to be reported, which are all in this word.
+fn report(reports: [Place], count: Size, word: u64, edit values: List<u64>) {
+  claim values == with_reports(old values, reports, count, word)
+
+  for _done in 0..count {
+    invariant values == with_reports(old values, reports, _done, word)
+
+    values.push(reports[values.size].extract(word))
+  }
 }
 
 // Returns false if the bus failed.

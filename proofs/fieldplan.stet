@@ -120,6 +120,45 @@ spec fn Driver.reaches(self, stop: Stop, address: u64, width: Int) -> Bool {
     and width == word.width
 }
 
+// The value of each `:get`, taken from the read that its own stop made.
+spec fn values_read(plan: Plan, reads: [CallOf<Bus.read>]) -> [u64] {
+  last = reads.last() else return []
+  earlier = values_read(plan, reads[..reads.size - 1])
+  stop = reading_stop(plan.stops, reads.size - 1) else return earlier
+  some(:value(word)) = last.result else return earlier
+  with_reports(earlier, plan.reports, stop.report_count, word)
+}
+
+spec fn reading_stop(stops: [Stop], read_number: Int) -> Stop? {
+  opaque
+  stops.filter(stop => stop.reads).get(read_number)
+}
+
+spec fn with_reports(values: [u64], reports: [Place], count: Int, word: u64) -> [u64] {
+  if count <= 0 { return values }
+  earlier = with_reports(values, reports, count - 1, word)
+  place = reports.get(earlier.size) else return earlier
+  earlier + [place.extract(word)]
+}
+
+spec fn has_finished(plan: Plan, values: [u64]) -> Bool {
+  has_made(plan.stops) and values == values_read(plan, Bus.read.calls)
+}
+
+// Whether an access really failed, and this counts all the others, and has all that they read.
+spec fn Interrupted.tells_of(self, plan: Plan) -> Bool {
+  not none_has_failed()
+    and @steps_done == Bus.read.calls.size + Bus.write.calls.size - 1
+    and @values == values_read(plan, Bus.read.calls)
+}
+
+proof fn next_reading_stop(stops: [Stop], at: Size) {
+  require at < stops.size, stops[at].reads
+  claim reading_stop(stops, read_count(stops[..at])) == stops[at]
+
+  prove stops == stops[..at] + [stops[at]] + stops[at + 1..]
+}
+
 spec fn is_planned_for(stop: Stop, masks: Masks) -> Bool {
   patch = stop.visit.patch
   masks.are_disjoint()

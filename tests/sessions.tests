@@ -1,6 +1,6 @@
 // Long sessions on random blocks, while the hardware raises flags and the bus fails.
 
-import fieldplan { Change, Field, Interrupted, Layout, Plan, Word }
+import fieldplan { Change, Field, Interrupted, Layout, Plan, Step, Word }
 import random
 import fieldplan/simulator { Block, BusFault, Event }
 import ./model { Access, accesses_for, can_repeat, look_up, name_of, reserved_name }
@@ -55,6 +55,16 @@ fn access_of(event: Event) -> Access? {
   }
 }
 
+// Whether the block saw the access that a plan showed its caller.
+fn is_step(event: Event, step: Step) -> Bool {
+  match (event, step) {
+    (:read(address, _), :read(shown)) => address == shown
+    (:wrote(address, value), :write(shown, bits, kept)) =>
+      address == shown and (value & ~kept) == bits
+    else => false
+  }
+}
+
 // `kept` names the reserved bits that the driver should know, since it can't be asked about those.
 data Session { words: List<Word>, rig: Rig, kept: Set<Text> = Set() }
 
@@ -73,6 +83,7 @@ fn Session.known(self) -> Set<Text> {
 // Runs a plan and checks its effects. Returns its accesses, or none if the bus failed.
 fn Session.run(edit self, plan: Plan, changes: [Change]) -> List<Access>? {
   before = snapshot(@rig.block, @words)
+  known_before = @known()
   var steps_done = plan.steps().size
   returned: List<u64>? = (some(@rig.run(plan))) catch Interrupted(interrupted) {
     steps_done = interrupted.steps_done
@@ -93,7 +104,25 @@ fn Session.run(edit self, plan: Plan, changes: [Change]) -> List<Access>? {
     if accesses[..steps_done].has(:read(word.address)) { @kept.add(reserved_name(word)) }
   }
 
+  for index, event in events.filter(event => access_of(event) is not none) {
+    expect is_step(event, plan.steps()[index])
+  }
+
+  // The block is left as some first part of the request would leave it.
+  expect any count in 0..=changes.size {
+    ideal = ideal_outcome(@words, before, changes[..count])
+    ideal.fields == after and ideal.fired == fired_in(events)
+  }
+
+  // The model is told what the driver remembers, so it wouldn't notice if too much was forgotten.
+  for name in known_before.difference(@known()) {
+    expect changes.any(change => change is :set(field, _) and field == name)
+    expect plan.steps().get(steps_done) is some(:write(address, _, _))
+      and address == look_up(@words, name).0.address
+  }
+
   values = try returned
+  expect accesses.size == plan.steps().size
   expect Outcome { fields: after, fired: fired_in(events), values }
     == ideal_outcome(@words, before, changes)
   accesses
@@ -137,6 +166,18 @@ fn Session.repeat(edit self, saved: Saved) -> Ending {
   :repeated
 }
 
+fn Session.reset(edit self) {
+  @rig.block = Block(Layout(@words))
+  @rig.driver.assume_reset()
+  @kept = Set.of(@words.filter(word => word.reset is not none).map(reserved_name))
+}
+
+// Changes a field behind the driver's back, as a boot loader might, and then tells the driver.
+fn Session.set_from_outside(edit self, field: Field, value: u64) {
+  @rig.block.poke(field.name, value)
+  @rig.driver.assume(field.name, value)
+}
+
 fn random_request(edit rng: random.Rng, fields: [Field]) -> List<Change> {
   var changes = List<Change>()
   for _ in 0..=rng.below(5) {
@@ -154,8 +195,7 @@ fn play(seed: Int) -> List<Ending> {
 
   var session = Session { words, rig: Rig(Layout(words)) }
   if rng.below(2) == 0 {
-    session.rig.driver.assume_reset()
-    session.kept.extend(words.filter(word => word.reset is not none).map(reserved_name))
+    session.reset()
   } else {
     for field in fields {
       session.rig.block.poke(field.name, random_bits(edit rng, field.width))
@@ -164,6 +204,12 @@ fn play(seed: Int) -> List<Ending> {
 
   var saved = List<Saved>()
   for _ in 0..30 {
+    if rng.below(30) == 0 { session.reset() }
+    chosen = fields[rng.below(fields.size)]
+    if chosen.kind is :setting | :write_only and rng.below(4) == 0 {
+      session.set_from_outside(chosen, random_bits(edit rng, chosen.width))
+    }
+
     for field in fields {
       if field.kind is not :setting | :write_only | :trigger {
         session.rig.block.poke(field.name, random_bits(edit rng, field.width))

@@ -71,8 +71,30 @@ fn Group.note_written(self, edit known: Set<Text>) {
 
 // Returns the accesses that the changes need, or none if they have to be refused.
 pub fn accesses_for(words: [Word], take known: Set<Text>, changes: [Change]) -> List<Access>? {
+  accesses_for_groups(groups_of(words, changes), known)
+}
+
+// Whether there's any safe way to divide the changes among accesses, without reordering them. Each
+// bit of `cuts` says whether a change is kept from sharing with the next.
+pub fn has_a_safe_division(words: [Word], known: Set<Text>, changes: [Change]) -> Bool {
+  for cuts in 0..(1 << changes.size) {
+    var groups = List<Group>(), start = 0
+    for end in 1..=changes.size {
+      if end == changes.size or ((cuts >> (end - 1)) & 1) == 1 {
+        groups.append(groups_of(words, changes[start..end]))
+        start = end
+      }
+    }
+
+    if accesses_for_groups(groups, known) is not none { return true }
+  }
+
+  false
+}
+
+fn accesses_for_groups(groups: [Group], take known: Set<Text>) -> List<Access>? {
   var accesses = List<Access>()
-  for group in groups_of(words, changes) {
+  for group in groups {
     word = group.word
     if not (group.missing(known).is_empty() and group.fetched.is_empty()) {
       if word.fields.any(

@@ -58,3 +58,12 @@ pub fn random_change(edit rng: Rng, field: Field) -> Change {
     }
   }
 }
+
+pub fn random_request(edit rng: random.Rng, fields: [Field]) -> List<Change> {
+  var changes = List<Change>()
+  for _ in 0..=rng.below(5) {
+    changes.push(random_change(edit rng, fields[rng.below(fields.size)]))
+  }
+
+  changes
+}

@@ -1,4 +1,4 @@
-import fieldplan { Bus, Change, Driver, Interrupted, Layout }
+import fieldplan { Bus, Change, Driver, Field, Interrupted, Layout, Word }
 import fieldplan/simulator { Block, BusFault }
 import ./drive { control, drive_layout, motion, thermal }
 import ./rig { Rig }
@@ -57,6 +57,26 @@ test "a plan runs on another block of the same layout, and on no other" {
   expect twin.block.peek("speed") == 5
   expect other.run(plan) fails :wrong_layout
   expect other.block.take_events() == []
+}
+
+test "a plan is refused by a layout that differs in any one way" {
+  low = Field { name: "low", kind: :setting, at: 0 }
+  high = Field { name: "high", kind: :setting, at: 1 }
+  top = u64.max_value()
+  word = Word { address: top, width: 64, fields: [low, high], must_be_zero: top - 3 }
+  var other = Rig(Layout([
+    each(
+      Word { ..word, address: top - 1 },
+      Word { ..word, width: 8, must_be_zero: 0xfc },
+      Word { ..word, must_be_zero: top - 7, must_be_one: 4 },
+      Word { ..word, must_be_zero: top - 7, must_keep: 4 },
+      Word { ..word, fields: [low, Field { ..high, kind: :clear_on_one }] },
+      Word { ..word, fields: [Field { ..low, at: 1 }, Field { ..high, at: 0 }] },
+      Word { ..word, fields: [Field { ..low, name: "high" }, Field { ..high, name: "low" }] },
+    ),
+  ]))
+
+  expect other.run(Driver(Layout([word])).plan([:set("low", 1)])) fails :wrong_layout
 }
 
 test "a field whose write failed is forgotten, and a plan that needs it is refused whole" {

@@ -4,7 +4,7 @@ import fieldplan { Change, Field, Interrupted, Layout, Plan, Step, Word }
 import random
 import fieldplan/simulator { Block, BusFault, Event }
 import ./model { Access, accesses_for, can_repeat, look_up, name_of, reserved_name }
-import ./random_blocks { random_bits, random_change, random_words }
+import ./random_blocks { random_bits, random_request, random_words }
 import ./rig { Rig }
 
 // All that a caller can observe of a request.
@@ -176,15 +176,6 @@ fn Session.reset(edit self) {
 fn Session.set_from_outside(edit self, field: Field, value: u64) {
   @rig.block.poke(field.name, value)
   @rig.driver.assume(field.name, value)
-}
-
-fn random_request(edit rng: random.Rng, fields: [Field]) -> List<Change> {
-  var changes = List<Change>()
-  for _ in 0..=rng.below(5) {
-    changes.push(random_change(edit rng, fields[rng.below(fields.size)]))
-  }
-
-  changes
 }
 
 fn play(seed: Int) -> List<Ending> {

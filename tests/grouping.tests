@@ -1,0 +1,56 @@
+// How changes are gathered into shared accesses.
+
+import fieldplan { Change, Driver, Field, Kind, Layout, Word }
+import random
+import ./model { has_a_safe_division, look_up, name_of }
+import ./random_blocks { random_request, random_words }
+
+fn changes_to(field: Field) -> List<Change> {
+  match field.kind {
+    :setting | :live => [:set(field.name, 1), :get(field.name)]
+    :write_only => [:set(field.name, 1)]
+    :status | :clear_on_read => [:get(field.name)]
+    :clear_on_one | :clear_on_zero => [:clear(field.name), :get(field.name)]
+    :trigger => [:fire(field.name)]
+  }
+}
+
+// The planner and the model both share an access whenever they can, which might have been a
+// mistake.
+test "a request is only refused if no way of sharing accesses would be safe" {
+  set_time_limit(120s)
+  kinds = [each(Kind.all), each(Kind.all), each(Kind.all)]
+  fields = List.filled_by(3, at => Field { name: "field_{at}", kind: kinds[at], at })
+  words: List<Word> = [Word { address: 0, width: 3, fields }]
+  driver = Driver(Layout(words))
+  choices = fields.flat_map(changes_to)
+
+  // Each number stands for a request of four changes, one for each of its digits.
+  for number in 0..choices.size.pow(4) {
+    changes = List.filled_by(4, at => choices[number / choices.size.pow(at) % choices.size])
+    if has_a_safe_division(words, Set(), changes) {
+      expect driver.plan(changes) succeeds
+    } else {
+      expect driver.plan(changes) fails _
+    }
+  }
+}
+
+test "grouping by word loses no change, and keeps each word's order and the last change" (
+  seed: Int,
+) {
+  var rng = random.new(seed)
+  words = random_words(edit rng)
+  fields = words.flat_map(word => word.fields)
+  if fields.is_empty() { return }
+
+  changes = random_request(edit rng, fields) + random_request(edit rng, fields)
+  grouped = Driver(Layout(words)).group_by_word(changes)
+  expect grouped.size == changes.size and grouped.last() == changes.last()
+  for word in words {
+    own = changes.filter(change => look_up(words, name_of(change)).0 == word)
+    first = own.first() else continue
+    start = grouped.find(first) else panic("a change was lost")
+    expect grouped[start..start + own.size] == own
+  }
+}

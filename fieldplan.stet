@@ -243,11 +243,7 @@ fn Driver.carry_out(edit self, plan: Plan) -> List<u64> fails Interrupted {
 fn report(reports: [Place], count: Size, word: u64, edit values: List<u64>) {
   claim values == with_reports(old values, reports, count, word)
 
-  for _done in 0..count {
-    invariant values == with_reports(old values, reports, _done, word)
-
-    values.push(reports[values.size].extract(word))
-  }
+  for _ in 0..count { values.push(reports[values.size].extract(word)) }
 }
 
 // Returns false if the bus failed.

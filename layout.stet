@@ -150,7 +150,6 @@ fn Word.masks(self) -> Masks fails LayoutError {
 
   for at, field in @fields {
     invariant masks == @masks_with(@fields[..at]), masks.are_disjoint()
-    invariant have_own_bits(@fields[..at])
     invariant every earlier in @fields[..at] {
       has_bit(earlier.bits(), earlier.at) and masks.covers(earlier.kind, earlier.bits())
     }

@@ -193,7 +193,6 @@ fn gather(layout: Layout, changes: [Change]) -> Plan fails Refusal {
 
   var stops = List<Stop>(), reports = List<Place>()
   for at, change in changes {
-    invariant are_valid(changes[..at], layout)
     invariant every stop in stops {
       stop.suits(layout) and stop.kept == 0 and stop.does_its_changes(layout)
     }
@@ -202,9 +201,9 @@ fn gather(layout: Layout, changes: [Change]) -> Plan fails Refusal {
 
     place = locate(layout, change.field())
     action = action_for(change, place)
+    proof only_clearing_no_bits_is_idle(change, place, action)
 
     // Clearing no flags does nothing, so it mustn't come between the changes around it.
-    proof only_clearing_no_bits_is_idle(change, place, action)
     if action is :write(patch) and patch.touched() == 0 { continue }
 
     if not (stops.last() is some(last) and last.visit.can_add(place, action)) {

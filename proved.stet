@@ -157,8 +157,6 @@ proof fn touched_bits_are_written(masks: Masks, patch: Patch, kind: Kind, mask: 
   claim if (patch.pulses & mask) != 0 { kind is :clear_on_one | :clear_on_zero | :trigger }
   claim if kind is :clear_on_one | :trigger { (written & mask) == (patch.pulses & mask) }
   claim if kind is :clear_on_zero { (~written & mask) == (patch.pulses & mask) }
-
-  cases kind
 }
 
 proof fn untouched_bits_are_harmless(masks: Masks, visit: Visit, place: Place, held: u64) {
@@ -169,6 +167,4 @@ proof fn untouched_bits_are_harmless(masks: Masks, visit: Visit, place: Place, h
   claim (visit.fetched & place.mask) == 0
 
   prove ((visit.patch.set | visit.patch.pulses | visit.fetched) & place.mask) == 0
-
-  cases place.kind
 }

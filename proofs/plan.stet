@@ -187,8 +187,6 @@ proof fn last_stop_grows(before: [Stop], after: [Stop], changes: [Change], chang
   require divide(before, changes), change is not :clear_bits(_, 0)
 
   claim divide(after, changes + [change])
-
-  prove before == before[..last] + [before[last]], after == after[..last] + [after[last]]
 }
 
 proof fn one_more_visit(
@@ -222,8 +220,6 @@ pub proof fn settling_adds_up(visits: [Visit], at: Size, word: Int, masks: Masks
 
   claim (known | settled_by(visits[..at + 1], word, masks))
     == if visits[at].word == word { before | settles(visits[at], masks) } else { before }
-
-  prove visits[..at + 1][..at] == visits[..at]
 }
 
 proof fn a_safe_stop_settles(stop: Stop, masks: Masks, known: u64) {
@@ -255,13 +251,5 @@ proof fn safe_if_all_is_remembered(plan: Plan, layout: Layout, memories: [Memory
   claim if plan.is_for(layout)
       and every stop in plan.stops { (stop.kept & ~memories[stop.visit.word].known) == 0 } {
     plan.is_safe(layout, memories)
-  }
-
-  prove every at, stop in plan.stops {
-    if stop.is_sound(layout) and (stop.kept & ~memories[stop.visit.word].known) == 0 {
-      is_safe_after(plan.visits()[..at], stop.visit, stop.reads, layout, memories)
-    }
-  } by {
-    safe_unless_forgotten(stop, plan.visits()[..at], layout, memories)
   }
 }

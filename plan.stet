@@ -58,7 +58,7 @@ pub fn Plan.steps(self) -> List<Step> {
 
 // `memories` has what's remembered of each of the layout's words.
 pub fn make_plan(layout: Layout, memories: [Memory], changes: [Change]) -> Plan fails Refusal {
-  proved require memories.size == layout.words.size
+  require memories.size == layout.words.size
   claim if succeeds {
     are_valid(changes, layout) and result.fulfills(layout, changes)
   }
@@ -106,7 +106,7 @@ pub fn make_plan(layout: Layout, memories: [Memory], changes: [Change]) -> Plan 
 
 // Refuses a plan that was made earlier, unless it's still safe.
 internal fn Plan.check(self, layout: Layout, memories: [Memory]) fails Refusal {
-  proved require memories.size == layout.words.size
+  require memories.size == layout.words.size
   claim if @is_for(layout) { succeeds == @is_safe(layout, memories) }
 
   if @layout_digest != layout.digest { fail :wrong_layout }

@@ -74,12 +74,20 @@ Apart from the bus's own time, planning and running three changes took about 150
 
 ## What's proved, and what isn't
 Proved, for every layout that's accepted:
-- A change is only turned into bits of its own field.
-- Given its neighbors' true values, each write in a plan sets, clears and fires just the bits that it was planned to, whatever flags are raised meanwhile, and writes reserved bits as demanded ([proved.stet](proved.stet)).
-- Each read in a plan clears only flags that it was planned to fetch.
-- Given what's known of a word, the planner's rule reads it only if it must, and refuses exactly when neither reading it nor leaving it unread would be safe.
-- A refused `run` or `apply` has made no read or write.
+- **The layout.** The bits that the planner uses for each field's name, each kind of field and each kind of reserved bit are just those that you declared ([proofs/layout.stet](proofs/layout.stet)).
+- **The plan.** It makes each change once, in the order listed, and does nothing to a field that wasn't named ([proofs/plan.stet](proofs/plan.stet), [effects.stet](effects.stet)).
+- **The bus.** `run` and `apply` make the plan's reads and writes and no others, in order, with each word's address and width, and stop at the first that fails. Each value returned comes from its own read, and `Interrupted` has the right count and values ([proofs/fieldplan.stet](proofs/fieldplan.stet)).
+- **Each word written** sets, clears and fires what was asked, and nothing else, whatever flags are raised meanwhile. Its reserved bits are as declared. A read clears only flags that were named ([proved.stet](proved.stet)).
+- **Refusals.** A refused `run` or `apply` has made no read or write, and an accepted one never turns out to lack a neighbor partway through. A request is refused only if a change suits no field of that name, or if one of the groups that it's gathered into would be unsafe both with a read and without. A saved plan is refused by its own layout only if it lacks a neighbor.
+- **The memory.** What's remembered stays true through a run, even if the bus fails, and whether or not a failed write landed. It's true after `assume` and `assume_reset` if you were right.
 
-Checked on every write: each neighbor that it carries is remembered.
+Where those proofs stop:
+- That neighbors and `must_keep` bits keep their values, and that the memory stays true, rest on the block: what was remembered was true when the run began, nothing else writes to it, settings read back as they were left, and a failed write lands whole, before the next access, or never.
+- For `run`, they're about a plan that was made for the driver's layout. That's checked on every run, by a hash of the layout, and the check is only tested.
+- They don't rule out a panic.
 
-Only tested: finding a named field's bits, gathering changes into shared accesses, tracking what a plan's earlier steps reveal, sending a plan's steps to the bus, and keeping the memory true through resets and bus failures. Random sessions on random layouts compare all of those with a plain planner and an ideal block. The simulator is only tested too, and nothing has been run on real hardware.
+Only tested:
+- A valid layout is accepted, and a refusal names the right field.
+- Plans are short, and gathering a request another way wouldn't have saved it from refusal. The second is tried on every word of three one-bit fields, with requests of four changes and nothing remembered.
+- `steps()` shows what's sent, `group_by_word` keeps what it promises, and a failed write forgets no more than it was setting.
+- The simulator. Random sessions on random layouts compare the driver and the simulator with a plain planner and an ideal block, through resets, saved plans and bus failures. Nothing has been run on real hardware.

@@ -27,7 +27,7 @@ pub type Step = plans.Step
 //
 // A provider sets its own time limits. It mustn't retry an access that may have reached the block,
 // since that could fire a trigger twice or lose a flag. A write that fails has to take effect
-// either whole or not at all.
+// either whole, before the next access, or not at all.
 pub port Bus {
   read(address: u64, width: Int) within forever -> value(u64) | failed
   write(address: u64, width: Int, value: u64) within forever -> done | failed

@@ -146,6 +146,10 @@ pub Interrupted is Shown {
 // Runs a plan, and returns a value for each `:get` in it, in order.
 pub fn Driver.run(edit self, plan: Plan) -> List<u64> fails Refusal | Interrupted uses Bus {
   claim if fails Refusal { Bus.read never called and Bus.write never called }
+  claim before write_word(stop, _, _, memory) {
+    if plan.is_for(old @layout) { (stop.kept & ~memory.known) == 0 }
+  }
+
   claim if plan.is_for(old @layout) {
     (fails Refusal) == (not plan.is_safe(old @layout, old @memories))
   }
@@ -168,6 +172,7 @@ pub fn Driver.run(edit self, plan: Plan) -> List<u64> fails Refusal | Interrupte
 pub fn Driver.apply(edit self, changes: [Change]) -> List<u64> fails Refusal | Interrupted
     uses Bus {
   claim if fails Refusal { Bus.read never called and Bus.write never called }
+  claim before write_word(stop, _, _, memory) { (stop.kept & ~memory.known) == 0 }
 
   // It keeps to its plan as `run` does.
   claim before Bus.read(address, width) {

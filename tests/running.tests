@@ -116,3 +116,24 @@ test "a write that gets no answer counts as failed" with Bus = Block(drive_layou
   expect driver.apply([:set("gain", 4)]) fails Interrupted { steps_done: 0, .. }
   expect driver.plan([:set("damping", 3)]) fails :unreadable_neighbor("gain")
 }
+
+test "a trigger doesn't act on a value that's listed after it" {
+  fields: List<Field> = [
+    Field { name: "speed", kind: :setting, at: 0, width: 4 },
+    Field { name: "preset", kind: :setting, at: 4, width: 3 },
+    Field { name: "load", kind: :trigger, at: 7 },
+  ]
+
+  var rig = Rig(Layout([Word { address: 0, width: 8, fields, reset: 0x10 }]))
+  _ = rig.apply([
+    :set("speed", 5),
+    :fire("load"),
+    :set("preset", 2),
+    :set("speed", 6),
+    :fire("load"),
+  ])
+
+  // Preset 1 is loaded with 5, and then preset 2 with 6.
+  writes = rig.block.take_events().filter(event => event is :wrote(_, _))
+  expect writes == [:wrote(0, 0x95), :wrote(0, 0xa6)]
+}

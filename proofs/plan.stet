@@ -28,6 +28,7 @@ pub spec fn Stop.does_its_changes(self, layout: Layout) -> Bool {
   not @changes.is_empty()
     and does_just(@visit, @changes, layout)
     and reads_come_first(@visit, @changes, layout)
+    and triggers_come_last(@changes)
     and @report_count == @changes.count(change => change is :get(_))
 }
 
@@ -49,6 +50,15 @@ spec fn is_read(change: Change, layout: Layout) -> Bool {
   opaque
   layout.places.get(change.field()) is some(place) and asked_by(change, place) == [:fetch]
 }
+
+// A trigger acts on all that's written with it, so none of that may be listed after it.
+spec fn triggers_come_last(changes: [Change]) -> Bool {
+  every at in 1..changes.size {
+    if fires(changes[at - 1]) { fires(changes[at]) }
+  }
+}
+
+spec fn fires(change: Change) -> Bool { change is :fire(_) | :fire_with(_, _) }
 
 spec fn Stop.suits(self, layout: Layout) -> Bool {
   @visit.word < layout.masks.size

@@ -7,8 +7,11 @@ import ./model { Access, accesses_for, can_repeat, look_up, name_of, reserved_na
 import ./random_blocks { random_bits, random_request, random_words }
 import ./rig { Rig }
 
+// A trigger acts on the block as its write leaves it, so `held` has each field's value then.
+data Firing { trigger: Text, code: u64, held: Map<Text, u64> }
+
 // All that a caller can observe of a request.
-data Outcome { fields: Map<Text, u64>, fired: List<(Text, u64)> = [], values: List<u64> = [] }
+data Outcome { fields: Map<Text, u64>, fired: List<Firing> = [], values: List<u64> = [] }
 
 fn fields_of(words: [Word]) -> List<Field> { words.flat_map(word => word.fields) }
 
@@ -24,8 +27,9 @@ fn ideal_outcome(words: [Word], take fields: Map<Text, u64>, changes: [Change]) 
       :set(name, value) => outcome.fields[name] = value
       :clear(name) => outcome.fields[name] = 0
       :clear_bits(name, bits) => outcome.fields[name] &= ~bits
-      :fire(name) => outcome.fired.push((name, 1))
-      :fire_with(name, code) => outcome.fired.push((name, code))
+      :fire(trigger) => outcome.fired.push(Firing { trigger, code: 1, held: outcome.fields })
+      :fire_with(trigger, code) =>
+        outcome.fired.push(Firing { trigger, code, held: outcome.fields })
       :get(name) => {
         outcome.values.push(outcome.fields[name])
         if look_up(words, name).1.kind is :clear_on_read { outcome.fields[name] = 0 }
@@ -34,17 +38,25 @@ fn ideal_outcome(words: [Word], take fields: Map<Text, u64>, changes: [Change]) 
   }
 
   // Triggers that share a write fire together, so they have no order.
-  outcome.fired.sort()
+  outcome.fired.sort_by(firing => firing.trigger[..])
   outcome
 }
 
-fn fired_in(events: [Event]) -> List<(Text, u64)> {
-  var fired = List<(Text, u64)>()
-  for event in events {
-    if event is :fired(name, code) { fired.push((name, code)) }
+// `held` is what the fields held before these events.
+fn fired_in(events: [Event], take held: Map<Text, u64>) -> List<Firing> {
+  var fired = List<Firing>()
+  for effects in events.split_where(event => access_of(event) is not none) {
+    for effect in effects {
+      if effect is :changed(name, _, value) { held[name] = value }
+      if effect is :cleared(name, bits) { held[name] &= ~bits }
+    }
+
+    for effect in effects {
+      if effect is :fired(trigger, code) { fired.push(Firing { trigger, code, held }) }
+    }
   }
 
-  fired.sorted()
+  fired.sorted_by(firing => firing.trigger[..])
 }
 
 fn access_of(event: Event) -> Access? {
@@ -92,11 +104,12 @@ fn Session.run(edit self, plan: Plan, changes: [Change]) -> List<Access>? {
 
   after = snapshot(@rig.block, @words)
   events = @rig.block.take_events()
+  fired = fired_in(events, before)
 
   // These hold even if the run was cut short.
   named = changes.map(change => name_of(change))
   expect after.all((name, value) => named.has(name) or before[name] == value)
-  expect fired_in(events).all(((name, _)) => named.has(name))
+  expect fired.all(firing => named.has(firing.trigger))
   expect not events.any(event => event is :broke_reserved(_, _))
 
   accesses = events.filter_map(access_of)
@@ -111,7 +124,7 @@ fn Session.run(edit self, plan: Plan, changes: [Change]) -> List<Access>? {
   // The block is left as some first part of the request would leave it.
   expect any count in 0..=changes.size {
     ideal = ideal_outcome(@words, before, changes[..count])
-    ideal.fields == after and ideal.fired == fired_in(events)
+    ideal.fields == after and ideal.fired == fired
   }
 
   // The model is told what the driver remembers, so it wouldn't notice if too much was forgotten.
@@ -123,8 +136,7 @@ fn Session.run(edit self, plan: Plan, changes: [Change]) -> List<Access>? {
 
   values = try returned
   expect accesses.size == plan.steps().size
-  expect Outcome { fields: after, fired: fired_in(events), values }
-    == ideal_outcome(@words, before, changes)
+  expect Outcome { fields: after, fired, values } == ideal_outcome(@words, before, changes)
   accesses
 }
 

@@ -64,7 +64,9 @@ A word has 1 to 64 bits. Each is in exactly one field, or in one of the reserved
 | `assume_reset()`, `assume(name, value)` | Tell it what the block holds. It starts out knowing nothing. |
 | `remembered(name)`, `forget()` | Show and drop what it remembers. |
 
-Changes happen in the order listed. Those next to each other in one word share a read and a write, and take effect together. A word is only read for a `:get`, to clear a flag, or for a neighbor that isn't remembered, and only if all its clear-on-read flags are named there. So if `[:set("fan", 3)]` is refused because of `overheated`, ask for `[:get("overheated"), :set("fan", 3)]`.
+Changes happen in the order listed. Those next to each other in one word share a read and then a write, and take effect together. A new access begins where a field is named again, where a read follows a write, or where anything but another trigger follows a trigger. So a trigger acts on the changes listed before it, and never on those after.
+
+A word is only read for a `:get`, to clear a flag, or for a neighbor that isn't remembered, and only if all its clear-on-read flags are named there. So if `[:set("fan", 3)]` is refused because of `overheated`, ask for `[:get("overheated"), :set("fan", 3)]`.
 
 For real hardware, provide the `Bus` port in [fieldplan.stet](fieldplan.stet), as [bench/main.stet](bench/main.stet) does. If it fails, the run stops with `Interrupted`, which says how far it got and has the values already read. The simulator's `fail_after` lets you try that.
 

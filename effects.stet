@@ -76,8 +76,9 @@ pub spec fn done_by_visit(visit: Visit, place: Place) -> [Effect] {
 }
 
 pub spec fn merged(visit: Visit, place: Place, action: Action) -> Visit {
-  :write(patch) = action else return Visit { ..visit, fetched: visit.fetched | place.mask }
-  Visit { ..visit, patch: joined(visit.patch, patch) }
+  fires = visit.fires or place.kind is :trigger
+  :write(patch) = action else return Visit { ..visit, fetched: visit.fetched | place.mask, fires }
+  Visit { ..visit, patch: joined(visit.patch, patch), fires }
 }
 
 spec fn joined(a: Patch, b: Patch) -> Patch {

@@ -13,6 +13,8 @@ pub data Visit {
   // The bits that the caller asked to read, or to clear by reading.
   fetched: u64 = 0,
   patch: Patch = Patch {},
+  // Whether any of the patch's pulses is a trigger's.
+  fires: Bool = false,
 }
 
 // Why a visit would do harm, with the bits that it would harm.
@@ -27,10 +29,11 @@ pub type Hazard =
 pub fn Visit.writes(self) -> Bool { @patch.touched() != 0 }
 
 // Whether one more action can share this visit's accesses. A read can't move ahead of a write, and
-// naming a field again asks for another access.
+// naming a field again asks for another access. A trigger acts on all that's written with it, so
+// only other triggers can join it.
 pub fn Visit.can_add(self, place: Place, action: Action) -> Bool {
   place.word == @word and match action {
-    :write(_) => (@patch.touched() & place.mask) == 0
+    :write(_) => (@patch.touched() & place.mask) == 0 and (not @fires or place.kind is :trigger)
     :report | :clear_by_reading => not @writes() and (@fetched & place.mask) == 0
   }
 }
@@ -43,6 +46,7 @@ pub fn Visit.add(edit self, place: Place, action: Action) {
     }
   }
 
+  if place.kind is :trigger { @fires = true }
   match action {
     :write(patch) => @patch = Patch {
       set: @patch.set | patch.set,

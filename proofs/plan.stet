@@ -28,7 +28,7 @@ pub spec fn Stop.does_its_changes(self, layout: Layout) -> Bool {
   not @changes.is_empty()
     and does_just(@visit, @changes, layout)
     and reads_come_first(@visit, @changes, layout)
-    and triggers_come_last(@changes)
+    and triggers_come_last(@visit, @changes)
     and @report_count == @changes.count(change => change is :get(_))
 }
 
@@ -52,8 +52,8 @@ spec fn is_read(change: Change, layout: Layout) -> Bool {
 }
 
 // A trigger acts on all that's written with it, so none of that may be listed after it.
-spec fn triggers_come_last(changes: [Change]) -> Bool {
-  every at in 1..changes.size {
+spec fn triggers_come_last(visit: Visit, changes: [Change]) -> Bool {
+  (visit.fires or every change in changes { not fires(change) }) and every at in 1..changes.size {
     if fires(changes[at - 1]) { fires(changes[at]) }
   }
 }
@@ -173,8 +173,10 @@ proof fn one_more_change(
   require visit.can_add(place, action), (visit.patch.values & ~visit.patch.set) == 0
   require layout.places.get(change.field()) == place, change is not :clear_bits(_, 0)
   require action.suits(place), done_by_action(action, place) == asked_by(change, place)
+  require triggers_come_last(visit, changes), is_valid(change, place)
   claim does_just(merged(visit, place, action), changes + [change], layout)
   claim reads_come_first(merged(visit, place, action), changes + [change], layout)
+  claim triggers_come_last(merged(visit, place, action), changes + [change])
   claim not is_idle(merged(visit, place, action))
 
   prove is_read(change, layout) == (action is not :write(_))

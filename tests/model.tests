@@ -38,7 +38,8 @@ fn groups_of(words: [Word], changes: [Change]) -> List<Group> {
       and if is_read {
         last.written.is_empty() and not last.fetched.has(field.name)
       } else {
-        not last.written.has(field.name)
+        follows_a_trigger = last.written.any(name => look_up(words, name).1.kind is :trigger)
+        not last.written.has(field.name) and (field.kind is :trigger or not follows_a_trigger)
       }
 
     if not shares { groups.push(Group { word }) }

@@ -30,6 +30,21 @@ test "a read stays on its side of a write" {
     == [:read(motion), :write(motion, 1, 0), :read(motion)]
 }
 
+test "a fault that's cleared after a start is still raised when it fires" {
+  expect steps([:fire("start"), :clear("faults")])
+    == [:read(control), :write(control, 0x8088, 0x0f07), :write(control, 0x80f0, 0x0f07)]
+}
+
+test "a trigger can't take a neighbor that it lacks from a later change" {
+  expect steps([
+    :set("gain", 1),
+    :fire_with("command", 3),
+    :set("damping", 2),
+  ]) fails :unreadable_neighbor("damping")
+  expect steps([:set("gain", 1), :set("damping", 2), :fire_with("command", 3)])
+    == [:read(tuning), :write(tuning, 0x3021, 0xf00)]
+}
+
 test "asking for nothing takes no steps" {
   expect steps([]) == []
   expect steps([:clear_bits("faults", 0)]) == []

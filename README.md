@@ -85,7 +85,7 @@ Proved, for every layout that's accepted:
 
 Where those proofs stop:
 - That neighbors and `must_keep` bits keep their values, and that the memory stays true, rest on the block: what was remembered was true when the run began, nothing else writes to it, settings read back as they were left, and a failed write lands whole, before the next access, or never.
-- For `run`, they're about a plan that was made for the driver's layout. That's checked on every run, by a hash of the layout, and the check is only tested.
+- For `run`, they're about a plan that was made for the driver's layout. A plan whose layout has another hash is proved to be refused. That different layouts get different hashes is only tested.
 - They don't rule out a panic.
 
 Only tested:

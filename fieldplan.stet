@@ -150,6 +150,7 @@ pub fn Driver.run(edit self, plan: Plan) -> List<u64> fails Refusal | Interrupte
     if plan.is_for(old @layout) { (stop.kept & ~memory.known) == 0 }
   }
 
+  claim if not plan.has_digest_of(old @layout) { fails Refusal }
   claim if plan.is_for(old @layout) {
     (fails Refusal) == (not plan.is_safe(old @layout, old @memories))
   }

@@ -107,6 +107,7 @@ pub fn make_plan(layout: Layout, memories: [Memory], changes: [Change]) -> Plan 
 // Refuses a plan that was made earlier, unless it's still safe.
 internal fn Plan.check(self, layout: Layout, memories: [Memory]) fails Refusal {
   require memories.size == layout.words.size
+  claim if succeeds { @has_digest_of(layout) }
   claim if @is_for(layout) { succeeds == @is_safe(layout, memories) }
 
   if @layout_digest != layout.digest { fail :wrong_layout }

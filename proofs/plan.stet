@@ -85,7 +85,11 @@ pub spec fn Stop.is_sound(self, layout: Layout) -> Bool {
 
 // What's true of any plan that was made for this layout, whatever was remembered then.
 internal spec fn Plan.is_for(self, layout: Layout) -> Bool {
-  @layout_digest == layout.digest and every stop in @stops { stop.is_sound(layout) }
+  @has_digest_of(layout) and every stop in @stops { stop.is_sound(layout) }
+}
+
+internal spec fn Plan.has_digest_of(self, layout: Layout) -> Bool {
+  @layout_digest == layout.digest
 }
 
 // Whether each write will have its neighbors' values by the time that it's made.

@@ -80,8 +80,8 @@ Proved, for every layout that's accepted:
 - **The plan.** It makes each change once, in the order listed, and does nothing to a field that wasn't named ([proofs/plan.stet](proofs/plan.stet), [effects.stet](effects.stet)).
 - **The bus.** `run` and `apply` make the plan's reads and writes and no others, in order, with each word's address and width, and stop at the first that fails. Each value returned comes from its own read, and `Interrupted` has the right count and values ([proofs/fieldplan.stet](proofs/fieldplan.stet)).
 - **Each word written** sets, clears and fires what was asked, and nothing else, whatever flags are raised meanwhile. Its reserved bits are as declared. A read clears only flags that were named ([proved.stet](proved.stet)).
-- **Refusals.** A refused `run` or `apply` has made no read or write, and an accepted one never turns out to lack a neighbor partway through. A request is refused only if a change suits no field of that name, or if one of the groups that it's gathered into would be unsafe both with a read and without. A saved plan is refused by its own layout only if it lacks a neighbor.
-- **The memory.** What's remembered stays true through a run, even if the bus fails, and whether or not a failed write landed. `assume` and `assume_reset` keep it true if you're right.
+- **Refusals.** A refused `run` or `apply` has made no read or write and forgotten nothing, and an accepted one never turns out to lack a neighbor partway through. A request is refused only if a change suits no field of that name, or if one of the groups that it's gathered into would be unsafe both with a read and without. A saved plan is refused by its own layout only if it lacks a neighbor.
+- **The memory.** What's remembered stays true through a run, even if the bus fails, and whether or not a failed write landed. `assume` and `assume_reset` keep it true if you're right. `assume` takes any value that fits a setting or a write-only field, and forgets no other.
 
 Where those proofs stop:
 - That neighbors and `must_keep` bits keep their values, and that the memory stays true, rest on the block: what was remembered was true when the run began, nothing else writes to it, settings read back as they were left, and a failed write lands whole, before the next access, or never.

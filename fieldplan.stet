@@ -73,6 +73,15 @@ pub fn Driver.assume_reset(edit self) {
 // Tells the driver what a setting or a write-only field holds, as when a boot loader has set it.
 pub fn Driver.assume(edit self, field: Str, value: u64) fails Refusal {
   claim if fails { @memories == old @memories } else { @remembered(field) == value }
+  claim succeeds == (@layout.places.get(field) is some(place) and can_assume(place, value))
+
+  // Nothing else is forgotten or learned.
+  claim if succeeds and @layout.places.get(field) is some(place) {
+    every word, memory in old @memories {
+      @memories[word].known
+        == if word == place.word { memory.known | place.mask } else { memory.known }
+    }
+  }
 
   // If the caller is right, the memory stays true.
   claim if succeeds and @layout.places.get(field) is some(place) {
@@ -146,6 +155,7 @@ pub Interrupted is Shown {
 // Runs a plan, and returns a value for each `:get` in it, in order.
 pub fn Driver.run(edit self, plan: Plan) -> List<u64> fails Refusal | Interrupted uses Bus {
   claim if fails Refusal { Bus.read never called and Bus.write never called }
+  claim if fails Refusal { @memories == old @memories }
   claim before write_word(stop, _, _, memory) {
     if plan.is_for(old @layout) { (stop.kept & ~memory.known) == 0 }
   }
@@ -173,6 +183,7 @@ pub fn Driver.run(edit self, plan: Plan) -> List<u64> fails Refusal | Interrupte
 pub fn Driver.apply(edit self, changes: [Change]) -> List<u64> fails Refusal | Interrupted
     uses Bus {
   claim if fails Refusal { Bus.read never called and Bus.write never called }
+  claim if fails Refusal { @memories == old @memories }
   claim before write_word(stop, _, _, memory) { (stop.kept & ~memory.known) == 0 }
 
   // It keeps to its plan as `run` does.

@@ -10,6 +10,10 @@ spec fn Driver.knows_nothing(self) -> Bool {
   every memory in @memories { memory.known == 0 }
 }
 
+spec fn can_assume(place: Place, value: u64) -> Bool {
+  place.kind is :setting | :write_only and (value & ~(place.mask >> place.shift)) == 0
+}
+
 // What the driver can't see of one word: what it held when the run began, and whether a write that
 // failed reached it. The claims hold for every such case.
 spec data Unseen { word: Size, start: u64, failed_write_lands: Bool }

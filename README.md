@@ -90,6 +90,6 @@ Where those proofs stop:
 
 Only tested:
 - A valid layout is accepted, and a refusal names the right field.
-- Plans are short, and gathering a request another way wouldn't have saved it from refusal. The second is tried on every word of three one-bit fields, with requests of four changes and nothing remembered.
+- Gathering a request another way wouldn't have made its plan shorter, or saved it from refusal. Both are tried on random layouts with some fields remembered. The second is also tried on every word of three one-bit fields, with every request of four changes.
 - `steps()` shows what's sent, `group_by_word` keeps what it promises, and a failed write forgets no more than it was setting.
 - The simulator. Random sessions on random layouts compare the driver and the simulator with a plain planner and an ideal block, through resets, saved plans and bus failures. Nothing has been run on real hardware.

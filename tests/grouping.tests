@@ -2,7 +2,7 @@
 
 import fieldplan { Change, Driver, Field, Kind, Layout, Word }
 import random
-import ./model { has_a_safe_division, look_up, name_of }
+import ./model { fewest_accesses, look_up, name_of }
 import ./random_blocks { random_request, random_words }
 
 fn changes_to(field: Field) -> List<Change> {
@@ -28,8 +28,33 @@ test "a request is only refused if no way of sharing accesses would be safe" {
   // Each number stands for a request of four changes, one for each of its digits.
   for number in 0..choices.size.pow(4) {
     changes = List.filled_by(4, at => choices[number / choices.size.pow(at) % choices.size])
-    if has_a_safe_division(words, Set(), changes) {
+    if fewest_accesses(words, Set(), changes) is not none {
       expect driver.plan(changes) succeeds
+    } else {
+      expect driver.plan(changes) fails _
+    }
+  }
+}
+
+test "whatever is remembered, no other way of sharing accesses is safe and shorter" (seed: Int) {
+  var rng = random.new(seed)
+  words = random_words(edit rng)
+  fields = words.flat_map(word => word.fields)
+  if fields.is_empty() { return }
+
+  var driver = Driver(Layout(words)), known = Set<Text>()
+  for field in fields {
+    if field.kind is :setting | :write_only and rng.below(2) == 0 {
+      driver.assume(field.name, 0)
+      known.add(field.name)
+    }
+  }
+
+  for _ in 0..10 {
+    changes = random_request(edit rng, fields)
+    if fewest_accesses(words, known, changes) is some(fewest) {
+      expect driver.plan(changes).steps().size == fewest
+      expect driver.plan(driver.group_by_word(changes)).steps().size <= fewest
     } else {
       expect driver.plan(changes) fails _
     }

@@ -75,9 +75,10 @@ pub fn accesses_for(words: [Word], take known: Set<Text>, changes: [Change]) -> 
   accesses_for_groups(groups_of(words, changes), known)
 }
 
-// Whether there's any safe way to divide the changes among accesses, without reordering them. Each
-// bit of `cuts` says whether a change is kept from sharing with the next.
-pub fn has_a_safe_division(words: [Word], known: Set<Text>, changes: [Change]) -> Bool {
+// Tries every way to divide the changes among accesses, without reordering them, and returns none
+// if no way is safe. Each bit of `cuts` says whether a change is kept from sharing with the next.
+pub fn fewest_accesses(words: [Word], known: Set<Text>, changes: [Change]) -> Int? {
+  var counts = List<Int>()
   for cuts in 0..(1 << changes.size) {
     var groups = List<Group>(), start = 0
     for end in 1..=changes.size {
@@ -87,10 +88,10 @@ pub fn has_a_safe_division(words: [Word], known: Set<Text>, changes: [Change]) -
       }
     }
 
-    if accesses_for_groups(groups, known) is not none { return true }
+    if accesses_for_groups(groups, known) is some(accesses) { counts.push(accesses.size) }
   }
 
-  false
+  counts.min()
 }
 
 fn accesses_for_groups(groups: [Group], take known: Set<Text>) -> List<Access>? {

@@ -1,0 +1,72 @@
+// Requests and buses that the random sessions don't draw.
+
+import fieldplan { Bus, Change, Driver, Field, Interrupted, Kind, Layout, Refusal, Word }
+import tasks
+import fieldplan/simulator { Block }
+import ./drive { drive_layout, thermal }
+import ./random_blocks { largest }
+import ./rig { Rig }
+
+test "any change to a field at the edges of a word is made, or is refused before any access" {
+  (at, width) = each((0, 1), (0, 63), (0, 64), (1, 63), (63, 1))
+  field = Field { name: "edge", kind: each(Kind.all), at, width }
+  top = u64.max_value()
+  layout =
+    Layout([Word { address: top, width: 64, fields: [field], must_keep: ~(largest(width) << at) }])
+
+  var changes: List<Change> = [:get("edge"), :clear("edge"), :fire("edge"), :get("")]
+  for value in [0, 1, 2, top >> 1, (top >> 1) + 1, top] {
+    changes.extend([:set("edge", value), :clear_bits("edge", value), :fire_with("edge", value)])
+  }
+
+  for change in changes {
+    var rig = Rig(layout)
+    rig.block.poke("edge", largest(width))
+    values = rig.apply([change]) catch Refusal(refusal) {
+      expect refusal is :unknown_field(_) | :wrong_kind(_, _) | :too_large(_, _) | :needs_code(_)
+      expect rig.block.take_events() == []
+      continue
+    }
+
+    events = rig.block.take_events()
+    expect not events.any(event => event is :broke_reserved(_, _))
+    match change {
+      :get(_) => expect values == [largest(width)]
+      :set(_, value) => expect rig.block.peek("edge") == value
+      :clear(_) => expect rig.block.peek("edge") == 0
+      :clear_bits(_, bits) => expect rig.block.peek("edge") == (largest(width) & ~bits)
+      :fire(_) => expect events.last() == :fired("edge", 1)
+      :fire_with(_, code) => expect events.last() == :fired("edge", code)
+    }
+  }
+}
+
+// Each access reaches the block at once, and its reply takes 100 ms.
+type SlowBus { block: Block }
+
+SlowBus is Bus {
+  fn read(edit self, address: u64, width: Int) -> Bus.read {
+    reply = with Bus = edit @block { Bus.read(address, width) }
+    _ = tasks.sleep(100ms)
+    reply
+  }
+
+  fn write(edit self, address: u64, width: Int, value: u64) -> Bus.write {
+    reply = with Bus = edit @block { Bus.write(address, width, value) }
+    _ = tasks.sleep(100ms)
+    reply
+  }
+}
+
+test "a deadline that passes during a read loses no flag, and nothing is written after it" {
+  var driver = Driver(drive_layout()), bus = SlowBus { block: Block(drive_layout()) }
+  bus.block.poke("overheated", 1)
+  changes: List<Change> = [:get("overheated"), :get("fan_failed"), :set("fan", 3)]
+  _ = tasks.within(50ms, () => {
+    with Bus = edit bus {
+      expect driver.apply(changes) fails Interrupted { steps_done: 1, values: [1, 0] }
+    }
+  })
+
+  expect bus.block.take_events() == [:read(thermal, 0x100), :cleared("overheated", 1)]
+}

@@ -4,7 +4,11 @@
 - **May a plan reorder changes to be shorter?** The spec doesn't say. Starting a drive before its speed is set would do harm, so the listed order is kept unless the caller allows another.
 - **Is a read "safe" if the flags that it clears are handed back?** Taken as no. A flag is only cleared if the request names it.
 - **Is a neighbor that the block changes by itself "safely readable"?** Taken as no. It could change between the read and the write, and writing back an old "enabled" would undo a trip.
-- **Does rule 4 let a saved plan be refused where a new one would read the missing neighbor?** Taken as yes. A plan's steps are what its caller was shown, so they never change. It isn't refused for a neighbor that its own earlier steps read or set.
+- **Does rule 4 let a saved plan be refused where a new one would read the missing neighbor?** Taken as yes. A plan's steps are what its caller was shown, so they never change. It isn't refused for a neighbor that its own earlier steps read or set. The alternative is for `run` to add the read, and for `Interrupted` to list the steps that it made.
+- **May a trigger share a write with the changes listed just before it, and with other triggers?** Taken as yes, so `[:fire("stop"), :fire("start")]` in one word fires both at once. A block that needs them apart takes two requests. Always splitting them would leave no way to start two axes together, or to fire a trigger beside a live field.
+- **Should a layout say which triggers reset the block?** Taken as no, and left to the caller. A change that follows such a trigger in one request writes its neighbors' old values back over the reset ones. If the layout said so, the plan could read them again or be refused.
+- **Should addresses have a unit?** Taken as no, so two words only clash if their addresses are equal. A 32-bit word at 0 and another at 2 are accepted, and on a bus that addresses bytes, writing one would alter the other.
+- **Should `must_keep` bits be read before every write?** Taken as no. They're remembered like a setting, even from a `reset` value, so a write undoes any change that the block makes to them. Reading them each time would refuse writes beside a clear-on-read flag that isn't named.
 
 ## Rules that must always hold
 1. Changing one field never clears, triggers or alters another.
@@ -15,7 +19,6 @@
 
 ## Other rules
 - A `:set` is always written, even if the field is remembered to hold that value.
-- Naming a field twice in a row makes two accesses, so a setting can be pulsed. A `:get` that follows a write to its word reads after it.
+- Clearing a clear-on-read flag is a read, so it never moves ahead of a write. A word's flags of that kind have to be listed with no write between them.
 - Clearing no bits makes no access. A value that's too large, or a trigger's code of zero, is refused.
 - After a failed write, the fields that it was setting are forgotten, and their neighbors aren't. Nothing is retried or undone.
-- Addresses have no unit, so two words only clash if their addresses are equal.

@@ -40,6 +40,8 @@ pub type BusFault = request_lost | reply_lost
 pub type Block {
   words: Map<u64, Word>,
   values: Map<Text, FieldValue>,
+  // What each word's `must_keep` bits hold, by its address.
+  kept: Map<u64, u64>,
   // The number of accesses that will still succeed, and what happens to the next.
   planned_fault: (Size, BusFault)? = none,
   events: List<Event> = [],
@@ -47,9 +49,9 @@ pub type Block {
 
 data FieldValue { value: u64, largest: u64 }
 
-// What a word's `must_keep` bits hold. With no reset value they're mixed, so that a write of all
-// zeros or all ones shows.
-fn kept_bits(word: Word) -> u64 { word.must_keep & (word.reset else 0xa5a5_a5a5_a5a5_a5a5) }
+// What a word's `must_keep` bits hold until they're poked. With no reset value they're mixed, so
+// that a write of all zeros or all ones shows.
+fn default_kept_bits(word: Word) -> u64 { word.must_keep & (word.reset else 0xa5a5_a5a5_a5a5_a5a5) }
 
 // Makes a block that has just been reset. Fields with no reset value start at zero.
 pub fn Block.new(layout: Layout) -> Block {
@@ -61,7 +63,11 @@ pub fn Block.new(layout: Layout) -> Block {
     }
   }
 
-  Block { words: Map.of(layout.words, word => (word.address, word)), values }
+  Block {
+    words: Map.of(layout.words, word => (word.address, word)),
+    values,
+    kept: Map.of(layout.words, word => (word.address, default_kept_bits(word))),
+  }
 }
 
 // Returns what a field holds, with no side effects, or none if there's no such field.
@@ -72,6 +78,23 @@ pub fn Block.poke(edit self, field: Str, value: u64) fails Refusal {
   edit held = @values.get(field) else fail :unknown_field(field)
   if value > held.largest { fail :too_large(field, value) }
   held.value = value
+}
+
+// There's no word at the address, or some of the bits are outside its `must_keep` mask.
+pub data NotKept { address: u64, bits: u64 }
+
+pub NotKept is Shown {
+  fn text(self) -> Text {
+    "there's no word at {hex(@address)} that keeps bits {hex(@bits)}"
+  }
+}
+
+// Gives a word's `must_keep` bits this unit's own value, such as a factory trim. `bits` has them
+// where they are in the word.
+pub fn Block.poke_kept(edit self, address: u64, bits: u64) fails NotKept {
+  word = @words.get(address) else fail NotKept { address, bits }
+  if (bits & ~word.must_keep) != 0 { fail NotKept { address, bits } }
+  @kept[address] = bits
 }
 
 // Makes one access fail, after the given number of others.
@@ -117,7 +140,7 @@ fn Block.next_fault(edit self, address: u64, width: Int) -> BusFault? {
 
 fn Block.read_word(edit self, address: u64) -> u64 {
   word = @words[address]
-  var value = word.must_be_one | kept_bits(word), effects = List<Event>()
+  var value = word.must_be_one | @kept[address], effects = List<Event>()
   for field in word.fields {
     edit held = @values[field.name]
 
@@ -140,7 +163,7 @@ fn Block.write_word(edit self, address: u64, value: u64) {
 
   wrong = (value & word.must_be_zero)
     | (~value & word.must_be_one)
-    | ((value & word.must_keep) ^ kept_bits(word))
+    | ((value & word.must_keep) ^ @kept[address])
   if wrong != 0 { @events.push(:broke_reserved(address, wrong)) }
 
   for field in word.fields {

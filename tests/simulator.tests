@@ -1,5 +1,5 @@
 import fieldplan { Bus }
-import fieldplan/simulator { Block, BusFault }
+import fieldplan/simulator { Block, BusFault, NotKept }
 import ./drive { control, drive_layout, motion, thermal, tuning }
 
 fn read_word(edit block: Block, address: u64) -> Bus.read {
@@ -71,4 +71,21 @@ test "only a value that fits a real field can be poked" {
   expect block.poke("", 1) fails :unknown_field("")
   expect block.poke("mode", 4) fails :too_large("mode", 4)
   expect block.peek("mode") == 0
+}
+
+test "a unit's own kept bits are read, and have to be written back" {
+  var block = Block(drive_layout())
+  block.poke_kept(control, 0x0c00)
+  expect read_word(edit block, control) == :value(0x8c08)
+  expect write_word(edit block, control, 0x8c80) == :done
+  expect write_word(edit block, control, 0x8580) == :done
+  expect block.take_events()[1..]
+    == [:wrote(control, 0x8c80), :wrote(control, 0x8580), :broke_reserved(control, 0x0900)]
+}
+
+test "only bits that a real word keeps can be poked" {
+  var block = Block(drive_layout())
+  expect block.poke_kept(0x01, 0) fails NotKept { address: 0x01, bits: 0 }
+  expect block.poke_kept(control, 0x0c01) fails NotKept { address: control, bits: 0x0c01 }
+  expect read_word(edit block, control) == :value(0x8508)
 }

@@ -41,6 +41,8 @@ pub unique type Driver { layout: Layout, memories: List<Memory> }
   claim are_steady(@memories, @layout.masks)
   claim every method { identical(@layout, old @layout) }
   claim every pub method except [run, apply] { Bus.read never called and Bus.write never called }
+  // Only the block can say what its `must_keep` bits hold.
+  claim every pub method except [run, apply] { (old self).knows_the_kept_bits_in(@memories) }
 
 // Makes a driver that remembers nothing yet.
 pub fn Driver.new(take layout: Layout) -> Driver {
@@ -99,6 +101,7 @@ pub fn Driver.assume(edit self, field: Str, value: u64) fails Refusal {
   place = locate(@layout, field)
   if place.kind is not :setting | :write_only { fail :wrong_kind(field, place.kind) }
   prove (place.mask & ~steady_bits(@layout.masks[place.word])) == 0
+  proof word_masks.no_field_is_kept(@layout.masks[place.word], place.kind, place.mask)
   @memories[place.word].learn(place.mask, positioned(field, place, value))
 }
 

@@ -22,6 +22,10 @@ pub fn Memory.learn(edit self, mask: u64, word: u64) {
     if (old self).is_steady(masks) and (mask & ~steady_bits(masks)) == 0 { @is_steady(masks) }
   }
 
+  claim every others: u64 {
+    if (mask & others) == 0 { (old self).includes(self, others) }
+  }
+
   @known |= mask
   @bits = (@bits & ~mask) | (word & mask)
 }
@@ -48,6 +52,12 @@ pub spec fn Memory.is_true_of(self, held: u64) -> Bool {
 pub spec fn Memory.is_steady(self, masks: Masks) -> Bool {
   opaque
   (@known & ~(masks.setting | masks.write_only | masks.must_keep)) == 0
+}
+
+// Whether this memory has all that the other says of the bits in `mask`.
+pub spec fn Memory.includes(self, other: Memory, mask: u64) -> Bool {
+  opaque
+  (other.known & mask & (~@known | (@bits ^ other.bits))) == 0
 }
 
 pub spec fn Memory.without(self, mask: u64) -> Memory { Memory { ..self, known: @known & ~mask } }

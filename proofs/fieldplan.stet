@@ -10,6 +10,13 @@ spec fn Driver.knows_nothing(self) -> Bool {
   every memory in @memories { memory.known == 0 }
 }
 
+// Whether the driver already remembers all that these memories say of `must_keep` bits.
+spec fn Driver.knows_the_kept_bits_in(self, memories: [Memory]) -> Bool {
+  memories.size == @memories.size and every word, memory in @memories {
+    memory.includes(memories[word], @layout.masks[word].must_keep)
+  }
+}
+
 spec fn can_assume(place: Place, value: u64) -> Bool {
   place.kind is :setting | :write_only and (value & ~(place.mask >> place.shift)) == 0
 }

@@ -38,6 +38,18 @@ fn random_word(edit rng: Rng, address: u64) -> Word {
   word
 }
 
+// A unit's own `must_keep` bits, by address. They never match a reset value.
+pub fn random_trims(edit rng: Rng, words: [Word]) -> Map<u64, u64> {
+  var trims = Map<u64, u64>()
+  for word in words {
+    bits = random_bits(edit rng, word.width) & word.must_keep
+    is_as_reset = word.reset is some(reset) and bits == (reset & word.must_keep)
+    trims[word.address] = if is_as_reset { bits ^ word.must_keep } else { bits }
+  }
+
+  trims
+}
+
 pub fn random_change(edit rng: Rng, field: Field) -> Change {
   value = random_bits(edit rng, field.width)
   if field.kind is not :write_only | :trigger and rng.below(4) == 0 { return :get(field.name) }

@@ -4,7 +4,7 @@ import fieldplan { Change, Field, Interrupted, Layout, Plan, Step, Word }
 import random
 import fieldplan/simulator { Block, BusFault, Event }
 import ./model { Access, accesses_for, can_repeat, look_up, name_of, reserved_name }
-import ./random_blocks { random_bits, random_request, random_words }
+import ./random_blocks { random_bits, random_request, random_trims, random_words }
 import ./rig { Rig }
 
 // A trigger acts on the block as its write leaves it, so `held` has each field's value then.
@@ -78,7 +78,12 @@ fn is_step(event: Event, step: Step) -> Bool {
 }
 
 // `kept` names the reserved bits that the driver should know, since it can't be asked about those.
-data Session { words: List<Word>, rig: Rig, kept: Set<Text> = Set() }
+data Session { words: List<Word>, trims: Map<u64, u64>, rig: Rig, kept: Set<Text> = Set() }
+
+fn Session.install_new_block(edit self) {
+  @rig.block = Block(Layout(@words))
+  for address, bits in @trims { @rig.block.poke_kept(address, bits) }
+}
 
 fn Session.known(self) -> Set<Text> {
   var known = copy @kept
@@ -179,9 +184,9 @@ fn Session.repeat(edit self, saved: Saved) -> Ending {
 }
 
 fn Session.reset(edit self) {
-  @rig.block = Block(Layout(@words))
+  @install_new_block()
   @rig.driver.assume_reset()
-  @kept = Set.of(@words.filter(word => word.reset is not none).map(reserved_name))
+  @kept = Set()
 }
 
 // Changes a field behind the driver's back, as a boot loader might, and then tells the driver.
@@ -196,10 +201,11 @@ fn play(seed: Int) -> List<Ending> {
   fields = fields_of(words)
   if fields.is_empty() { return [] }
 
-  var session = Session { words, rig: Rig(Layout(words)) }
+  var session = Session { words, trims: random_trims(edit rng, words), rig: Rig(Layout(words)) }
   if rng.below(2) == 0 {
     session.reset()
   } else {
+    session.install_new_block()
     for field in fields {
       session.rig.block.poke(field.name, random_bits(edit rng, field.width))
     }

@@ -8,7 +8,6 @@
 - **May a trigger share a write with the changes listed just before it, and with other triggers?** Taken as yes, so `[:fire("stop"), :fire("start")]` in one word fires both at once. A block that needs them apart takes two requests. Always splitting them would leave no way to start two axes together, or to fire a trigger beside a live field.
 - **Should a layout say which triggers reset the block?** Taken as no, and left to the caller. A change that follows such a trigger in one request writes its neighbors' old values back over the reset ones. If the layout said so, the plan could read them again or be refused.
 - **Should addresses have a unit?** Taken as no, so two words only clash if their addresses are equal. A 32-bit word at 0 and another at 2 are accepted, and on a bus that addresses bytes, writing one would alter the other.
-- **Should `must_keep` bits be read before every write?** Taken as no. They're remembered like a setting, even from a `reset` value, so a write undoes any change that the block makes to them. Reading them each time would refuse writes beside a clear-on-read flag that isn't named.
 
 ## Rules that must always hold
 1. Changing one field never clears, triggers or alters another.
@@ -16,9 +15,11 @@
 3. If a plan needs a neighbor's value that is neither remembered nor safely readable, it's refused before anything is written.
 4. A request that can be carried out safely, in the order I gave, isn't refused, and does just what I asked.
 5. What the package remembers is what the block holds, even after the bus has failed.
+6. `must_keep` bits are only ever written with a value that was read from the block.
 
 ## Other rules
 - A `:set` is always written, even if the field is remembered to hold that value.
 - Clearing a clear-on-read flag is a read, so it never moves ahead of a write. A word's flags of that kind have to be listed with no write between them.
+- `must_keep` bits aren't read before every write, so a write undoes any change that the block has made to them since they were read. If they aren't remembered and can't safely be read, the request is refused, as for any neighbor.
 - Clearing no bits makes no access. A value that's too large, or a trigger's code of zero, is refused.
 - After a failed write, the fields that it was setting are forgotten, and their neighbors aren't. Nothing is retried or undone.

@@ -41,7 +41,7 @@ The mode changes, and the fault stays raised:
 [demo/main.stet](demo/main.stet) is a longer tour. Build it with `stet build demo/main.stet -o tmp/demo`, and run `tmp/demo`.
 
 ## Layouts
-A word has 1 to 64 bits. Each is in exactly one field, or in one of the reserved masks `must_be_zero`, `must_be_one` and `must_keep` (written back as remembered or read, like a setting). A word may have a `reset` value. Leave that out if any of its settings or `must_keep` bits differ between units, as a factory trim does, since `assume_reset()` trusts it in place of a read. On a bus that addresses bytes, see that no two words overlap, since only equal addresses are refused.
+A word has 1 to 64 bits. Each is in exactly one field, or in one of the reserved masks `must_be_zero`, `must_be_one` and `must_keep`. The last is for bits such as a factory trim, which are written back as they were read. They're remembered until a reset or until the driver forgets, and the simulator's `poke_kept` gives a unit its own. A word may have a `reset` value, which is trusted for its fields in place of a read, and never for its `must_keep` bits. So leave it out if any of the word's settings differ between units. On a bus that addresses bytes, see that no two words overlap, since only equal addresses are refused.
 
 | Kind of field | Changes that it takes | When a neighbor is written, it gets |
 |-|-|-|

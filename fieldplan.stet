@@ -52,23 +52,21 @@ pub fn Driver.new(take layout: Layout) -> Driver {
   Driver { layout, memories }
 }
 
-// Tells the driver that the block has just been reset. It then remembers the layout's reset values,
+// Tells the driver that the block has just been reset. It then remembers its fields' reset values,
 // and nothing else.
 pub fn Driver.assume_reset(edit self) {
   claim every index, word in @layout.words {
     if word.reset is some(reset) {
       @memories[index].is_true_of(reset)
-        and @memories[index].known == steady_bits(@layout.masks[index])
+        and @memories[index].known
+          == (@layout.masks[index].setting | @layout.masks[index].write_only)
     } else {
       @memories[index].known == 0
     }
   }
 
   for index, word in @layout.words {
-    @memories[index] = match word.reset {
-      some(bits) => Memory { known: steady_bits(@layout.masks[index]), bits }
-      none => Memory {}
-    }
+    @memories[index] = Memory.after_reset(@layout.masks[index], word.reset)
   }
 }
 

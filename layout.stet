@@ -17,7 +17,7 @@ pub data Word {
   fields: List<Field>,
   must_be_zero: u64 = 0,
   must_be_one: u64 = 0,
-  // These are kept like a setting's, by writing back what was remembered or read.
+  // These are kept by writing back what was read, and are never taken from `reset`.
   must_keep: u64 = 0,
   // What the word holds after a reset, if the data sheet says.
   reset: u64? = none,

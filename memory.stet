@@ -11,6 +11,18 @@ pub fn steady_bits(masks: Masks) -> u64 { masks.setting | masks.write_only | mas
 // The steady bits that a read reveals.
 pub fn learnable_bits(masks: Masks) -> u64 { masks.setting | masks.must_keep }
 
+// What a word's reset value says of it. That leaves out the `must_keep` bits, which may differ from
+// one unit to the next.
+pub fn Memory.after_reset(masks: Masks, reset: u64?) -> Memory {
+  claim result.is_steady(masks)
+  claim every other: Memory {
+    if masks.are_disjoint() { other.includes(result, masks.must_keep) }
+  }
+
+  bits = reset else return Memory {}
+  Memory { known: masks.setting | masks.write_only, bits }
+}
+
 pub fn Memory.learn(edit self, mask: u64, word: u64) {
   claim @known == (old @known | mask)
   claim (mask & ~@known) == 0 and (@bits & mask) == (word & mask)

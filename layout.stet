@@ -6,8 +6,15 @@ import json { Json }
 import sha256
 import ./masks { Kind, Masks }
 
-// `at` is the field's lowest bit, where bit 0 is the word's least significant.
-pub data Field { name: Text, kind: Kind, at: Int, width: Int = 1 }
+pub data Field {
+  name: Text,
+  kind: Kind,
+  // The field's lowest bit, where bit 0 is the word's least significant.
+  at: Int,
+  width: Int = 1,
+  // Marks a trigger that resets the whole block, whichever code it's fired with.
+  resets: Bool = false,
+}
 
 // Each bit of a word has to be in exactly one field or one of the three masks of reserved bits.
 // There's no default, since a field that was left out by mistake would be overwritten.
@@ -35,6 +42,7 @@ pub type LayoutError =
   | bad_reserved_bits(address: u64, bits: u64)
   | undescribed_bits(address: u64, bits: u64)
   | reset_too_large(address: u64)
+  | only_triggers_reset(field: Text)
 
 pub LayoutError is Shown {
   fn text(self) -> Text {
@@ -49,6 +57,7 @@ pub LayoutError is Shown {
       :undescribed_bits(address, bits) =>
         "bits {hex(bits)} of word {hex(address)} are neither in a field nor reserved"
       :reset_too_large(address) => "the reset value of word {hex(address)} doesn't fit in it"
+      :only_triggers_reset(field) => "{field} isn't a trigger, so it can't reset the block"
     }
   }
 }
@@ -150,6 +159,7 @@ fn Word.masks(self) -> Masks fails LayoutError {
 
   for at, field in @fields {
     invariant masks == @masks_with(@fields[..at]), masks.are_disjoint()
+    invariant masks.covers(:trigger, masks.resets)
     invariant every earlier in @fields[..at] {
       has_bit(earlier.bits(), earlier.at) and masks.covers(earlier.kind, earlier.bits())
     }
@@ -158,6 +168,7 @@ fn Word.masks(self) -> Masks fails LayoutError {
       fail :field_outside_word(field.name)
     }
 
+    if field.resets and field.kind is not :trigger { fail :only_triggers_reset(field.name) }
     mask = field.mask()
     if (mask & masks.described()) != 0 { fail :field_overlaps(field.name) }
     prove every earlier in @fields[..at] { (earlier.bits() & mask) == 0 } by {
@@ -165,6 +176,7 @@ fn Word.masks(self) -> Masks fails LayoutError {
     }
 
     masks.add(field.kind, mask)
+    if field.resets { masks.resets |= mask }
   }
 
   if masks.described() != whole { fail :undescribed_bits(@address, whole & ~masks.described()) }

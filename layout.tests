@@ -52,6 +52,16 @@ test "a reset value has to fit its word" {
   expect Layout([Word { ..word, reset: 0x100 }]) fails :reset_too_large(4)
 }
 
+test "only a trigger can reset the block" {
+  kind = each(Kind.all)
+  word = byte([setting("a", 0, 4), Field { name: "b", kind, at: 4, width: 4, resets: true }])
+  if kind is :trigger {
+    expect Layout([word]).masks == [Masks { setting: 0x0f, trigger: 0xf0, resets: 0xf0 }]
+  } else {
+    expect Layout([word]) fails :only_triggers_reset("b")
+  }
+}
+
 test "any words are either accepted or refused with a reason" (words: List<Word>) {
   layout = Layout(words) catch error {
     expect not "{error}".is_empty()

@@ -24,6 +24,8 @@ pub data Masks {
   must_be_zero: u64 = 0,
   must_be_one: u64 = 0,
   must_keep: u64 = 0,
+  // Those of the triggers that reset the block.
+  resets: u64 = 0,
 }
 
 pub fn Masks.of_kind(self, kind: Kind) -> edit u64 {

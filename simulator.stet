@@ -16,6 +16,8 @@ pub type Event =
   | changed(field: Text, from: u64, to: u64)
   | cleared(field: Text, bits: u64)
   | fired(field: Text, code: u64)
+  // A trigger has reset the block. This follows the other effects of its write.
+  | reset
   | broke_reserved(address: u64, bits: u64)
   | bus_failed(address: u64)
 
@@ -27,6 +29,7 @@ pub Event is Shown {
       :changed(field, from, to) => "{field} changed from {from} to {to}"
       :cleared(field, bits) => "{field} cleared (bits {hex(bits)})"
       :fired(field, code) => "{field} fired (code {code})"
+      :reset => "the block was reset"
       :broke_reserved(address, bits) =>
         "reserved bits {hex(bits)} of {hex(address)} written wrongly"
       :bus_failed(address) => "bus failed at {hex(address)}"
@@ -47,7 +50,7 @@ pub type Block {
   events: List<Event> = [],
 }
 
-data FieldValue { value: u64, largest: u64 }
+data FieldValue { value: u64, largest: u64, initial: u64 }
 
 // What a word's `must_keep` bits hold until they're poked. With no reset value they're mixed, so
 // that a write of all zeros or all ones shows.
@@ -59,7 +62,11 @@ pub fn Block.new(layout: Layout) -> Block {
   for word in layout.words {
     for field in word.fields {
       value = extract(field, word.reset else 0)
-      values[field.name] = FieldValue { value, largest: extract(field, u64.max_value()) }
+      values[field.name] = FieldValue {
+        value,
+        largest: extract(field, u64.max_value()),
+        initial: value,
+      }
     }
   }
 
@@ -170,6 +177,14 @@ fn Block.write_word(edit self, address: u64, value: u64) {
     effect = write_field(field, edit @values[field.name].value, extract(field, value))
     if effect is some(event) { @events.push(event) }
   }
+
+  if word.fields.any(field => field.resets and extract(field, value) != 0) { @reset() }
+}
+
+// The `must_keep` bits are the unit's own, and survive.
+fn Block.reset(edit self) {
+  for _, edit held in @values { held.value = held.initial }
+  @events.push(:reset)
 }
 
 fn write_field(field: Field, edit held: u64, written: u64) -> Event? {

@@ -17,6 +17,12 @@ spec fn bits_of_kind(fields: [Field], kind: Kind) -> u64 {
   if last.kind == kind { earlier | last.bits() } else { earlier }
 }
 
+spec fn bits_that_reset(fields: [Field]) -> u64 {
+  last = fields.last() else return 0
+  earlier = bits_that_reset(fields[..fields.size - 1])
+  if last.resets { earlier | last.bits() } else { earlier }
+}
+
 // The masks that the word would have, with just these fields.
 spec fn Word.masks_with(self, fields: [Field]) -> Masks {
   Masks {
@@ -31,12 +37,16 @@ spec fn Word.masks_with(self, fields: [Field]) -> Masks {
     must_be_zero: @must_be_zero,
     must_be_one: @must_be_one,
     must_keep: @must_keep,
+    resets: bits_that_reset(fields),
   }
 }
 
 // Whether each of the word's bits is in the one mask that it was declared to be in.
 spec fn Word.is_described_by(self, masks: Masks) -> Bool {
-  masks == @masks_with(@fields) and masks.are_disjoint() and masks.described() == bits_below(@width)
+  masks == @masks_with(@fields)
+    and masks.are_disjoint()
+    and masks.covers(:trigger, masks.resets)
+    and masks.described() == bits_below(@width)
 }
 
 spec fn masks_match(masks: [Masks], words: [Word]) -> Bool {

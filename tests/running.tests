@@ -79,6 +79,13 @@ test "a plan is refused by a layout that differs in any one way" {
   expect other.run(Driver(Layout([word])).plan([:set("low", 1)])) fails :wrong_layout
 }
 
+test "a plan is refused by a layout that differs only in whether a trigger resets" {
+  go = Field { name: "go", kind: :trigger, at: 0 }
+  word = Word { address: 0, width: 1, fields: [go] }
+  var other = Rig(Layout([Word { ..word, fields: [Field { ..go, resets: true }] }]))
+  expect other.run(Driver(Layout([word])).plan([:fire("go")])) fails :wrong_layout
+}
+
 test "a field whose write failed is forgotten, and a plan that needs it is refused whole" {
   var rig = Rig()
   _ = rig.apply([:set("gain", 1), :set("damping", 2)])

@@ -1,4 +1,4 @@
-import fieldplan { Bus }
+import fieldplan { Bus, Field, Layout, Word }
 import fieldplan/simulator { Block, BusFault, NotKept }
 import ./drive { control, drive_layout, motion, thermal, tuning }
 
@@ -88,4 +88,28 @@ test "only bits that a real word keeps can be poked" {
   expect block.poke_kept(0x01, 0) fails NotKept { address: 0x01, bits: 0 }
   expect block.poke_kept(control, 0x0c01) fails NotKept { address: control, bits: 0x0c01 }
   expect read_word(edit block, control) == :value(0x8508)
+}
+
+test "any code of a resetting trigger makes every field as new, and spares the kept bits" {
+  fields: List<Field> = [
+    Field { name: "slope", kind: :setting, at: 0, width: 4 },
+    Field { name: "restart", kind: :trigger, at: 4, width: 4, resets: true },
+  ]
+
+  word = Word { address: 0x20, width: 16, fields, must_keep: 0xff00, reset: 0x0001 }
+  layout = Layout(drive_layout().words + [word])
+  names = layout.words.flat_map(each_word => each_word.fields.map(field => field.name))
+  var block = Block(layout)
+  block.poke_kept(0x20, 0x7700)
+  for name in names { block.poke(name, 1) }
+  expect write_word(edit block, 0x20, 0x7702) == :done
+  expect block.take_events() == [:wrote(0x20, 0x7702), :changed("slope", 1, 2)]
+
+  code = u64(each(1..16))
+  value = 0x7703 | (code << 4)
+  expect write_word(edit block, 0x20, value) == :done
+  expect block.take_events()
+    == [:wrote(0x20, value), :changed("slope", 2, 3), :fired("restart", code), :reset]
+  for name in names { expect block.peek(name) == Block(layout).peek(name) }
+  expect read_word(edit block, 0x20) == :value(0x77f1)
 }

@@ -1,4 +1,4 @@
-// A unit whose `must_keep` bits hold a factory trim, which its data sheet doesn't give.
+// A drive that can be restarted, and whose `must_keep` bits hold a factory trim.
 
 import fieldplan { Field, Layout, Word }
 import fieldplan/simulator { Event }
@@ -13,7 +13,7 @@ fn trimmed_layout() -> Layout {
       fields: [
         Field { name: "mode", kind: :setting, at: 0, width: 2 },
         Field { name: "start", kind: :trigger, at: 2 },
-        Field { name: "restart", kind: :trigger, at: 7 },
+        Field { name: "restart", kind: :trigger, at: 7, resets: true },
       ],
       must_be_zero: 0x78,
     },

@@ -21,30 +21,50 @@ spec fn can_assume(place: Place, value: u64) -> Bool {
   place.kind is :setting | :write_only and (value & ~(place.mask >> place.shift)) == 0
 }
 
-// What the driver can't see of one word: what it held when the run began, and whether a write that
-// failed reached it. The claims hold for every such case.
-spec data Unseen { word: Size, start: u64, failed_write_lands: Bool }
+// What the driver can't see of one word: what it held when the run began, whether a write that
+// failed reached it, and what each reset left in the bits that the layout doesn't vouch for. The
+// claims hold for every such case.
+spec data Unseen { word: Size, start: u64, failed_write_lands: Bool, left_by_resets: [u64] }
 
 // What the word's settings, write-only fields and kept bits hold after these writes.
-spec fn Unseen.stored(self, address: u64, writes: [CallOf<Bus.write>]) -> u64 {
+spec fn Unseen.stored(self, layout: Layout, writes: [CallOf<Bus.write>]) -> u64 {
   last = writes.last() else return @start
-  if last.args.address == address and (last.result is some(:done) or @failed_write_lands) {
+  lands = last.result is some(:done) or @failed_write_lands
+  if lands and layout.is_reset_by(last.args.address, last.args.value) {
+    @after_reset(layout, writes.size)
+  } else if lands and last.args.address == layout.words.get(@word)?.address {
     last.args.value
   } else {
-    @stored(address, writes[..writes.size - 1])
+    @stored(layout, writes[..writes.size - 1])
   }
+}
+
+// Only fields take a reset value. The other bits could hold anything, and differ each time.
+spec fn Unseen.after_reset(self, layout: Layout, write_number: Int) -> u64 {
+  opaque
+  left = @left_by_resets.get(write_number) else 0
+  reset = layout.words.get(@word)?.reset else return left
+  masks = layout.masks.get(@word) else return left
+  fields = masks.setting | masks.write_only
+  (reset & fields) | (left & ~fields)
 }
 
 // Whether each read of the word gave what its settings and kept bits held at the time. Inside the
 // `after`, the calls are only those that followed that read.
-spec fn Unseen.reads_back(self, address: u64, masks: Masks, writes: [CallOf<Bus.write>]) -> Bool {
+spec fn Unseen.reads_back(
+  self,
+  layout: Layout,
+  address: u64,
+  masks: Masks,
+  writes: [CallOf<Bus.write>],
+) -> Bool {
   after Bus.read(from, _) returned :value(value) {
     from != address
       or Bus.write.calls.size <= writes.size
         and agree_where_readable(
           masks,
           value,
-          @stored(address, writes[..writes.size - Bus.write.calls.size]),
+          @stored(layout, writes[..writes.size - Bus.write.calls.size]),
         )
   }
 }
@@ -59,6 +79,7 @@ spec fn Driver.could_face(self, unseen: Unseen) -> Bool {
   unseen.word < @memories.size
     and @memories[unseen.word].is_true_of(unseen.start)
     and unseen.reads_back(
+      @layout,
       @layout.words[unseen.word].address,
       @layout.masks[unseen.word],
       Bus.write.calls,
@@ -68,9 +89,7 @@ spec fn Driver.could_face(self, unseen: Unseen) -> Bool {
 spec fn Driver.stays_true_as(self, memories: [Memory]) -> Bool {
   memories.size == @memories.size and every unseen: Unseen {
     not @could_face(unseen)
-      or memories[unseen.word].is_true_of(
-        unseen.stored(@layout.words[unseen.word].address, Bus.write.calls)
-      )
+      or memories[unseen.word].is_true_of(unseen.stored(@layout, Bus.write.calls))
   }
 }
 
@@ -120,7 +139,7 @@ spec fn Driver.is_composed(self, stop: Stop, value: u64) -> Bool {
       or value == compose(
         @layout.masks[unseen.word],
         stop.visit.patch,
-        unseen.stored(stop.address, Bus.write.calls),
+        unseen.stored(@layout, Bus.write.calls),
       )
   }
 }

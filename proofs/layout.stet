@@ -53,6 +53,14 @@ spec fn masks_match(masks: [Masks], words: [Word]) -> Bool {
   masks.size == words.size and every index, word in words { word.is_described_by(masks[index]) }
 }
 
+// Whether writing this value to this address fires a trigger that resets the block.
+pub spec fn Layout.is_reset_by(self, address: u64, value: u64) -> Bool {
+  opaque
+  any index, word in @words {
+    word.address == address and (value & @masks[index].resets) != 0
+  }
+}
+
 spec fn Place.is_of(self, field: Field) -> Bool {
   @kind == field.kind and @shift == field.at and @mask == field.bits()
 }

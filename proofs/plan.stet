@@ -29,6 +29,7 @@ pub spec fn Stop.does_its_changes(self, layout: Layout) -> Bool {
     and does_just(@visit, @changes, layout)
     and reads_come_first(@visit, @changes, layout)
     and triggers_come_last(@visit, @changes)
+    and resets_come_last(@visit, @changes, layout)
     and @report_count == @changes.count(change => change is :get(_))
 }
 
@@ -59,6 +60,23 @@ spec fn triggers_come_last(visit: Visit, changes: [Change]) -> Bool {
 }
 
 spec fn fires(change: Change) -> Bool { change is :fire(_) | :fire_with(_, _) }
+
+// A reset undoes all that's written with it, so nothing at all may follow it in its write.
+spec fn resets_come_last(visit: Visit, changes: [Change], layout: Layout) -> Bool {
+  every at, change in changes {
+    if is_reset(change, layout) {
+      at == changes.size - 1
+        and layout.masks.get(visit.word) is some(masks)
+        and (visit.patch.pulses & masks.resets) != 0
+    }
+  }
+}
+
+spec fn is_reset(change: Change, layout: Layout) -> Bool {
+  opaque
+  layout.places.get(change.field()) is some(place)
+    and (place.mask & layout.masks[place.word].resets) != 0
+}
 
 spec fn Stop.suits(self, layout: Layout) -> Bool {
   @visit.word < layout.masks.size

@@ -2,7 +2,7 @@
 
 import fieldplan { Change, Driver, Field, Kind, Layout, Word }
 import random
-import ./model { fewest_accesses, look_up, name_of }
+import ./model { fewest_accesses, is_reset, look_up, name_of }
 import ./random_blocks { random_request, random_words }
 
 fn changes_to(field: Field) -> List<Change> {
@@ -20,10 +20,16 @@ fn changes_to(field: Field) -> List<Change> {
 test "a request is only refused if no way of sharing accesses would be safe" {
   set_time_limit(120s)
   kinds = [each(Kind.all), each(Kind.all), each(Kind.all)]
-  fields = List.filled_by(3, at => Field { name: "field_{at}", kind: kinds[at], at })
-  words: List<Word> = [Word { address: 0, width: 3, fields }]
+  var word = Word { address: 0, width: 3, fields: [] }
+  for at, kind in kinds {
+    resets = kind is :trigger and each(false, true)
+    word.fields.push(Field { name: "field_{at}", kind, at, resets })
+  }
+
+  if word.fields.any(field => field.resets) and each(false, true) { word.reset = 0 }
+  words: List<Word> = [word]
   driver = Driver(Layout(words))
-  choices = fields.flat_map(changes_to)
+  choices = word.fields.flat_map(changes_to)
 
   // Each number stands for a request of four changes, one for each of its digits.
   for number in 0..choices.size.pow(4) {
@@ -61,7 +67,17 @@ test "whatever is remembered, no other way of sharing accesses is safe and short
   }
 }
 
-test "grouping by word loses no change, and keeps each word's order and the last change" (
+fn expect_grouped(words: [Word], changes: [Change], grouped: [Change]) {
+  expect grouped.last() == changes.last()
+  for word in words {
+    own = changes.filter(change => look_up(words, name_of(change)).0 == word)
+    first = own.first() else continue
+    start = grouped.find(first) else panic("a change was lost")
+    expect grouped[start..start + own.size] == own
+  }
+}
+
+test "between resets, grouping loses no change, and keeps each word's order and the last change" (
   seed: Int,
 ) {
   var rng = random.new(seed)
@@ -71,11 +87,12 @@ test "grouping by word loses no change, and keeps each word's order and the last
 
   changes = random_request(edit rng, fields) + random_request(edit rng, fields)
   grouped = Driver(Layout(words)).group_by_word(changes)
-  expect grouped.size == changes.size and grouped.last() == changes.last()
-  for word in words {
-    own = changes.filter(change => look_up(words, name_of(change)).0 == word)
-    first = own.first() else continue
-    start = grouped.find(first) else panic("a change was lost")
-    expect grouped[start..start + own.size] == own
+  expect grouped.size == changes.size
+  var start = 0
+  for end in 1..=changes.size {
+    if end == changes.size or is_reset(words, changes[end - 1]) {
+      expect_grouped(words, changes[start..end], grouped[start..end])
+      start = end
+    }
   }
 }

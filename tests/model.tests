@@ -24,8 +24,20 @@ pub fn look_up(words: [Word], name: Str) -> (Word, Field) {
 // The model treats a word's `must_keep` bits as one more setting, with this name.
 pub fn reserved_name(word: Word) -> Text { "reserved {word.address}" }
 
+pub fn is_reset(words: [Word], change: Change) -> Bool { look_up(words, name_of(change)).1.resets }
+
+// All that's known of a block that has just been reset.
+pub fn known_after_reset(words: [Word]) -> Set<Text> {
+  fields = words.filter(word => word.reset is not none).flat_map(word => word.fields)
+  Set.of(fields.filter(field => field.kind is :setting | :write_only).map(field => field.name))
+}
+
 // Changes that share a read and a write.
 data Group { word: Word, fetched: List<Text> = [], written: List<Text> = [] }
+
+fn Group.resets(self) -> Bool {
+  @word.fields.any(field => field.resets and @written.has(field.name))
+}
 
 fn groups_of(words: [Word], changes: [Change]) -> List<Group> {
   var groups = List<Group>()
@@ -35,6 +47,7 @@ fn groups_of(words: [Word], changes: [Change]) -> List<Group> {
     is_read = change is :get(_) or field.kind is :clear_on_read
     shares = groups.last() is some(last)
       and last.word == word
+      and not last.resets()
       and if is_read {
         last.written.is_empty() and not last.fetched.has(field.name)
       } else {
@@ -64,15 +77,17 @@ fn Group.missing(self, known: Set<Text>) -> List<Text> {
   needed.filter(name => not @written.has(name) and not known.has(name))
 }
 
-fn Group.note_written(self, edit known: Set<Text>) {
+fn Group.note_written(self, words: [Word], edit known: Set<Text>) {
   for field in @word.fields {
     if field.kind is :setting | :write_only and @written.has(field.name) { known.add(field.name) }
   }
+
+  if @resets() { known = known_after_reset(words) }
 }
 
 // Returns the accesses that the changes need, or none if they have to be refused.
 pub fn accesses_for(words: [Word], take known: Set<Text>, changes: [Change]) -> List<Access>? {
-  accesses_for_groups(groups_of(words, changes), known)
+  accesses_for_groups(words, groups_of(words, changes), known)
 }
 
 // Tries every way to divide the changes among accesses, without reordering them, and returns none
@@ -88,13 +103,13 @@ pub fn fewest_accesses(words: [Word], known: Set<Text>, changes: [Change]) -> In
       }
     }
 
-    if accesses_for_groups(groups, known) is some(accesses) { counts.push(accesses.size) }
+    if accesses_for_groups(words, groups, known) is some(accesses) { counts.push(accesses.size) }
   }
 
   counts.min()
 }
 
-fn accesses_for_groups(groups: [Group], take known: Set<Text>) -> List<Access>? {
+fn accesses_for_groups(words: [Word], groups: [Group], take known: Set<Text>) -> List<Access>? {
   var accesses = List<Access>()
   for group in groups {
     word = group.word
@@ -111,7 +126,7 @@ fn accesses_for_groups(groups: [Group], take known: Set<Text>) -> List<Access>? 
 
     if not group.missing(known).is_empty() { return none }
     if not group.written.is_empty() { accesses.push(:write(word.address)) }
-    group.note_written(edit known)
+    group.note_written(words, edit known)
   }
 
   accesses
@@ -133,7 +148,7 @@ pub fn can_repeat(
 
     if not group.missing(known).is_empty() { return false }
     if not group.written.is_empty() { next += 1 }
-    group.note_written(edit known)
+    group.note_written(words, edit known)
   }
 
   true

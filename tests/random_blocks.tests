@@ -28,7 +28,8 @@ fn random_word(edit rng: Rng, address: u64) -> Word {
       2 => word.must_keep |= mask
       else => {
         kind: Kind = if rng.below(4) == 0 { :setting } else { Kind.all[rng.below(Kind.all.size)] }
-        word.fields.push(Field { name: "field_{address}_{at}", kind, at, width: size })
+        resets = kind is :trigger and rng.below(2) == 0
+        word.fields.push(Field { name: "field_{address}_{at}", kind, at, width: size, resets })
       }
     }
 

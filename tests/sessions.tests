@@ -1,10 +1,13 @@
-// Long sessions on random blocks, while the hardware raises flags and the bus fails.
+// Long sessions on random blocks, while the hardware raises flags, triggers reset it and the bus
+// fails.
 
 import fieldplan { Change, Field, Interrupted, Layout, Plan, Step, Word }
 import random
 import fieldplan/simulator { Block, BusFault, Event }
-import ./model { Access, accesses_for, can_repeat, look_up, name_of, reserved_name }
-import ./random_blocks { random_bits, random_request, random_trims, random_words }
+import ./model {
+  Access, accesses_for, can_repeat, is_reset, known_after_reset, look_up, name_of, reserved_name,
+}
+import ./random_blocks { largest, random_bits, random_request, random_trims, random_words }
 import ./rig { Rig }
 
 // A trigger acts on the block as its write leaves it, so `held` has each field's value then.
@@ -17,6 +20,16 @@ fn fields_of(words: [Word]) -> List<Field> { words.flat_map(word => word.fields)
 
 fn snapshot(block: Block, words: [Word]) -> Map<Text, u64> {
   Map.of(fields_of(words), field => (field.name, block.peek(field.name) else panic("no field")))
+}
+
+fn value_in(word: u64, field: Field) -> u64 { (word >> field.at) & largest(field.width) }
+
+fn fields_after_reset(words: [Word]) -> Map<Text, u64> {
+  Map.of_pairs(
+    words.flat_map(
+      word => word.fields.map(field => (field.name, value_in(word.reset else 0, field)))
+    )
+  )
 }
 
 // What would happen if each field could be reached alone, and the changes were made one by one.
@@ -35,6 +48,8 @@ fn ideal_outcome(words: [Word], take fields: Map<Text, u64>, changes: [Change]) 
         if look_up(words, name).1.kind is :clear_on_read { outcome.fields[name] = 0 }
       }
     }
+
+    if is_reset(words, change) { outcome.fields = fields_after_reset(words) }
   }
 
   // Triggers that share a write fire together, so they have no order.
@@ -43,7 +58,7 @@ fn ideal_outcome(words: [Word], take fields: Map<Text, u64>, changes: [Change]) 
 }
 
 // `held` is what the fields held before these events.
-fn fired_in(events: [Event], take held: Map<Text, u64>) -> List<Firing> {
+fn fired_in(words: [Word], events: [Event], take held: Map<Text, u64>) -> List<Firing> {
   var fired = List<Firing>()
   for effects in events.split_where(event => access_of(event) is not none) {
     for effect in effects {
@@ -54,6 +69,8 @@ fn fired_in(events: [Event], take held: Map<Text, u64>) -> List<Firing> {
     for effect in effects {
       if effect is :fired(trigger, code) { fired.push(Firing { trigger, code, held }) }
     }
+
+    if effects.has(:reset) { held = fields_after_reset(words) }
   }
 
   fired.sorted_by(firing => firing.trigger[..])
@@ -77,6 +94,12 @@ fn is_step(event: Event, step: Step) -> Bool {
   }
 }
 
+fn fires_a_reset(words: [Word], step: Step) -> Bool {
+  :write(address, bits, _) = step else return false
+  fields = fields_of(words.filter(word => word.address == address))
+  fields.any(field => field.resets and value_in(bits, field) != 0)
+}
+
 // `kept` names the reserved bits that the driver should know, since it can't be asked about those.
 data Session { words: List<Word>, trims: Map<u64, u64>, rig: Rig, kept: Set<Text> = Set() }
 
@@ -97,6 +120,44 @@ fn Session.known(self) -> Set<Text> {
   known
 }
 
+// The model is told what the driver remembers, so it wouldn't notice if a run forgot too much, or
+// too little at a reset.
+fn Session.check_memory(
+  edit self,
+  known_before: Set<Text>,
+  changes: [Change],
+  done: [Step],
+  failed: Step?,
+) {
+  if failed is some(step) and fires_a_reset(@words, step) {
+    @kept = Set()
+    expect @known().is_empty()
+    return
+  }
+
+  last_reset = done.find_last_where(step => fires_a_reset(@words, step))
+  (start, steps) = if last_reset is some(at) {
+    @kept = Set()
+    (known_after_reset(@words), done[at + 1..])
+  } else {
+    (known_before, done)
+  }
+
+  for word in @words {
+    if steps.has(:read(word.address)) { @kept.add(reserved_name(word)) }
+  }
+
+  for name in start.difference(@known()) {
+    expect changes.any(change => change is :set(field, _) and field == name)
+    expect failed is some(:write(address, _, _)) and address == look_up(@words, name).0.address
+  }
+
+  for name in @known().difference(start).difference(@kept) {
+    address = look_up(@words, name).0.address
+    expect steps.any(step => step is :read(reached) | :write(reached, _, _) and reached == address)
+  }
+}
+
 // Runs a plan and checks its effects. Returns its accesses, or none if the bus failed.
 fn Session.run(edit self, plan: Plan, changes: [Change]) -> List<Access>? {
   before = snapshot(@rig.block, @words)
@@ -109,19 +170,16 @@ fn Session.run(edit self, plan: Plan, changes: [Change]) -> List<Access>? {
 
   after = snapshot(@rig.block, @words)
   events = @rig.block.take_events()
-  fired = fired_in(events, before)
+  fired = fired_in(@words, events, before)
 
   // These hold even if the run was cut short.
   named = changes.map(change => name_of(change))
-  expect after.all((name, value) => named.has(name) or before[name] == value)
+  unnamed = if events.has(:reset) { fields_after_reset(@words) } else { before }
+  expect after.all((name, value) => named.has(name) or unnamed[name] == value)
   expect fired.all(firing => named.has(firing.trigger))
   expect not events.any(event => event is :broke_reserved(_, _))
 
   accesses = events.filter_map(access_of)
-  for word in @words {
-    if accesses[..steps_done].has(:read(word.address)) { @kept.add(reserved_name(word)) }
-  }
-
   for index, event in events.filter(event => access_of(event) is not none) {
     expect is_step(event, plan.steps()[index])
   }
@@ -132,20 +190,14 @@ fn Session.run(edit self, plan: Plan, changes: [Change]) -> List<Access>? {
     ideal.fields == after and ideal.fired == fired
   }
 
-  // The model is told what the driver remembers, so it wouldn't notice if too much was forgotten.
-  for name in known_before.difference(@known()) {
-    expect changes.any(change => change is :set(field, _) and field == name)
-    expect plan.steps().get(steps_done) is some(:write(address, _, _))
-      and address == look_up(@words, name).0.address
-  }
-
+  @check_memory(known_before, changes, plan.steps()[..steps_done], plan.steps().get(steps_done))
   values = try returned
   expect accesses.size == plan.steps().size
   expect Outcome { fields: after, fired, values } == ideal_outcome(@words, before, changes)
   accesses
 }
 
-type Ending = done | refused | interrupted | repeated | forgotten
+type Ending = done | restarted | refused | interrupted | repeated | forgotten
 
 // Checks a request against the plain planner, and runs it if it's accepted.
 fn Session.request(edit self, changes: [Change]) -> Ending {
@@ -158,15 +210,16 @@ fn Session.request(edit self, changes: [Change]) -> Ending {
   expect expected is not none
   accesses = @run(plan, changes) else return :interrupted
   expect expected == accesses
-  :done
+  if changes.any(change => is_reset(@words, change)) { :restarted } else { :done }
 }
 
 data Saved { plan: Plan, changes: List<Change>, accesses: List<Access> }
 
-fn Session.save(self, changes: [Change]) -> Saved {
+// Returns none if the request would be refused now.
+fn Session.save(self, changes: [Change]) -> Saved? {
   from changes
 
-  accesses = accesses_for(@words, @known(), changes) else panic("the request was just carried out")
+  accesses = try accesses_for(@words, @known(), changes)
   Saved { plan: @rig.driver.plan(changes), changes, accesses }
 }
 
@@ -235,9 +288,16 @@ fn play(seed: Int) -> List<Ending> {
     }
 
     changes = random_request(edit rng, fields)
+    beforehand = session.save(changes)
     ending = session.request(changes)
     endings.push(ending)
-    if ending is :done { saved.push(session.save(changes)) }
+
+    // A plan that's made afterward relies on more, but a reset may have lost what it would need.
+    if ending is :done | :restarted {
+      kept = if ending is :done { session.save(changes) } else { beforehand }
+      saved.push(kept else panic("the request was just carried out"))
+    }
+
     if rng.choice(saved) is some(earlier) { endings.push(session.repeat(earlier)) }
   }
 

@@ -3,6 +3,7 @@
 import ./change { Action, Change }
 import ./compose { Patch }
 import ./layout { Place }
+import ./masks { Masks }
 import ./visit { Visit }
 
 pub spec type Effect =
@@ -86,8 +87,8 @@ spec fn joined(a: Patch, b: Patch) -> Patch {
 }
 
 // An action that joins a visit comes after all that the visit already did to its field.
-pub proof fn merging_appends(visit: Visit, place: Place, action: Action) {
-  require visit.can_add(place, action), action.suits(place), place.mask != 0
+pub proof fn merging_appends(visit: Visit, masks: Masks, place: Place, action: Action) {
+  require visit.can_add(masks, place, action), action.suits(place), place.mask != 0
   require (visit.patch.values & ~visit.patch.set) == 0
   claim done_by_visit(merged(visit, place, action), place)
     == done_by_visit(visit, place) + done_by_action(action, place)

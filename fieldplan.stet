@@ -135,7 +135,8 @@ pub fn Driver.plan(self, changes: [Change]) -> Plan fails Refusal uses nothing {
 }
 
 // Reorders changes so that those to one word are together, for a shorter plan. Use it only if the
-// order between words doesn't matter. The change that's listed last stays last.
+// order between words doesn't matter. The change that's listed last stays last, and none moves
+// across a trigger that resets the block.
 pub fn Driver.group_by_word(self, changes: [Change]) -> List<Change> fails Refusal {
   from changes
 
@@ -234,10 +235,10 @@ fn Driver.carry_out(edit self, plan: Plan) -> List<u64> fails Interrupted {
     spec before = @memories
     masks = @layout.masks[stop.visit.word]
     width = @layout.words[stop.visit.word].width
-    edit memory = @memories[stop.visit.word]
 
     if stop.reads {
       :value(word) = Bus.read(stop.address, width) else fail Interrupted { steps_done, values }
+      edit memory = @memories[stop.visit.word]
       prove (learnable_bits(masks) & ~steady_bits(masks)) == 0
       memory.learn(learnable_bits(masks), word)
       prove memory.is_steady(masks)
@@ -247,7 +248,13 @@ fn Driver.carry_out(edit self, plan: Plan) -> List<u64> fails Interrupted {
     }
 
     if stop.visit.writes() {
-      if not write_word(stop, masks, width, edit memory) { fail Interrupted { steps_done, values } }
+      is_done = if stop.visit.resets(masks) {
+        @write_reset(stop, masks, width)
+      } else {
+        write_word(stop, masks, width, edit @memories[stop.visit.word])
+      }
+
+      if not is_done { fail Interrupted { steps_done, values } }
       steps_done += 1
     }
 
@@ -262,6 +269,17 @@ fn report(reports: [Place], count: Size, word: u64, edit values: List<u64>) {
   claim values == with_reports(old values, reports, count, word)
 
   for _ in 0..count { values.push(reports[values.size].extract(word)) }
+}
+
+// Makes a write that resets the block. Returns false if the bus failed.
+fn Driver.write_reset(edit self, stop: Stop, masks: Masks, width: Int) -> Bool {
+  var memory = copy @memories[stop.visit.word]
+
+  // Until the bus answers, the block may or may not have been reset.
+  @forget()
+  if not write_word(stop, masks, width, edit memory) { return false }
+  @assume_reset()
+  true
 }
 
 // Returns false if the bus failed.

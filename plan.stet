@@ -86,7 +86,7 @@ pub fn make_plan(layout: Layout, memories: [Memory], changes: [Change]) -> Plan 
 
     word = stop.visit.word
     masks = layout.masks[word]
-    known = outlook.known(memories, word)
+    known = outlook.known(layout, memories, word)
     stop.reads = stop.visit.needs_read(masks, known) catch hazard {
       fail explain(layout, word, hazard)
     }
@@ -113,7 +113,9 @@ internal fn Plan.check(self, layout: Layout, memories: [Memory]) fails Refusal {
   if @layout_digest != layout.digest { fail :wrong_layout }
 
   // Usually nothing has been forgotten, and it's quicker not to follow what each stop reveals.
-  if @stops.all(stop => (stop.kept & ~memories[stop.visit.word].known) == 0) {
+  if @stops.all(
+    stop => stop.can_rely_on(memories[stop.visit.word], layout.masks[stop.visit.word])
+  ) {
     proof safe_if_all_is_remembered(self, layout, memories)
     return
   }
@@ -129,7 +131,7 @@ internal fn Plan.check(self, layout: Layout, memories: [Memory]) fails Refusal {
 
     word = stop.visit.word
     masks = layout.masks[word]
-    known = outlook.known(memories, word)
+    known = outlook.known(layout, memories, word)
     forgotten = stop.kept & ~(known | stop.revealed(masks))
     proof safe_unless_forgotten(stop, visits[..at], layout, memories)
     if forgotten != 0 { fail :forgotten(layout.name_at(word, forgotten)) }
@@ -142,18 +144,34 @@ internal fn Plan.check(self, layout: Layout, memories: [Memory]) fails Refusal {
   }
 }
 
-// What a plan's earlier stops will have added to the memories. Once a block has been set up there's
-// nothing left to learn, and this stays empty.
-data Outlook { learned: Map<Size, u64> = Map() }
+// Whether the memory has all the stop's neighbors, and the stop leaves it for those that follow.
+fn Stop.can_rely_on(self, memory: Memory, masks: Masks) -> Bool {
+  (@kept & ~memory.known) == 0 and not @visit.resets(masks)
+}
 
-fn Outlook.known(self, memories: [Memory], word: Size) -> u64 {
-  @learned.get(word) else memories[word].known
+// What a plan's earlier stops will have added to the memories, or to the reset values if one of
+// them resets the block. Once a block has been set up there's nothing left to learn, and this stays
+// empty.
+data Outlook { was_reset: Bool = false, learned: Map<Size, u64> = Map() }
+
+fn Outlook.known(self, layout: Layout, memories: [Memory], word: Size) -> u64 {
+  @learned.get(word)
+    else if @was_reset {
+      Memory.after_reset(layout.masks[word], layout.words[word].reset).known
+    } else {
+      memories[word].known
+    }
 }
 
 // Moves past a stop. `known` is what's known of its word before it.
 fn Outlook.pass(edit self, stop: Stop, masks: Masks, known: u64) {
   claim if stop.visit.is_safe(masks, known, stop.reads) and not is_idle(stop.visit) {
     @extends(old self, stop.visit.word, known, known | settles(stop.visit, masks))
+  }
+
+  if stop.visit.resets(masks) {
+    self = Outlook { was_reset: true }
+    return
   }
 
   known_after = known | stop.revealed(masks) | (stop.visit.patch.set & steady_bits(masks))
@@ -165,19 +183,23 @@ fn Stop.revealed(self, masks: Masks) -> u64 {
   if @reads { learnable_bits(masks) } else { 0 }
 }
 
-// Gathers each word's changes where its last one stood, and keeps their order.
+// Gathers each word's changes where its last one stood, and keeps their order. No change moves
+// across a trigger that resets the block.
 pub fn group_by_word(layout: Layout, changes: [Change]) -> List<Change> fails Refusal {
   from changes
 
-  var words = List<Size>(), last_use = Map<Size, Size>()
+  // Changes belong together if they're to the same word, and follow the same number of resets.
+  var groups = List<(Size, Size)>(), last_use = Map<(Size, Size), Size>(), resets: Size = 0
   for index, change in changes {
-    word = locate(layout, change.field()).word
-    words.push(word)
-    last_use[word] = index
+    place = locate(layout, change.field())
+    group = (place.word, resets)
+    groups.push(group)
+    last_use[group] = index
+    if (place.mask & layout.masks[place.word].resets) != 0 { resets += 1 }
   }
 
   var order = List.filled_by(changes.size, index => index)
-  order.sort_by_int(index => last_use[words[index]])
+  order.sort_by_int(index => last_use[groups[index]])
   order.map(index => changes[index])
 }
 
@@ -207,7 +229,8 @@ fn gather(layout: Layout, changes: [Change]) -> Plan fails Refusal {
     // Clearing no flags does nothing, so it mustn't come between the changes around it.
     if action is :write(patch) and patch.touched() == 0 { continue }
 
-    if not (stops.last() is some(last) and last.visit.can_add(place, action)) {
+    masks = layout.masks[place.word]
+    if not (stops.last() is some(last) and last.visit.can_add(masks, place, action)) {
       stops.push(Stop {
         visit: Visit { word: place.word },
         address: layout.words[place.word].address,

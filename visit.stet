@@ -28,11 +28,13 @@ pub type Hazard =
 
 pub fn Visit.writes(self) -> Bool { @patch.touched() != 0 }
 
+pub fn Visit.resets(self, masks: Masks) -> Bool { (@patch.pulses & masks.resets) != 0 }
+
 // Whether one more action can share this visit's accesses. A read can't move ahead of a write, and
 // naming a field again asks for another access. A trigger acts on all that's written with it, so
-// only other triggers can join it.
-pub fn Visit.can_add(self, place: Place, action: Action) -> Bool {
-  place.word == @word and match action {
+// only other triggers can join it, and nothing can join one that resets the block.
+pub fn Visit.can_add(self, masks: Masks, place: Place, action: Action) -> Bool {
+  place.word == @word and not @resets(masks) and match action {
     :write(_) => (@patch.touched() & place.mask) == 0 and (not @fires or place.kind is :trigger)
     :report | :clear_by_reading => not @writes() and (@fetched & place.mask) == 0
   }

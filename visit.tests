@@ -21,8 +21,8 @@ test "a read has to name every flag that it clears" {
 test "only other fields of the same word can share a write" {
   low = Place { word: 0, kind: :setting, shift: 0, mask: 0x01 }
   next = Place { ..low, shift: 1, mask: 0x02 }
-  expect sets_low_bit.can_add(next, :write(Patch { set: 0x02 }))
-  expect not sets_low_bit.can_add(Place { ..next, word: 1 }, :write(Patch { set: 0x02 }))
-  expect not sets_low_bit.can_add(low, :write(Patch { set: 0x01 }))
-  expect not sets_low_bit.can_add(next, :report)
+  expect sets_low_bit.can_add(quiet, next, :write(Patch { set: 0x02 }))
+  expect not sets_low_bit.can_add(quiet, Place { ..next, word: 1 }, :write(Patch { set: 0x02 }))
+  expect not sets_low_bit.can_add(quiet, low, :write(Patch { set: 0x01 }))
+  expect not sets_low_bit.can_add(quiet, next, :report)
 }

@@ -192,7 +192,8 @@ proof fn one_more_change(
   action: change.Action,
 ) {
   require does_just(visit, changes, layout), reads_come_first(visit, changes, layout)
-  require visit.can_add(place, action), (visit.patch.values & ~visit.patch.set) == 0
+  require visit.can_add(layout.masks[place.word], place, action),
+    (visit.patch.values & ~visit.patch.set) == 0
   require layout.places.get(change.field()) == place, change is not :clear_bits(_, 0)
   require action.suits(place), done_by_action(action, place) == asked_by(change, place)
   require triggers_come_last(visit, changes), is_valid(change, place)
@@ -203,7 +204,7 @@ proof fn one_more_change(
 
   prove is_read(change, layout) == (action is not :write(_))
 
-  effects.merging_appends(visit, place, action)
+  effects.merging_appends(visit, layout.masks[place.word], place, action)
   prove every name, other in layout.places {
     if name != change.field() {
       done_by_visit(merged(visit, place, action), other) == done_by_visit(visit, other)

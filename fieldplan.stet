@@ -248,6 +248,7 @@ fn Driver.carry_out(edit self, plan: Plan) -> List<u64> fails Interrupted {
     }
 
     if stop.visit.writes() {
+      proof if plan.is_for(old @layout) { resets_as_planned(stop, @layout) }
       is_done = if stop.visit.resets(masks) {
         @write_reset(stop, masks, width)
       } else {
@@ -273,12 +274,28 @@ fn report(reports: [Place], count: Size, word: u64, edit values: List<u64>) {
 
 // Makes a write that resets the block. Returns false if the bus failed.
 fn Driver.write_reset(edit self, stop: Stop, masks: Masks, width: Int) -> Bool {
+  claim if not result { @knows_nothing() }
+
   var memory = copy @memories[stop.visit.word]
 
   // Until the bus answers, the block may or may not have been reset.
   @forget()
+  prove every forgotten in @memories {
+    every held: u64 { forgotten.is_true_of(held) }
+  }
+
   if not write_word(stop, masks, width, edit memory) { return false }
   @assume_reset()
+  prove every unseen: Unseen {
+    every write_number: Int {
+      if unseen.word < @memories.size {
+        @memories[unseen.word].is_true_of(unseen.after_reset(@layout, write_number))
+      }
+    }
+  } by {
+    reset_values_fit(@layout, @memories[unseen.word], unseen, write_number)
+  }
+
   true
 }
 

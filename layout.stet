@@ -160,6 +160,7 @@ fn Word.masks(self) -> Masks fails LayoutError {
   for at, field in @fields {
     invariant masks == @masks_with(@fields[..at]), masks.are_disjoint()
     invariant masks.covers(:trigger, masks.resets)
+    invariant every earlier in @fields[..at] { masks.marks(earlier.bits(), earlier.resets) }
     invariant every earlier in @fields[..at] {
       has_bit(earlier.bits(), earlier.at) and masks.covers(earlier.kind, earlier.bits())
     }
@@ -175,8 +176,10 @@ fn Word.masks(self) -> Masks fails LayoutError {
       free_bits_are_in_no_field(masks, earlier.kind, earlier.bits(), mask)
     }
 
+    spec before = masks
     masks.add(field.kind, mask)
     if field.resets { masks.resets |= mask }
+    proof marking_free_bits(before, masks, mask, field.resets)
   }
 
   if masks.described() != whole { fail :undescribed_bits(@address, whole & ~masks.described()) }

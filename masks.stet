@@ -61,6 +61,11 @@ pub fn Masks.described(self) -> u64 {
 // Whether all of these bits are of the given kind.
 pub spec fn Masks.covers(self, kind: Kind, bits: u64) -> Bool { (bits & ~@of_kind(kind)) == 0 }
 
+// Whether all of these bits reset the block, or if `resets` is false, none of them.
+pub spec fn Masks.marks(self, bits: u64, resets: Bool) -> Bool {
+  (bits & @resets) == if resets { bits } else { 0 }
+}
+
 // Whether no bit is in two of the masks.
 pub spec fn Masks.are_disjoint(self) -> Bool {
   stored = @setting | @write_only | @live

@@ -155,6 +155,8 @@ fn Stop.can_rely_on(self, memory: Memory, masks: Masks) -> Bool {
 data Outlook { was_reset: Bool = false, learned: Map<Size, u64> = Map() }
 
 fn Outlook.known(self, layout: Layout, memories: [Memory], word: Size) -> u64 {
+  claim if word < memories.size { result == @foresees(layout, memories[word], word) }
+
   @learned.get(word)
     else if @was_reset {
       Memory.after_reset(layout.masks[word], layout.words[word].reset).known
@@ -166,7 +168,7 @@ fn Outlook.known(self, layout: Layout, memories: [Memory], word: Size) -> u64 {
 // Moves past a stop. `known` is what's known of its word before it.
 fn Outlook.pass(edit self, stop: Stop, masks: Masks, known: u64) {
   claim if stop.visit.is_safe(masks, known, stop.reads) and not is_idle(stop.visit) {
-    @extends(old self, stop.visit.word, known, known | settles(stop.visit, masks))
+    @has_passed(old self, stop.visit, masks, known)
   }
 
   if stop.visit.resets(masks) {

@@ -9,7 +9,7 @@ import ./masks { Kind, Masks }
 import ./plan { Stop }
 import ./visit { Visit }
 
-// What a word holds after `written` is written to it.
+// What a word holds after `written` is written to it, and before any reset that it fires.
 spec fn after_write(masks: Masks, held: u64, written: u64) -> u64 {
   stored = masks.setting | masks.write_only | masks.live | masks.must_keep
   cleared = (masks.clear_on_one & written) | (masks.clear_on_zero & ~written)

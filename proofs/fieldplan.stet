@@ -45,8 +45,12 @@ spec fn Unseen.after_reset(self, layout: Layout, write_number: Int) -> u64 {
   left = @left_by_resets.get(write_number) else 0
   reset = layout.words.get(@word)?.reset else return left
   masks = layout.masks.get(@word) else return left
-  fields = masks.setting | masks.write_only
-  (reset & fields) | (left & ~fields)
+  blend(masks.setting | masks.write_only, reset, left)
+}
+
+spec fn blend(mask: u64, inside: u64, outside: u64) -> u64 {
+  opaque
+  (inside & mask) | (outside & ~mask)
 }
 
 // Whether each read of the word gave what its settings and kept bits held at the time. Inside the
@@ -94,8 +98,8 @@ spec fn Driver.stays_true_as(self, memories: [Memory]) -> Bool {
 }
 
 spec fn Driver.has_learned(self, visits: [Visit], memories: [Memory]) -> Bool {
-  memories.size == @memories.size and every word, memory in @memories {
-    memories[word].known == (memory.known | plans.settled_by(visits, word, @layout.masks[word]))
+  memories.size == @memories.size and every word, memory in memories {
+    memory.known == plans.known_by(visits, word, @layout, @memories)
   }
 }
 
@@ -234,17 +238,20 @@ proof fn one_more_stop(start: Driver, plan: Plan, at: Size, before: [Memory], af
     plan.is_for(start.layout),
     plan.is_safe(start.layout, start.memories)
   require start.has_learned(visits[..at], before), after.size == before.size
-  require after[word].known == known_after(stop, masks, before[word].known)
-  require every other, memory in before { other == word or after[other] == memory }
+  require if stop.visit.resets(masks) {
+    every other, memory in after { memory.known == plans.known_after_reset(start.layout, other) }
+  } else {
+    after[word].known == known_after(stop, masks, before[word].known)
+      and every other, memory in before { other == word or after[other] == memory }
+  }
 
   claim start.has_learned(visits[..at + 1], after)
 
   a_safe_stop_is_learned(stop, masks, before[word].known)
-  prove every other, memory in start.memories {
-    after[other].known
-      == (memory.known | plans.settled_by(visits[..at + 1], other, start.layout.masks[other]))
+  prove every other, memory in after {
+    memory.known == plans.known_by(visits[..at + 1], other, start.layout, start.memories)
   } by {
-    plans.settling_adds_up(visits, at, other, start.layout.masks[other], memory.known)
+    plans.settling_adds_up(visits, at, other, start.layout, start.memories)
   }
 }
 
@@ -252,4 +259,42 @@ proof fn a_safe_stop_is_learned(stop: Stop, masks: Masks, known: u64) {
   require stop.visit.is_safe(masks, known, stop.reads),
     stop.visit.fetched != 0 or stop.visit.writes()
   claim known_after(stop, masks, known) == (known | plans.settles(stop.visit, masks))
+}
+
+// The word that's sent resets the block just when its stop is meant to.
+proof fn resets_as_planned(stop: Stop, layout: Layout) {
+  spec masks = layout.masks[stop.visit.word]
+
+  require stop.is_sound(layout), stop.visit.writes()
+
+  claim every value: u64 {
+    if (value & ~stop.kept) == stop.bits {
+      layout.is_reset_by(stop.address, value) == stop.visit.resets(masks)
+    }
+  } by {
+    layouts.only_its_own_triggers_count(layout, stop.visit.word, value)
+    only_pulses_fire(stop, masks, value)
+  }
+}
+
+proof fn only_pulses_fire(stop: Stop, masks: Masks, value: u64) {
+  require is_planned_for(stop, masks), masks.covers(:trigger, masks.resets)
+  claim if (value & ~stop.kept) == stop.bits {
+    (value & masks.resets) == (stop.visit.patch.pulses & masks.resets)
+  }
+}
+
+proof fn reset_values_fit(layout: Layout, memory: Memory, unseen: Unseen, write_number: Int) {
+  require unseen.word < layout.words.size
+  require memory.known == plans.known_after_reset(layout, unseen.word)
+  require if layout.words[unseen.word].reset is some(reset) { memory.is_true_of(reset) }
+  claim memory.is_true_of(unseen.after_reset(layout, write_number))
+
+  left = unseen.left_by_resets.get(write_number) else 0
+  if layout.words[unseen.word].reset is some(reset) { only_known_bits_count(memory, reset, left) }
+}
+
+proof fn only_known_bits_count(memory: Memory, held: u64, other: u64) {
+  require memory.is_true_of(held)
+  claim memory.is_true_of(blend(memory.known, held, other))
 }

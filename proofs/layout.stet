@@ -46,6 +46,7 @@ spec fn Word.is_described_by(self, masks: Masks) -> Bool {
   masks == @masks_with(@fields)
     and masks.are_disjoint()
     and masks.covers(:trigger, masks.resets)
+    and (every field in @fields { masks.marks(field.bits(), field.resets) })
     and masks.described() == bits_below(@width)
 }
 
@@ -109,4 +110,22 @@ spec fn have_own_addresses(words: [Word]) -> Bool {
 proof fn free_bits_are_in_no_field(masks: Masks, kind: Kind, bits: u64, free: u64) {
   require masks.covers(kind, bits), (free & masks.described()) == 0
   claim (bits & free) == 0
+}
+
+proof fn marking_free_bits(before: Masks, after: Masks, free: u64, resets: Bool) {
+  require before.covers(:trigger, before.resets), (free & before.described()) == 0
+  require after.resets == if resets { before.resets | free } else { before.resets }
+  claim after.marks(free, resets)
+  claim every bits: u64 {
+    every marked: Bool {
+      if (bits & free) == 0 and before.marks(bits, marked) { after.marks(bits, marked) }
+    }
+  }
+}
+
+// A write's address tells which word it's to.
+pub proof fn only_its_own_triggers_count(layout: Layout, word: Size, value: u64) {
+  require word < layout.words.size
+  claim layout.is_reset_by(layout.words[word].address, value)
+    == ((value & layout.masks[word].resets) != 0)
 }

@@ -61,14 +61,13 @@ spec fn triggers_come_last(visit: Visit, changes: [Change]) -> Bool {
 
 spec fn fires(change: Change) -> Bool { change is :fire(_) | :fire_with(_, _) }
 
-// A reset undoes all that's written with it, so nothing at all may follow it in its write.
+// Whatever is listed after a reset is meant for the block as it leaves it, so can't share its
+// write.
 spec fn resets_come_last(visit: Visit, changes: [Change], layout: Layout) -> Bool {
+  opaque
+  masks = layout.masks.get(visit.word) else return false
   every at, change in changes {
-    if is_reset(change, layout) {
-      at == changes.size - 1
-        and layout.masks.get(visit.word) is some(masks)
-        and (visit.patch.pulses & masks.resets) != 0
-    }
+    if is_reset(change, layout) { at == changes.size - 1 and visit.resets(masks) }
   }
 }
 
@@ -127,18 +126,24 @@ spec fn is_safe_after(
   memories: [Memory],
 ) -> Bool {
   masks = layout.masks.get(visit.word) else return false
-  memory = memories.get(visit.word) else return false
-  visit.is_safe(masks, memory.known | settled_by(earlier, visit.word, masks), reads)
+  visit.is_safe(masks, known_by(earlier, visit.word, layout, memories), reads)
 }
 
-// The bits of a word whose values are known after these visits. A write settles all that stay as
-// they're written, since it either sets or carries each of them.
-pub spec fn settled_by(visits: [Visit], word: Int, masks: Masks) -> u64 {
-  last = visits.last() else return 0
-  earlier = settled_by(visits[..visits.size - 1], word, masks)
+// The bits of a word whose values are known after these visits. Nothing from before a reset counts.
+pub spec fn known_by(visits: [Visit], word: Int, layout: Layout, memories: [Memory]) -> u64 {
+  last = visits.last() else return memories.get(word)?.known else 0
+  masks = layout.masks.get(last.word) else return 0
+  if last.resets(masks) { return known_after_reset(layout, word) }
+  earlier = known_by(visits[..visits.size - 1], word, layout, memories)
   if last.word == word { earlier | settles(last, masks) } else { earlier }
 }
 
+pub spec fn known_after_reset(layout: Layout, word: Int) -> u64 {
+  masks = layout.masks.get(word) else return 0
+  if layout.words[word].reset is none { 0 } else { masks.setting | masks.write_only }
+}
+
+// A write settles all the bits that stay as they're written, since it either sets or carries each.
 pub spec fn settles(visit: Visit, masks: Masks) -> u64 {
   if visit.writes() {
     masks.setting | masks.must_keep | masks.write_only
@@ -151,8 +156,21 @@ pub spec fn settles(visit: Visit, masks: Masks) -> u64 {
 
 spec fn Outlook.follows(self, visits: [Visit], layout: Layout, memories: [Memory]) -> Bool {
   memories.size == layout.masks.size and every word, memory in memories {
-    (@learned.get(word) else memory.known)
-      == (memory.known | settled_by(visits, word, layout.masks[word]))
+    @foresees(layout, memory, word) == known_by(visits, word, layout, memories)
+  }
+}
+
+spec fn Outlook.foresees(self, layout: Layout, memory: Memory, word: Size) -> u64 {
+  @learned.get(word) else if @was_reset { known_after_reset(layout, word) } else { memory.known }
+}
+
+// Whether the outlook has moved past a visit, before which `known` was known of its word.
+spec fn Outlook.has_passed(self, before: Outlook, visit: Visit, masks: Masks, known: u64) -> Bool {
+  if visit.resets(masks) {
+    @was_reset and @learned.is_empty()
+  } else {
+    @was_reset == before.was_reset
+      and @extends(before, visit.word, known, known | settles(visit, masks))
   }
 }
 
@@ -197,12 +215,19 @@ proof fn one_more_change(
   require layout.places.get(change.field()) == place, change is not :clear_bits(_, 0)
   require action.suits(place), done_by_action(action, place) == asked_by(change, place)
   require triggers_come_last(visit, changes), is_valid(change, place)
+  require resets_come_last(visit, changes, layout)
   claim does_just(merged(visit, place, action), changes + [change], layout)
   claim reads_come_first(merged(visit, place, action), changes + [change], layout)
   claim triggers_come_last(merged(visit, place, action), changes + [change])
+  claim resets_come_last(merged(visit, place, action), changes + [change], layout)
   claim not is_idle(merged(visit, place, action))
 
   prove is_read(change, layout) == (action is not :write(_))
+  prove if is_reset(change, layout) {
+    merged(visit, place, action).resets(layout.masks[place.word])
+  } by {
+    any_code_resets(layout.masks[place.word], visit, change, place, action)
+  }
 
   effects.merging_appends(visit, layout.masks[place.word], place, action)
   prove every name, other in layout.places {
@@ -212,6 +237,22 @@ proof fn one_more_change(
   } by {
     effects.merging_spares_others(visit, place, action, other)
   }
+}
+
+proof fn any_code_resets(
+  masks: Masks,
+  visit: Visit,
+  change: Change,
+  place: Place,
+  action: change.Action,
+) {
+  require masks.are_disjoint(), masks.covers(place.kind, place.mask)
+  require masks.covers(:trigger, masks.resets), masks.marks(place.mask, true), place.mask != 0
+  require is_valid(change, place), action.suits(place)
+  require done_by_action(action, place) == asked_by(change, place)
+  claim merged(visit, place, action).resets(masks)
+
+  prove place.kind is :trigger
 }
 
 proof fn last_stop_grows(before: [Stop], after: [Stop], changes: [Change], change: Change) {
@@ -233,28 +274,40 @@ proof fn one_more_visit(
   memories: [Memory],
 ) {
   spec word = visits[at].word
-  spec known = before.learned.get(word) else memories[word].known
+  spec known = before.foresees(layout, memories[word], word)
 
   require at < visits.size, word < memories.size, before.follows(visits[..at], layout, memories)
-  require after.extends(before, word, known, known | settles(visits[at], layout.masks[word]))
+  require after.has_passed(before, visits[at], layout.masks[word], known)
 
   claim after.follows(visits[..at + 1], layout, memories)
 
   prove every other, memory in memories {
-    (after.learned.get(other) else memory.known)
-      == (memory.known | settled_by(visits[..at + 1], other, layout.masks[other]))
+    after.foresees(layout, memory, other) == known_by(visits[..at + 1], other, layout, memories)
   } by {
-    settling_adds_up(visits, at, other, layout.masks[other], memory.known)
+    settling_adds_up(visits, at, other, layout, memories)
   }
 }
 
-pub proof fn settling_adds_up(visits: [Visit], at: Size, word: Int, masks: Masks, known: u64) {
-  spec before = known | settled_by(visits[..at], word, masks)
+pub proof fn settling_adds_up(
+  visits: [Visit],
+  at: Size,
+  word: Int,
+  layout: Layout,
+  memories: [Memory],
+) {
+  spec before = known_by(visits[..at], word, layout, memories)
+  spec masks = layout.masks[visits[at].word]
 
-  require at < visits.size
+  require at < visits.size, visits[at].word < layout.masks.size
 
-  claim (known | settled_by(visits[..at + 1], word, masks))
-    == if visits[at].word == word { before | settles(visits[at], masks) } else { before }
+  claim known_by(visits[..at + 1], word, layout, memories)
+    == if visits[at].resets(masks) {
+      known_after_reset(layout, word)
+    } else if visits[at].word == word {
+      before | settles(visits[at], masks)
+    } else {
+      before
+    }
 }
 
 proof fn a_safe_stop_settles(stop: Stop, masks: Masks, known: u64) {
@@ -271,7 +324,7 @@ pub proof fn safe_unless_forgotten(
   memories: [Memory],
 ) {
   spec masks = layout.masks[stop.visit.word]
-  spec known = memories[stop.visit.word].known | settled_by(earlier, stop.visit.word, masks)
+  spec known = known_by(earlier, stop.visit.word, layout, memories)
 
   require memories.size == layout.words.size
 
@@ -283,8 +336,39 @@ pub proof fn safe_unless_forgotten(
 
 proof fn safe_if_all_is_remembered(plan: Plan, layout: Layout, memories: [Memory]) {
   require memories.size == layout.words.size
-  claim if plan.is_for(layout)
-      and every stop in plan.stops { (stop.kept & ~memories[stop.visit.word].known) == 0 } {
+  claim if plan.is_for(layout) and every stop in plan.stops {
+    stop.can_rely_on(memories[stop.visit.word], layout.masks[stop.visit.word])
+  } {
     plan.is_safe(layout, memories)
+  }
+
+  if plan.is_for(layout) and every stop in plan.stops {
+    stop.can_rely_on(memories[stop.visit.word], layout.masks[stop.visit.word])
+  } {
+    prove every at, stop in plan.stops {
+      is_safe_after(plan.visits()[..at], stop.visit, stop.reads, layout, memories)
+    } by {
+      only_a_reset_forgets(plan.visits()[..at], stop.visit.word, stop.kept, layout, memories)
+      safe_unless_forgotten(stop, plan.visits()[..at], layout, memories)
+    }
+  }
+}
+
+proof fn only_a_reset_forgets(
+  visits: [Visit],
+  word: Size,
+  bits: u64,
+  layout: Layout,
+  memories: [Memory],
+) {
+  require word < memories.size, (bits & ~memories[word].known) == 0
+  require every visit in visits {
+    visit.word < layout.masks.size and not visit.resets(layout.masks[visit.word])
+  }
+
+  claim (bits & ~known_by(visits, word, layout, memories)) == 0
+
+  if visits.size > 0 {
+    only_a_reset_forgets(visits[..visits.size - 1], word, bits, layout, memories)
   }
 }

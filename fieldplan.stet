@@ -274,9 +274,13 @@ fn report(reports: [Place], count: Size, word: u64, edit values: List<u64>) {
 
 // Makes a write that resets the block. Returns false if the bus failed.
 fn Driver.write_reset(edit self, stop: Stop, masks: Masks, width: Int) -> Bool {
-  claim if not result { @knows_nothing() }
+  claim if result {
+    every word, memory in @memories { memory.known == plans.known_after_reset(@layout, word) }
+  } else {
+    @knows_nothing()
+  }
 
-  var memory = copy @memories[stop.visit.word]
+  var before = copy @memories[stop.visit.word]
 
   // Until the bus answers, the block may or may not have been reset.
   @forget()
@@ -284,7 +288,7 @@ fn Driver.write_reset(edit self, stop: Stop, masks: Masks, width: Int) -> Bool {
     every held: u64 { forgotten.is_true_of(held) }
   }
 
-  if not write_word(stop, masks, width, edit memory) { return false }
+  if not write_word(stop, masks, width, edit before) { return false }
   @assume_reset()
   prove every unseen: Unseen {
     every write_number: Int {

@@ -159,7 +159,6 @@ fn Word.masks(self) -> Masks fails LayoutError {
 
   for at, field in @fields {
     invariant masks == @masks_with(@fields[..at]), masks.are_disjoint()
-    invariant masks.covers(:trigger, masks.resets)
     invariant every earlier in @fields[..at] { masks.marks(earlier.bits(), earlier.resets) }
     invariant every earlier in @fields[..at] {
       has_bit(earlier.bits(), earlier.at) and masks.covers(earlier.kind, earlier.bits())

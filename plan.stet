@@ -78,7 +78,6 @@ pub fn make_plan(layout: Layout, memories: [Memory], changes: [Change]) -> Plan 
   spec visits = draft.visits()
   for at, edit stop in plan.stops {
     invariant plan.fills_in(draft), outlook.follows(visits[..at], layout, memories)
-    invariant every i in at..plan.stops.size { plan.stops[i].kept == 0 }
     invariant every i in 0..at {
       plan.stops[i].is_sound(layout)
         and is_safe_after(visits[..i], visits[i], plan.stops[i].reads, layout, memories)

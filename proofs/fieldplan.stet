@@ -248,11 +248,6 @@ proof fn one_more_stop(start: Driver, plan: Plan, at: Size, before: [Memory], af
   claim start.has_learned(visits[..at + 1], after)
 
   a_safe_stop_is_learned(stop, masks, before[word].known)
-  prove every other, memory in after {
-    memory.known == plans.known_by(visits[..at + 1], other, start.layout, start.memories)
-  } by {
-    plans.settling_adds_up(visits, at, other, start.layout, start.memories)
-  }
 }
 
 proof fn a_safe_stop_is_learned(stop: Stop, masks: Masks, known: u64) {
@@ -272,7 +267,6 @@ proof fn resets_as_planned(stop: Stop, layout: Layout) {
       layout.is_reset_by(stop.address, value) == stop.visit.resets(masks)
     }
   } by {
-    layouts.only_its_own_triggers_count(layout, stop.visit.word, value)
     only_pulses_fire(stop, masks, value)
   }
 }

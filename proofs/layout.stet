@@ -122,10 +122,3 @@ proof fn marking_free_bits(before: Masks, after: Masks, free: u64, resets: Bool)
     }
   }
 }
-
-// A write's address tells which word it's to.
-pub proof fn only_its_own_triggers_count(layout: Layout, word: Size, value: u64) {
-  require word < layout.words.size
-  claim layout.is_reset_by(layout.words[word].address, value)
-    == ((value & layout.masks[word].resets) != 0)
-}

@@ -280,34 +280,6 @@ proof fn one_more_visit(
   require after.has_passed(before, visits[at], layout.masks[word], known)
 
   claim after.follows(visits[..at + 1], layout, memories)
-
-  prove every other, memory in memories {
-    after.foresees(layout, memory, other) == known_by(visits[..at + 1], other, layout, memories)
-  } by {
-    settling_adds_up(visits, at, other, layout, memories)
-  }
-}
-
-pub proof fn settling_adds_up(
-  visits: [Visit],
-  at: Size,
-  word: Int,
-  layout: Layout,
-  memories: [Memory],
-) {
-  spec before = known_by(visits[..at], word, layout, memories)
-  spec masks = layout.masks[visits[at].word]
-
-  require at < visits.size, visits[at].word < layout.masks.size
-
-  claim known_by(visits[..at + 1], word, layout, memories)
-    == if visits[at].resets(masks) {
-      known_after_reset(layout, word)
-    } else if visits[at].word == word {
-      before | settles(visits[at], masks)
-    } else {
-      before
-    }
 }
 
 proof fn a_safe_stop_settles(stop: Stop, masks: Masks, known: u64) {

@@ -64,27 +64,37 @@ A word has 1 to 64 bits. Each is in exactly one field, or in one of the reserved
 | `assume_reset()`, `assume(name, value)` | Tell it what the block holds. It starts out knowing nothing. |
 | `remembered(name)`, `forget()` | Show and drop what it remembers. |
 
-Changes happen in the order listed. Those next to each other in one word share a read and then a write, and take effect together. A new access begins where a field is named again, where a read follows a write, or where anything but another trigger follows a trigger. So a trigger acts on the changes listed before it, and never on those after.
+Changes happen in the order listed. Those next to each other in one word share a read and then a write, and take effect together. A new access begins where a field is named again, where a read follows a write, where anything but another trigger follows a trigger, or where anything at all follows a reset. So a trigger acts on the changes listed before it, and never on those after.
 
 A word is only read for a `:get`, to clear a flag, or for a neighbor that isn't remembered, and only if all its clear-on-read flags are named there. So if `[:set("fan", 3)]` is refused because of `overheated`, ask for `[:get("overheated"), :set("fan", 3)]`.
 
 For real hardware, provide the `Bus` port in [fieldplan.stet](fieldplan.stet), as [bench/main.stet](bench/main.stet) does. If it fails, the run stops with `Interrupted`, which says how far it got and has the values already read. It counts the plan's `steps()`, so use `plan` and `run` if you'll need to know which changes were made. The simulator's `fail_after` lets you try that.
 
-**The driver has to be the block's only writer.** If anything else changes a setting, including a reset that you trigger, call `forget()` or `assume_reset()` before the next change. So such a trigger has to be the last change of its request.
+**The driver has to be the block's only writer.** If anything else changes a setting, including a reset that the driver didn't fire through a marked trigger, call `forget()` or `assume_reset()` before the next change.
 
-Apart from the bus's own time, planning and running three changes took about 150 ns, and running a saved plan of them 25 ns.
+Apart from the bus's own time, planning and running three changes took about 150 ns, and running a saved plan of them 25 ns. A reset also takes up to about 15 ns for each word of the layout.
+
+## Resets
+Mark a trigger that resets the block, as in `Field { name: "restart", kind: :trigger, at: 7, resets: true }`. Any of its codes resets, and no other kind of field can be marked.
+
+- Once it has fired, the driver remembers just what `assume_reset()` gives. The changes listed after it are planned from that, and if one would lack a neighbor, the whole request is refused before any access. So is a saved plan, on every run.
+- It may share a write with the changes just before it, but with none after it. `group_by_word` moves no change across it.
+- If the bus fails on that write, the block may or may not have been reset, so the driver forgets everything.
+- The simulator shows a `:reset` event, and every field is then as in a new block. Its `must_keep` bits survive.
+
+**The block is taken to have finished its reset before the next access.** The driver doesn't wait or poll. If yours needs time, have your `Bus` wait before that write returns, or list the trigger last and wait before the next request.
 
 ## What's proved, and what isn't
 Proved, for every layout that's accepted:
-- **The layout.** The bits that the planner uses for each field's name, each kind of field and each kind of reserved bit are just those that you declared ([proofs/layout.stet](proofs/layout.stet)).
-- **The plan.** It makes each change once, and does nothing to a field that wasn't named. A change is never in an earlier access than one listed before it, though they may share one. Nothing that's listed after a trigger shares its write, except another trigger ([proofs/plan.stet](proofs/plan.stet), [effects.stet](effects.stet)).
+- **The layout.** The bits that the planner uses for each field's name, each kind of field, the triggers that reset and each kind of reserved bit are just those that you declared ([proofs/layout.stet](proofs/layout.stet)).
+- **The plan.** It makes each change once, and does nothing to a field that wasn't named. A change is never in an earlier access than one listed before it, though they may share one. Nothing that's listed after a trigger shares its write, except another trigger, and nothing at all shares it after a reset ([proofs/plan.stet](proofs/plan.stet), [effects.stet](effects.stet)).
 - **The bus.** `run` and `apply` make the plan's reads and writes and no others, in order, with each word's address and width, and stop at the first that fails. Each value returned comes from its own read, and `Interrupted` has the right count and values ([proofs/fieldplan.stet](proofs/fieldplan.stet)).
-- **Each word written** sets, clears and fires what was asked, and nothing else, whatever flags are raised meanwhile. Its reserved bits are as declared. A read clears only flags that were named ([proved.stet](proved.stet)).
+- **Each word written** sets, clears and fires what was asked, and nothing else, whatever flags are raised meanwhile. Its reserved bits are as declared. Its neighbors and `must_keep` bits get what the block holds at the time, so never a value from before a reset. A read clears only flags that were named ([proved.stet](proved.stet)).
 - **Refusals.** A refused `run` or `apply` has made no read or write and forgotten nothing, and an accepted one never turns out to lack a neighbor partway through. A request is refused only if a change suits no field of that name, or if one of the groups that it's gathered into would be unsafe both with a read and without. A saved plan is refused by its own layout only if it lacks a neighbor.
-- **The memory.** What's remembered stays true through a run, even if the bus fails, and whether or not a failed write landed. `assume` and `assume_reset` keep it true if you're right. `assume` takes any value that fits a setting or a write-only field, and forgets no other.
+- **The memory.** What's remembered stays true through a run, even if the bus fails, whether or not a failed write landed, and through the resets that it fires. Nothing is remembered after such a write fails. `must_keep` bits are only learned by reading them. `assume` and `assume_reset` keep it true if you're right. `assume` takes any value that fits a setting or a write-only field, and forgets no other.
 
 Where those proofs stop:
-- That neighbors and `must_keep` bits keep their values, and that the memory stays true, rest on the block: what was remembered was true when the run began, nothing else changes its settings, write-only fields or `must_keep` bits (not even a trigger, or a write to another word), settings and `must_keep` bits read back as they were left, and a failed write lands whole, before the next access, or never.
+- That neighbors and `must_keep` bits keep their values, and that the memory stays true, rest on the block: what was remembered was true when the run began, nothing else changes its settings, write-only fields or `must_keep` bits (not even an unmarked trigger, or a write to another word), a marked trigger gives the fields their `reset` values before the next access, settings and `must_keep` bits read back as they were left, and a failed write lands whole, before the next access, or never.
 - For `run`, they're about a plan that was made for the driver's layout. A plan whose layout has another hash is proved to be refused. That different layouts get different hashes is only tested.
 - They don't rule out a panic.
 
@@ -92,4 +102,4 @@ Only tested:
 - A valid layout is accepted, a refusal names the right field, and odd layouts and changes cause no panic.
 - Gathering a request another way wouldn't have made its plan shorter, or saved it from refusal. Both are tried on random layouts with some fields remembered. The second is also tried on every word of three one-bit fields, with every request of four changes.
 - `steps()` shows what's sent, `group_by_word` keeps what it promises, and a failed write forgets no more than it was setting.
-- The simulator. Random sessions on random layouts compare the driver and the simulator with a plain planner and an ideal block, through resets, saved plans and bus failures. Nothing has been run on real hardware.
+- The simulator. Random sessions on random layouts compare the driver and the simulator with a plain planner and an ideal block, through resets, saved plans and bus failures. Their units' `must_keep` bits differ from the `reset` values. Nothing has been run on real hardware.

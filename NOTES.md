@@ -1,7 +1,7 @@
 # Notes
 
 ## Open questions
-- **Should a word be read when its write needs nothing from the read?** Taken as no. The case that was given for resets has `[:set("fan", 2), :fire("restart")]` read 0x14 first, though the fan's only neighbor is write-only and remembered. No rule calls for that read, and "a short sequence" rules it out, so only the two writes are made.
+None.
 
 ## Rules that must always hold
 1. Changing one field never clears, triggers or alters another, unless it fires a trigger that my layout says resets the block.
@@ -11,13 +11,17 @@
 5. What the package remembers is what the block holds, through resets and bus failures.
 6. `must_keep` bits are only ever written with a value that was read from the block.
 7. No write carries a neighbor's value from before a reset that the package fired, or may have fired.
+8. A sequence is refused whole, before any access or pause, or not at all.
+9. Nothing listed after a wait is done unless a read showed its value, and a wait never reads more often than its tries.
+10. Each flag that a wait's successful reads clear is handed back, however the run ends, unless I asked to clear it.
 
 ## Other rules
 - A plan keeps the listed order, even where another would be shorter.
+- A word isn't read when its write needs nothing from the read.
 - A read clears only flags that the request names. Handing the others back wouldn't make it safe.
 - A live neighbor isn't safely readable, since it could change between the read and the write.
 - A saved plan's steps never change, so it's refused where a new plan would read the missing neighbor.
-- A trigger may share a write with the changes just before it, and with other triggers, unless they follow one that resets. So `[:fire("stop"), :fire("start")]` in one word fires both at once, and a block that needs them apart takes two requests.
+- A trigger may share a write with the changes just before it, and with other triggers, unless they follow one that resets. So `[:fire("stop"), :fire("start")]` in one word fires both at once, and a block that needs them apart needs a `:then` between them.
 - A write that resets the block needs its neighbors like any other.
 - Addresses have no unit, so two words only clash if their addresses are equal.
 - A `:set` is always written, even if the field is remembered to hold that value.
@@ -25,3 +29,7 @@
 - `must_keep` bits aren't read before every write, so a write undoes any change that the block has made to them since they were read. If they aren't remembered and can't safely be read, the request is refused, as for any neighbor.
 - Clearing no bits makes no access. A value that's too large, or a trigger's code of zero, is refused.
 - After a failed write, the fields that it was setting are forgotten, and their neighbors aren't, unless it would have reset the block. Nothing is retried or undone.
+- Pauses that are next to each other aren't added up. Each is a step.
+- A wait always reads, even if its field is remembered to hold the value. It uses all its tries, even once the flags that it has collected can no longer match.
+- Grouping by word gathers the earlier changes to a wait's word just before the wait, so that its gets and clears can share the reads.
+- For the simulator's orders, a read whose request is lost doesn't count, and one whose reply is lost does. Of two orders for one field and one read, the later wins. A pause isn't an access, so `fail_after` doesn't count it.

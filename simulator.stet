@@ -50,7 +50,16 @@ pub type Block {
   events: List<Event> = [],
 }
 
-data FieldValue { value: u64, largest: u64, initial: u64 }
+data FieldValue {
+  value: u64,
+  largest: u64,
+  initial: u64,
+  // The values that it's still to be given, in the order that they were asked for.
+  planned_pokes: List<PlannedPoke> = [],
+}
+
+// `reads_left` counts the reads of the field's word, up to the one that's to show the value.
+data PlannedPoke { reads_left: Int, value: u64 }
 
 // What a word's `must_keep` bits hold until they're poked. With no reset value they're mixed, so
 // that a write of all zeros or all ones shows.
@@ -85,6 +94,16 @@ pub fn Block.poke(edit self, field: Str, value: u64) fails Refusal {
   edit held = @values.get(field) else fail :unknown_field(field)
   if value > held.largest { fail :too_large(field, value) }
   held.value = value
+}
+
+// Pokes a field just before the `nth` read of its word from now, where 1 is the next to reach the
+// block. Several such orders can be pending, and they survive a reset.
+pub fn Block.poke_before_read(edit self, field: Str, value: u64, nth: Int) fails Refusal {
+  require nth >= 1
+
+  edit held = @values.get(field) else fail :unknown_field(field)
+  if value > held.largest { fail :too_large(field, value) }
+  held.planned_pokes.push(PlannedPoke { reads_left: nth, value })
 }
 
 // There's no word at the address, or some of the bits are outside its `must_keep` mask.
@@ -150,6 +169,7 @@ fn Block.read_word(edit self, address: u64) -> u64 {
   var value = word.must_be_one | @kept[address], effects = List<Event>()
   for field in word.fields {
     edit held = @values[field.name]
+    held.count_read()
 
     // What can't be read back comes back inverted, so that relying on it shows.
     is_junk = field.kind is :write_only | :trigger
@@ -162,6 +182,16 @@ fn Block.read_word(edit self, address: u64) -> u64 {
   @events.push(:read(address, value))
   @events.append(effects)
   value
+}
+
+// Makes the pokes that are due before this read.
+fn FieldValue.count_read(edit self) {
+  for edit poke in @planned_pokes {
+    poke.reads_left -= 1
+    if poke.reads_left == 0 { @value = poke.value }
+  }
+
+  @planned_pokes.retain(poke => poke.reads_left > 0)
 }
 
 fn Block.write_word(edit self, address: u64, value: u64) {

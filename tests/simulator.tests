@@ -70,7 +70,44 @@ test "only a value that fits a real field can be poked" {
   var block = Block(drive_layout())
   expect block.poke("", 1) fails :unknown_field("")
   expect block.poke("mode", 4) fails :too_large("mode", 4)
+  expect block.poke_before_read("", 1, nth: 1) fails :unknown_field("")
+  expect block.poke_before_read("mode", 4, nth: 1) fails :too_large("mode", 4)
   expect block.peek("mode") == 0
+}
+
+test "each planned poke is made once, just before its own read of the field's word" {
+  var block = Block(drive_layout())
+  block.poke_before_read("overheated", 1, nth: 3)
+  block.poke_before_read("fan", 9, nth: 2)
+  block.poke_before_read("fan", 2, nth: 2)
+  block.poke_before_read("fan", 1, nth: 1)
+  expect read_word(edit block, motion) == :value(0)
+  expect write_word(edit block, thermal, 0) == :done
+  expect block.peek("fan") == 0
+  expect List.filled_by(4, _ => read_word(edit block, thermal))
+    == [:value(0x001), :value(0x002), :value(0x102), :value(0x002)]
+}
+
+test "a planned poke counts the reads that reach the block, from when it's asked for" {
+  fault = each(BusFault.all)
+  var block = Block(drive_layout())
+  expect read_word(edit block, motion) == :value(0)
+  block.poke_before_read("speed", 7, nth: 2)
+  block.fail_after(0, fault)
+  expect read_word(edit block, motion) == :failed
+  expect read_word(edit block, motion) == :value(if fault is :reply_lost { 7 } else { 0 })
+  expect read_word(edit block, motion) == :value(7)
+}
+
+test "a planned poke survives a reset" {
+  restart = Field { name: "restart", kind: :trigger, at: 0, width: 16, resets: true }
+  word = Word { address: 0x20, width: 16, fields: [restart] }
+  var block = Block(Layout(drive_layout().words + [word]))
+  block.poke_before_read("speed", 7, nth: 2)
+  expect read_word(edit block, motion) == :value(0)
+  expect write_word(edit block, 0x20, 1) == :done
+  expect block.take_events().last() == :reset
+  expect read_word(edit block, motion) == :value(7)
 }
 
 test "a unit's own kept bits are read, and have to be written back" {

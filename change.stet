@@ -18,11 +18,16 @@ pub type Change =
   | fire_with(field: Str, code: u64)
   // Returns a field's value. If its flags clear when read, this clears them.
   | get(field: Str)
+  // Keeps changes apart: nothing before it shares an access with anything after it.
+  | then
+  // Does the same, and has the bus let some time pass.
+  | pause(microseconds: u64)
 
-internal fn Change.field(self) -> Str {
+internal fn Change.field(self) -> Str? {
   match self {
     :set(field, _) | :clear_bits(field, _) | :fire_with(field, _) => field
     :clear(field) | :fire(field) | :get(field) => field
+    :then | :pause(_) => none
   }
 }
 
@@ -97,7 +102,7 @@ pub fn action_for(change: Change, place: Place) -> Action fails Refusal {
     (:fire(field) | :fire_with(field, 0), :trigger) => fail :needs_code(field)
     (:fire_with(field, code), :trigger) => :write(Patch { pulses: positioned(field, place, code) })
     (:get(_), kind) if kind is not :write_only | :trigger => :report
-    else => fail :wrong_kind(change.field(), place.kind)
+    else => fail :wrong_kind(change.field() else panic("only a field has a place"), place.kind)
   }
 }
 

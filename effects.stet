@@ -24,6 +24,7 @@ pub spec fn is_valid(change: Change, place: Place) -> Bool {
     :fire(_) => place.kind is :trigger and place.mask.is_power_of_two()
     :fire_with(_, code) => place.kind is :trigger and code != 0 and (code & ~largest) == 0
     :get(_) => place.kind is not :write_only | :trigger
+    :then | :pause(_) => false
   }
 }
 
@@ -37,6 +38,7 @@ pub spec fn asked_by(change: Change, place: Place) -> [Effect] {
     :clear_bits(_, value) | :fire_with(_, value) => [:pulse(value)]
     :fire(_) => [:pulse(1)]
     :get(_) => [:fetch]
+    :then | :pause(_) => []
   }
 }
 
@@ -121,11 +123,17 @@ pub proof fn nothing_is_asked_unless_named(name: Str, place: Place, changes: [Ch
   claim asked_of(name, place, changes).is_empty()
 }
 
-pub proof fn each_change_is_asked(change: Change, place: Place, changes: [Change], effect: Effect) {
-  require changes.has(change), asked_by(change, place).has(effect)
-  claim asked_of(change.field(), place, changes).has(effect)
+pub proof fn each_change_is_asked(
+  name: Str,
+  change: Change,
+  place: Place,
+  changes: [Change],
+  effect: Effect,
+) {
+  require change.field() == name, changes.has(change), asked_by(change, place).has(effect)
+  claim asked_of(name, place, changes).has(effect)
 
   if changes[changes.size - 1] != change {
-    each_change_is_asked(change, place, changes[..changes.size - 1], effect)
+    each_change_is_asked(name, change, place, changes[..changes.size - 1], effect)
   }
 }

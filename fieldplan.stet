@@ -10,7 +10,7 @@ import ./compose { compose, neighbors }
 import ./layout as layouts { Place }
 import ./masks as word_masks { Masks }
 import ./memory { Memory, known_bits_are_held, learnable_bits, steady_bits }
-import ./plan as plans { Stop }
+import ./plan as plans { Stage, Stop }
 import ./visit { Visit }
 
 pub type Kind = word_masks.Kind
@@ -28,9 +28,13 @@ pub type Step = plans.Step
 // A provider sets its own time limits. It mustn't retry an access that may have reached the block,
 // since that could fire a trigger twice or lose a flag. A write that fails has to take effect
 // either whole, before the next access, or not at all.
+//
+// A pause lets at least that much time pass, and can't fail. If a deadline or a cancel cuts its
+// sleep short, it answers `:canceled`, as any provider may.
 pub port Bus {
   read(address: u64, width: Int) within forever -> value(u64) | failed
   write(address: u64, width: Int, value: u64) within forever -> done | failed
+  pause(microseconds: u64) within forever -> done
 }
 
 // One control block's layout, and what's remembered of its words. It has to be the block's only
@@ -40,7 +44,7 @@ pub unique type Driver { layout: Layout, memories: List<Memory> }
   // Nothing that the block can change by itself is ever remembered.
   claim are_steady(@memories, @layout.masks)
   claim every method { identical(@layout, old @layout) }
-  claim every pub method except [run, apply] { Bus.read never called and Bus.write never called }
+  claim every pub method except [run, apply] { bus_is_unused() }
   // Only the block can say what its `must_keep` bits hold.
   claim every pub method except [run, apply] { (old self).knows_the_kept_bits_in(@memories) }
 
@@ -136,7 +140,7 @@ pub fn Driver.plan(self, changes: [Change]) -> Plan fails Refusal uses nothing {
 
 // Reorders changes so that those to one word are together, for a shorter plan. Use it only if the
 // order between words doesn't matter. The change that's listed last stays last, and none moves
-// across a trigger that resets the block.
+// across a trigger that resets the block, a `:then` or a pause.
 pub fn Driver.group_by_word(self, changes: [Change]) -> List<Change> fails Refusal {
   from changes
 
@@ -156,7 +160,7 @@ pub Interrupted is Shown {
 
 // Runs a plan, and returns a value for each `:get` in it, in order.
 pub fn Driver.run(edit self, plan: Plan) -> List<u64> fails Refusal | Interrupted uses Bus {
-  claim if fails Refusal { Bus.read never called and Bus.write never called }
+  claim if fails Refusal(_) { bus_is_unused() }
   claim if fails Refusal { @memories == old @memories }
   claim before write_word(stop, _, _, memory) {
     if plan.is_for(old @layout) { (stop.kept & ~memory.known) == 0 }
@@ -173,6 +177,7 @@ pub fn Driver.run(edit self, plan: Plan) -> List<u64> fails Refusal | Interrupte
     (old self).may_write(plan, address, width, value)
   }
 
+  claim before Bus.pause(microseconds) { may_pause(plan, microseconds) }
   claim if succeeds { has_finished(plan, result) }
   claim if fails Interrupted(interrupted) { interrupted.tells_of(plan) }
   claim if plan.is_for(old @layout) { (old self).stays_true_as(@memories) }
@@ -184,7 +189,7 @@ pub fn Driver.run(edit self, plan: Plan) -> List<u64> fails Refusal | Interrupte
 // Plans the changes and runs them.
 pub fn Driver.apply(edit self, changes: [Change]) -> List<u64> fails Refusal | Interrupted
     uses Bus {
-  claim if fails Refusal { Bus.read never called and Bus.write never called }
+  claim if fails Refusal(_) { bus_is_unused() }
   claim if fails Refusal { @memories == old @memories }
   claim before write_word(stop, _, _, memory) { (stop.kept & ~memory.known) == 0 }
 
@@ -197,6 +202,7 @@ pub fn Driver.apply(edit self, changes: [Change]) -> List<u64> fails Refusal | I
     (old self).may_write((old self).plan(changes), address, width, value)
   }
 
+  claim before Bus.pause(microseconds) { may_pause((old self).plan(changes), microseconds) }
   claim (fails Refusal) == (not (old self).plan(changes) succeeds)
   claim if succeeds { has_finished((old self).plan(changes), result) }
   claim if fails Interrupted(interrupted) { interrupted.tells_of((old self).plan(changes)) }
@@ -213,6 +219,7 @@ fn Driver.carry_out(edit self, plan: Plan) -> List<u64> fails Interrupted {
     (old self).may_write(plan, address, width, value)
   }
 
+  claim before Bus.pause(microseconds) { may_pause(plan, microseconds) }
   claim if succeeds { has_finished(plan, result) }
   claim if fails interrupted { interrupted.tells_of(plan) }
   claim if plan.is_for(old @layout) { (old self).stays_true_as(@memories) }
@@ -223,13 +230,23 @@ fn Driver.carry_out(edit self, plan: Plan) -> List<u64> fails Interrupted {
   }
 
   var values = List<u64>(), steps_done = 0
-  for at, stop in plan.stops {
-    invariant identical(@layout, old @layout), has_made(plan.stops[..at])
+  for at, stage in plan.stages {
+    invariant identical(@layout, old @layout), has_made(plan.stages[..at])
     invariant values == values_read(plan, Bus.read.calls)
-    invariant steps_done == Bus.read.calls.size + Bus.write.calls.size
+    invariant steps_done == steps_begun()
     invariant are_steady(@memories, @layout.masks)
     invariant if plan.is_for(old @layout) { (old self).stays_true_as(@memories) }
     invariant if is_accepted { (old self).has_learned(plan.visits()[..at], @memories) }
+
+    stop = match stage {
+      :stop(stop) => stop
+      :pause(0) => continue
+      :pause(microseconds) => {
+        if Bus.pause(microseconds) is not :done { fail Interrupted { steps_done, values } }
+        steps_done += 1
+        continue
+      }
+    }
 
     proof plans.safe_unless_forgotten(stop, plan.visits()[..at], @layout, old @memories)
     spec before = @memories
@@ -242,7 +259,7 @@ fn Driver.carry_out(edit self, plan: Plan) -> List<u64> fails Interrupted {
       prove (learnable_bits(masks) & ~steady_bits(masks)) == 0
       memory.learn(learnable_bits(masks), word)
       prove memory.is_steady(masks)
-      proof next_reading_stop(plan.stops, at)
+      proof next_reading_stage(plan.stages, at)
       report(plan.reports, stop.report_count, word, edit values)
       steps_done += 1
     }
@@ -259,7 +276,7 @@ fn Driver.carry_out(edit self, plan: Plan) -> List<u64> fails Interrupted {
       steps_done += 1
     }
 
-    proof if is_accepted { one_more_stop(old self, plan, at, before, @memories) }
+    proof if is_accepted { one_more_stop(old self, plan, at, stop, before, @memories) }
   }
 
   values

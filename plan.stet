@@ -1,4 +1,5 @@
-// Turns a list of changes into reads and writes, or refuses it. Nothing here touches the bus.
+// Turns a list of changes into reads, writes and pauses, or refuses it. Nothing here touches the
+// bus.
 
 part proofs/plan
 
@@ -14,10 +15,13 @@ import ./visit { Hazard, Visit }
 // bits to keep, so it can be run again after they've changed.
 pub type Plan {
   layout_digest: [u8; 32],
-  internal readonly stops: List<Stop>,
+  internal readonly stages: List<Stage>,
   // The fields whose values are returned, in order.
   internal readonly reports: List<Place>,
 }
+
+// A `:then` is a pause of zero, which keeps the stops around it apart and makes no step.
+pub type Stage = stop(Stop) | pause(microseconds: u64)
 
 // A visit, and how it's to be made.
 pub data Stop {
@@ -33,8 +37,11 @@ pub data Stop {
   changes: ProofOnly<List<Change>> = proof_only([]),
 }
 
-// One access of a plan. A write sends `bits`, and in `kept` whatever the word holds by then.
-pub type Step = read(address: u64) | write(address: u64, bits: u64, kept: u64)
+pub type Step =
+  | read(address: u64)
+  // Sends `bits`, and in `kept` whatever the word holds by then.
+  | write(address: u64, bits: u64, kept: u64)
+  | pause(microseconds: u64)
 
 pub Step is Shown {
   fn text(self) -> Text {
@@ -42,15 +49,22 @@ pub Step is Shown {
       :read(address) => "read {hex(address)}"
       :write(address, bits, 0) => "write {hex(address)} <- {hex(bits)}"
       :write(address, bits, kept) => "write {hex(address)} <- {hex(bits)}, keeping bits {hex(kept)}"
+      :pause(microseconds) => "pause {microseconds} us"
     }
   }
 }
 
 pub fn Plan.steps(self) -> List<Step> {
   var steps = List<Step>()
-  for stop in @stops {
-    if stop.reads { steps.push(:read(stop.address)) }
-    if stop.visit.writes() { steps.push(:write(stop.address, stop.bits, stop.kept)) }
+  for stage in @stages {
+    match stage {
+      :stop(stop) => {
+        if stop.reads { steps.push(:read(stop.address)) }
+        if stop.visit.writes() { steps.push(:write(stop.address, stop.bits, stop.kept)) }
+      }
+      :pause(0) => {}
+      :pause(microseconds) => steps.push(:pause(microseconds))
+    }
   }
 
   steps
@@ -67,8 +81,9 @@ pub fn make_plan(layout: Layout, memories: [Memory], changes: [Change]) -> Plan 
 
   // Valid changes are only refused if a visit would do harm, whether or not its word was read.
   claim if fails and gather(layout, changes) returns draft {
-    any at, visit in draft.visits() {
-      not is_safe_after(draft.visits()[..at], visit, false, layout, memories)
+    any at, stage in draft.stages {
+      stage is :stop(Stop { visit, .. })
+        and not is_safe_after(draft.visits()[..at], visit, false, layout, memories)
         and not is_safe_after(draft.visits()[..at], visit, true, layout, memories)
     }
   }
@@ -76,13 +91,14 @@ pub fn make_plan(layout: Layout, memories: [Memory], changes: [Change]) -> Plan 
   var plan = gather(layout, changes), outlook = Outlook {}
   spec draft = plan
   spec visits = draft.visits()
-  for at, edit stop in plan.stops {
+  for at, edit stage in plan.stages {
     invariant plan.fills_in(draft), outlook.follows(visits[..at], layout, memories)
     invariant every i in 0..at {
-      plan.stops[i].is_sound(layout)
-        and is_safe_after(visits[..i], visits[i], plan.stops[i].reads, layout, memories)
+      plan.stages[i].is_sound(layout)
+        and plan.stages[i].is_safe_after(visits[..i], layout, memories)
     }
 
+    :stop(stop) = edit stage else continue
     word = stop.visit.word
     masks = layout.masks[word]
     known = outlook.known(layout, memories, word)
@@ -97,7 +113,7 @@ pub fn make_plan(layout: Layout, memories: [Memory], changes: [Change]) -> Plan 
 
     spec before = outlook
     outlook.pass(stop, masks, known)
-    proof one_more_visit(before, outlook, visits, at, layout, memories)
+    proof one_more_visit(before, outlook, visits, at, stop.visit, layout, memories)
   }
 
   plan
@@ -112,22 +128,20 @@ internal fn Plan.check(self, layout: Layout, memories: [Memory]) fails Refusal {
   if @layout_digest != layout.digest { fail :wrong_layout }
 
   // Usually nothing has been forgotten, and it's quicker not to follow what each stop reveals.
-  if @stops.all(
-    stop => stop.can_rely_on(memories[stop.visit.word], layout.masks[stop.visit.word])
-  ) {
+  if @stages.all(stage => stage.can_rely_on(memories, layout)) {
     proof safe_if_all_is_remembered(self, layout, memories)
     return
   }
 
   var outlook = Outlook {}
   spec visits = @visits()
-  for at, stop in @stops {
+  for at, stage in @stages {
     invariant if @is_for(layout) {
-      outlook.follows(visits[..at], layout, memories) and every i in 0..at {
-        is_safe_after(visits[..i], visits[i], @stops[i].reads, layout, memories)
-      }
+      outlook.follows(visits[..at], layout, memories)
+        and every i in 0..at { @stages[i].is_safe_after(visits[..i], layout, memories) }
     }
 
+    :stop(stop) = stage else continue
     word = stop.visit.word
     masks = layout.masks[word]
     known = outlook.known(layout, memories, word)
@@ -138,14 +152,16 @@ internal fn Plan.check(self, layout: Layout, memories: [Memory]) fails Refusal {
     spec before = outlook
     outlook.pass(stop, masks, known)
     proof if @is_for(layout) {
-      one_more_visit(before, outlook, visits, at, layout, memories)
+      one_more_visit(before, outlook, visits, at, stop.visit, layout, memories)
     }
   }
 }
 
-// Whether the memory has all the stop's neighbors, and the stop leaves it for those that follow.
-fn Stop.can_rely_on(self, memory: Memory, masks: Masks) -> Bool {
-  (@kept & ~memory.known) == 0 and not @visit.resets(masks)
+// Whether the memories have all the stage's neighbors, and it leaves them for those that follow.
+fn Stage.can_rely_on(self, memories: [Memory], layout: Layout) -> Bool {
+  :stop(stop) = self else return true
+  word = stop.visit.word
+  (stop.kept & ~memories[word].known) == 0 and not stop.visit.resets(layout.masks[word])
 }
 
 // What a plan's earlier stops will have added to the memories, or to the reset values if one of
@@ -185,22 +201,28 @@ fn Stop.revealed(self, masks: Masks) -> u64 {
 }
 
 // Gathers each word's changes where its last one stood, and keeps their order. No change moves
-// across a trigger that resets the block.
+// across a trigger that resets the block, a `:then` or a pause.
 pub fn group_by_word(layout: Layout, changes: [Change]) -> List<Change> fails Refusal {
   from changes
 
-  // Changes belong together if they're to the same word, and follow the same number of resets.
-  var groups = List<(Size, Size)>(), last_use = Map<(Size, Size), Size>(), resets: Size = 0
+  // Changes belong together if they're to the same word, and follow the same number of barriers.
+  var groups = List<(Size, Size)?>(), last_use = Map<(Size, Size), Size>(), barriers: Size = 0
   for index, change in changes {
-    place = locate(layout, change.field())
-    group = (place.word, resets)
+    field = change.field() else {
+      groups.push(none)
+      barriers += 1
+      continue
+    }
+
+    place = locate(layout, field)
+    group = (place.word, barriers)
     groups.push(group)
     last_use[group] = index
-    if (place.mask & layout.masks[place.word].resets) != 0 { resets += 1 }
+    if (place.mask & layout.masks[place.word].resets) != 0 { barriers += 1 }
   }
 
   var order = List.filled_by(changes.size, index => index)
-  order.sort_by_int(index => last_use[groups[index]])
+  order.sort_by_int(index => if groups[index] is some(group) { last_use[group] } else { index })
   order.map(index => changes[index])
 }
 
@@ -212,18 +234,20 @@ fn gather(layout: Layout, changes: [Change]) -> Plan fails Refusal {
   }
 
   claim if succeeds {
-    every stop in result.stops { stop.suits(layout) and stop.kept == 0 }
+    every stage in result.stages { stage.is_drafted(layout) }
   }
 
-  var stops = List<Stop>(), reports = List<Place>()
+  var stages = List<Stage>(), reports = List<Place>()
   for at, change in changes {
-    invariant every stop in stops {
-      stop.suits(layout) and stop.kept == 0 and stop.does_its_changes(layout)
+    invariant every stage in stages { stage.is_drafted(layout) and stage.does_its_changes(layout) }
+    invariant divide(stages, changes[..at]), reports == places_to_report(layout, changes[..at])
+
+    field = change.field() else {
+      stages.push(:pause(if change is :pause(microseconds) { microseconds } else { 0 }))
+      continue
     }
 
-    invariant divide(stops, changes[..at]), reports == places_to_report(layout, changes[..at])
-
-    place = locate(layout, change.field())
+    place = locate(layout, field)
     action = action_for(change, place)
     proof only_clearing_no_bits_is_idle(change, place, action)
 
@@ -231,15 +255,15 @@ fn gather(layout: Layout, changes: [Change]) -> Plan fails Refusal {
     if action is :write(patch) and patch.touched() == 0 { continue }
 
     masks = layout.masks[place.word]
-    if not (stops.last() is some(last) and last.visit.can_add(masks, place, action)) {
-      stops.push(Stop {
+    if not (stages.last() is some(:stop(last)) and last.visit.can_add(masks, place, action)) {
+      stages.push(:stop(Stop {
         visit: Visit { word: place.word },
         address: layout.words[place.word].address,
-      })
+      }))
     }
 
-    spec before = stops
-    edit stop = stops[stops.size - 1]
+    spec before = stages
+    :stop(stop) = edit stages[stages.size - 1] else panic("the last stage is a stop by now")
     proof one_more_change(layout, stop.visit, stop.changes, change, place, action)
     stop.visit.add(place, action)
     stop.changes = proof_only(stop.changes + [change])
@@ -248,10 +272,10 @@ fn gather(layout: Layout, changes: [Change]) -> Plan fails Refusal {
       stop.report_count += 1
     }
 
-    proof last_stop_grows(before, stops, changes[..at], change)
+    proof last_stop_grows(before, stages, changes[..at], change)
   }
 
-  Plan { layout_digest: layout.digest, stops, reports }
+  Plan { layout_digest: layout.digest, stages, reports }
 }
 
 // Puts a hazard in terms of the caller's fields.

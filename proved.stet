@@ -95,13 +95,16 @@ pub proof fn an_unnamed_field_is_left_alone(layout: Layout, stop: Stop, field: F
 pub proof fn each_change_is_made(
   layout: Layout,
   stop: Stop,
+  name: Str,
   change: Change,
   place: Place,
   effect: Effect,
   held: u64,
 ) {
   require stop.is_sound(layout), stop.does_its_changes(layout), stop.changes.has(change)
-  require layout.places.get(change.field()) == place, asked_by(change, place).has(effect)
+  require change.field() == name,
+    layout.places.get(name) == place,
+    asked_by(change, place).has(effect)
 
   claim stop.address == layout.words[place.word].address
   claim if effect is :fetch {
@@ -110,7 +113,7 @@ pub proof fn each_change_is_made(
     stop.visit.writes() and has_effect(word_for(stop, layout, held), place, effect)
   }
 
-  effects.each_change_is_asked(change, place, stop.changes, effect)
+  effects.each_change_is_asked(name, change, place, stop.changes, effect)
   touched_bits_take_effect(layout.masks[place.word], stop.visit, place, effect, held)
 }
 

@@ -9,7 +9,7 @@ import ./change { Refusal }
 import ./fieldplan { Bus }
 import ./layout { Field, Layout, Word, hex }
 
-// An access, or one of the effects that follow it.
+// An access, one of the effects that follow it, or a pause.
 pub type Event =
   | read(address: u64, value: u64)
   | wrote(address: u64, value: u64)
@@ -20,6 +20,7 @@ pub type Event =
   | reset
   | broke_reserved(address: u64, bits: u64)
   | bus_failed(address: u64)
+  | paused(microseconds: u64)
 
 pub Event is Shown {
   fn text(self) -> Text {
@@ -33,6 +34,7 @@ pub Event is Shown {
       :broke_reserved(address, bits) =>
         "reserved bits {hex(bits)} of {hex(address)} written wrongly"
       :bus_failed(address) => "bus failed at {hex(address)}"
+      :paused(microseconds) => "pause {microseconds} us"
     }
   }
 }
@@ -152,6 +154,12 @@ pub Block is Bus {
 
     @events.push(:bus_failed(address))
     :failed
+  }
+
+  // No time really passes.
+  fn pause(edit self, microseconds: u64) -> Bus.pause {
+    @events.push(:paused(microseconds))
+    :done
   }
 }
 

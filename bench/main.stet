@@ -12,6 +12,9 @@ Ram is Bus {
     @words[Int(address)] = value
     :done
   }
+
+  // Memory needs no time to settle.
+  fn pause(self, _microseconds: u64) -> Bus.pause { :done }
 }
 
 fn axis(index: Size) -> Word {

@@ -97,39 +97,66 @@ spec fn Driver.stays_true_as(self, memories: [Memory]) -> Bool {
   }
 }
 
-spec fn Driver.has_learned(self, visits: [Visit], memories: [Memory]) -> Bool {
+spec fn Driver.has_learned(self, visits: [Visit?], memories: [Memory]) -> Bool {
   memories.size == @memories.size and every word, memory in memories {
     memory.known == plans.known_by(visits, word, @layout, @memories)
   }
 }
 
-spec fn read_count(stops: [Stop]) -> Int { stops.count(stop => stop.reads) }
-spec fn write_count(stops: [Stop]) -> Int { stops.count(stop => stop.visit.writes()) }
+spec fn bus_is_unused() -> Bool {
+  Bus.read never called and Bus.write never called and Bus.pause never called
+}
 
-spec fn has_made(stops: [Stop]) -> Bool {
-  Bus.read.calls.size == read_count(stops)
-    and Bus.write.calls.size == write_count(stops)
+spec fn is_read(stage: Stage) -> Bool { stage is :stop(stop) and stop.reads }
+spec fn is_write(stage: Stage) -> Bool { stage is :stop(stop) and stop.visit.writes() }
+spec fn is_pause(stage: Stage) -> Bool { stage is :pause(microseconds) and microseconds > 0 }
+
+spec fn read_count(stages: [Stage]) -> Int { stages.count(stage => is_read(stage)) }
+spec fn write_count(stages: [Stage]) -> Int { stages.count(stage => is_write(stage)) }
+spec fn pause_count(stages: [Stage]) -> Int { stages.count(stage => is_pause(stage)) }
+
+spec fn steps_begun() -> Int {
+  Bus.read.calls.size + Bus.write.calls.size + Bus.pause.calls.size
+}
+
+spec fn has_made(stages: [Stage]) -> Bool {
+  Bus.read.calls.size == read_count(stages)
+    and Bus.write.calls.size == write_count(stages)
+    and Bus.pause.calls.size == pause_count(stages)
     and none_has_failed()
 }
 
 spec fn none_has_failed() -> Bool {
   (every Bus.read returned answer { answer is :value(_) })
-    and every Bus.write returned answer { answer is :done }
+    and (every Bus.write returned answer { answer is :done })
+    and every Bus.pause returned answer { answer is :done }
 }
 
 // Whether this read is the plan's next step.
 spec fn Driver.may_read(self, plan: Plan, address: u64, width: Int) -> Bool {
-  not plan.is_for(@layout) or any at, stop in plan.stops {
-    has_made(plan.stops[..at]) and stop.reads and @reaches(stop, address, width)
+  not plan.is_for(@layout) or any at, stage in plan.stages {
+    has_made(plan.stages[..at])
+      and stage is :stop(stop)
+      and stop.reads
+      and @reaches(stop, address, width)
+  }
+}
+
+// Whether this pause is the plan's next step.
+spec fn may_pause(plan: Plan, microseconds: u64) -> Bool {
+  microseconds > 0 and any at, stage in plan.stages {
+    has_made(plan.stages[..at]) and stage == :pause(microseconds)
   }
 }
 
 // Whether this write is the plan's next step, and carries what its neighbors really hold.
 spec fn Driver.may_write(self, plan: Plan, address: u64, width: Int, value: u64) -> Bool {
-  not plan.is_for(@layout) or any at, stop in plan.stops {
-    Bus.read.calls.size == read_count(plan.stops[..at + 1])
-      and Bus.write.calls.size == write_count(plan.stops[..at])
+  not plan.is_for(@layout) or any at, stage in plan.stages {
+    Bus.read.calls.size == read_count(plan.stages[..at + 1])
+      and Bus.write.calls.size == write_count(plan.stages[..at])
+      and Bus.pause.calls.size == pause_count(plan.stages[..at])
       and none_has_failed()
+      and stage is :stop(stop)
       and stop.visit.writes()
       and @reaches(stop, address, width)
       and @is_composed(stop, value)
@@ -158,14 +185,14 @@ spec fn Driver.reaches(self, stop: Stop, address: u64, width: Int) -> Bool {
 spec fn values_read(plan: Plan, reads: [CallOf<Bus.read>]) -> [u64] {
   last = reads.last() else return []
   earlier = values_read(plan, reads[..reads.size - 1])
-  stop = reading_stop(plan.stops, reads.size - 1) else return earlier
+  some(:stop(stop)) = reading_stage(plan.stages, reads.size - 1) else return earlier
   some(:value(word)) = last.result else return earlier
   with_reports(earlier, plan.reports, stop.report_count, word)
 }
 
-spec fn reading_stop(stops: [Stop], read_number: Int) -> Stop? {
+spec fn reading_stage(stages: [Stage], read_number: Int) -> Stage? {
   opaque
-  stops.filter(stop => stop.reads).get(read_number)
+  stages.filter(stage => is_read(stage)).get(read_number)
 }
 
 spec fn with_reports(values: [u64], reports: [Place], count: Int, word: u64) -> [u64] {
@@ -176,21 +203,21 @@ spec fn with_reports(values: [u64], reports: [Place], count: Int, word: u64) -> 
 }
 
 spec fn has_finished(plan: Plan, values: [u64]) -> Bool {
-  has_made(plan.stops) and values == values_read(plan, Bus.read.calls)
+  has_made(plan.stages) and values == values_read(plan, Bus.read.calls)
 }
 
 // Whether an access really failed, and this counts all the others, and has all that they read.
 spec fn Interrupted.tells_of(self, plan: Plan) -> Bool {
   not none_has_failed()
-    and @steps_done == Bus.read.calls.size + Bus.write.calls.size - 1
+    and @steps_done == steps_begun() - 1
     and @values == values_read(plan, Bus.read.calls)
 }
 
-proof fn next_reading_stop(stops: [Stop], at: Size) {
-  require at < stops.size, stops[at].reads
-  claim reading_stop(stops, read_count(stops[..at])) == stops[at]
+proof fn next_reading_stage(stages: [Stage], at: Size) {
+  require at < stages.size, is_read(stages[at])
+  claim reading_stage(stages, read_count(stages[..at])) == stages[at]
 
-  prove stops == stops[..at] + [stops[at]] + stops[at + 1..]
+  prove stages == stages[..at] + [stages[at]] + stages[at + 1..]
 }
 
 spec fn is_planned_for(stop: Stop, masks: Masks) -> Bool {
@@ -228,13 +255,20 @@ spec fn known_after(stop: Stop, masks: Masks, known: u64) -> u64 {
   }
 }
 
-proof fn one_more_stop(start: Driver, plan: Plan, at: Size, before: [Memory], after: [Memory]) {
+proof fn one_more_stop(
+  start: Driver,
+  plan: Plan,
+  at: Size,
+  stop: Stop,
+  before: [Memory],
+  after: [Memory],
+) {
   spec visits = plan.visits()
-  spec stop = plan.stops[at]
   spec word = stop.visit.word
   spec masks = start.layout.masks[word]
 
-  require at < plan.stops.size,
+  require at < plan.stages.size,
+    plan.stages[at] == :stop(stop),
     plan.is_for(start.layout),
     plan.is_safe(start.layout, start.memories)
   require start.has_learned(visits[..at], before), after.size == before.size

@@ -4,28 +4,52 @@ part of plan
 
 pub spec fn are_valid(changes: [Change], layout: Layout) -> Bool {
   every change in changes {
-    layout.places.get(change.field()) is some(place) and is_valid(change, place)
+    change is :then | :pause(_)
+      or place_of(change, layout) is some(place) and is_valid(change, place)
   }
 }
 
+spec fn place_of(change: Change, layout: Layout) -> Place? { layout.places.get(try change.field()) }
+
 // Whether the plan makes each change once, in order, and does nothing else to any field.
 internal spec fn Plan.fulfills(self, layout: Layout, changes: [Change]) -> Bool {
-  divide(@stops, changes)
+  divide(@stages, changes)
     and @reports == places_to_report(layout, changes)
-    and every stop in @stops { stop.does_its_changes(layout) }
+    and every stage in @stages { stage.does_its_changes(layout) }
 }
 
-// Whether the stops' changes, end to end, are the request. Clearing no bits needs no stop.
-spec fn divide(stops: [Stop], changes: [Change]) -> Bool {
-  stops.flat_map(stop => stop.changes) == changes.filter(change => change is not :clear_bits(_, 0))
+// Whether the stages' changes, end to end, are the request. Each `:then` and pause is a stage of
+// its own, so no stop has changes from both sides of one.
+spec fn divide(stages: [Stage], changes: [Change]) -> Bool {
+  stages.flat_map(stage => stage.changes()) == changes.flat_map(change => as_planned(change))
+}
+
+spec fn Stage.changes(self) -> [Change] {
+  match self {
+    :stop(stop) => stop.changes
+    :pause(microseconds) => [:pause(microseconds)]
+  }
+}
+
+spec fn as_planned(change: Change) -> [Change] {
+  match change {
+    :clear_bits(_, 0) => []
+    :then => [:pause(0)]
+    else => [change]
+  }
 }
 
 spec fn places_to_report(layout: Layout, changes: [Change]) -> [Place] {
   changes.filter_map(change => if change is :get(field) { layout.places.get(field) } else { none })
 }
 
+spec fn Stage.does_its_changes(self, layout: Layout) -> Bool {
+  if self is :stop(stop) { stop.does_its_changes(layout) } else { true }
+}
+
 pub spec fn Stop.does_its_changes(self, layout: Layout) -> Bool {
   not @changes.is_empty()
+    and (every change in @changes { change is not :then | :pause(_) })
     and does_just(@visit, @changes, layout)
     and reads_come_first(@visit, @changes, layout)
     and triggers_come_last(@visit, @changes)
@@ -49,7 +73,7 @@ spec fn reads_come_first(visit: Visit, changes: [Change], layout: Layout) -> Boo
 
 spec fn is_read(change: Change, layout: Layout) -> Bool {
   opaque
-  layout.places.get(change.field()) is some(place) and asked_by(change, place) == [:fetch]
+  place_of(change, layout) is some(place) and asked_by(change, place) == [:fetch]
 }
 
 // A trigger acts on all that's written with it, so none of that may be listed after it.
@@ -73,8 +97,11 @@ spec fn resets_come_last(visit: Visit, changes: [Change], layout: Layout) -> Boo
 
 spec fn is_reset(change: Change, layout: Layout) -> Bool {
   opaque
-  layout.places.get(change.field()) is some(place)
-    and (place.mask & layout.masks[place.word].resets) != 0
+  place_of(change, layout) is some(place) and (place.mask & layout.masks[place.word].resets) != 0
+}
+
+spec fn Stage.is_drafted(self, layout: Layout) -> Bool {
+  if self is :stop(stop) { stop.suits(layout) and stop.kept == 0 } else { true }
 }
 
 spec fn Stop.suits(self, layout: Layout) -> Bool {
@@ -100,9 +127,13 @@ pub spec fn Stop.is_sound(self, layout: Layout) -> Bool {
     }
 }
 
+spec fn Stage.is_sound(self, layout: Layout) -> Bool {
+  if self is :stop(stop) { stop.is_sound(layout) } else { true }
+}
+
 // What's true of any plan that was made for this layout, whatever was remembered then.
 internal spec fn Plan.is_for(self, layout: Layout) -> Bool {
-  @has_digest_of(layout) and every stop in @stops { stop.is_sound(layout) }
+  @has_digest_of(layout) and every stage in @stages { stage.is_sound(layout) }
 }
 
 internal spec fn Plan.has_digest_of(self, layout: Layout) -> Bool {
@@ -111,15 +142,23 @@ internal spec fn Plan.has_digest_of(self, layout: Layout) -> Bool {
 
 // Whether each write will have its neighbors' values by the time that it's made.
 internal spec fn Plan.is_safe(self, layout: Layout, memories: [Memory]) -> Bool {
-  every at, stop in @stops {
-    is_safe_after(@visits()[..at], stop.visit, stop.reads, layout, memories)
-  }
+  every at, stage in @stages { stage.is_safe_after(@visits()[..at], layout, memories) }
 }
 
-internal spec fn Plan.visits(self) -> [Visit] { @stops.map(stop => stop.visit) }
+// Each stage's visit, or none for a pause.
+internal spec fn Plan.visits(self) -> [Visit?] { @stages.map(stage => stage.visit()) }
+
+spec fn Stage.visit(self) -> Visit? {
+  if self is :stop(stop) { stop.visit } else { none }
+}
+
+spec fn Stage.is_safe_after(self, earlier: [Visit?], layout: Layout, memories: [Memory]) -> Bool {
+  :stop(stop) = self else return true
+  is_safe_after(earlier, stop.visit, stop.reads, layout, memories)
+}
 
 spec fn is_safe_after(
-  earlier: [Visit],
+  earlier: [Visit?],
   visit: Visit,
   reads: Bool,
   layout: Layout,
@@ -130,11 +169,12 @@ spec fn is_safe_after(
 }
 
 // The bits of a word whose values are known after these visits. Nothing from before a reset counts.
-pub spec fn known_by(visits: [Visit], word: Int, layout: Layout, memories: [Memory]) -> u64 {
-  last = visits.last() else return memories.get(word)?.known else 0
+pub spec fn known_by(visits: [Visit?], word: Int, layout: Layout, memories: [Memory]) -> u64 {
+  if visits.is_empty() { return memories.get(word)?.known else 0 }
+  earlier = known_by(visits[..visits.size - 1], word, layout, memories)
+  last = visits[visits.size - 1] else return earlier
   masks = layout.masks.get(last.word) else return 0
   if last.resets(masks) { return known_after_reset(layout, word) }
-  earlier = known_by(visits[..visits.size - 1], word, layout, memories)
   if last.word == word { earlier | settles(last, masks) } else { earlier }
 }
 
@@ -154,7 +194,7 @@ pub spec fn settles(visit: Visit, masks: Masks) -> u64 {
   }
 }
 
-spec fn Outlook.follows(self, visits: [Visit], layout: Layout, memories: [Memory]) -> Bool {
+spec fn Outlook.follows(self, visits: [Visit?], layout: Layout, memories: [Memory]) -> Bool {
   memories.size == layout.masks.size and every word, memory in memories {
     @foresees(layout, memory, word) == known_by(visits, word, layout, memories)
   }
@@ -190,10 +230,13 @@ spec fn Outlook.extends(self, before: Outlook, word: Size, known: u64, known_aft
 spec fn Plan.fills_in(self, draft: Plan) -> Bool {
   @layout_digest == draft.layout_digest
     and @reports == draft.reports
-    and @stops.size == draft.stops.size
-    and every at, stop in @stops {
-      stop == Stop { ..draft.stops[at], reads: stop.reads, bits: stop.bits, kept: stop.kept }
-    }
+    and @stages.size == draft.stages.size
+    and every at, stage in @stages { stage.fills_in(draft.stages[at]) }
+}
+
+spec fn Stage.fills_in(self, draft: Stage) -> Bool {
+  (:stop(stop), :stop(drafted)) = (self, draft) else return self == draft
+  stop == Stop { ..drafted, reads: stop.reads, bits: stop.bits, kept: stop.kept }
 }
 
 proof fn only_clearing_no_bits_is_idle(change: Change, place: Place, action: change.Action) {
@@ -212,7 +255,7 @@ proof fn one_more_change(
   require does_just(visit, changes, layout), reads_come_first(visit, changes, layout)
   require visit.can_add(layout.masks[place.word], place, action),
     (visit.patch.values & ~visit.patch.set) == 0
-  require layout.places.get(change.field()) == place, change is not :clear_bits(_, 0)
+  require place_of(change, layout) == place, change is not :clear_bits(_, 0)
   require action.suits(place), done_by_action(action, place) == asked_by(change, place)
   require triggers_come_last(visit, changes), is_valid(change, place)
   require resets_come_last(visit, changes, layout)
@@ -255,12 +298,12 @@ proof fn any_code_resets(
   prove place.kind is :trigger
 }
 
-proof fn last_stop_grows(before: [Stop], after: [Stop], changes: [Change], change: Change) {
+proof fn last_stop_grows(before: [Stage], after: [Stage], changes: [Change], change: Change) {
   spec last = before.size - 1
 
   require before.size > 0, after.size == before.size, after[..last] == before[..last]
-  require after[last].changes == before[last].changes + [change]
-  require divide(before, changes), change is not :clear_bits(_, 0)
+  require after[last].changes() == before[last].changes() + [change]
+  require divide(before, changes), change is not :clear_bits(_, 0) | :then
 
   claim divide(after, changes + [change])
 }
@@ -268,16 +311,20 @@ proof fn last_stop_grows(before: [Stop], after: [Stop], changes: [Change], chang
 proof fn one_more_visit(
   before: Outlook,
   after: Outlook,
-  visits: [Visit],
+  visits: [Visit?],
   at: Size,
+  visit: Visit,
   layout: Layout,
   memories: [Memory],
 ) {
-  spec word = visits[at].word
+  spec word = visit.word
   spec known = before.foresees(layout, memories[word], word)
 
-  require at < visits.size, word < memories.size, before.follows(visits[..at], layout, memories)
-  require after.has_passed(before, visits[at], layout.masks[word], known)
+  require at < visits.size,
+    visits[at] == visit,
+    word < memories.size,
+    before.follows(visits[..at], layout, memories)
+  require after.has_passed(before, visit, layout.masks[word], known)
 
   claim after.follows(visits[..at + 1], layout, memories)
 }
@@ -291,7 +338,7 @@ proof fn a_safe_stop_settles(stop: Stop, masks: Masks, known: u64) {
 
 pub proof fn safe_unless_forgotten(
   stop: Stop,
-  earlier: [Visit],
+  earlier: [Visit?],
   layout: Layout,
   memories: [Memory],
 ) {
@@ -308,34 +355,35 @@ pub proof fn safe_unless_forgotten(
 
 proof fn safe_if_all_is_remembered(plan: Plan, layout: Layout, memories: [Memory]) {
   require memories.size == layout.words.size
-  claim if plan.is_for(layout) and every stop in plan.stops {
-    stop.can_rely_on(memories[stop.visit.word], layout.masks[stop.visit.word])
-  } {
+  claim if plan.is_for(layout)
+      and every stage in plan.stages { stage.can_rely_on(memories, layout) } {
     plan.is_safe(layout, memories)
   }
 
-  if plan.is_for(layout) and every stop in plan.stops {
-    stop.can_rely_on(memories[stop.visit.word], layout.masks[stop.visit.word])
-  } {
-    prove every at, stop in plan.stops {
-      is_safe_after(plan.visits()[..at], stop.visit, stop.reads, layout, memories)
+  if plan.is_for(layout) and every stage in plan.stages { stage.can_rely_on(memories, layout) } {
+    prove every at, stage in plan.stages {
+      stage.is_safe_after(plan.visits()[..at], layout, memories)
     } by {
-      only_a_reset_forgets(plan.visits()[..at], stop.visit.word, stop.kept, layout, memories)
-      safe_unless_forgotten(stop, plan.visits()[..at], layout, memories)
+      if stage is :stop(stop) {
+        only_a_reset_forgets(plan.visits()[..at], stop.visit.word, stop.kept, layout, memories)
+        safe_unless_forgotten(stop, plan.visits()[..at], layout, memories)
+      }
     }
   }
 }
 
 proof fn only_a_reset_forgets(
-  visits: [Visit],
+  visits: [Visit?],
   word: Size,
   bits: u64,
   layout: Layout,
   memories: [Memory],
 ) {
   require word < memories.size, (bits & ~memories[word].known) == 0
-  require every visit in visits {
-    visit.word < layout.masks.size and not visit.resets(layout.masks[visit.word])
+  require every entry in visits {
+    if entry is some(visit) {
+      visit.word < layout.masks.size and not visit.resets(layout.masks[visit.word])
+    }
   }
 
   claim (bits & ~known_by(visits, word, layout, memories)) == 0

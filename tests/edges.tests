@@ -37,6 +37,7 @@ test "any change to a field at the edges of a word is made, or is refused before
       :clear_bits(_, bits) => expect rig.block.peek("edge") == (largest(width) & ~bits)
       :fire(_) => expect events.last() == :fired("edge", 1)
       :fire_with(_, code) => expect events.last() == :fired("edge", code)
+      :then | :pause(_) => panic("each change here names a field")
     }
   }
 }
@@ -56,6 +57,11 @@ SlowBus is Bus {
     _ = tasks.sleep(100ms)
     reply
   }
+
+  fn pause(edit self, microseconds: u64) -> Bus.pause {
+    if tasks.sleep(1us * Int(microseconds)) is not :woke { return :canceled }
+    with Bus = edit @block { Bus.pause(microseconds) }
+  }
 }
 
 test "a deadline that passes during a read loses no flag, and nothing is written after it" {
@@ -69,4 +75,16 @@ test "a deadline that passes during a read loses no flag, and nothing is written
   })
 
   expect bus.block.take_events() == [:read(thermal, 0x100), :cleared("overheated", 1)]
+}
+
+test "a pause that a deadline cuts short isn't done, and nothing is written after it" {
+  var driver = Driver(drive_layout()), bus = SlowBus { block: Block(drive_layout()) }
+  changes: List<Change> = [:pause(10_000), :pause(100_000), :set("speed", 3)]
+  _ = tasks.within(50ms, () => {
+    with Bus = edit bus {
+      expect driver.apply(changes) fails Interrupted { steps_done: 1, values: [] }
+    }
+  })
+
+  expect bus.block.take_events() == [:paused(10_000)]
 }

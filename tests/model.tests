@@ -8,6 +8,7 @@ pub fn name_of(change: Change) -> Str {
   match change {
     :set(name, _) | :clear_bits(name, _) | :fire_with(name, _) => name
     :clear(name) | :fire(name) | :get(name) => name
+    :then | :pause(_) => panic("{change} names no field")
   }
 }
 

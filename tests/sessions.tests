@@ -47,6 +47,7 @@ fn ideal_outcome(words: [Word], take fields: Map<Text, u64>, changes: [Change]) 
         outcome.values.push(outcome.fields[name])
         if look_up(words, name).1.kind is :clear_on_read { outcome.fields[name] = 0 }
       }
+      :then | :pause(_) => continue
     }
 
     if is_reset(words, change) { outcome.fields = fields_after_reset(words) }

@@ -18,6 +18,9 @@ pub type Change =
   | fire_with(field: Str, code: u64)
   // Returns a field's value. If its flags clear when read, this clears them.
   | get(field: Str)
+  // A `:get` that repeats until the field has the value, with a pause of that many microseconds
+  // between tries. A clear-on-read field's value is every bit that any of the reads has shown.
+  | wait(field: Str, value: u64, tries: u64, pause: u64)
   // Keeps changes apart: nothing before it shares an access with anything after it.
   | then
   // Does the same, and has the bus let some time pass.
@@ -26,7 +29,7 @@ pub type Change =
 internal fn Change.field(self) -> Str? {
   match self {
     :set(field, _) | :clear_bits(field, _) | :fire_with(field, _) => field
-    :clear(field) | :fire(field) | :get(field) => field
+    :clear(field) | :fire(field) | :get(field) | :wait(field, _, _, _) => field
     :then | :pause(_) => none
   }
 }
@@ -37,6 +40,7 @@ pub type Refusal =
   | wrong_kind(field: Text, kind: Kind)
   | too_large(field: Text, value: u64)
   | needs_code(field: Text)
+  | no_tries(field: Text)
   // A read that was asked for would clear a flag that wasn't named with it.
   | would_clear(flag: Text)
   // A write needs a neighbor that isn't remembered, and reading it would clear the flag.
@@ -57,6 +61,7 @@ pub Refusal is Shown {
       :wrong_kind(field, kind) => "that can't be done to {field}, whose kind is {kind.name}"
       :too_large(field, value) => "{value} doesn't fit in {field}"
       :needs_code(field) => "{field} has to be fired with a code other than zero"
+      :no_tries(field) => "a wait for {field} needs at least one try"
       :would_clear(flag) => "the read would also clear {flag}"
       :unsafe_to_read(neighbor, flag) =>
         "{neighbor} isn't remembered, and reading it would clear {flag}"
@@ -84,7 +89,7 @@ pub fn locate(layout: Layout, field: Str) -> Place fails Refusal {
 pub fn action_for(change: Change, place: Place) -> Action fails Refusal {
   claim succeeds == is_valid(change, place)
   claim if succeeds {
-    result.suits(place) and (result is :report) == (change is :get(_))
+    result.suits(place) and (result is :report) == (change is :get(_) | :wait(_, _, _, _))
   }
 
   claim if succeeds and has_bit(place.mask, place.shift) {
@@ -102,6 +107,11 @@ pub fn action_for(change: Change, place: Place) -> Action fails Refusal {
     (:fire(field) | :fire_with(field, 0), :trigger) => fail :needs_code(field)
     (:fire_with(field, code), :trigger) => :write(Patch { pulses: positioned(field, place, code) })
     (:get(_), kind) if kind is not :write_only | :trigger => :report
+    (:wait(field, value, tries, _), kind) if kind is not :write_only | :trigger => {
+      _ = positioned(field, place, value)
+      if tries == 0 { fail :no_tries(field) }
+      :report
+    }
     else => fail :wrong_kind(change.field() else panic("only a field has a place"), place.kind)
   }
 }

@@ -12,7 +12,7 @@ test "each change suits only some kinds of field" {
   expect kinds_that_take(:clear("a")) == [:clear_on_read, :clear_on_one, :clear_on_zero]
   expect kinds_that_take(:clear_bits("a", 1)) == [:clear_on_one, :clear_on_zero]
   expect kinds_that_take(each(:fire("a"), :fire_with("a", 1))) == [:trigger]
-  expect kinds_that_take(:get("a"))
+  expect kinds_that_take(each(:get("a"), :wait("a", 1, 1, 0)))
     == [:setting, :live, :status, :clear_on_read, :clear_on_one, :clear_on_zero]
 
   expect action_for(:set("a", 1), nibble(:status)) fails :wrong_kind("a", :status)

@@ -24,6 +24,8 @@ pub spec fn is_valid(change: Change, place: Place) -> Bool {
     :fire(_) => place.kind is :trigger and place.mask.is_power_of_two()
     :fire_with(_, code) => place.kind is :trigger and code != 0 and (code & ~largest) == 0
     :get(_) => place.kind is not :write_only | :trigger
+    :wait(_, value, tries, _) =>
+      place.kind is not :write_only | :trigger and (value & ~largest) == 0 and tries > 0
     :then | :pause(_) => false
   }
 }
@@ -37,7 +39,7 @@ pub spec fn asked_by(change: Change, place: Place) -> [Effect] {
     :clear_bits(_, 0) => []
     :clear_bits(_, value) | :fire_with(_, value) => [:pulse(value)]
     :fire(_) => [:pulse(1)]
-    :get(_) => [:fetch]
+    :get(_) | :wait(_, _, _, _) => [:fetch]
     :then | :pause(_) => []
   }
 }

@@ -11,6 +11,7 @@ import ./layout as layouts { Place }
 import ./masks as word_masks { Masks }
 import ./memory { Memory, known_bits_are_held, learnable_bits, steady_bits }
 import ./plan as plans { Stage, Stop }
+import ./reading { Reading, read_word }
 import ./visit { Visit }
 
 pub type Kind = word_masks.Kind
@@ -140,7 +141,7 @@ pub fn Driver.plan(self, changes: [Change]) -> Plan fails Refusal uses nothing {
 
 // Reorders changes so that those to one word are together, for a shorter plan. Use it only if the
 // order between words doesn't matter. The change that's listed last stays last, and none moves
-// across a trigger that resets the block, a `:then` or a pause.
+// across a trigger that resets the block, a `:then`, a pause or a wait.
 pub fn Driver.group_by_word(self, changes: [Change]) -> List<Change> fails Refusal {
   from changes
 
@@ -158,8 +159,20 @@ pub Interrupted is Shown {
   }
 }
 
-// Runs a plan, and returns a value for each `:get` in it, in order.
-pub fn Driver.run(edit self, plan: Plan) -> List<u64> fails Refusal | Interrupted uses Bus {
+// A wait for `field` ran out of tries. The `steps_done` steps before it took effect, and those
+// after it weren't tried. `values` has what had been read, and ends with those of the wait and its
+// gets.
+pub data GaveUp { field: Text, steps_done: Size, values: List<u64> }
+
+pub GaveUp is Shown {
+  fn text(self) -> Text {
+    "gave up waiting for {@field} after {@steps_done.with_noun("step", "steps")}"
+  }
+}
+
+// Runs a plan, and returns a value for each `:get` and `:wait` in it, in order.
+pub fn Driver.run(edit self, plan: Plan) -> List<u64> fails Refusal | Interrupted | GaveUp
+    uses Bus {
   claim if fails Refusal(_) { bus_is_unused() }
   claim if fails Refusal { @memories == old @memories }
   claim before write_word(stop, _, _, memory) {
@@ -187,7 +200,7 @@ pub fn Driver.run(edit self, plan: Plan) -> List<u64> fails Refusal | Interrupte
 }
 
 // Plans the changes and runs them.
-pub fn Driver.apply(edit self, changes: [Change]) -> List<u64> fails Refusal | Interrupted
+pub fn Driver.apply(edit self, changes: [Change]) -> List<u64> fails Refusal | Interrupted | GaveUp
     uses Bus {
   claim if fails Refusal(_) { bus_is_unused() }
   claim if fails Refusal { @memories == old @memories }
@@ -211,7 +224,7 @@ pub fn Driver.apply(edit self, changes: [Change]) -> List<u64> fails Refusal | I
   @carry_out(@plan(changes))
 }
 
-fn Driver.carry_out(edit self, plan: Plan) -> List<u64> fails Interrupted {
+fn Driver.carry_out(edit self, plan: Plan) -> List<u64> fails Interrupted | GaveUp {
   spec is_accepted = plan.is_for(old @layout) and plan.is_safe(old @layout, old @memories)
 
   claim before Bus.read(address, width) { (old self).may_read(plan, address, width) }
@@ -221,7 +234,7 @@ fn Driver.carry_out(edit self, plan: Plan) -> List<u64> fails Interrupted {
 
   claim before Bus.pause(microseconds) { may_pause(plan, microseconds) }
   claim if succeeds { has_finished(plan, result) }
-  claim if fails interrupted { interrupted.tells_of(plan) }
+  claim if fails Interrupted(interrupted) { interrupted.tells_of(plan) }
   claim if plan.is_for(old @layout) { (old self).stays_true_as(@memories) }
 
   // A plan that was accepted never turns out to lack a neighbor once it has begun.
@@ -254,13 +267,24 @@ fn Driver.carry_out(edit self, plan: Plan) -> List<u64> fails Interrupted {
     width = @layout.words[stop.visit.word].width
 
     if stop.reads {
-      :value(word) = Bus.read(stop.address, width) else fail Interrupted { steps_done, values }
+      reading = read_word(stop, masks, width)
+      proof next_reading_stage(plan.stages, at)
+
+      // However the step ended, this may be the only record of the flags that it cleared.
+      if reading.shown() is some(shown) {
+        report(plan.reports, stop.report_count, shown, edit values)
+      }
+
+      word = match reading {
+        :done(shown) => shown
+        :gave_up(_, field) => fail GaveUp { field, steps_done, values }
+        :failed(_) => fail Interrupted { steps_done, values }
+      }
+
       edit memory = @memories[stop.visit.word]
       prove (learnable_bits(masks) & ~steady_bits(masks)) == 0
       memory.learn(learnable_bits(masks), word)
       prove memory.is_steady(masks)
-      proof next_reading_stage(plan.stages, at)
-      report(plan.reports, stop.report_count, word, edit values)
       steps_done += 1
     }
 

@@ -30,6 +30,8 @@ pub data Stop {
   // How many of the plan's reports come from this stop's read.
   report_count: Size = 0,
   reads: Bool = false,
+  // If there's a wait, the read is repeated for it. It's the stop's last change.
+  wait: Wait? = none,
   // The word to write is `bits`, with the present values of the neighbors in `kept`.
   bits: u64 = 0,
   kept: u64 = 0,
@@ -37,11 +39,14 @@ pub data Stop {
   changes: ProofOnly<List<Change>> = proof_only([]),
 }
 
+pub data Wait { field: Text, place: Place, value: u64, tries: u64, pause: u64 }
+
 pub type Step =
   | read(address: u64)
   // Sends `bits`, and in `kept` whatever the word holds by then.
   | write(address: u64, bits: u64, kept: u64)
   | pause(microseconds: u64)
+  | wait(address: u64, field: Text, value: u64, tries: u64, pause: u64)
 
 pub Step is Shown {
   fn text(self) -> Text {
@@ -50,6 +55,8 @@ pub Step is Shown {
       :write(address, bits, 0) => "write {hex(address)} <- {hex(bits)}"
       :write(address, bits, kept) => "write {hex(address)} <- {hex(bits)}, keeping bits {hex(kept)}"
       :pause(microseconds) => "pause {microseconds} us"
+      :wait(address, field, value, tries, pause) =>
+        "read {hex(address)} until {field} is {value} (tries: {tries}, pause: {pause} us)"
     }
   }
 }
@@ -58,6 +65,8 @@ pub fn Plan.steps(self) -> List<Step> {
   var steps = List<Step>()
   for stage in @stages {
     match stage {
+      :stop(Stop { address, wait: some(wait), .. }) =>
+        steps.push(:wait(address, wait.field, wait.value, wait.tries, wait.pause))
       :stop(stop) => {
         if stop.reads { steps.push(:read(stop.address)) }
         if stop.visit.writes() { steps.push(:write(stop.address, stop.bits, stop.kept)) }
@@ -201,7 +210,7 @@ fn Stop.revealed(self, masks: Masks) -> u64 {
 }
 
 // Gathers each word's changes where its last one stood, and keeps their order. No change moves
-// across a trigger that resets the block, a `:then` or a pause.
+// across a trigger that resets the block, a `:then`, a pause or a wait.
 pub fn group_by_word(layout: Layout, changes: [Change]) -> List<Change> fails Refusal {
   from changes
 
@@ -218,7 +227,8 @@ pub fn group_by_word(layout: Layout, changes: [Change]) -> List<Change> fails Re
     group = (place.word, barriers)
     groups.push(group)
     last_use[group] = index
-    if (place.mask & layout.masks[place.word].resets) != 0 { barriers += 1 }
+    resets = (place.mask & layout.masks[place.word].resets) != 0
+    if resets or change is :wait(_, _, _, _) { barriers += 1 }
   }
 
   var order = List.filled_by(changes.size, index => index)
@@ -255,7 +265,10 @@ fn gather(layout: Layout, changes: [Change]) -> Plan fails Refusal {
     if action is :write(patch) and patch.touched() == 0 { continue }
 
     masks = layout.masks[place.word]
-    if not (stages.last() is some(:stop(last)) and last.visit.can_add(masks, place, action)) {
+    shares = stages.last() is some(:stop(last))
+      and last.wait is none
+      and last.visit.can_add(masks, place, action)
+    if not shares {
       stages.push(:stop(Stop {
         visit: Visit { word: place.word },
         address: layout.words[place.word].address,
@@ -270,6 +283,10 @@ fn gather(layout: Layout, changes: [Change]) -> Plan fails Refusal {
     if action is :report {
       reports.push(place)
       stop.report_count += 1
+    }
+
+    if change is :wait(_, value, tries, pause) {
+      stop.wait = Wait { field, place, value, tries, pause }
     }
 
     proof last_stop_grows(before, stages, changes[..at], change)

@@ -40,8 +40,10 @@ spec fn as_planned(change: Change) -> [Change] {
 }
 
 spec fn places_to_report(layout: Layout, changes: [Change]) -> [Place] {
-  changes.filter_map(change => if change is :get(field) { layout.places.get(field) } else { none })
+  changes.filter_map(change => if is_reported(change) { place_of(change, layout) } else { none })
 }
+
+spec fn is_reported(change: Change) -> Bool { change is :get(_) | :wait(_, _, _, _) }
 
 spec fn Stage.does_its_changes(self, layout: Layout) -> Bool {
   if self is :stop(stop) { stop.does_its_changes(layout) } else { true }
@@ -54,7 +56,7 @@ pub spec fn Stop.does_its_changes(self, layout: Layout) -> Bool {
     and reads_come_first(@visit, @changes, layout)
     and triggers_come_last(@visit, @changes)
     and resets_come_last(@visit, @changes, layout)
-    and @report_count == @changes.count(change => change is :get(_))
+    and @report_count == @changes.count(change => is_reported(change))
 }
 
 spec fn does_just(visit: Visit, changes: [Change], layout: Layout) -> Bool {

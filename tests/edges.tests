@@ -31,7 +31,7 @@ test "any change to a field at the edges of a word is made, or is refused before
     events = rig.block.take_events()
     expect not events.any(event => event is :broke_reserved(_, _))
     match change {
-      :get(_) => expect values == [largest(width)]
+      :get(_) | :wait(_, _, _, _) => expect values == [largest(width)]
       :set(_, value) => expect rig.block.peek("edge") == value
       :clear(_) => expect rig.block.peek("edge") == 0
       :clear_bits(_, bits) => expect rig.block.peek("edge") == (largest(width) & ~bits)
@@ -87,4 +87,35 @@ test "a pause that a deadline cuts short isn't done, and nothing is written afte
   })
 
   expect bus.block.take_events() == [:paused(10_000)]
+}
+
+test "a deadline that passes during a wait loses no flag, and ends its tries" {
+  var driver = Driver(drive_layout()), bus = SlowBus { block: Block(drive_layout()) }
+  bus.block.poke("overheated", 1)
+  changes: List<Change> = [
+    :get("overheated"),
+    :wait("fan_failed", 1, u64.max_value(), each(0, 100_000)),
+    :set("fan", 3),
+  ]
+  _ = tasks.within(150ms, () => {
+    with Bus = edit bus {
+      expect driver.apply(changes) fails Interrupted { steps_done: 0, values: [1, 0] }
+    }
+  })
+
+  expect not bus.block.take_events().any(event => event is :wrote(_, _))
+}
+
+test "a wait compares all of a field at the edges of a word" {
+  (at, width) = each((0, 1), (0, 63), (0, 64), (1, 63), (63, 1))
+  field = Field { name: "edge", kind: each(:status, :clear_on_read), at, width }
+  var rig = Rig(Layout([
+    Word { address: 0, width: 64, fields: [field], must_keep: ~(largest(width) << at) },
+  ]))
+  rig.block.poke("edge", largest(width) >> 1)
+  rig.block.poke_before_read("edge", largest(width), nth: 2)
+  expect rig.apply([:wait("edge", largest(width), 2, 0)]) == [largest(width)]
+  if width < 64 {
+    expect rig.apply([:wait("edge", largest(width) + 1, 2, 0)]) fails :too_large("edge", _)
+  }
 }

@@ -7,7 +7,7 @@ pub type Access = read(address: u64) | write(address: u64)
 pub fn name_of(change: Change) -> Str {
   match change {
     :set(name, _) | :clear_bits(name, _) | :fire_with(name, _) => name
-    :clear(name) | :fire(name) | :get(name) => name
+    :clear(name) | :fire(name) | :get(name) | :wait(name, _, _, _) => name
     :then | :pause(_) => panic("{change} names no field")
   }
 }

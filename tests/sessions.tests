@@ -43,7 +43,7 @@ fn ideal_outcome(words: [Word], take fields: Map<Text, u64>, changes: [Change]) 
       :fire(trigger) => outcome.fired.push(Firing { trigger, code: 1, held: outcome.fields })
       :fire_with(trigger, code) =>
         outcome.fired.push(Firing { trigger, code, held: outcome.fields })
-      :get(name) => {
+      :get(name) | :wait(name, _, _, _) => {
         outcome.values.push(outcome.fields[name])
         if look_up(words, name).1.kind is :clear_on_read { outcome.fields[name] = 0 }
       }

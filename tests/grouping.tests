@@ -2,8 +2,8 @@
 
 import fieldplan { Change, Driver, Field, Kind, Layout, Word }
 import random
-import ./model { fewest_accesses, is_reset, look_up, name_of }
-import ./random_blocks { random_request, random_words }
+import ./model { fewest_accesses, is_gap, is_reset, look_up, name_of }
+import ./random_blocks { Style, random_words }
 
 fn changes_to(field: Field) -> List<Change> {
   match field.kind {
@@ -56,8 +56,9 @@ test "whatever is remembered, no other way of sharing accesses is safe and short
     }
   }
 
+  style = each(Style.all)
   for _ in 0..10 {
-    changes = random_request(edit rng, fields)
+    changes = style.draw(edit rng, fields)
     if fewest_accesses(words, known, changes) is some(fewest) {
       expect driver.plan(changes).steps().size == fewest
       expect driver.plan(driver.group_by_word(changes)).steps().size <= fewest
@@ -70,14 +71,14 @@ test "whatever is remembered, no other way of sharing accesses is safe and short
 fn expect_grouped(words: [Word], changes: [Change], grouped: [Change]) {
   expect grouped.last() == changes.last()
   for word in words {
-    own = changes.filter(change => look_up(words, name_of(change)).0 == word)
+    own = changes.filter(change => not is_gap(change) and look_up(words, name_of(change)).0 == word)
     first = own.first() else continue
     start = grouped.find(first) else panic("a change was lost")
     expect grouped[start..start + own.size] == own
   }
 }
 
-test "between resets, grouping loses no change, and keeps each word's order and the last change" (
+test "between barriers, grouping loses no change, and keeps each word's order and the last change" (
   seed: Int,
 ) {
   var rng = random.new(seed)
@@ -85,12 +86,14 @@ test "between resets, grouping loses no change, and keeps each word's order and 
   fields = words.flat_map(word => word.fields)
   if fields.is_empty() { return }
 
-  changes = random_request(edit rng, fields) + random_request(edit rng, fields)
+  style = each(Style.all)
+  changes = style.draw(edit rng, fields) + style.draw(edit rng, fields)
   grouped = Driver(Layout(words)).group_by_word(changes)
   expect grouped.size == changes.size
   var start = 0
   for end in 1..=changes.size {
-    if end == changes.size or is_reset(words, changes[end - 1]) {
+    last = changes[end - 1]
+    if end == changes.size or is_reset(words, last) or is_gap(last) or last is :wait(_, _, _, _) {
       expect_grouped(words, changes[start..end], grouped[start..end])
       start = end
     }

@@ -2,7 +2,10 @@
 
 import fieldplan { Change, Field, Word }
 
-pub type Access = read(address: u64) | write(address: u64)
+// A wait counts as one read.
+pub type Access = read(address: u64) | write(address: u64) | pause(microseconds: u64)
+
+pub fn is_gap(change: Change) -> Bool { change is :then | :pause(_) }
 
 pub fn name_of(change: Change) -> Str {
   match change {
@@ -25,7 +28,9 @@ pub fn look_up(words: [Word], name: Str) -> (Word, Field) {
 // The model treats a word's `must_keep` bits as one more setting, with this name.
 pub fn reserved_name(word: Word) -> Text { "reserved {word.address}" }
 
-pub fn is_reset(words: [Word], change: Change) -> Bool { look_up(words, name_of(change)).1.resets }
+pub fn is_reset(words: [Word], change: Change) -> Bool {
+  not is_gap(change) and look_up(words, name_of(change)).1.resets
+}
 
 // All that's known of a block that has just been reset.
 pub fn known_after_reset(words: [Word]) -> Set<Text> {
@@ -34,20 +39,26 @@ pub fn known_after_reset(words: [Word]) -> Set<Text> {
 }
 
 // Changes that share a read and a write.
-data Group { word: Word, fetched: List<Text> = [], written: List<Text> = [] }
+data Group { word: Word, fetched: List<Text> = [], written: List<Text> = [], waits: Bool = false }
+
+type Part = group(Group) | gap(microseconds: u64)
 
 fn Group.resets(self) -> Bool {
   @word.fields.any(field => field.resets and @written.has(field.name))
 }
 
-fn groups_of(words: [Word], changes: [Change]) -> List<Group> {
-  var groups = List<Group>()
+fn parts_of(words: [Word], changes: [Change]) -> List<Part> {
+  var parts = List<Part>()
   for change in changes {
-    if change is :clear_bits(_, 0) { continue }
+    if change is :then { parts.push(:gap(0)) }
+    if change is :pause(microseconds) { parts.push(:gap(microseconds)) }
+    if is_gap(change) or change is :clear_bits(_, 0) { continue }
     (word, field) = look_up(words, name_of(change))
-    is_read = change is :get(_) or field.kind is :clear_on_read
-    shares = groups.last() is some(last)
+    waits = change is :wait(_, _, _, _)
+    is_read = waits or change is :get(_) or field.kind is :clear_on_read
+    shares = parts.last() is some(:group(last))
       and last.word == word
+      and not last.waits
       and not last.resets()
       and if is_read {
         last.written.is_empty() and not last.fetched.has(field.name)
@@ -56,12 +67,13 @@ fn groups_of(words: [Word], changes: [Change]) -> List<Group> {
         not last.written.has(field.name) and (field.kind is :trigger or not follows_a_trigger)
       }
 
-    if not shares { groups.push(Group { word }) }
-    edit group = groups[groups.size - 1]
+    if not shares { parts.push(:group(Group { word })) }
+    :group(group) = edit parts[parts.size - 1] else panic("there's a group by now")
+    group.waits = waits
     if is_read { group.fetched.push(field.name) } else { group.written.push(field.name) }
   }
 
-  groups
+  parts
 }
 
 fn readable_names(word: Word) -> List<Text> {
@@ -88,7 +100,7 @@ fn Group.note_written(self, words: [Word], edit known: Set<Text>) {
 
 // Returns the accesses that the changes need, or none if they have to be refused.
 pub fn accesses_for(words: [Word], take known: Set<Text>, changes: [Change]) -> List<Access>? {
-  accesses_for_groups(words, groups_of(words, changes), known)
+  accesses_for_parts(words, parts_of(words, changes), known)
 }
 
 // Tries every way to divide the changes among accesses, without reordering them, and returns none
@@ -96,23 +108,25 @@ pub fn accesses_for(words: [Word], take known: Set<Text>, changes: [Change]) -> 
 pub fn fewest_accesses(words: [Word], known: Set<Text>, changes: [Change]) -> Int? {
   var counts = List<Int>()
   for cuts in 0..(1 << changes.size) {
-    var groups = List<Group>(), start = 0
+    var parts = List<Part>(), start = 0
     for end in 1..=changes.size {
       if end == changes.size or ((cuts >> (end - 1)) & 1) == 1 {
-        groups.append(groups_of(words, changes[start..end]))
+        parts.append(parts_of(words, changes[start..end]))
         start = end
       }
     }
 
-    if accesses_for_groups(words, groups, known) is some(accesses) { counts.push(accesses.size) }
+    if accesses_for_parts(words, parts, known) is some(accesses) { counts.push(accesses.size) }
   }
 
   counts.min()
 }
 
-fn accesses_for_groups(words: [Word], groups: [Group], take known: Set<Text>) -> List<Access>? {
+fn accesses_for_parts(words: [Word], parts: [Part], take known: Set<Text>) -> List<Access>? {
   var accesses = List<Access>()
-  for group in groups {
+  for part in parts {
+    if part is :gap(microseconds) and microseconds > 0 { accesses.push(:pause(microseconds)) }
+    :group(group) = part else continue
     word = group.word
     if not (group.missing(known).is_empty() and group.fetched.is_empty()) {
       if word.fields.any(
@@ -141,7 +155,9 @@ pub fn can_repeat(
   accesses: [Access],
 ) -> Bool {
   var next = 0
-  for group in groups_of(words, changes) {
+  for part in parts_of(words, changes) {
+    if part is :gap(microseconds) and microseconds > 0 { next += 1 }
+    :group(group) = part else continue
     if accesses[next] is :read(_) {
       known.extend(readable_names(group.word))
       next += 1

@@ -72,11 +72,40 @@ pub fn random_change(edit rng: Rng, field: Field) -> Change {
   }
 }
 
-pub fn random_request(edit rng: random.Rng, fields: [Field]) -> List<Change> {
+fn random_request(edit rng: random.Rng, fields: [Field]) -> List<Change> {
   var changes = List<Change>()
   for _ in 0..=rng.below(5) {
     changes.push(random_change(edit rng, fields[rng.below(fields.size)]))
   }
 
   changes
+}
+
+// A request with thens and pauses, where some of the gets have become waits.
+fn random_sequence(edit rng: Rng, fields: [Field]) -> List<Change> {
+  var changes = List<Change>()
+  for change in random_request(edit rng, fields) {
+    if rng.below(10) == 0 { changes.push(:then) }
+    if change is :get(name) and rng.below(2) == 0 {
+      field = fields.first_where(field => field.name == name) else panic("it was just drawn")
+      value = random_bits(edit rng, field.width)
+      changes.push(:wait(field.name, value, u64(1 + rng.below(3)), u64(rng.below(3))))
+    } else {
+      changes.push(change)
+    }
+
+    if rng.below(10) == 0 { changes.push(:pause(u64(rng.below(3)))) }
+  }
+
+  changes
+}
+
+// Plain requests are drawn on their own too, since they share more accesses.
+pub type Style = plain | sequence
+
+pub fn Style.draw(self, edit rng: Rng, fields: [Field]) -> List<Change> {
+  match self {
+    :plain => random_request(edit rng, fields)
+    :sequence => random_sequence(edit rng, fields)
+  }
 }

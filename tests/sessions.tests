@@ -1,20 +1,26 @@
 // Long sessions on random blocks, while the hardware raises flags, triggers reset it and the bus
 // fails.
 
-import fieldplan { Change, Field, Interrupted, Layout, Plan, Step, Word }
+import fieldplan { Change, Field, GaveUp, Interrupted, Layout, Plan, Refusal, Step, Word }
 import random
 import fieldplan/simulator { Block, BusFault, Event }
 import ./model {
-  Access, accesses_for, can_repeat, is_reset, known_after_reset, look_up, name_of, reserved_name,
+  Access, accesses_for, can_repeat, is_gap, is_reset, known_after_reset, look_up, name_of,
+  reserved_name,
 }
-import ./random_blocks { largest, random_bits, random_request, random_trims, random_words }
+import ./random_blocks { Style, largest, random_bits, random_trims, random_words }
 import ./rig { Rig }
 
 // A trigger acts on the block as its write leaves it, so `held` has each field's value then.
 data Firing { trigger: Text, code: u64, held: Map<Text, u64> }
 
 // All that a caller can observe of a request.
-data Outcome { fields: Map<Text, u64>, fired: List<Firing> = [], values: List<u64> = [] }
+data Outcome {
+  fields: Map<Text, u64>,
+  fired: List<Firing> = [],
+  values: List<u64> = [],
+  gave_up_on: Text? = none,
+}
 
 fn fields_of(words: [Word]) -> List<Field> { words.flat_map(word => word.fields) }
 
@@ -33,6 +39,7 @@ fn fields_after_reset(words: [Word]) -> Map<Text, u64> {
 }
 
 // What would happen if each field could be reached alone, and the changes were made one by one.
+// Nothing else changes a field during these runs, so a wait matches at once or never.
 fn ideal_outcome(words: [Word], take fields: Map<Text, u64>, changes: [Change]) -> Outcome {
   var outcome = Outcome { fields }
   for change in changes {
@@ -46,6 +53,10 @@ fn ideal_outcome(words: [Word], take fields: Map<Text, u64>, changes: [Change]) 
       :get(name) | :wait(name, _, _, _) => {
         outcome.values.push(outcome.fields[name])
         if look_up(words, name).1.kind is :clear_on_read { outcome.fields[name] = 0 }
+        if change is :wait(_, value, _, _) and outcome.values.last() != value {
+          outcome.gave_up_on = name
+          break
+        }
       }
       :then | :pause(_) => continue
     }
@@ -81,6 +92,7 @@ fn access_of(event: Event) -> Access? {
   match event {
     :read(address, _) => :read(address)
     :wrote(address, _) => :write(address)
+    :paused(microseconds) => :pause(microseconds)
     else => none
   }
 }
@@ -91,8 +103,22 @@ fn is_step(event: Event, step: Step) -> Bool {
     (:read(address, _), :read(shown)) => address == shown
     (:wrote(address, value), :write(shown, bits, kept)) =>
       address == shown and (value & ~kept) == bits
+    (:paused(microseconds), :pause(shown)) => microseconds == shown
     else => false
   }
+}
+
+// What a step sends to the block. A wait that never matches sends all its tries.
+fn sent_by(step: Step, matches: Bool) -> List<Step> {
+  :wait(address, _, _, tries, pause) = step else return [step]
+  var sent: List<Step> = [:read(address)]
+  if matches { return sent }
+  for _ in 1..tries {
+    if pause > 0 { sent.push(:pause(pause)) }
+    sent.push(:read(address))
+  }
+
+  sent
 }
 
 fn fires_a_reset(words: [Word], step: Step) -> Bool {
@@ -159,14 +185,24 @@ fn Session.check_memory(
   }
 }
 
-// Runs a plan and checks its effects. Returns its accesses, or none if the bus failed.
-fn Session.run(edit self, plan: Plan, changes: [Change]) -> List<Access>? {
+// Runs a plan and checks its effects. `expected` has the accesses that it makes if it finishes.
+fn Session.run(edit self, plan: Plan, changes: [Change], expected: [Access]) -> Ending {
   before = snapshot(@rig.block, @words)
   known_before = @known()
-  var steps_done = plan.steps().size
-  returned: List<u64>? = (some(@rig.run(plan))) catch Interrupted(interrupted) {
-    steps_done = interrupted.steps_done
-    none
+  var steps_done = plan.steps().size, gave_up_on: Text? = none
+  returned: List<u64>? = (some(@rig.run(plan))) catch failure {
+    match failure {
+      Interrupted(interrupted) => {
+        steps_done = interrupted.steps_done
+        none
+      }
+      GaveUp(gave_up) => {
+        steps_done = gave_up.steps_done
+        gave_up_on = gave_up.field
+        gave_up.values
+      }
+      Refusal(refusal) => fail refusal
+    }
   }
 
   after = snapshot(@rig.block, @words)
@@ -174,15 +210,18 @@ fn Session.run(edit self, plan: Plan, changes: [Change]) -> List<Access>? {
   fired = fired_in(@words, events, before)
 
   // These hold even if the run was cut short.
-  named = changes.map(change => name_of(change))
+  named = changes.filter(change => not is_gap(change)).map(change => name_of(change))
   unnamed = if events.has(:reset) { fields_after_reset(@words) } else { before }
   expect after.all((name, value) => named.has(name) or unnamed[name] == value)
   expect fired.all(firing => named.has(firing.trigger))
   expect not events.any(event => event is :broke_reserved(_, _))
 
+  done = plan.steps()[..steps_done].flat_map(step => sent_by(step, matches: true))
+  unfinished = plan.steps().get(steps_done)
+  sent = done + if unfinished is some(step) { sent_by(step, matches: false) } else { [] }
   accesses = events.filter_map(access_of)
   for index, event in events.filter(event => access_of(event) is not none) {
-    expect is_step(event, plan.steps()[index])
+    expect is_step(event, sent[index])
   }
 
   // The block is left as some first part of the request would leave it.
@@ -191,14 +230,17 @@ fn Session.run(edit self, plan: Plan, changes: [Change]) -> List<Access>? {
     ideal.fields == after and ideal.fired == fired
   }
 
-  @check_memory(known_before, changes, plan.steps()[..steps_done], plan.steps().get(steps_done))
-  values = try returned
-  expect accesses.size == plan.steps().size
-  expect Outcome { fields: after, fired, values } == ideal_outcome(@words, before, changes)
-  accesses
+  @check_memory(known_before, changes, done, unfinished)
+  values = returned else return :interrupted
+  expect accesses.size == sent.size
+  expect Outcome { fields: after, fired, values, gave_up_on }
+    == ideal_outcome(@words, before, changes)
+  if gave_up_on is not none { return :gave_up }
+  expect accesses == expected
+  :done
 }
 
-type Ending = done | restarted | refused | interrupted | repeated | forgotten
+type Ending = done | restarted | refused | interrupted | gave_up | repeated | forgotten
 
 // Checks a request against the plain planner, and runs it if it's accepted.
 fn Session.request(edit self, changes: [Change]) -> Ending {
@@ -208,10 +250,12 @@ fn Session.request(edit self, changes: [Change]) -> Ending {
     return :refused
   }
 
-  expect expected is not none
-  accesses = @run(plan, changes) else return :interrupted
-  expect expected == accesses
-  if changes.any(change => is_reset(@words, change)) { :restarted } else { :done }
+  ending = @run(plan, changes, expected else panic("it should have been refused"))
+  if ending is :done and changes.any(change => is_reset(@words, change)) {
+    :restarted
+  } else {
+    ending
+  }
 }
 
 data Saved { plan: Plan, changes: List<Change>, accesses: List<Access> }
@@ -232,9 +276,8 @@ fn Session.repeat(edit self, saved: Saved) -> Ending {
     return :forgotten
   }
 
-  accesses = @run(saved.plan, saved.changes) else return :interrupted
-  expect accesses == saved.accesses
-  :repeated
+  ending = @run(saved.plan, saved.changes, saved.accesses)
+  if ending is :done { :repeated } else { ending }
 }
 
 fn Session.reset(edit self) {
@@ -249,7 +292,7 @@ fn Session.set_from_outside(edit self, field: Field, value: u64) {
   @rig.driver.assume(field.name, value)
 }
 
-fn play(seed: Int) -> List<Ending> {
+fn play(seed: Int, style: Style) -> List<Ending> {
   var rng = random.new(seed), endings = List<Ending>()
   words = random_words(edit rng)
   fields = fields_of(words)
@@ -288,7 +331,14 @@ fn play(seed: Int) -> List<Ending> {
       session.kept = Set()
     }
 
-    changes = random_request(edit rng, fields)
+    // A value that's drawn at random would seldom match a wide field.
+    var changes = style.draw(edit rng, fields)
+    for edit change in changes {
+      if edit change is :wait(name, value, _, _) and rng.below(3) > 0 {
+        value = session.rig.block.peek(name) else panic("no field")
+      }
+    }
+
     beforehand = session.save(changes)
     ending = session.request(changes)
     endings.push(ending)
@@ -305,10 +355,13 @@ fn play(seed: Int) -> List<Ending> {
   endings
 }
 
-test "a session on any block keeps the rules" (seed: Int) { _ = play(seed) }
+test "a session on any block keeps the rules" (seed: Int) { _ = play(seed, each(Style.all)) }
 
 test "sessions often end in each way" {
+  style = each(Style.all)
   var endings = List<Ending>()
-  for seed in 0..500 { endings.append(play(seed)) }
-  for kind in Ending.all { expect endings.count(ending => ending == kind) > 500 }
+  for seed in 0..500 { endings.append(play(seed, style)) }
+  for kind in Ending.all {
+    if (kind, style) != (:gave_up, :plain) { expect endings.count(ending => ending == kind) > 500 }
+  }
 }

@@ -184,15 +184,19 @@ pub fn Driver.run(edit self, plan: Plan) -> List<u64> fails Refusal | Interrupte
     (fails Refusal) == (not plan.is_safe(old @layout, old @memories))
   }
 
-  // The bus gets the plan's steps, in order, until one fails, and the memory stays true.
-  claim before Bus.read(address, width) { (old self).may_read(plan, address, width) }
+  // The bus gets the plan's steps, in order, until one fails or gives up, and the memory stays
+  // true.
+  claim never uses Bus.read except [read_word, pause_step, Bus.write]
+  claim never uses Bus.pause except [read_word, pause_step, Bus.write]
+  claim before read_word(stop, masks, width) { (old self).may_read(plan, stop, masks, width) }
   claim before Bus.write(address, width, value) {
     (old self).may_write(plan, address, width, value)
   }
 
-  claim before Bus.pause(microseconds) { may_pause(plan, microseconds) }
+  claim before pause_step(microseconds) { may_pause(plan, microseconds) }
   claim if succeeds { has_finished(plan, result) }
   claim if fails Interrupted(interrupted) { interrupted.tells_of(plan) }
+  claim if fails GaveUp(gave_up) { gave_up.tells_of(plan) }
   claim if plan.is_for(old @layout) { (old self).stays_true_as(@memories) }
 
   plan.check(@layout, @memories)
@@ -207,18 +211,21 @@ pub fn Driver.apply(edit self, changes: [Change]) -> List<u64> fails Refusal | I
   claim before write_word(stop, _, _, memory) { (stop.kept & ~memory.known) == 0 }
 
   // It keeps to its plan as `run` does.
-  claim before Bus.read(address, width) {
-    (old self).may_read((old self).plan(changes), address, width)
+  claim never uses Bus.read except [read_word, pause_step, Bus.write]
+  claim never uses Bus.pause except [read_word, pause_step, Bus.write]
+  claim before read_word(stop, masks, width) {
+    (old self).may_read((old self).plan(changes), stop, masks, width)
   }
 
   claim before Bus.write(address, width, value) {
     (old self).may_write((old self).plan(changes), address, width, value)
   }
 
-  claim before Bus.pause(microseconds) { may_pause((old self).plan(changes), microseconds) }
+  claim before pause_step(microseconds) { may_pause((old self).plan(changes), microseconds) }
   claim (fails Refusal) == (not (old self).plan(changes) succeeds)
   claim if succeeds { has_finished((old self).plan(changes), result) }
   claim if fails Interrupted(interrupted) { interrupted.tells_of((old self).plan(changes)) }
+  claim if fails GaveUp(gave_up) { gave_up.tells_of((old self).plan(changes)) }
   claim (old self).stays_true_as(@memories)
 
   @carry_out(@plan(changes))
@@ -227,14 +234,15 @@ pub fn Driver.apply(edit self, changes: [Change]) -> List<u64> fails Refusal | I
 fn Driver.carry_out(edit self, plan: Plan) -> List<u64> fails Interrupted | GaveUp {
   spec is_accepted = plan.is_for(old @layout) and plan.is_safe(old @layout, old @memories)
 
-  claim before Bus.read(address, width) { (old self).may_read(plan, address, width) }
+  claim before read_word(stop, masks, width) { (old self).may_read(plan, stop, masks, width) }
   claim before Bus.write(address, width, value) {
     (old self).may_write(plan, address, width, value)
   }
 
-  claim before Bus.pause(microseconds) { may_pause(plan, microseconds) }
+  claim before pause_step(microseconds) { may_pause(plan, microseconds) }
   claim if succeeds { has_finished(plan, result) }
   claim if fails Interrupted(interrupted) { interrupted.tells_of(plan) }
+  claim if fails GaveUp(gave_up) { gave_up.tells_of(plan) }
   claim if plan.is_for(old @layout) { (old self).stays_true_as(@memories) }
 
   // A plan that was accepted never turns out to lack a neighbor once it has begun.
@@ -245,7 +253,7 @@ fn Driver.carry_out(edit self, plan: Plan) -> List<u64> fails Interrupted | Gave
   var values = List<u64>(), steps_done = 0
   for at, stage in plan.stages {
     invariant identical(@layout, old @layout), has_made(plan.stages[..at])
-    invariant values == values_read(plan, Bus.read.calls)
+    invariant values == values_read(plan, read_word.calls)
     invariant steps_done == steps_begun()
     invariant are_steady(@memories, @layout.masks)
     invariant if plan.is_for(old @layout) { (old self).stays_true_as(@memories) }
@@ -255,7 +263,7 @@ fn Driver.carry_out(edit self, plan: Plan) -> List<u64> fails Interrupted | Gave
       :stop(stop) => stop
       :pause(0) => continue
       :pause(microseconds) => {
-        if Bus.pause(microseconds) is not :done { fail Interrupted { steps_done, values } }
+        if not pause_step(microseconds) { fail Interrupted { steps_done, values } }
         steps_done += 1
         continue
       }
@@ -304,6 +312,15 @@ fn Driver.carry_out(edit self, plan: Plan) -> List<u64> fails Interrupted | Gave
   }
 
   values
+}
+
+// Makes a pause that's a step of the plan, and not part of a wait. Returns false if it was cut
+// short.
+fn pause_step(microseconds: u64) -> Bool {
+  claim Bus.pause.calls.size == 1 and Bus.pause(microseconds) called and Bus.read never called
+  claim result == (Bus.pause returned :done)
+
+  Bus.pause(microseconds) is :done
 }
 
 // Adds the values of the next `count` fields to be reported, which are all in this word.

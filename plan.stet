@@ -39,7 +39,7 @@ pub data Stop {
   changes: ProofOnly<List<Change>> = proof_only([]),
 }
 
-pub data Wait { field: Text, place: Place, value: u64, tries: u64, pause: u64 }
+pub data Wait { field: Text, place: Place, value: u64, tries: u64, pause: u64 } where tries > 0
 
 pub type Step =
   | read(address: u64)

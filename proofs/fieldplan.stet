@@ -1,4 +1,5 @@
-// What the driver's claims mean, in terms of its calls of the bus.
+// What the driver's claims mean, in terms of its steps. Each is one call of `read_word`,
+// `Bus.write` or `pause_step`, and the first and last of those have their own claims about the bus.
 
 part of fieldplan
 
@@ -53,7 +54,8 @@ spec fn blend(mask: u64, inside: u64, outside: u64) -> u64 {
   (inside & mask) | (outside & ~mask)
 }
 
-// Whether each read of the word gave what its settings and kept bits held at the time. Inside the
+// Whether each read of the word gave what its settings and kept bits held at the time. Of a wait's
+// reads that's only asked of the one that matched, so the others may give anything. Inside the
 // `after`, the calls are only those that followed that read.
 spec fn Unseen.reads_back(
   self,
@@ -62,8 +64,8 @@ spec fn Unseen.reads_back(
   masks: Masks,
   writes: [CallOf<Bus.write>],
 ) -> Bool {
-  after Bus.read(from, _) returned :value(value) {
-    from != address
+  after read_word(stop, _, _) returned :done(value) {
+    stop.address != address
       or Bus.write.calls.size <= writes.size
         and agree_where_readable(
           masks,
@@ -116,29 +118,31 @@ spec fn write_count(stages: [Stage]) -> Int { stages.count(stage => is_write(sta
 spec fn pause_count(stages: [Stage]) -> Int { stages.count(stage => is_pause(stage)) }
 
 spec fn steps_begun() -> Int {
-  Bus.read.calls.size + Bus.write.calls.size + Bus.pause.calls.size
+  read_word.calls.size + Bus.write.calls.size + pause_step.calls.size
 }
 
 spec fn has_made(stages: [Stage]) -> Bool {
-  Bus.read.calls.size == read_count(stages)
+  read_word.calls.size == read_count(stages)
     and Bus.write.calls.size == write_count(stages)
-    and Bus.pause.calls.size == pause_count(stages)
+    and pause_step.calls.size == pause_count(stages)
     and none_has_failed()
 }
 
+// A wait that gave up counts as having failed.
 spec fn none_has_failed() -> Bool {
-  (every Bus.read returned answer { answer is :value(_) })
+  (every read_word returned reading { reading is :done(_) })
     and (every Bus.write returned answer { answer is :done })
-    and every Bus.pause returned answer { answer is :done }
+    and every pause_step returned is_done { is_done }
 }
 
 // Whether this read is the plan's next step.
-spec fn Driver.may_read(self, plan: Plan, address: u64, width: Int) -> Bool {
+spec fn Driver.may_read(self, plan: Plan, stop: Stop, masks: Masks, width: Int) -> Bool {
   not plan.is_for(@layout) or any at, stage in plan.stages {
     has_made(plan.stages[..at])
-      and stage is :stop(stop)
+      and stage == :stop(stop)
       and stop.reads
-      and @reaches(stop, address, width)
+      and @reaches(stop, stop.address, width)
+      and masks == @layout.masks[stop.visit.word]
   }
 }
 
@@ -152,9 +156,9 @@ spec fn may_pause(plan: Plan, microseconds: u64) -> Bool {
 // Whether this write is the plan's next step, and carries what its neighbors really hold.
 spec fn Driver.may_write(self, plan: Plan, address: u64, width: Int, value: u64) -> Bool {
   not plan.is_for(@layout) or any at, stage in plan.stages {
-    Bus.read.calls.size == read_count(plan.stages[..at + 1])
+    read_word.calls.size == read_count(plan.stages[..at + 1])
       and Bus.write.calls.size == write_count(plan.stages[..at])
-      and Bus.pause.calls.size == pause_count(plan.stages[..at])
+      and pause_step.calls.size == pause_count(plan.stages[..at])
       and none_has_failed()
       and stage is :stop(stop)
       and stop.visit.writes()
@@ -181,12 +185,14 @@ spec fn Driver.reaches(self, stop: Stop, address: u64, width: Int) -> Bool {
     and width == word.width
 }
 
-// The value of each `:get`, taken from the read that its own stop made.
-spec fn values_read(plan: Plan, reads: [CallOf<Bus.read>]) -> [u64] {
+// The value of each `:get` and `:wait`, taken from what its own stop's reads showed, however they
+// ended.
+spec fn values_read(plan: Plan, reads: [CallOf<read_word>]) -> [u64] {
   last = reads.last() else return []
   earlier = values_read(plan, reads[..reads.size - 1])
   some(:stop(stop)) = reading_stage(plan.stages, reads.size - 1) else return earlier
-  some(:value(word)) = last.result else return earlier
+  reading = last.result else return earlier
+  word = reading.shown() else return earlier
   with_reports(earlier, plan.reports, stop.report_count, word)
 }
 
@@ -203,14 +209,22 @@ spec fn with_reports(values: [u64], reports: [Place], count: Int, word: u64) -> 
 }
 
 spec fn has_finished(plan: Plan, values: [u64]) -> Bool {
-  has_made(plan.stages) and values == values_read(plan, Bus.read.calls)
+  has_made(plan.stages) and values == values_read(plan, read_word.calls)
 }
 
-// Whether an access really failed, and this counts all the others, and has all that they read.
+// Whether the bus really failed, and this counts all the other steps, and has all that was read.
 spec fn Interrupted.tells_of(self, plan: Plan) -> Bool {
   not none_has_failed()
+    and (every read_word returned reading { reading is not :gave_up(_, _) })
     and @steps_done == steps_begun() - 1
-    and @values == values_read(plan, Bus.read.calls)
+    and @values == values_read(plan, read_word.calls)
+}
+
+// The same, for a wait that really gave up.
+spec fn GaveUp.tells_of(self, plan: Plan) -> Bool {
+  (last read_word returned :gave_up(_, field) and field == @field)
+    and @steps_done == steps_begun() - 1
+    and @values == values_read(plan, read_word.calls)
 }
 
 proof fn next_reading_stage(stages: [Stage], at: Size) {

@@ -56,6 +56,7 @@ pub spec fn Stop.does_its_changes(self, layout: Layout) -> Bool {
     and reads_come_first(@visit, @changes, layout)
     and triggers_come_last(@visit, @changes)
     and resets_come_last(@visit, @changes, layout)
+    and waits_come_last(@wait, @changes, layout)
     and @report_count == @changes.count(change => is_reported(change))
 }
 
@@ -102,6 +103,25 @@ spec fn is_reset(change: Change, layout: Layout) -> Bool {
   place_of(change, layout) is some(place) and (place.mask & layout.masks[place.word].resets) != 0
 }
 
+// Nothing shares the reads of a wait that's listed before it, and the stop waits just as it was
+// asked.
+spec fn waits_come_last(wait: Wait?, changes: [Change], layout: Layout) -> Bool {
+  opaque
+  last = changes.last() else return wait is none
+  is_wait_for(wait, last, layout)
+    and every change in changes[..changes.size - 1] { change is not :wait(_, _, _, _) }
+}
+
+spec fn is_wait_for(wait: Wait?, change: Change, layout: Layout) -> Bool {
+  :wait(field, value, tries, pause) = change else return wait is none
+  wait is some(planned)
+    and planned.field == field
+    and layout.places.get(field) == planned.place
+    and planned.value == value
+    and planned.tries == tries
+    and planned.pause == pause
+}
+
 spec fn Stage.is_drafted(self, layout: Layout) -> Bool {
   if self is :stop(stop) { stop.suits(layout) and stop.kept == 0 } else { true }
 }
@@ -111,6 +131,7 @@ spec fn Stop.suits(self, layout: Layout) -> Bool {
     and @address == layout.words[@visit.word].address
     and @visit.patch.suits(layout.masks[@visit.word])
     and not is_idle(@visit)
+    and (@wait is none or not @visit.writes())
 }
 
 spec fn is_idle(visit: Visit) -> Bool { visit.fetched == 0 and not visit.writes() }
@@ -242,7 +263,9 @@ spec fn Stage.fills_in(self, draft: Stage) -> Bool {
 }
 
 proof fn only_clearing_no_bits_is_idle(change: Change, place: Place, action: change.Action) {
-  require action.suits(place), done_by_action(action, place) == asked_by(change, place)
+  require is_valid(change, place),
+    action.suits(place),
+    done_by_action(action, place) == asked_by(change, place)
   claim (action is :write(patch) and patch.touched() == 0) == (change is :clear_bits(_, 0))
 }
 

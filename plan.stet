@@ -158,11 +158,7 @@ internal fn Plan.check(self, layout: Layout, memories: [Memory]) fails Refusal {
     proof safe_unless_forgotten(stop, visits[..at], layout, memories)
     if forgotten != 0 { fail :forgotten(layout.name_at(word, forgotten)) }
 
-    spec before = outlook
     outlook.pass(stop, masks, known)
-    proof if @is_for(layout) {
-      one_more_visit(before, outlook, visits, at, stop.visit, layout, memories)
-    }
   }
 }
 

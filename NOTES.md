@@ -33,3 +33,4 @@ None.
 - A wait always reads, even if its field is remembered to hold the value. It uses all its tries, even once the flags that it has collected can no longer match.
 - Grouping by word gathers the earlier changes to a wait's word just before the wait, so that its gets and clears can share the reads.
 - For the simulator's orders, a read whose request is lost doesn't count, and one whose reply is lost does. Of two orders for one field and one read, the later wins. A pause isn't an access, so `fail_after` doesn't count it.
+- A pause that a deadline or a cancel cuts short interrupts the run, and isn't counted as done, if the bus answers `:canceled`.

@@ -58,17 +58,17 @@ A word has 1 to 64 bits. Each is in exactly one field, or in one of the reserved
 | Call | What it does |
 |-|-|
 | `plan(changes)` | Returns a plan, whose `steps()` you can print, or fails with a `Refusal` that names the field in the way. |
-| `run(plan)` | Runs it, and returns a value for each `:get`. You can keep a plan and run it again. It uses the neighbors' latest values, and is refused if it needs one that's been forgotten, and that it doesn't read or set first. |
+| `run(plan)` | Runs it, and returns a value for each `:get` and `:wait`. You can keep a plan and run it again. It uses the neighbors' latest values, and is refused if it needs one that's been forgotten, and that it doesn't read or set first. |
 | `apply(changes)` | Does both. |
 | `group_by_word(changes)` | Reorders changes for a shorter plan, if their order doesn't matter. |
 | `assume_reset()`, `assume(name, value)` | Tell it what the block holds. It starts out knowing nothing. |
 | `remembered(name)`, `forget()` | Show and drop what it remembers. |
 
-Changes happen in the order listed. Those next to each other in one word share a read and then a write, and take effect together. A new access begins where a field is named again, where a read follows a write, where anything but another trigger follows a trigger, or where anything at all follows a reset. So a trigger acts on the changes listed before it, and never on those after.
+Changes happen in the order listed. Those next to each other in one word share a read and then a write, and take effect together. A new access begins where a field is named again, where a read follows a write, where anything but another trigger follows a trigger, or where anything at all follows a reset, a `:then`, a `:pause` or a `:wait`. So a trigger acts on the changes listed before it, and never on those after.
 
-A word is only read for a `:get`, to clear a flag, or for a neighbor that isn't remembered, and only if all its clear-on-read flags are named there. So if `[:set("fan", 3)]` is refused because of `overheated`, ask for `[:get("overheated"), :set("fan", 3)]`.
+A word is only read for a `:get` or a `:wait`, to clear a flag, or for a neighbor that isn't remembered, and only if all its clear-on-read flags are named there. So if `[:set("fan", 3)]` is refused because of `overheated`, ask for `[:get("overheated"), :set("fan", 3)]`.
 
-For real hardware, provide the `Bus` port in [fieldplan.stet](fieldplan.stet), as [bench/main.stet](bench/main.stet) does. If it fails, the run stops with `Interrupted`, which says how far it got and has the values already read. It counts the plan's `steps()`, so use `plan` and `run` if you'll need to know which changes were made. The simulator's `fail_after` lets you try that.
+For real hardware, provide the `Bus` port in [fieldplan.stet](fieldplan.stet), as [bench/main.stet](bench/main.stet) does for plain memory. Yours has to let the time pass in `pause`. If an access fails, the run stops with `Interrupted`, which says how far it got and has the values already read. It counts the plan's `steps()`, so use `plan` and `run` if you'll need to know which changes were made. The simulator's `fail_after` lets you try that.
 
 **The driver has to be the block's only writer.** If anything else changes a setting, including a reset that the driver didn't fire through a marked trigger, call `forget()` or `assume_reset()` before the next change.
 
@@ -82,24 +82,76 @@ Mark a trigger that resets the block, as in `Field { name: "restart", kind: :tri
 - If the bus fails on that write, the block may or may not have been reset, so the driver forgets everything.
 - The simulator shows a `:reset` event, and every field is then as in a new block. Its `must_keep` bits survive.
 
-**The block is taken to have finished its reset before the next access.** The driver doesn't wait or poll. If yours needs time, have your `Bus` wait before that write returns, or list the trigger last and wait before the next request.
+**The driver gives a reset no time unless you ask.** If your block needs some, list a `:pause` or a `:wait` just after the trigger.
+
+## Sequences
+A data sheet's procedure can be one request, which is refused whole, before any access or pause, or not at all.
+
+```stet
+import drives/fieldplan { Bus, Driver, Field, Layout, Word }
+import drives/fieldplan/simulator { Block }
+
+fn main() {
+  restart = Field { name: "restart", kind: :trigger, at: 7, resets: true }
+  ready = Field { name: "ready", kind: :status, at: 0 }
+  fan = Field { name: "fan", kind: :setting, at: 1, width: 7 }
+  layout = Layout([
+    Word { address: 0x10, width: 8, fields: [restart], must_be_zero: 0x7f },
+    Word { address: 0x12, width: 8, fields: [ready, fan] },
+  ])
+
+  var driver = Driver(layout), block = Block(layout)
+  block.poke_before_read("ready", 1, nth: 2)
+
+  // Look for `ready` up to 5 times, 100 microseconds apart.
+  plan = driver.plan([:fire("restart"), :wait("ready", 1, 5, 100), :set("fan", 3)])
+  with Bus = edit block { _ = driver.run(plan) }
+  for event in block.take_events() { Console.print("{event}") }
+}
+```
+
+The fan isn't set until the block is ready:
+
+    write 0x10 <- 0x80
+    restart fired (code 1)
+    the block was reset
+    read 0x12 -> 0x00
+    pause 100 us
+    read 0x12 -> 0x01
+    write 0x12 <- 0x06
+    fan changed from 0 to 3
+
+| Change | What it does |
+|-|-|
+| `:then` | Keeps changes apart: nothing before it shares an access with anything after it. It makes no step. |
+| `:pause(microseconds)` | Does the same, and asks the `Bus` to let that time pass. A pause of zero is just a `:then`. |
+| `:wait(name, value, tries, pause)` | A `:get` that repeats until the field has the value, with `pause` microseconds between tries. A value that doesn't fit is refused, and so are zero tries. |
+
+- A pause and a wait are each one step. A saved plan starts each wait afresh, and `group_by_word` moves no change across any of the three.
+- A wait shares all its reads with the gets and clears just before it, so name its word's clear-on-read flags there: `[:get("alarms"), :wait("busy", 0, 9, 100)]`.
+- For the wait and those gets, a clear-on-read field's value is every bit that any of the reads has shown. Any other field's is the last read's. **Collecting bits suits flags, and not a counter that clears when read:** counts of 1 and then 1 come back as 1, and not 2.
+- A block that isn't ready may read back anything, so the driver learns only from the read that matches. Wait for a value that such a block can't show by accident.
+- If the tries run out, the run stops with `GaveUp`, which names the field, and has the steps done and the values so far, including those of this wait and its gets. Nothing is forgotten or undone. `Interrupted` has those values too, if any of the wait's reads succeeded.
+- The simulator shows a pause as an event, and doesn't sleep. Its `poke_before_read` gives a field a value just before the nth read of its word from now, counting from 1. Several can be pending, and they survive a reset.
 
 ## What's proved, and what isn't
 Proved, for every layout that's accepted:
 - **The layout.** The bits that the planner uses for each field's name, each kind of field, the triggers that reset and each kind of reserved bit are just those that you declared ([proofs/layout.stet](proofs/layout.stet)).
-- **The plan.** It makes each change once, and does nothing to a field that wasn't named. A change is never in an earlier access than one listed before it, though they may share one. Nothing that's listed after a trigger shares its write, except another trigger, and nothing at all shares it after a reset ([proofs/plan.stet](proofs/plan.stet), [effects.stet](effects.stet)).
-- **The bus.** `run` and `apply` make the plan's reads and writes and no others, in order, with each word's address and width, and stop at the first that fails. Each value returned comes from its own read, and `Interrupted` has the right count and values ([proofs/fieldplan.stet](proofs/fieldplan.stet)).
+- **The plan.** It makes each change once, and does nothing to a field that wasn't named. A change is never in an earlier access than one listed before it, though they may share one. Nothing that's listed after a trigger shares its write, except another trigger, and nothing at all shares it after a reset. No access is shared across a `:then` or a pause, or with what follows a wait, and each pause and wait has the numbers that you gave ([proofs/plan.stet](proofs/plan.stet), [effects.stet](effects.stet)).
+- **The bus.** `run` and `apply` make the plan's steps and no others, in order, with each word's address and width, and stop at the first that fails or gives up. Each value returned comes from its own step's reads, and `Interrupted` and `GaveUp` have the right count and values ([proofs/fieldplan.stet](proofs/fieldplan.stet)).
+- **A wait** is only done once its reads have shown its value. It never reads more often than its tries, or after a match, and only gives up when it has used them all. It pauses just between its reads, and never for zero. The values of the wait and its gets have every clear-on-read bit that its successful reads showed of those fields, however the run ends ([reading.stet](reading.stet)).
 - **Each word written** sets, clears and fires what was asked, and nothing else, whatever flags are raised meanwhile. Its reserved bits are as declared. Its neighbors and `must_keep` bits get what the block holds at the time, so never a value from before a reset. A read clears only flags that were named ([proved.stet](proved.stet)).
-- **Refusals.** A refused `run` or `apply` has made no read or write and forgotten nothing, and an accepted one never turns out to lack a neighbor partway through. A request is refused only if a change suits no field of that name, or if one of the groups that it's gathered into would be unsafe both with a read and without. A saved plan is refused by its own layout only if it lacks a neighbor.
-- **The memory.** What's remembered stays true through a run, even if the bus fails, whether or not a failed write landed, and through the resets that it fires. Nothing is remembered after such a write fails. `must_keep` bits are only learned by reading them. `assume` and `assume_reset` keep it true if you're right. `assume` takes any value that fits a setting or a write-only field, and forgets no other.
+- **Refusals.** A refused `run` or `apply` has made no read, write or pause and forgotten nothing, and an accepted one never turns out to lack a neighbor partway through. A request is refused only if a change suits no field of that name or is a wait with no tries, or if one of the groups that it's gathered into would be unsafe both with a read and without. A saved plan is refused by its own layout only if it lacks a neighbor.
+- **The memory.** What's remembered stays true through a run, even if a wait gives up or the bus fails, whether or not a failed write landed, and through the resets that it fires. Nothing is remembered after such a write fails. `must_keep` bits are only learned by reading them. `assume` and `assume_reset` keep it true if you're right. `assume` takes any value that fits a setting or a write-only field, and forgets no other.
 
 Where those proofs stop:
-- That neighbors and `must_keep` bits keep their values, and that the memory stays true, rest on the block: what was remembered was true when the run began, nothing else changes its settings, write-only fields or `must_keep` bits (not even an unmarked trigger, or a write to another word), a marked trigger gives the fields their `reset` values before the next access, settings and `must_keep` bits read back as they were left, and a failed write lands whole, before the next access, or never.
+- That neighbors and `must_keep` bits keep their values, and that the memory stays true, rest on the block: what was remembered was true when the run began, nothing else changes its settings, write-only fields or `must_keep` bits (not even an unmarked trigger, or a write to another word), a marked trigger gives the fields their `reset` values before the next access, settings and `must_keep` bits read back as they were left, and a failed write lands whole, before the next access, or never. A wait's reads that don't match are exempt: they may show anything, and the reset needn't have finished by then.
+- That a pause really takes its time is up to your `Bus`.
 - For `run`, they're about a plan that was made for the driver's layout. A plan whose layout has another hash is proved to be refused. That different layouts get different hashes is only tested.
 - They don't rule out a panic.
 
 Only tested:
 - A valid layout is accepted, a refusal names the right field, and odd layouts and changes cause no panic.
-- Gathering a request another way wouldn't have made its plan shorter, or saved it from refusal. Both are tried on random layouts with some fields remembered. The second is also tried on every word of three one-bit fields, with every request of four changes.
-- `steps()` shows what's sent, `group_by_word` keeps what it promises, and a failed write forgets no more than it was setting.
-- The simulator. Random sessions on random layouts compare the driver and the simulator with a plain planner and an ideal block, through resets, saved plans and bus failures. Their units' `must_keep` bits differ from the `reset` values. Nothing has been run on real hardware.
+- Gathering a request another way wouldn't have made its plan shorter, or saved it from refusal. Both are tried on random layouts with some fields remembered. The second is also tried on every word of three one-bit fields, with every request of four changes that has no `:then`, pause or wait.
+- `steps()` shows what's sent, `group_by_word` keeps what it promises, a failed write forgets no more than it was setting, and a wait that gives up forgets nothing.
+- The simulator. Random sessions on random layouts compare the driver and the simulator with a plain planner and an ideal block, through resets, pauses, waits, saved plans and bus failures. Their units' `must_keep` bits differ from the `reset` values. Nothing has been run on real hardware.

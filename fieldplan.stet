@@ -185,7 +185,7 @@ pub fn Driver.run(edit self, plan: Plan) -> List<u64> fails Refusal | Interrupte
   }
 
   // The bus gets the plan's steps, in order, until one fails or gives up, and the memory stays
-  // true.
+  // true. `Bus.write` is listed so that its provider may use a bus of its own.
   claim never uses Bus.read except [read_word, pause_step, Bus.write]
   claim never uses Bus.pause except [read_word, pause_step, Bus.write]
   claim before read_word(stop, masks, width) { (old self).may_read(plan, stop, masks, width) }

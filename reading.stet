@@ -51,8 +51,7 @@ pub fn read_word(stop: Stop, masks: Masks, width: Int) -> Reading {
       and Bus.read.calls.size == stop.wait?.tries
   }
 
-  // No flag that a read has cleared is lost, and all else that it's done with is from the last
-  // read.
+  // No flag that a read has cleared is lost, and the other bits come from the read that matched.
   claim every Bus.read returned answer { has_flags_of(result.shown(), answer, masks) }
   claim if result is :done(shown) {
     last Bus.read returned :value(word) and ((shown ^ word) & ~masks.clear_on_read) == 0

@@ -1,7 +1,8 @@
 # Notes
 
 ## Open questions
-None.
+1. **Is "where it can" as narrow as I took it?** A failed access may have reached the block, and the bus can't say. So one that fires a trigger, clears a flag or sets a live field is never retried (rule 13). A second would fire twice, lose a flag, erase a fault raised in between, or undo a trip. The last two matter only if the block acts between the attempts, so you may prefer to have those retried.
+2. **Should a wait's retries be on top of its tries?** The ticket gives each access its own allowance, but rule 9 says that a wait never reads more often than its tries, and a read whose reply is lost is a read. I kept rule 9, so every attempt uses up a try. On a bad link, a wait may give up after fewer pauses than it would have.
 
 ## Rules that must always hold
 1. Changing one field never clears, triggers or alters another, unless it fires a trigger that my layout says resets the block.
@@ -14,6 +15,9 @@ None.
 8. A sequence is refused whole, before any access or pause, or not at all.
 9. Nothing listed after a wait is done unless a read showed its value, and a wait never reads more often than its tries.
 10. Each flag that a wait's successful reads clear is handed back, however the run ends, unless I asked to clear it.
+11. No access is retried more often than I allowed, and with zero retries none is.
+12. A run that succeeds after retries leaves the settings, and what's remembered of them, as it would have with no failure.
+13. A retry never fires a trigger, clears a flag or sets a live field.
 
 ## Other rules
 - A plan keeps the listed order, even where another would be shorter.
@@ -28,9 +32,12 @@ None.
 - Clearing a clear-on-read flag is a read, so it never moves ahead of a write. A word's flags of that kind have to be listed with no write between them.
 - `must_keep` bits aren't read before every write, so a write undoes any change that the block has made to them since they were read. If they aren't remembered and can't safely be read, the request is refused, as for any neighbor.
 - Clearing no bits makes no access. A value that's too large, or a trigger's code of zero, is refused.
-- After a failed write, the fields that it was setting are forgotten, and their neighbors aren't, unless it would have reset the block. Nothing is retried or undone.
+- After a failed write, the fields that it was setting are forgotten, and their neighbors aren't, unless it would have reset the block. Nothing is undone.
+- An access is retried if the bus answers `:failed` or `:malformed`. `:timed_out` counts as canceled, since that's how Stet delivers a deadline, and a bus's own `:canceled` when the task wasn't canceled. A pause is never retried.
+- A write is retried even if its word has triggers or flags, so long as it leaves them alone. A read isn't if its word has any clear-on-read flag, even one that I only asked to clear.
+- A wait whose last try fails is interrupted, whatever retries are left.
 - Pauses that are next to each other aren't added up. Each is a step.
 - A wait always reads, even if its field is remembered to hold the value. It uses all its tries, even once the flags that it has collected can no longer match.
 - Grouping by word gathers the earlier changes to a wait's word just before the wait, so that its gets and clears can share the reads.
-- For the simulator's orders, a read whose request is lost doesn't count, and one whose reply is lost does. Of two orders for one field and one read, the later wins. A pause isn't an access, so `fail_after` doesn't count it.
+- For the simulator's orders, a read whose request is lost doesn't count, and one whose reply is lost does. Of two orders for one field and one read, the later wins. A pause isn't an access, so `fail_after` doesn't count it. A new `fail_after` replaces what's left of the last, and one for zero times fails nothing.
 - A pause that a deadline or a cancel cuts short interrupts the run, and isn't counted as done, if the bus answers `:canceled`.

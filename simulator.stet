@@ -47,10 +47,12 @@ pub type Block {
   values: Map<Text, FieldValue>,
   // What each word's `must_keep` bits hold, by its address.
   kept: Map<u64, u64>,
-  // The number of accesses that will still succeed, and what happens to the next.
-  planned_fault: (Size, BusFault)? = none,
+  outage: Outage? = none,
   events: List<Event> = [],
 }
+
+// Some accesses will still succeed, and then some will fail.
+data Outage { successes_left: Size, failures_left: Size, fault: BusFault }
 
 data FieldValue {
   value: u64,
@@ -125,9 +127,9 @@ pub fn Block.poke_kept(edit self, address: u64, bits: u64) fails NotKept {
   @kept[address] = bits
 }
 
-// Makes one access fail, after the given number of others.
-pub fn Block.fail_after(edit self, accesses: Size, fault: BusFault) {
-  @planned_fault = (accesses, fault)
+// Makes `times` accesses in a row fail, after the given number of others.
+pub fn Block.fail_after(edit self, accesses: Size, fault: BusFault, times: Size = 1) {
+  @outage = Outage { successes_left: accesses, failures_left: times, fault }
 }
 
 // Returns what has happened since the last call, in order.
@@ -166,10 +168,15 @@ pub Block is Bus {
 // An access that matches no word of the layout never reaches one.
 fn Block.next_fault(edit self, address: u64, width: Int) -> BusFault? {
   if @words.get(address)?.width != width { return :request_lost }
-  (accesses, fault) = try @planned_fault.take()
-  if accesses == 0 { return fault }
-  @planned_fault = (accesses - 1, fault)
-  none
+  edit outage = @outage else return none
+  if outage.successes_left > 0 {
+    outage.successes_left -= 1
+    return none
+  }
+
+  if outage.failures_left == 0 { return none }
+  outage.failures_left -= 1
+  outage.fault
 }
 
 fn Block.read_word(edit self, address: u64) -> u64 {

@@ -1,5 +1,5 @@
 import fieldplan { Bus, Field, Layout, Word }
-import fieldplan/simulator { Block, BusFault, NotKept }
+import fieldplan/simulator { Block, BusFault, Event, NotKept }
 import ./drive { control, drive_layout, motion, thermal, tuning }
 
 fn read_word(edit block: Block, address: u64) -> Bus.read {
@@ -64,6 +64,25 @@ test "a write whose reply is lost still takes effect" {
   expect write_word(edit block, motion, 2) == :failed
   expect block.peek("speed") == if fault is :reply_lost { 2 } else { 1 }
   expect write_word(edit block, motion, 3) == :done
+}
+
+test "several accesses in a row can fail, and each failure is shown" {
+  times = each(0..4)
+  var block = Block(drive_layout())
+  block.fail_after(1, :request_lost, times)
+  for _ in 0..times + 2 { _ = read_word(edit block, motion) }
+  expect block.take_events()
+    == [Event.read(motion, 0)] + List.filled(times, Event.bus_failed(motion)) + [:read(motion, 0)]
+}
+
+test "reads and writes count toward one row of failures, which a new order replaces" {
+  var block = Block(drive_layout())
+  block.fail_after(0, :reply_lost, times: 9)
+  expect write_word(edit block, motion, 1) == :failed
+  expect read_word(edit block, motion) == :failed
+  block.fail_after(0, :request_lost)
+  expect write_word(edit block, motion, 2) == :failed
+  expect read_word(edit block, motion) == :value(1)
 }
 
 test "only a value that fits a real field can be poked" {

@@ -13,6 +13,7 @@ import ./memory { Memory, known_bits_are_held, learnable_bits, steady_bits }
 import ./plan as plans { Stage, Stop }
 import ./reading { Reading, read_word }
 import ./visit { Visit }
+import ./writing { send_word }
 
 pub type Kind = word_masks.Kind
 pub type Field = layouts.Field
@@ -30,6 +31,9 @@ pub type Step = plans.Step
 // since that could fire a trigger twice or lose a flag. A write that fails has to take effect
 // either whole, before the next access, or not at all.
 //
+// The driver does the retrying, where that's safe. Answer `:failed` for an access that was dropped
+// or took too long, since `:canceled` and `:timed_out` are never retried.
+//
 // A pause lets at least that much time pass, and can't fail. If a deadline or a cancel cuts its
 // sleep short, it answers `:canceled`, as any provider may.
 pub port Bus {
@@ -40,7 +44,7 @@ pub port Bus {
 
 // One control block's layout, and what's remembered of its words. It has to be the block's only
 // writer. It can't be copied, since a copy's memory would go stale.
-pub unique type Driver { layout: Layout, memories: List<Memory> }
+pub unique type Driver { layout: Layout, memories: List<Memory>, retries: u64 = 0 }
   claim @memories.size == @layout.words.size
   // Nothing that the block can change by itself is ever remembered.
   claim are_steady(@memories, @layout.masks)
@@ -49,13 +53,17 @@ pub unique type Driver { layout: Layout, memories: List<Memory> }
   // Only the block can say what its `must_keep` bits hold.
   claim every pub method except [run, apply] { (old self).knows_the_kept_bits_in(@memories) }
 
-// Makes a driver that remembers nothing yet.
+// Makes a driver that remembers nothing yet, and has no retries.
 pub fn Driver.new(take layout: Layout) -> Driver {
   claim identical(result.layout, layout) and result.knows_nothing()
 
   memories = List.filled(layout.words.size, Memory {})
   Driver { layout, memories }
 }
+
+// Says how many more times each access that fails may be tried. One that fires a trigger, clears a
+// flag or sets a live field is never tried again, since it may have reached the block.
+pub fn Driver.set_retries(edit self, retries: u64) { @retries = retries }
 
 // Tells the driver that the block has just been reset. It then remembers its fields' reset values,
 // and nothing else.
@@ -175,7 +183,7 @@ pub fn Driver.run(edit self, plan: Plan) -> List<u64> fails Refusal | Interrupte
     uses Bus {
   claim if fails Refusal(_) { bus_is_unused() }
   claim if fails Refusal { @memories == old @memories }
-  claim before write_word(stop, _, _, memory) {
+  claim before write_word(stop, _, _, _, memory) {
     if plan.is_for(old @layout) { (stop.kept & ~memory.known) == 0 }
   }
 
@@ -208,7 +216,7 @@ pub fn Driver.apply(edit self, changes: [Change]) -> List<u64> fails Refusal | I
     uses Bus {
   claim if fails Refusal(_) { bus_is_unused() }
   claim if fails Refusal { @memories == old @memories }
-  claim before write_word(stop, _, _, memory) { (stop.kept & ~memory.known) == 0 }
+  claim before write_word(stop, _, _, _, memory) { (stop.kept & ~memory.known) == 0 }
 
   // It keeps to its plan as `run` does.
   claim never uses Bus.read except [read_word, pause_step, Bus.write]
@@ -246,7 +254,7 @@ fn Driver.carry_out(edit self, plan: Plan) -> List<u64> fails Interrupted | Gave
   claim if plan.is_for(old @layout) { (old self).stays_true_as(@memories) }
 
   // A plan that was accepted never turns out to lack a neighbor once it has begun.
-  claim before write_word(stop, _, _, memory) {
+  claim before write_word(stop, _, _, _, memory) {
     if is_accepted { (stop.kept & ~memory.known) == 0 }
   }
 
@@ -301,7 +309,7 @@ fn Driver.carry_out(edit self, plan: Plan) -> List<u64> fails Interrupted | Gave
       is_done = if stop.visit.resets(masks) {
         @write_reset(stop, masks, width)
       } else {
-        write_word(stop, masks, width, edit @memories[stop.visit.word])
+        write_word(stop, masks, width, @retries, edit @memories[stop.visit.word])
       }
 
       if not is_done { fail Interrupted { steps_done, values } }
@@ -346,7 +354,7 @@ fn Driver.write_reset(edit self, stop: Stop, masks: Masks, width: Int) -> Bool {
     every held: u64 { forgotten.is_true_of(held) }
   }
 
-  if not write_word(stop, masks, width, edit before) { return false }
+  if not write_word(stop, masks, width, @retries, edit before) { return false }
   @assume_reset()
   prove every unseen: Unseen {
     every write_number: Int {
@@ -362,7 +370,7 @@ fn Driver.write_reset(edit self, stop: Stop, masks: Masks, width: Int) -> Bool {
 }
 
 // Returns false if the bus failed.
-fn write_word(stop: Stop, masks: Masks, width: Int, edit memory: Memory) -> Bool {
+fn write_word(stop: Stop, masks: Masks, width: Int, retries: u64, edit memory: Memory) -> Bool {
   require (stop.kept & ~memory.known) == 0
   claim if (old memory).is_steady(masks) { memory.is_steady(masks) }
   claim if result and (old memory).is_steady(masks) {
@@ -385,7 +393,8 @@ fn write_word(stop: Stop, masks: Masks, width: Int, edit memory: Memory) -> Bool
 
   // Until the bus answers, the fields being set could hold either their old values or their new.
   memory.forget(stop.visit.patch.set)
-  if Bus.write(stop.address, width, word) is not :done { return false }
+  allowed = if stop.visit.can_repeat_write(masks) { retries } else { 0 }
+  if not send_word(stop.address, width, word, allowed) { return false }
   memory.learn(stop.visit.patch.set & steady_bits(masks), word)
   prove if is_planned_for(stop, masks) and (old memory).is_steady(masks) { memory.is_true_of(word) }
   true

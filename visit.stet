@@ -30,6 +30,12 @@ pub fn Visit.writes(self) -> Bool { @patch.touched() != 0 }
 
 pub fn Visit.resets(self, masks: Masks) -> Bool { (@patch.pulses & masks.resets) != 0 }
 
+// Whether the write does no harm if it reaches the block twice. The second could fire a trigger
+// again, erase a flag that was raised after the first, or undo the block's change to a live field.
+pub fn Visit.can_repeat_write(self, masks: Masks) -> Bool {
+  @patch.pulses == 0 and (@patch.set & masks.live) == 0
+}
+
 // Whether one more action can share this visit's accesses. A read can't move ahead of a write, and
 // naming a field again asks for another access. A trigger acts on all that's written with it, so
 // only other triggers can join it, and nothing can join one that resets the block.

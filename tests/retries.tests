@@ -1,0 +1,136 @@
+// Accesses that are tried again when the bus drops them.
+
+import fieldplan { Bus, Change, Driver, Field, Interrupted, Layout, Word }
+import fieldplan/simulator { Block, BusFault, Event }
+import ./rig { Rig }
+
+fn remote_layout() -> Layout {
+  Layout([
+    Word {
+      address: 0x12,
+      width: 8,
+      fields: [
+        Field { name: "ready", kind: :status, at: 0 },
+        Field { name: "fan", kind: :setting, at: 1, width: 3 },
+        Field { name: "level", kind: :setting, at: 4, width: 4 },
+      ],
+    },
+    Word {
+      address: 0x16,
+      width: 8,
+      fields: [
+        Field { name: "speed", kind: :write_only, at: 0, width: 4 },
+        Field { name: "ramp", kind: :write_only, at: 4, width: 4 },
+      ],
+    },
+    Word {
+      address: 0x18,
+      width: 8,
+      reset: 0x21,
+      fields: [
+        Field { name: "gain", kind: :setting, at: 0, width: 4 },
+        Field { name: "limit", kind: :setting, at: 4, width: 4 },
+      ],
+    },
+  ])
+}
+
+// A new block in which `level` is 9, and a driver that has been told of the reset.
+fn remote_rig() -> Rig {
+  var rig = Rig(remote_layout())
+  rig.block.poke("level", 9)
+  rig.driver.assume_reset()
+  rig
+}
+
+fn rig_with_retries(retries: u64) -> Rig {
+  var rig = remote_rig()
+  rig.driver.set_retries(retries)
+  rig
+}
+
+// The accesses, failures and pauses since the block's events were last taken.
+fn take_attempts(edit block: Block) -> List<Event> {
+  block.take_events().filter(event => event is not :changed(_, _, _))
+}
+
+fn start_up() -> List<Change> {
+  [:set("gain", 5), :set("speed", 3), :set("ramp", 1), :set("limit", 4)]
+}
+
+test "a write that's lost is sent again, and its fields are remembered" {
+  var rig = rig_with_retries(each(2, u64.max_value()))
+  rig.block.fail_after(0, :request_lost)
+  expect rig.apply([:set("gain", 5)]) == []
+  expect take_attempts(edit rig.block) == [:bus_failed(0x18), :wrote(0x18, 0x25)]
+  expect rig.block.peek("gain") == 5 and rig.block.peek("limit") == 2
+  expect rig.driver.remembered("gain") == 5 and rig.driver.remembered("limit") == 2
+}
+
+test "a write that never gets through interrupts the run" {
+  var rig = rig_with_retries(2)
+  rig.block.fail_after(1, :request_lost, times: 3)
+  expect rig.apply(start_up()) fails Interrupted { steps_done: 1, values: [] }
+  expect take_attempts(edit rig.block)
+    == [Event.wrote(0x18, 0x25)] + List.filled(3, Event.bus_failed(0x16))
+  expect rig.driver.remembered("gain") == 5
+  expect rig.driver.remembered("speed") is none
+}
+
+test "the run goes on if the last attempt that's allowed gets through" {
+  var rig = rig_with_retries(3)
+  rig.block.fail_after(1, :request_lost, times: 3)
+  expect rig.apply(start_up()) == []
+  expect take_attempts(edit rig.block) == [
+    :wrote(0x18, 0x25),
+    :bus_failed(0x16),
+    :bus_failed(0x16),
+    :bus_failed(0x16),
+    :wrote(0x16, 0x13),
+    :wrote(0x18, 0x45),
+  ]
+
+  expect rig.driver.remembered("speed") == 3
+}
+
+test "a saved plan uses the retries that the driver has when it's run" {
+  var rig = remote_rig()
+  plan = rig.driver.plan([:set("gain", 5)])
+  expect plan.steps().size == 1
+  rig.block.fail_after(0, :reply_lost)
+  expect rig.run(plan) fails Interrupted { steps_done: 0, values: [] }
+  expect take_attempts(edit rig.block) == [:wrote(0x18, 0x25), :bus_failed(0x18)]
+  expect rig.driver.remembered("gain") is none
+
+  rig.driver.set_retries(1)
+  rig.block.fail_after(0, :reply_lost)
+  expect rig.run(plan) == []
+  expect take_attempts(edit rig.block)
+    == [:wrote(0x18, 0x25), :bus_failed(0x18), :wrote(0x18, 0x25)]
+
+  rig.driver.set_retries(0)
+  rig.block.fail_after(0, each(BusFault.all))
+  expect rig.run(plan) fails Interrupted { steps_done: 0, values: [] }
+}
+
+test "retries don't change what's planned or refused" {
+  var rig = rig_with_retries(5)
+  expect rig.driver.plan(start_up()).steps() == remote_rig().driver.plan(start_up()).steps()
+  expect rig.apply([:set("gain", 5), :set("speed", 3)]) fails :unreadable_neighbor("ramp")
+  expect rig.block.take_events() == []
+}
+
+test "a write is tried again if the call broke" with Bus = Block(remote_layout()) {
+  var driver = rig_with_retries(1).driver
+  Bus.write.answer_next(:malformed)
+  expect driver.apply([:set("gain", 5)]) == []
+  expect Bus.write.calls.map(call => call.args.value) == [0x25, 0x25]
+}
+
+test "a write that's canceled isn't tried again" with Bus = Block(remote_layout()) {
+  var driver = rig_with_retries(5).driver
+  Bus.write.answer_next(:failed)
+  Bus.write.answer_next(each(:canceled, :timed_out))
+  expect driver.apply([:set("gain", 5)]) fails Interrupted { steps_done: 0, values: [] }
+  expect Bus.write.calls.size == 2
+}

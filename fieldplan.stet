@@ -196,7 +196,7 @@ pub fn Driver.run(edit self, plan: Plan) -> List<u64> fails Refusal | Interrupte
   // true. `Bus.write` is listed so that its provider may use a bus of its own.
   claim never uses Bus.read except [read_word, pause_step, Bus.write]
   claim never uses Bus.pause except [read_word, pause_step, Bus.write]
-  claim before read_word(stop, masks, width) { (old self).may_read(plan, stop, masks, width) }
+  claim before read_word(stop, masks, width, _) { (old self).may_read(plan, stop, masks, width) }
   claim before Bus.write(address, width, value) {
     (old self).may_write(plan, address, width, value)
   }
@@ -221,7 +221,7 @@ pub fn Driver.apply(edit self, changes: [Change]) -> List<u64> fails Refusal | I
   // It keeps to its plan as `run` does.
   claim never uses Bus.read except [read_word, pause_step, Bus.write]
   claim never uses Bus.pause except [read_word, pause_step, Bus.write]
-  claim before read_word(stop, masks, width) {
+  claim before read_word(stop, masks, width, _) {
     (old self).may_read((old self).plan(changes), stop, masks, width)
   }
 
@@ -242,7 +242,7 @@ pub fn Driver.apply(edit self, changes: [Change]) -> List<u64> fails Refusal | I
 fn Driver.carry_out(edit self, plan: Plan) -> List<u64> fails Interrupted | GaveUp {
   spec is_accepted = plan.is_for(old @layout) and plan.is_safe(old @layout, old @memories)
 
-  claim before read_word(stop, masks, width) { (old self).may_read(plan, stop, masks, width) }
+  claim before read_word(stop, masks, width, _) { (old self).may_read(plan, stop, masks, width) }
   claim before Bus.write(address, width, value) {
     (old self).may_write(plan, address, width, value)
   }
@@ -283,7 +283,7 @@ fn Driver.carry_out(edit self, plan: Plan) -> List<u64> fails Interrupted | Gave
     width = @layout.words[stop.visit.word].width
 
     if stop.reads {
-      reading = read_word(stop, masks, width)
+      reading = read_word(stop, masks, width, @retries)
       proof next_reading_stage(plan.stages, at)
 
       // However the step ended, this may be the only record of the flags that it cleared.

@@ -1,4 +1,5 @@
-// Makes a plan's reading step, which is one read, or for a wait as many as it takes.
+// Makes a plan's reading step, which is one read, or for a wait as many as it takes. Each may have
+// several attempts.
 
 part proofs/reading
 
@@ -21,7 +22,7 @@ pub fn Reading.shown(self) -> u64? {
   }
 }
 
-pub fn read_word(stop: Stop, masks: Masks, width: Int) -> Reading {
+pub fn read_word(stop: Stop, masks: Masks, width: Int, retries: u64) -> Reading {
   // It reads again only while a wait is unmet and has tries left, with one pause in between.
   claim before Bus.read(address, read_width) {
     address == stop.address
@@ -57,25 +58,27 @@ pub fn read_word(stop: Stop, masks: Masks, width: Int) -> Reading {
     last Bus.read returned :value(word) and ((shown ^ word) & ~masks.clear_on_read) == 0
   }
 
-  :value(first) = Bus.read(stop.address, width) else return :failed(none)
-  wait = stop.wait else return :done(first)
+  // A read that fails may still have cleared flags, and another would hide that they were lost.
+  allowed = if masks.clear_on_read == 0 { retries } else { 0 }
 
-  var shown = first, tries: u64 = 1
-  while wait.place.extract(shown) != wait.value {
-    invariant tries == Bus.read.calls.size, 1 <= tries <= wait.tries, bus_has_answered()
-    invariant Bus.pause.calls.size == pauses_between(stop, tries)
-    invariant shown == shown_by(Bus.read.calls, masks)
-    invariant every Bus.read returned answer { has_flags_of(shown, answer, masks) }
-    invariant last Bus.read returned :value(latest)
-      and ((shown ^ latest) & ~masks.clear_on_read) == 0
-    decreases wait.tries - tries
+  var shown: u64? = none, attempts: u64 = 0, retries_left = allowed
+  loop {
+    answer = Bus.read(stop.address, width)
+    attempts += 1
+    :value(word) = answer else {
+      // A failed attempt may have been a read too, so it uses up one of a wait's tries.
+      is_last = retries_left == 0 or attempts == stop.wait?.tries
+      if answer is not :failed | :malformed or is_last { return :failed(shown) }
+      retries_left -= 1
+      continue
+    }
 
-    if tries >= wait.tries { return :gave_up(shown, wait.field) }
-    if wait.pause > 0 and Bus.pause(wait.pause) is not :done { return :failed(shown) }
-    :value(word) = Bus.read(stop.address, width) else return :failed(shown)
-    shown = word | (shown & masks.clear_on_read)
-    tries += 1
+    wait = stop.wait else return :done(word)
+    collected = word | ((shown else 0) & masks.clear_on_read)
+    if wait.place.extract(collected) == wait.value { return :done(collected) }
+    if attempts == wait.tries { return :gave_up(collected, wait.field) }
+    if wait.pause > 0 and Bus.pause(wait.pause) is not :done { return :failed(collected) }
+    shown = collected
+    retries_left = allowed
   }
-
-  :done(shown)
 }

@@ -64,7 +64,7 @@ spec fn Unseen.reads_back(
   masks: Masks,
   writes: [CallOf<Bus.write>],
 ) -> Bool {
-  after read_word(stop, _, _) returned :done(value) {
+  after read_word(stop, _, _, _) returned :done(value) {
     stop.address != address
       or Bus.write.calls.size <= writes.size
         and agree_where_readable(

@@ -1,6 +1,7 @@
 // Accesses that are tried again when the bus drops them.
 
-import fieldplan { Bus, Change, Driver, Field, Interrupted, Layout, Word }
+import fieldplan { Bus, Change, Driver, Field, GaveUp, Interrupted, Layout, Word }
+import tasks
 import fieldplan/simulator { Block, BusFault, Event }
 import ./rig { Rig }
 
@@ -133,4 +134,140 @@ test "a write that's canceled isn't tried again" with Bus = Block(remote_layout(
   Bus.write.answer_next(each(:canceled, :timed_out))
   expect driver.apply([:set("gain", 5)]) fails Interrupted { steps_done: 0, values: [] }
   expect Bus.write.calls.size == 2
+}
+
+test "a read whose reply is lost is made again" {
+  var rig = rig_with_retries(1)
+  rig.block.fail_after(0, :reply_lost)
+  expect rig.apply([:set("fan", 3)]) == []
+  expect take_attempts(edit rig.block)
+    == [:read(0x12, 0x90), :bus_failed(0x12), :read(0x12, 0x90), :wrote(0x12, 0x96)]
+}
+
+test "a read that never gets through interrupts the run, with the values so far" {
+  var rig = rig_with_retries(2)
+  rig.block.fail_after(1, :request_lost, times: 3)
+  expect rig.apply([:get("limit"), :set("fan", 3)]) fails Interrupted { steps_done: 1, values: [2] }
+  expect take_attempts(edit rig.block)
+    == [Event.read(0x18, 0x21)] + List.filled(3, Event.bus_failed(0x12))
+}
+
+test "forgetting leaves the retries alone" {
+  var rig = rig_with_retries(1)
+  rig.driver.forget()
+  rig.block.fail_after(0, :request_lost)
+  expect rig.apply([:set("gain", 5)]) == []
+  expect take_attempts(edit rig.block) == [:bus_failed(0x18), :read(0x18, 0x21), :wrote(0x18, 0x25)]
+}
+
+test "a broken read is retried, and a canceled one isn't" with Bus = Block(remote_layout()) {
+  var driver = rig_with_retries(5).driver
+  Bus.read.answer_next(:malformed)
+  Bus.read.answer_next(each(:canceled, :timed_out))
+  expect driver.apply([:get("level")]) fails Interrupted { steps_done: 0, values: [] }
+  expect Bus.read.calls.size == 2
+}
+
+// Loses every other request, beginning with the first.
+type LossyBus { block: Block, attempts: Size = 0 }
+
+fn LossyBus.begin_attempt(edit self) {
+  if @attempts % 2 == 0 { @block.fail_after(0, :request_lost) }
+  @attempts += 1
+}
+
+LossyBus is Bus {
+  fn read(edit self, address: u64, width: Int) -> Bus.read {
+    @begin_attempt()
+    with Bus = edit @block { Bus.read(address, width) }
+  }
+
+  fn write(edit self, address: u64, width: Int, value: u64) -> Bus.write {
+    @begin_attempt()
+    with Bus = edit @block { Bus.write(address, width, value) }
+  }
+
+  fn pause(edit self, microseconds: u64) -> Bus.pause {
+    with Bus = edit @block { Bus.pause(microseconds) }
+  }
+}
+
+test "each access has its own allowance" {
+  var driver = rig_with_retries(1).driver, bus = LossyBus { block: remote_rig().block }
+  with Bus = edit bus {
+    expect driver.apply([:get("level"), :set("gain", 5), :pause(10), :get("limit")]) == [9, 2]
+  }
+
+  expect take_attempts(edit bus.block) == [
+    :bus_failed(0x12),
+    :read(0x12, 0x90),
+    :bus_failed(0x18),
+    :wrote(0x18, 0x25),
+    :paused(10),
+    :bus_failed(0x18),
+    :read(0x18, 0x25),
+  ]
+}
+
+test "each of a wait's reads has its own allowance, and is retried with no pause" {
+  var driver = rig_with_retries(1).driver, bus = LossyBus { block: remote_rig().block }
+  bus.block.poke_before_read("ready", 1, nth: 2)
+  with Bus = edit bus { expect driver.apply([:wait("ready", 1, 4, 100)]) == [1] }
+  expect take_attempts(edit bus.block)
+    == [:bus_failed(0x12), :read(0x12, 0x90), :paused(100), :bus_failed(0x12), :read(0x12, 0x91)]
+}
+
+test "retries don't make a wait read more often than its tries" {
+  var rig = rig_with_retries(5)
+  wait: Change = :wait("ready", 1, 3, 0)
+  rig.block.fail_after(0, :reply_lost, times: 2)
+  expect rig.apply([wait]) fails GaveUp { field: "ready", steps_done: 0, values: [0] }
+  expect rig.block.take_events().count(event => event is :read(_, _)) == 3
+
+  rig.block.fail_after(1, :reply_lost, times: 2)
+  expect rig.apply([wait]) fails Interrupted { steps_done: 0, values: [0] }
+  expect rig.block.take_events().count(event => event is :read(_, _)) == 3
+}
+
+// Each access takes 100 ms to fail, unless it's cut short.
+type DeadBus { attempts: Size = 0 }
+
+fn DeadBus.is_cut_short(edit self) -> Bool {
+  @attempts += 1
+  tasks.sleep(100ms) is not :woke
+}
+
+DeadBus is Bus {
+  fn read(edit self, _address: u64, _width: Int) -> Bus.read {
+    if @is_cut_short() { :canceled } else { :failed }
+  }
+
+  fn write(edit self, _address: u64, _width: Int, _value: u64) -> Bus.write {
+    if @is_cut_short() { :canceled } else { :failed }
+  }
+
+  fn pause(self, _microseconds: u64) -> Bus.pause { :done }
+}
+
+test "a deadline or a cancel ends the retries, however many are left" {
+  var driver = rig_with_retries(u64.max_value()).driver, bus = DeadBus {}
+  change: Change = each(:get("level"), :set("gain", 5))
+  _ = tasks.within(250ms, () => {
+    with Bus = edit bus {
+      expect driver.apply([change]) fails Interrupted { steps_done: 0, .. }
+    }
+  })
+
+  expect bus.attempts == 3
+
+  _ = tasks.race(
+    () => {
+      with Bus = edit bus {
+        expect driver.apply([change]) fails Interrupted { steps_done: 0, .. }
+      }
+    },
+    () => tasks.sleep(150ms),
+  )
+
+  expect bus.attempts == 5
 }

@@ -2,7 +2,7 @@
 
 import fieldplan { Change, Interrupted }
 import fieldplan/simulator { BusFault }
-import ./drive { control, power }
+import ./drive { control, power, thermal }
 import ./rig { Rig }
 import ./slow_drive { slow_rig }
 
@@ -48,6 +48,31 @@ test "a live field isn't set twice, since the block may have tripped" {
   expect rig.apply([:set("enabled", 1), :set("limit", 0)]) fails Interrupted { steps_done: 0, .. }
   expect rig.block.take_events()
     == [:wrote(power, 1), :changed("enabled", 0, 1), :bus_failed(power)]
+}
+
+test "a read that may have lost a flag interrupts the run, and isn't made again" {
+  var rig = retrying_rig()
+  rig.block.poke("overheated", 1)
+  change: Change = each(:get("overheated"), :clear("overheated"), :wait("overheated", 0, 9, 0))
+  rig.block.fail_after(0, :reply_lost)
+  expect rig.apply([:clear("fan_failed"), change]) fails Interrupted { steps_done: 0, values: [] }
+  expect rig.block.take_events()
+    == [:read(thermal, 0x100), :cleared("overheated", 1), :bus_failed(thermal)]
+}
+
+test "a read of a live field, or of flags that it doesn't clear, is retried" {
+  var rig = retrying_rig()
+  field = each("enabled", "faults", "stalled")
+  rig.block.poke(field, 1)
+  rig.block.fail_after(0, :reply_lost)
+  expect rig.apply([:get(field)]) == [1]
+}
+
+test "a write beside flags that clear when read is retried" {
+  var rig = retrying_rig()
+  rig.block.poke("overheated", 1)
+  rig.block.fail_after(1, :reply_lost)
+  expect rig.apply([:get("overheated"), :get("fan_failed"), :set("fan", 3)]) == [1, 0]
 }
 
 test "a write that leaves its word's trigger and flags alone is retried" {

@@ -4,6 +4,7 @@ import fieldplan { Bus, Change, Driver, Field, GaveUp, Interrupted, Layout, Word
 import tasks
 import fieldplan/simulator { Block, BusFault, Event }
 import ./rig { Rig }
+import ./scripted_bus { ScriptedBus }
 
 fn remote_layout() -> Layout {
   Layout([
@@ -169,31 +170,13 @@ test "a broken read is retried, and a canceled one isn't" with Bus = Block(remot
 }
 
 // Loses every other request, beginning with the first.
-type LossyBus { block: Block, attempts: Size = 0 }
-
-fn LossyBus.begin_attempt(edit self) {
-  if @attempts % 2 == 0 { @block.fail_after(0, :request_lost) }
-  @attempts += 1
-}
-
-LossyBus is Bus {
-  fn read(edit self, address: u64, width: Int) -> Bus.read {
-    @begin_attempt()
-    with Bus = edit @block { Bus.read(address, width) }
-  }
-
-  fn write(edit self, address: u64, width: Int, value: u64) -> Bus.write {
-    @begin_attempt()
-    with Bus = edit @block { Bus.write(address, width, value) }
-  }
-
-  fn pause(edit self, microseconds: u64) -> Bus.pause {
-    with Bus = edit @block { Bus.pause(microseconds) }
-  }
+fn lossy_bus() -> ScriptedBus {
+  faults = List.filled_by(20, at => if at % 2 == 0 { some(BusFault.request_lost) } else { none })
+  ScriptedBus { block: remote_rig().block, faults }
 }
 
 test "each access has its own allowance" {
-  var driver = rig_with_retries(1).driver, bus = LossyBus { block: remote_rig().block }
+  var driver = rig_with_retries(1).driver, bus = lossy_bus()
   with Bus = edit bus {
     expect driver.apply([:get("level"), :set("gain", 5), :pause(10), :get("limit")]) == [9, 2]
   }
@@ -210,7 +193,7 @@ test "each access has its own allowance" {
 }
 
 test "each of a wait's reads has its own allowance, and is retried with no pause" {
-  var driver = rig_with_retries(1).driver, bus = LossyBus { block: remote_rig().block }
+  var driver = rig_with_retries(1).driver, bus = lossy_bus()
   bus.block.poke_before_read("ready", 1, nth: 2)
   with Bus = edit bus { expect driver.apply([:wait("ready", 1, 4, 100)]) == [1] }
   expect take_attempts(edit bus.block)

@@ -49,13 +49,14 @@ pub unique type Driver { layout: Layout, memories: List<Memory>, retries: u64 = 
   // Nothing that the block can change by itself is ever remembered.
   claim are_steady(@memories, @layout.masks)
   claim every method { identical(@layout, old @layout) }
+  claim every method except [set_retries] { @retries == old @retries }
   claim every pub method except [run, apply] { bus_is_unused() }
   // Only the block can say what its `must_keep` bits hold.
   claim every pub method except [run, apply] { (old self).knows_the_kept_bits_in(@memories) }
 
 // Makes a driver that remembers nothing yet, and has no retries.
 pub fn Driver.new(take layout: Layout) -> Driver {
-  claim identical(result.layout, layout) and result.knows_nothing()
+  claim identical(result.layout, layout) and result.knows_nothing() and result.retries == 0
 
   memories = List.filled(layout.words.size, Memory {})
   Driver { layout, memories }
@@ -63,7 +64,11 @@ pub fn Driver.new(take layout: Layout) -> Driver {
 
 // Says how many more times each access that fails may be tried. One that fires a trigger, clears a
 // flag or sets a live field is never tried again, since it may have reached the block.
-pub fn Driver.set_retries(edit self, retries: u64) { @retries = retries }
+pub fn Driver.set_retries(edit self, retries: u64) {
+  claim @retries == retries and @memories == old @memories
+
+  @retries = retries
+}
 
 // Tells the driver that the block has just been reset. It then remembers its fields' reset values,
 // and nothing else.
@@ -193,12 +198,18 @@ pub fn Driver.run(edit self, plan: Plan) -> List<u64> fails Refusal | Interrupte
   }
 
   // The bus gets the plan's steps, in order, until one fails or gives up, and the memory stays
-  // true. `Bus.write` is listed so that its provider may use a bus of its own.
+  // true. The bus's operations are listed so that its provider may use a bus of its own.
   claim never uses Bus.read except [read_word, pause_step, Bus.write]
   claim never uses Bus.pause except [read_word, pause_step, Bus.write]
+  claim never uses Bus.write except [send_word, Bus.read, Bus.pause]
   claim before read_word(stop, masks, width, _) { (old self).may_read(plan, stop, masks, width) }
-  claim before Bus.write(address, width, value) {
+  claim before send_word(address, width, value, _) {
     (old self).may_write(plan, address, width, value)
+  }
+
+  claim before read_word(_, _, _, retries) { retries == old @retries }
+  claim before send_word(address, _, value, retries) {
+    (old self).may_retry(plan, address, value, retries)
   }
 
   claim before pause_step(microseconds) { may_pause(plan, microseconds) }
@@ -221,12 +232,18 @@ pub fn Driver.apply(edit self, changes: [Change]) -> List<u64> fails Refusal | I
   // It keeps to its plan as `run` does.
   claim never uses Bus.read except [read_word, pause_step, Bus.write]
   claim never uses Bus.pause except [read_word, pause_step, Bus.write]
+  claim never uses Bus.write except [send_word, Bus.read, Bus.pause]
   claim before read_word(stop, masks, width, _) {
     (old self).may_read((old self).plan(changes), stop, masks, width)
   }
 
-  claim before Bus.write(address, width, value) {
+  claim before send_word(address, width, value, _) {
     (old self).may_write((old self).plan(changes), address, width, value)
+  }
+
+  claim before read_word(_, _, _, retries) { retries == old @retries }
+  claim before send_word(address, _, value, retries) {
+    (old self).may_retry((old self).plan(changes), address, value, retries)
   }
 
   claim before pause_step(microseconds) { may_pause((old self).plan(changes), microseconds) }
@@ -243,8 +260,13 @@ fn Driver.carry_out(edit self, plan: Plan) -> List<u64> fails Interrupted | Gave
   spec is_accepted = plan.is_for(old @layout) and plan.is_safe(old @layout, old @memories)
 
   claim before read_word(stop, masks, width, _) { (old self).may_read(plan, stop, masks, width) }
-  claim before Bus.write(address, width, value) {
+  claim before send_word(address, width, value, _) {
     (old self).may_write(plan, address, width, value)
+  }
+
+  claim before read_word(_, _, _, retries) { retries == old @retries }
+  claim before send_word(address, _, value, retries) {
+    (old self).may_retry(plan, address, value, retries)
   }
 
   claim before pause_step(microseconds) { may_pause(plan, microseconds) }
@@ -260,7 +282,7 @@ fn Driver.carry_out(edit self, plan: Plan) -> List<u64> fails Interrupted | Gave
 
   var values = List<u64>(), steps_done = 0
   for at, stage in plan.stages {
-    invariant identical(@layout, old @layout), has_made(plan.stages[..at])
+    invariant identical(@layout, old @layout), @retries == old @retries, has_made(plan.stages[..at])
     invariant values == values_read(plan, read_word.calls)
     invariant steps_done == steps_begun()
     invariant are_steady(@memories, @layout.masks)
@@ -379,7 +401,7 @@ fn write_word(stop: Stop, masks: Masks, width: Int, retries: u64, edit memory: M
 
   // What's remembered afterward is true of the word that was sent. If the bus failed, it's also
   // true of what was there before.
-  claim every Bus.write(_, _, value) returned _ {
+  claim every send_word(_, _, value, _) returned _ {
     if is_planned_for(stop, masks) and (old memory).is_steady(masks) { memory.is_true_of(value) }
   }
 
@@ -390,11 +412,12 @@ fn write_word(stop: Stop, masks: Masks, width: Int, retries: u64, edit memory: M
   word = stop.bits | (memory.bits & stop.kept)
   proof a_write_carries_what_is_held(stop, masks, memory, word)
   proof a_write_keeps_memory_true(stop, masks, memory, word)
+  proof repeats_if_it_only_stores(stop, masks, memory, word)
 
   // Until the bus answers, the fields being set could hold either their old values or their new.
   memory.forget(stop.visit.patch.set)
   allowed = if stop.visit.can_repeat_write(masks) { retries } else { 0 }
-  if not send_word(stop.address, width, word, allowed) { return false }
+  if not send_word(stop.address, width, word, allowed).is_done { return false }
   memory.learn(stop.visit.patch.set & steady_bits(masks), word)
   prove if is_planned_for(stop, masks) and (old memory).is_steady(masks) { memory.is_true_of(word) }
   true

@@ -66,6 +66,12 @@ pub spec fn Masks.marks(self, bits: u64, resets: Bool) -> Bool {
   (bits & @resets) == if resets { bits } else { 0 }
 }
 
+// Whether writing this word fires no trigger, clears no flag and overwrites no live field.
+pub spec fn Masks.only_stores(self, written: u64) -> Bool {
+  opaque
+  (written & (@trigger | @clear_on_one)) == 0 and (~written & @clear_on_zero) == 0 and @live == 0
+}
+
 // Whether no bit is in two of the masks.
 pub spec fn Masks.are_disjoint(self) -> Bool {
   stored = @setting | @write_only | @live

@@ -50,6 +50,18 @@ pub proof fn a_write_does_only_what_was_asked(
   claim (written & ~masks.described()) == 0
 }
 
+// The driver is proved to repeat only a write that `only_stores`. Whatever the block does to its
+// flags and status after the first, the second changes nothing and fires nothing.
+pub proof fn a_second_write_does_nothing(masks: Masks, held: u64, written: u64, later: u64) {
+  spec steady = masks.setting | masks.write_only | masks.must_keep
+
+  require masks.are_disjoint(), masks.only_stores(written)
+  require ((later ^ after_write(masks, held, written)) & steady) == 0
+
+  claim after_write(masks, later, written) == later
+  claim (written & masks.trigger) == 0
+}
+
 // The laws below are about any stop of an accepted plan, and this is the word that `Driver.run` is
 // proved to write for it.
 spec fn word_for(stop: Stop, layout: Layout, held: u64) -> u64 {

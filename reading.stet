@@ -23,26 +23,35 @@ pub fn Reading.shown(self) -> u64? {
 }
 
 pub fn read_word(stop: Stop, masks: Masks, width: Int, retries: u64) -> Reading {
-  // It reads again only while a wait is unmet and has tries left, with one pause in between.
+  // It reads again only to retry a failure, at once, or while a wait is unmet, after one pause.
   claim before Bus.read(address, read_width) {
     address == stop.address
       and read_width == width
-      and (Bus.read.calls.size == 0 or may_try_again(stop, masks))
-      and Bus.pause.calls.size == pauses_between(stop, Bus.read.calls.size + 1)
+      and (Bus.read.calls.size == 0
+        or may_retry(stop, masks, retries)
+        or may_try_again(stop, masks))
+      and Bus.pause.calls.size == pauses_between(stop, words_read() + 1)
   }
 
   claim before Bus.pause(microseconds) {
     microseconds > 0
       and microseconds == stop.wait?.pause
       and may_try_again(stop, masks)
-      and Bus.pause.calls.size == Bus.read.calls.size - 1
+      and Bus.pause.calls.size == words_read() - 1
   }
 
-  claim Bus.read.calls.size <= (stop.wait?.tries else 1)
+  claim Bus.read.calls.size <= if stop.wait is some(wait) { wait.tries } else { retries + 1 }
   claim result.shown() == shown_by(Bus.read.calls, masks)
   claim (result is :failed(_)) == (not bus_has_answered())
-  claim if result is not :failed(_) {
-    Bus.pause.calls.size == pauses_between(stop, Bus.read.calls.size)
+  claim if result is :failed(_) {
+    Bus.read called and not may_retry(stop, masks, retries)
+  } else {
+    Bus.pause.calls.size == pauses_between(stop, words_read())
+  }
+
+  // A read that may have lost a flag is never passed over.
+  claim if masks.clear_on_read != 0 and result is not :failed(_) {
+    every Bus.read returned answer { answer is :value(_) }
   }
 
   claim if result is :done(shown) { is_met(stop, shown) }
@@ -63,6 +72,19 @@ pub fn read_word(stop: Stop, masks: Masks, width: Int, retries: u64) -> Reading 
 
   var shown: u64? = none, attempts: u64 = 0, retries_left = allowed
   loop {
+    invariant attempts == Bus.read.calls.size, pauses_are_done()
+    invariant attempts == 0 or may_retry(stop, masks, retries) or may_try_again(stop, masks)
+    invariant retries_left + failures_in_a_row(Bus.read.calls) == allowed
+    invariant if stop.wait is none { attempts == failures_in_a_row(Bus.read.calls) }
+    invariant Bus.pause.calls.size == pauses_between(stop, words_read() + 1)
+    invariant shown == shown_by(Bus.read.calls, masks)
+    invariant every Bus.read returned answer { has_flags_of(shown, answer, masks) }
+    invariant if masks.clear_on_read != 0 {
+      every Bus.read returned answer { answer is :value(_) }
+    }
+
+    decreases if stop.wait is some(wait) { wait.tries - attempts } else { retries_left }
+
     answer = Bus.read(stop.address, width)
     attempts += 1
     :value(word) = answer else {
@@ -75,6 +97,7 @@ pub fn read_word(stop: Stop, masks: Masks, width: Int, retries: u64) -> Reading 
 
     wait = stop.wait else return :done(word)
     collected = word | ((shown else 0) & masks.clear_on_read)
+    proof collecting_keeps_flags(shown, word, collected, masks)
     if wait.place.extract(collected) == wait.value { return :done(collected) }
     if attempts == wait.tries { return :gave_up(collected, wait.field) }
     if wait.pause > 0 and Bus.pause(wait.pause) is not :done { return :failed(collected) }

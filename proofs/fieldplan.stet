@@ -1,5 +1,5 @@
 // What the driver's claims mean, in terms of its steps. Each is one call of `read_word`,
-// `Bus.write` or `pause_step`, and the first and last of those have their own claims about the bus.
+// `send_word` or `pause_step`, and those have their own claims about the bus.
 
 part of fieldplan
 
@@ -27,14 +27,16 @@ spec fn can_assume(place: Place, value: u64) -> Bool {
 // claims hold for every such case.
 spec data Unseen { word: Size, start: u64, failed_write_lands: Bool, left_by_resets: [u64] }
 
-// What the word's settings, write-only fields and kept bits hold after these writes.
-spec fn Unseen.stored(self, layout: Layout, writes: [CallOf<Bus.write>]) -> u64 {
-  last = writes.last() else return @start
-  lands = last.result is some(:done) or @failed_write_lands
-  if lands and layout.is_reset_by(last.args.address, last.args.value) {
+// What the word's settings, write-only fields and kept bits hold after these writes. A write's
+// attempts all send one value, so it's the same whether one of them lands or several.
+spec fn Unseen.stored(self, layout: Layout, writes: [CallOf<send_word>]) -> u64 {
+  call = writes.last() else return @start
+  last = call.result else return @start
+  lands = last.is_done or @failed_write_lands
+  if lands and layout.is_reset_by(last.address, last.value) {
     @after_reset(layout, writes.size)
-  } else if lands and last.args.address == layout.words.get(@word)?.address {
-    last.args.value
+  } else if lands and last.address == layout.words.get(@word)?.address {
+    last.value
   } else {
     @stored(layout, writes[..writes.size - 1])
   }
@@ -62,15 +64,15 @@ spec fn Unseen.reads_back(
   layout: Layout,
   address: u64,
   masks: Masks,
-  writes: [CallOf<Bus.write>],
+  writes: [CallOf<send_word>],
 ) -> Bool {
   after read_word(stop, _, _, _) returned :done(value) {
     stop.address != address
-      or Bus.write.calls.size <= writes.size
+      or send_word.calls.size <= writes.size
         and agree_where_readable(
           masks,
           value,
-          @stored(layout, writes[..writes.size - Bus.write.calls.size]),
+          @stored(layout, writes[..writes.size - send_word.calls.size]),
         )
   }
 }
@@ -88,14 +90,14 @@ spec fn Driver.could_face(self, unseen: Unseen) -> Bool {
       @layout,
       @layout.words[unseen.word].address,
       @layout.masks[unseen.word],
-      Bus.write.calls,
+      send_word.calls,
     )
 }
 
 spec fn Driver.stays_true_as(self, memories: [Memory]) -> Bool {
   memories.size == @memories.size and every unseen: Unseen {
     not @could_face(unseen)
-      or memories[unseen.word].is_true_of(unseen.stored(@layout, Bus.write.calls))
+      or memories[unseen.word].is_true_of(unseen.stored(@layout, send_word.calls))
   }
 }
 
@@ -118,12 +120,12 @@ spec fn write_count(stages: [Stage]) -> Int { stages.count(stage => is_write(sta
 spec fn pause_count(stages: [Stage]) -> Int { stages.count(stage => is_pause(stage)) }
 
 spec fn steps_begun() -> Int {
-  read_word.calls.size + Bus.write.calls.size + pause_step.calls.size
+  read_word.calls.size + send_word.calls.size + pause_step.calls.size
 }
 
 spec fn has_made(stages: [Stage]) -> Bool {
   read_word.calls.size == read_count(stages)
-    and Bus.write.calls.size == write_count(stages)
+    and send_word.calls.size == write_count(stages)
     and pause_step.calls.size == pause_count(stages)
     and none_has_failed()
 }
@@ -131,7 +133,7 @@ spec fn has_made(stages: [Stage]) -> Bool {
 // A wait that gave up counts as having failed.
 spec fn none_has_failed() -> Bool {
   (every read_word returned reading { reading is :done(_) })
-    and (every Bus.write returned answer { answer is :done })
+    and (every send_word returned sent { sent.is_done })
     and every pause_step returned is_done { is_done }
 }
 
@@ -146,6 +148,14 @@ spec fn Driver.may_read(self, plan: Plan, stop: Stop, masks: Masks, width: Int) 
   }
 }
 
+// Whether a write has the driver's retries if it's safe to repeat, and otherwise none.
+spec fn Driver.may_retry(self, plan: Plan, address: u64, value: u64, retries: u64) -> Bool {
+  not plan.is_for(@layout) or any index, word in @layout.words {
+    word.address == address
+      and retries == if @layout.masks[index].only_stores(value) { @retries } else { 0 }
+  }
+}
+
 // Whether this pause is the plan's next step.
 spec fn may_pause(plan: Plan, microseconds: u64) -> Bool {
   microseconds > 0 and any at, stage in plan.stages {
@@ -157,7 +167,7 @@ spec fn may_pause(plan: Plan, microseconds: u64) -> Bool {
 spec fn Driver.may_write(self, plan: Plan, address: u64, width: Int, value: u64) -> Bool {
   not plan.is_for(@layout) or any at, stage in plan.stages {
     read_word.calls.size == read_count(plan.stages[..at + 1])
-      and Bus.write.calls.size == write_count(plan.stages[..at])
+      and send_word.calls.size == write_count(plan.stages[..at])
       and pause_step.calls.size == pause_count(plan.stages[..at])
       and none_has_failed()
       and stage is :stop(stop)
@@ -174,7 +184,7 @@ spec fn Driver.is_composed(self, stop: Stop, value: u64) -> Bool {
       or value == compose(
         @layout.masks[unseen.word],
         stop.visit.patch,
-        unseen.stored(@layout, Bus.write.calls),
+        unseen.stored(@layout, send_word.calls),
       )
   }
 }
@@ -323,6 +333,14 @@ proof fn only_pulses_fire(stop: Stop, masks: Masks, value: u64) {
   require is_planned_for(stop, masks), masks.covers(:trigger, masks.resets)
   claim if (value & ~stop.kept) == stop.bits {
     (value & masks.resets) == (stop.visit.patch.pulses & masks.resets)
+  }
+}
+
+// A live field is never remembered, so a write to its word has to be setting it.
+proof fn repeats_if_it_only_stores(stop: Stop, masks: Masks, memory: Memory, word: u64) {
+  require (stop.kept & ~memory.known) == 0, word == (stop.bits | (memory.bits & stop.kept))
+  claim if is_planned_for(stop, masks) and memory.is_steady(masks) {
+    stop.visit.can_repeat_write(masks) == masks.only_stores(word)
   }
 }
 

@@ -15,16 +15,45 @@ spec fn has_flags_of(shown: u64?, answer: Bus.read, masks: Masks) -> Bool {
   shown is some(bits) and (word & masks.clear_on_read & ~bits) == 0
 }
 
+proof fn collecting_keeps_flags(shown: u64?, word: u64, collected: u64, masks: Masks) {
+  require collected == (word | ((shown else 0) & masks.clear_on_read))
+  claim has_flags_of(collected, :value(word), masks)
+  claim every answer: Bus.read {
+    if has_flags_of(shown, answer, masks) { has_flags_of(collected, answer, masks) }
+  }
+}
+
 spec fn is_met(stop: Stop, shown: u64) -> Bool {
   wait = stop.wait else return true
   wait.place.extract(shown) == wait.value
 }
 
-spec fn bus_has_answered() -> Bool {
-  (every Bus.read returned answer { answer is :value(_) })
-    and every Bus.pause returned answer { answer is :done }
+spec fn words_read() -> Int { Bus.read.calls.count(read => read.result is some(:value(_))) }
+
+// How many of these reads have failed since the last that succeeded.
+spec fn failures_in_a_row(reads: [CallOf<Bus.read>]) -> Int {
+  claim result >= 0
+
+  last = reads.last() else return 0
+  if last.result is some(:value(_)) { 0 } else { failures_in_a_row(reads[..reads.size - 1]) + 1 }
 }
 
+spec fn pauses_are_done() -> Bool {
+  every Bus.pause returned answer { answer is :done }
+}
+
+spec fn bus_has_answered() -> Bool { last Bus.read returned :value(_) and pauses_are_done() }
+
+// Whether the last read was dropped, can't have cleared a flag, and has a retry and a try left.
+spec fn may_retry(stop: Stop, masks: Masks, retries: u64) -> Bool {
+  (last Bus.read returned answer and answer is :failed | :malformed)
+    and masks.clear_on_read == 0
+    and failures_in_a_row(Bus.read.calls) <= retries
+    and (if stop.wait is some(wait) { Bus.read.calls.size < wait.tries } else { true })
+    and pauses_are_done()
+}
+
+// Whether a wait is unmet, and has a try left.
 spec fn may_try_again(stop: Stop, masks: Masks) -> Bool {
   bus_has_answered()
     and Bus.read.calls.size < (stop.wait?.tries else 1)

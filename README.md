@@ -63,12 +63,13 @@ A word has 1 to 64 bits. Each is in exactly one field, or in one of the reserved
 | `group_by_word(changes)` | Reorders changes for a shorter plan, if their order doesn't matter. |
 | `assume_reset()`, `assume(name, value)` | Tell it what the block holds. It starts out knowing nothing. |
 | `remembered(name)`, `forget()` | Show and drop what it remembers. |
+| `set_retries(count)` | Lets it try a failed access again, [where that's safe](#retries). |
 
 Changes happen in the order listed. Those next to each other in one word share a read and then a write, and take effect together. A new access begins where a field is named again, where a read follows a write, where anything but another trigger follows a trigger, or where anything at all follows a reset, a `:then`, a `:pause` or a `:wait`. So a trigger acts on the changes listed before it, and never on those after.
 
 A word is only read for a `:get` or a `:wait`, to clear a flag, or for a neighbor that isn't remembered, and only if all its clear-on-read flags are named there. So if `[:set("fan", 3)]` is refused because of `overheated`, ask for `[:get("overheated"), :set("fan", 3)]`.
 
-For real hardware, provide the `Bus` port in [fieldplan.stet](fieldplan.stet), as [bench/main.stet](bench/main.stet) does for plain memory. Yours has to let the time pass in `pause`. If an access fails, the run stops with `Interrupted`, which says how far it got and has the values already read. It counts the plan's `steps()`, so use `plan` and `run` if you'll need to know which changes were made. The simulator's `fail_after` lets you try that.
+For real hardware, provide the `Bus` port in [fieldplan.stet](fieldplan.stet), as [bench/main.stet](bench/main.stet) does for plain memory. Yours has to let the time pass in `pause`. If an access doesn't get through, the run stops with `Interrupted`, which says how far it got and has the values already read. It counts the plan's `steps()`, so use `plan` and `run` if you'll need to know which changes were made. The simulator's `fail_after` lets you try that.
 
 **The driver has to be the block's only writer.** If anything else changes a setting, including a reset that the driver didn't fire through a marked trigger, call `forget()` or `assume_reset()` before the next change.
 
@@ -134,12 +135,55 @@ The fan isn't set until the block is ready:
 - If the tries run out, the run stops with `GaveUp`, which names the field, and has the steps done and the values so far, including those of this wait and its gets. Nothing is forgotten or undone. `Interrupted` has those values too, if any of the wait's reads succeeded.
 - The simulator shows a pause as an event, and doesn't sleep. Its `poke_before_read` gives a field a value just before the nth read of its word from now, counting from 1. Several can be pending, and they survive a reset.
 
+## Retries
+If your link drops an access now and then, give the driver some retries. It starts with none.
+
+```stet
+import drives/fieldplan { Bus, Driver, Field, Layout, Word }
+import drives/fieldplan/simulator { Block }
+
+fn main() {
+  gain = Field { name: "gain", kind: :setting, at: 0, width: 8 }
+  layout = Layout([Word { address: 0x18, width: 8, fields: [gain] }])
+
+  var driver = Driver(layout), block = Block(layout)
+  driver.set_retries(2)
+  block.fail_after(0, :request_lost, times: 2)
+
+  with Bus = edit block { _ = driver.apply([:set("gain", 5)]) }
+  for event in block.take_events() { Console.print("{event}") }
+}
+```
+
+The third attempt gets through:
+
+    bus failed at 0x18
+    bus failed at 0x18
+    write 0x18 <- 0x05
+    gain changed from 0 to 5
+
+Each read or write that fails is tried again at once, up to that many more times. A retry isn't a step, and a saved plan uses the number that the driver has when it's run. Forgetting and resets leave the number alone.
+
+**Some accesses are never retried,** and interrupt the run at their first failure. One that failed may have reached the block, and the driver can't tell.
+
+| The access | What a second could do |
+|-|-|
+| A write that fires a trigger, including a reset | Fire it twice |
+| A write that clears a flag | Erase one that was raised after the first |
+| A write that sets a `:live` field | Undo the block's own change, such as a trip |
+| A read of a word that has a `:clear_on_read` field | Report no flag, because the first had cleared it |
+
+- Other writes to a word with triggers or flags are retried. To let a setting be retried apart from a trigger or a clear in its word, put a `:then` between them.
+- **Each attempt uses up one of a wait's tries,** so give it a few to spare. If the last try fails, the run is interrupted.
+- An access that was canceled isn't retried. Nor is one that ends with `:timed_out`, since Stet reports a deadline that way, and a `:canceled` that your `Bus` answers on its own. So have it answer `:failed` when the block doesn't reply in time.
+
 ## What's proved, and what isn't
 Proved, for every layout that's accepted:
 - **The layout.** The bits that the planner uses for each field's name, each kind of field, the triggers that reset and each kind of reserved bit are just those that you declared ([proofs/layout.stet](proofs/layout.stet)).
 - **The plan.** It makes each change once, and does nothing to a field that wasn't named. A change is never in an earlier access than one listed before it, though they may share one. Nothing that's listed after a trigger shares its write, except another trigger, and nothing at all shares it after a reset. No access is shared across a `:then` or a pause, or with what follows a wait, and each pause and wait has the numbers that you gave ([proofs/plan.stet](proofs/plan.stet), [effects.stet](effects.stet)).
-- **The bus.** `run` and `apply` make the plan's steps and no others, in order, with each word's address and width, and stop at the first that fails or gives up. Each value returned comes from its own step's reads, and `Interrupted` and `GaveUp` have the right count and values ([proofs/fieldplan.stet](proofs/fieldplan.stet)).
-- **A wait** is only done once its reads have shown its value. It never reads more often than its tries, or after a match, and only gives up when it has used them all. It pauses just between its reads, and never for zero. The values of the wait and its gets have every clear-on-read bit that its successful reads showed of those fields, however the run ends ([reading.stet](reading.stet)).
+- **The bus.** `run` and `apply` make the plan's steps and no others, in order, with each word's address and width, and stop at the first that doesn't get through or gives up. Each value returned comes from its own step's reads, and `Interrupted` and `GaveUp` have the right count and values ([proofs/fieldplan.stet](proofs/fieldplan.stet)).
+- **Retries.** An access is tried again just when it failed without being canceled or timing out, isn't in the table above, and has a retry left, and a try if it's a wait's. Each attempt is the same as the first. Only `set_retries` changes the number ([reading.stet](reading.stet), [writing.stet](writing.stet)). Repeating a write that may be retried changes nothing and fires nothing, whatever flags were raised in between ([proved.stet](proved.stet)).
+- **A wait** is only done once its reads have shown its value. It never reads more often than its tries, counting retries, or after a match, and only gives up when it has used them all. It pauses just between a read that didn't match and the next, and never for zero. The values of the wait and its gets have every clear-on-read bit that its successful reads showed of those fields, however the run ends ([reading.stet](reading.stet)).
 - **Each word written** sets, clears and fires what was asked, and nothing else, whatever flags are raised meanwhile. Its reserved bits are as declared. Its neighbors and `must_keep` bits get what the block holds at the time, so never a value from before a reset. A read clears only flags that were named ([proved.stet](proved.stet)).
 - **Refusals.** A refused `run` or `apply` has made no read, write or pause and forgotten nothing, and an accepted one never turns out to lack a neighbor partway through. A request is refused only if a change suits no field of that name or is a wait with no tries, or if one of the groups that it's gathered into would be unsafe both with a read and without. A saved plan is refused by its own layout only if it lacks a neighbor.
 - **The memory.** What's remembered stays true through a run, even if a wait gives up or the bus fails, whether or not a failed write landed, and through the resets that it fires. Nothing is remembered after such a write fails. `must_keep` bits are only learned by reading them. `assume` and `assume_reset` keep it true if you're right. `assume` takes any value that fits a setting or a write-only field, and forgets no other.
@@ -154,4 +198,5 @@ Only tested:
 - A valid layout is accepted, a refusal names the right field, and odd layouts and changes cause no panic.
 - Gathering a request another way wouldn't have made its plan shorter, or saved it from refusal. Both are tried on random layouts with some fields remembered. The second is also tried on every word of three one-bit fields, with every request of four changes that has no `:then`, pause or wait.
 - `steps()` shows what's sent, `group_by_word` keeps what it promises, a failed write forgets no more than it was setting, and a wait that gives up forgets nothing.
+- A run that succeeds after retries returns and remembers just what it would have with no failure, and has the same effects. Random runs on a lossy bus are compared with a twin that has no failures.
 - The simulator. Random sessions on random layouts compare the driver and the simulator with a plain planner and an ideal block, through resets, pauses, waits, saved plans and bus failures. Their units' `must_keep` bits differ from the `reset` values. Nothing has been run on real hardware.

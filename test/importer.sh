@@ -25,3 +25,4 @@ try_example() {
 
 try_example '# fieldplan'
 try_example '## Sequences'
+try_example '## Retries'

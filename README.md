@@ -178,25 +178,35 @@ Each read or write that fails is tried again at once, up to that many more times
 - An access that was canceled isn't retried. Nor is one that ends with `:timed_out`, since Stet reports a deadline that way, and a `:canceled` that your `Bus` answers on its own. So have it answer `:failed` when the block doesn't reply in time.
 
 ## What's proved, and what isn't
-Proved, for every layout that's accepted:
-- **The layout.** The bits that the planner uses for each field's name, each kind of field, the triggers that reset and each kind of reserved bit are just those that you declared ([proofs/layout.stet](proofs/layout.stet)).
-- **The plan.** It makes each change once, and does nothing to a field that wasn't named. A change is never in an earlier access than one listed before it, though they may share one. Nothing that's listed after a trigger shares its write, except another trigger, and nothing at all shares it after a reset. No access is shared across a `:then` or a pause, or with what follows a wait, and each pause and wait has the numbers that you gave ([proofs/plan.stet](proofs/plan.stet), [effects.stet](effects.stet)).
-- **The bus.** `run` and `apply` make the plan's steps and no others, in order, with each word's address and width, and stop at the first that doesn't get through or gives up. Each value returned comes from its own step's reads, and `Interrupted` and `GaveUp` have the right count and values ([proofs/fieldplan.stet](proofs/fieldplan.stet)).
-- **Retries.** An access is tried again just when it failed without being canceled or timing out, isn't in the table above, and has a retry left, and a try if it's a wait's. Each attempt is the same as the first. Only `set_retries` changes the number ([reading.stet](reading.stet), [writing.stet](writing.stet)). Repeating a write that may be retried changes nothing and fires nothing, whatever flags were raised in between ([proved.stet](proved.stet)).
-- **A wait** is only done once its reads have shown its value. It never reads more often than its tries, counting retries, or after a match, and only gives up when it has used them all. It pauses just between a read that didn't match and the next, and never for zero. The values of the wait and its gets have every clear-on-read bit that its successful reads showed of those fields, however the run ends ([reading.stet](reading.stet)).
-- **Each word written** sets, clears and fires what was asked, and nothing else, whatever flags are raised meanwhile. Its reserved bits are as declared. Its neighbors and `must_keep` bits get what the block holds at the time, so never a value from before a reset. A read clears only flags that were named ([proved.stet](proved.stet)).
-- **Refusals.** A refused `run` or `apply` has made no read, write or pause and forgotten nothing, and an accepted one never turns out to lack a neighbor partway through. A request is refused only if a change suits no field of that name or is a wait with no tries, or if one of the groups that it's gathered into would be unsafe both with a read and without. A saved plan is refused by its own layout only if it lacks a neighbor.
-- **The memory.** What's remembered stays true through a run, even if a wait gives up or the bus fails, whether or not a failed write landed, and through the resets that it fires. Nothing is remembered after such a write fails. `must_keep` bits are only learned by reading them. `assume` and `assume_reset` keep it true if you're right. `assume` takes any value that fits a setting or a write-only field, and forgets no other.
+Proved, for every layout that's accepted, and within the limits below:
+- **The layout.** The planner uses just the bits that you declared, for each field, each kind of field, the triggers that reset and each kind of reserved bit ([proofs/layout.stet](proofs/layout.stet)).
+- **The plan** makes each change once, and does nothing to a field that wasn't named. Changes keep their order, though some may share an access. Only another trigger can follow a trigger in one write, and nothing can follow a reset. Nothing after a `:then`, a pause or a wait shares an access with anything before it. Each pause and wait has the numbers that you gave ([proofs/plan.stet](proofs/plan.stet), [effects.stet](effects.stet)).
+- **The bus.** `run` and `apply` make the plan's steps and no others, in order, with each word's address and width. They stop at the first step that doesn't get through or gives up. Each value returned comes from its own step's reads, and `Interrupted` and `GaveUp` have the right count and values ([proofs/fieldplan.stet](proofs/fieldplan.stet)).
+- **Each word written** sets, clears and fires what was asked, and nothing else, whatever flags are raised meanwhile. Its reserved bits are as declared. Its neighbors and `must_keep` bits get what the block holds at the time, so never a value from before a reset ([proved.stet](proved.stet)).
+- **Each read** clears only flags that were named.
+- **A wait** is only done once its reads have shown its value. It never reads after a match, or more often than its tries, and only gives up when it has used them all. Failed attempts count as tries. It pauses just after a read that didn't match, if there's a try left and the pause isn't zero. However the run ends, the wait and its gets return every clear-on-read bit that its successful reads showed in their fields ([reading.stet](reading.stet)).
+- **Retries.** An access that fails is tried again unchanged, as often as you allowed and no more. The only exceptions are those under [Retries](#retries): it's in the table, it was canceled or timed out, or it was a wait's last try. Only `set_retries` changes the number ([reading.stet](reading.stet), [writing.stet](writing.stet)). If a retried write reaches the block twice, the second changes nothing and fires nothing, whatever flags were raised in between ([proved.stet](proved.stet)).
+- **Refusals.** A refused `run` or `apply` has made no read, write or pause, and has forgotten nothing. An accepted one never turns out to lack a neighbor partway through.
+- **Why a request is refused.** Either a change is invalid (an unknown field, the wrong kind, a bad value or no tries), or the planner has put together changes that would be unsafe whether or not it read their word. That no other way of sharing accesses would have worked is only tested. A saved plan is refused if it lacks a neighbor, and otherwise only if it was made for another layout.
+- **The memory.** What's remembered stays true through a run and the resets that it fires, even if a wait gives up or the bus fails, and whether or not a failed write landed. If a write that resets the block fails, everything is forgotten. `must_keep` bits are only learned by reading them. `assume` and `assume_reset` keep the memory true if you're right. `assume` takes any value that fits a setting or a write-only field, and forgets no other.
 
-Where those proofs stop:
-- That neighbors and `must_keep` bits keep their values, and that the memory stays true, rest on the block: what was remembered was true when the run began, nothing else changes its settings, write-only fields or `must_keep` bits (not even an unmarked trigger, or a write to another word), a marked trigger gives the fields their `reset` values before the next access, settings and `must_keep` bits read back as they were left, and a failed write lands whole, before the next access, or never. A wait's reads that don't match are exempt: they may show anything, and the reset needn't have finished by then.
+The proofs take these on trust. If one is false, a run can overwrite a neighbor or remember a wrong value, and still succeed:
+- What was remembered was true when the run began.
+- Each field behaves as its kind says, so writing a setting or a write-only field does nothing but store the value. **A retry could send a value twice to a queue or an unlock key that's declared as one of those.**
+- Settings, write-only fields and `must_keep` bits change only by the driver's writes to their own word, or by a marked trigger. An unmarked trigger leaves them alone.
+- A marked trigger gives the fields their `reset` values before the next access. If that's a wait, it has until the read that matches.
+- Settings and `must_keep` bits read back as they were left. A wait's reads that don't match may show anything there, but **the read that matches is believed,** and so are the clear-on-read bits in all of them.
+- A write that your `Bus` answers with `:done` has reached the block unchanged. One that fails lands whole, before the next access, or never.
+
+Where else the proofs stop:
+- A read that fails may have cleared flags, and those are lost.
 - That a pause really takes its time is up to your `Bus`.
-- For `run`, they're about a plan that was made for the driver's layout. A plan whose layout has another hash is proved to be refused. That different layouts get different hashes is only tested.
+- For `run`, they cover a plan that was made for the driver's layout. It tells layouts apart by a hash, and is proved to refuse a plan with another. That different layouts get different hashes is only tested.
 - They don't rule out a panic.
 
 Only tested:
 - A valid layout is accepted, a refusal names the right field, and odd layouts and changes cause no panic.
-- Gathering a request another way wouldn't have made its plan shorter, or saved it from refusal. Both are tried on random layouts with some fields remembered. The second is also tried on every word of three one-bit fields, with every request of four changes that has no `:then`, pause or wait.
+- Sharing accesses another way wouldn't have made a request's plan shorter, or saved it from refusal. Both are tried on random layouts with some fields remembered. The second is also tried on every word of three one-bit fields, with every request of four changes that has no `:then`, pause or wait.
 - `steps()` shows what's sent, `group_by_word` keeps what it promises, a failed write forgets no more than it was setting, and a wait that gives up forgets nothing.
 - A run that succeeds after retries returns and remembers just what it would have with no failure, and has the same effects. Random runs on a lossy bus are compared with a twin that has no failures.
 - The simulator. Random sessions on random layouts compare the driver and the simulator with a plain planner and an ideal block, through resets, pauses, waits, saved plans and bus failures. Their units' `must_keep` bits differ from the `reset` values. Nothing has been run on real hardware.

@@ -23,3 +23,25 @@ Each of these follows a ticket, README.md or NOTES.md, so I don't count it as a 
 8. **One lost request still interrupts a write that clears a flag** (open question 1). With 5 retries, `[:set("mode", 2), :clear("faults")]` gets one attempt.
 9. **`[:fire("stop"), :fire("start")]` fires both in one write,** so the block picks the order. The simulator fired `start` first.
 10. **Overlapping words are accepted,** such as 32 bits at address 0 and 16 bits at address 2.
+
+## 2027-01-08, a second look (1a05684)
+**No bug found.**
+
+### What I tried
+I looked where the review above didn't, again from a separate program that imports the package.
+- Every request of up to five changes from a menu of 13, on two 64-bit words. Each plan ran twice, with a request or a reply lost at each of the first seven accesses, and with 0 or 1 retry. In those 20 million runs, no memory or reserved bit was wrong, and no unnamed field was changed, cleared or fired. Grouping never made a plan longer, and grouping twice changed nothing more.
+- Other builds. Up to three changes, that sweep gave the same accesses and values natively, with and without optimization, in JavaScript and in WebAssembly. An importer's `stet release` passes, and the demo and the benchmark run.
+- 2,000 tasks running one saved plan at once, each on its own block. Each one's `Bus` went through a second driver, whose link dropped accesses.
+- Plans that outlive the text of their field names, runs inside `as_cleanup`, and a deadline on a bus that never waits. That ended a wait of two billion tries on time, and as many retries.
+- 100,000 calls each of `assume`, `remembered`, `apply` and a refused `plan`, on layouts of 10 to 200,000 words, with addresses up to 2^44 apart. None averaged over a microsecond.
+
+### For the owner to decide
+These are in addition to the ten above. I saw each, and each follows a ticket, README.md or NOTES.md. The worst are first. The fields are those of the tickets' cases, unless I give them.
+
+11. **After a bus failure, a stop can be refused.** Take a word with `rpm`, write-only, and `halt`, a trigger. The reply to `[:set("rpm", 100)]` is lost, so the drive is at 100, and `[:fire("halt")]` is refused for `rpm`. `[:set("rpm", 0), :fire("halt")]` works, but README.md doesn't say that an emergency stop has to be written that way.
+12. **A restart that's never sent still makes the driver forget everything.** With its deadline already past, `[:fire("restart")]` made no access and was interrupted. The cleanup's `[:fire("halt")]` was then refused as in 11, though `rpm` was in another word and hadn't changed.
+13. **A write that arrives late undoes later ones.** README.md says to answer `:failed` when the block doesn't reply in time, and only its list of what the proofs trust says that such a write mustn't land afterward. With 1 retry, I held back the first attempt of `[:set("gain", 5), :then, :set("limit", 4)]` until the end. The run succeeded with `limit` at 2, and remembered as 4. With no retries it would have been interrupted.
+14. **A restart is believed even when the wait for it gives up.** With `limit` at 7, a block ignored the restart in `[:fire("restart"), :wait("ready", 1, 3, 10)]`, and the run ended in `GaveUp`. `limit` was remembered as 2, and `[:set("gain", 5)]` then changed it from 7 to 2 and succeeded. Calling `forget()` after such a `GaveUp` would avoid that, but README.md doesn't suggest it.
+15. **A live neighbor invites the harm that it's meant to prevent.** In a word with `run`, live, and `dir`, a setting, `dir` can't be set, nor a fault cleared, without setting `run`. The obvious way to keep `run` is to get it and set it back. When the drive tripped in between, that turned it on again.
+16. **A retried read can skip an item of a queue.** A queue's output was declared `:status`, and held 1, 2 and 3. With 1 retry and a lost reply, two gets returned `[2, 3]` and succeeded. README.md only warns of writes to a queue. As `:clear_on_read` it wouldn't be retried.
+17. **A change just after a restart can be lost.** On a block that acknowledges writes but ignores them while it starts, `[:fire("restart"), :set("gain", 5)]` succeeded with `gain` at 1, and remembered as 5. README.md warns of this in bold.

@@ -4,7 +4,7 @@ import fieldplan { Field, Layout, Word }
 import fieldplan/simulator { Event }
 import ./rig { Rig }
 
-fn slow_layout() -> Layout {
+pub fn slow_layout() -> Layout {
   Layout([
     Word {
       address: 0x10,
@@ -44,6 +44,24 @@ fn slow_layout() -> Layout {
       fields: [
         Field { name: "speed", kind: :write_only, at: 0, width: 4 },
         Field { name: "ramp", kind: :write_only, at: 4, width: 4 },
+      ],
+    },
+    Word {
+      address: 0x18,
+      width: 8,
+      reset: 0x21,
+      fields: [
+        Field { name: "gain", kind: :setting, at: 0, width: 4 },
+        Field { name: "limit", kind: :setting, at: 4, width: 4 },
+      ],
+    },
+    Word {
+      address: 0x1a,
+      width: 8,
+      reset: 0x00,
+      fields: [
+        Field { name: "rpm", kind: :write_only, at: 0, width: 7 },
+        Field { name: "halt", kind: :trigger, at: 7 },
       ],
     },
   ])

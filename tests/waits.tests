@@ -58,7 +58,7 @@ test "a wait that runs out of tries stops the run, and teaches the driver nothin
 
   expect take_traffic(edit rig)
     == [:wrote(0x10, 0x81), :read(0x12, 0x00), :paused(100), :read(0x12, 0x00)]
-  expect rig.driver.remembered("mode") == 1
+  expect rig.driver.remembered("mode") is none
   expect rig.driver.remembered("level") is none
 }
 

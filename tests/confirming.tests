@@ -1,0 +1,61 @@
+// Waits that confirm a reset, because their reads are the next accesses after it.
+
+import fieldplan { Bus, Change, Driver, GaveUp, Interrupted }
+import fieldplan/simulator { Block }
+import ./slow_drive { slow_layout, slow_rig }
+
+fn remembered_fields(driver: Driver) -> List<Text> {
+  names = slow_layout().words.flat_map(word => word.fields.map(field => field.name))
+  names.filter(name => driver.remembered(name) is not none)
+}
+
+test "a restart that the block ignored isn't believed" with Bus = Block(slow_layout()) {
+  var driver = slow_rig().driver
+  _ = driver.apply([:set("limit", 7)])
+  expect Bus.take_events() == [:wrote(0x18, 0x71), :changed("limit", 2, 7)]
+
+  // The block never gets this write.
+  Bus.write.answer_next(:done)
+  expect driver.apply([:fire("restart"), :wait("ready", 1, 3, 10)]) fails GaveUp {
+    field: "ready",
+    steps_done: 1,
+    values: [0],
+  }
+
+  expect remembered_fields(driver) == []
+  _ = Bus.take_events()
+  _ = driver.apply([:set("gain", 5)])
+  expect Bus.take_events() == [:read(0x18, 0x71), :wrote(0x18, 0x75), :changed("gain", 1, 5)]
+}
+
+test "everything is forgotten if the bus fails before a restart is confirmed" {
+  var rig = slow_rig()
+  rig.block.fail_after(1, :request_lost)
+  changes: List<Change> = [:fire("restart"), :pause(50), :wait("ready", 1, 3, 10)]
+  expect rig.apply(changes) fails Interrupted { steps_done: 2, values: [] }
+  expect remembered_fields(rig.driver) == []
+}
+
+test "so it is if a pause is cut short before the wait" with Bus = Block(slow_layout()) {
+  var driver = slow_rig().driver
+  Bus.pause.answer_next(:canceled)
+  changes: List<Change> = [:fire("restart"), :pause(50), :then, :wait("ready", 1, 3, 10)]
+  expect driver.apply(changes) fails Interrupted { steps_done: 1, values: [] }
+  expect remembered_fields(driver) == []
+}
+
+test "a wait that follows another access doesn't confirm the restart, and forgets nothing" {
+  var rig = slow_rig()
+  changes: List<Change> = [:fire("restart"), :set("gain", 5), :wait("ready", 1, 2, 10)]
+  expect rig.apply(changes) fails GaveUp { steps_done: 2, .. }
+  expect rig.driver.remembered("gain") == 5 and rig.driver.remembered("limit") == 2
+}
+
+test "a restart stays believed once its wait has matched, or if it has none" {
+  var rig = slow_rig()
+  _ = rig.apply([:set("limit", 7)])
+  between: Change = each(:wait("ready", 0, 1, 0), :get("ready"))
+  changes: List<Change> = [:fire("restart"), between, :wait("ready", 1, 2, 10)]
+  expect rig.apply(changes) fails GaveUp { steps_done: 2, .. }
+  expect rig.driver.remembered("limit") == 2
+}

@@ -216,6 +216,8 @@ pub fn Driver.run(edit self, plan: Plan) -> List<u64> fails Refusal | Interrupte
   claim if succeeds { has_finished(plan, result) }
   claim if fails Interrupted(interrupted) { interrupted.tells_of(plan) }
   claim if fails GaveUp(gave_up) { gave_up.tells_of(plan) }
+  claim if fails Interrupted(it) { @believes_no_unconfirmed_reset(plan, it.steps_done) }
+  claim if fails GaveUp(it) { @believes_no_unconfirmed_reset(plan, it.steps_done) }
   claim if plan.is_for(old @layout) { (old self).stays_true_as(@memories) }
 
   plan.check(@layout, @memories)
@@ -251,6 +253,14 @@ pub fn Driver.apply(edit self, changes: [Change]) -> List<u64> fails Refusal | I
   claim if succeeds { has_finished((old self).plan(changes), result) }
   claim if fails Interrupted(interrupted) { interrupted.tells_of((old self).plan(changes)) }
   claim if fails GaveUp(gave_up) { gave_up.tells_of((old self).plan(changes)) }
+  claim if fails Interrupted(it) {
+    @believes_no_unconfirmed_reset((old self).plan(changes), it.steps_done)
+  }
+
+  claim if fails GaveUp(it) {
+    @believes_no_unconfirmed_reset((old self).plan(changes), it.steps_done)
+  }
+
   claim (old self).stays_true_as(@memories)
 
   @carry_out(@plan(changes))
@@ -273,6 +283,8 @@ fn Driver.carry_out(edit self, plan: Plan) -> List<u64> fails Interrupted | Gave
   claim if succeeds { has_finished(plan, result) }
   claim if fails Interrupted(interrupted) { interrupted.tells_of(plan) }
   claim if fails GaveUp(gave_up) { gave_up.tells_of(plan) }
+  claim if fails Interrupted(it) { @believes_no_unconfirmed_reset(plan, it.steps_done) }
+  claim if fails GaveUp(it) { @believes_no_unconfirmed_reset(plan, it.steps_done) }
   claim if plan.is_for(old @layout) { (old self).stays_true_as(@memories) }
 
   // A plan that was accepted never turns out to lack a neighbor once it has begun.

@@ -119,6 +119,10 @@ spec fn read_count(stages: [Stage]) -> Int { stages.count(stage => is_read(stage
 spec fn write_count(stages: [Stage]) -> Int { stages.count(stage => is_write(stage)) }
 spec fn pause_count(stages: [Stage]) -> Int { stages.count(stage => is_pause(stage)) }
 
+spec fn step_count(stages: [Stage]) -> Int {
+  read_count(stages) + write_count(stages) + pause_count(stages)
+}
+
 spec fn steps_begun() -> Int {
   read_word.calls.size + send_word.calls.size + pause_step.calls.size
 }
@@ -235,6 +239,34 @@ spec fn GaveUp.tells_of(self, plan: Plan) -> Bool {
   (last read_word returned :gave_up(_, field) and field == @field)
     and @steps_done == steps_begun() - 1
     and @values == values_read(plan, read_word.calls)
+}
+
+// Whether a run that stopped after this many steps has left nothing remembered, if it stopped
+// between a reset and the end of the wait that confirms it.
+spec fn Driver.believes_no_unconfirmed_reset(self, plan: Plan, steps_done: Int) -> Bool {
+  not plan.is_for(@layout) or any at in 0..plan.stages.size {
+    step_count(plan.stages[..at]) <= steps_done < step_count(plan.stages[..at + 1])
+      and (not awaits_confirmation(plan.stages, at, @layout) or @knows_nothing())
+  }
+}
+
+// Whether the last access before this stage is a reset, and the next is a wait's.
+spec fn awaits_confirmation(stages: [Stage], at: Int, layout: Layout) -> Bool {
+  0 <= at <= stages.size
+    and ends_with_a_reset(stages[..at], layout)
+    and begins_with_a_wait(stages[at..])
+}
+
+spec fn ends_with_a_reset(stages: [Stage], layout: Layout) -> Bool {
+  last = stages.last() else return false
+  :stop(stop) = last else return ends_with_a_reset(stages[..stages.size - 1], layout)
+  layout.masks.get(stop.visit.word) is some(masks) and stop.visit.resets(masks)
+}
+
+spec fn begins_with_a_wait(stages: [Stage]) -> Bool {
+  first = stages.first() else return false
+  :stop(stop) = first else return begins_with_a_wait(stages[1..])
+  stop.wait is not none
 }
 
 proof fn next_reading_stage(stages: [Stage], at: Size) {

@@ -127,6 +127,13 @@ fn fires_a_reset(words: [Word], step: Step) -> Bool {
   fields.any(field => field.resets and value_in(bits, field) != 0)
 }
 
+// Whether the last access that was made is a reset, and the next is a wait's.
+fn awaits_confirmation(words: [Word], done: [Step], rest: [Step]) -> Bool {
+  done.last_where(step => step is not :pause(_)) is some(last)
+    and fires_a_reset(words, last)
+    and rest.first_where(step => step is not :pause(_)) is some(:wait(_, _, _, _, _))
+}
+
 // `kept` names the reserved bits that the driver should know, since it can't be asked about those.
 data Session { words: List<Word>, trims: Map<u64, u64>, rig: Rig, kept: Set<Text> = Set() }
 
@@ -154,9 +161,11 @@ fn Session.check_memory(
   known_before: Set<Text>,
   changes: [Change],
   done: [Step],
-  failed: Step?,
+  rest: [Step],
 ) {
-  if failed is some(step) and fires_a_reset(@words, step) {
+  failed = rest.first()
+  may_have_reset = failed is some(step) and fires_a_reset(@words, step)
+  if may_have_reset or awaits_confirmation(@words, done, rest) {
     @kept = Set()
     expect @known().is_empty()
     return
@@ -230,7 +239,7 @@ fn Session.run(edit self, plan: Plan, changes: [Change], expected: [Access]) -> 
     ideal.fields == after and ideal.fired == fired
   }
 
-  @check_memory(known_before, changes, done, unfinished)
+  @check_memory(known_before, changes, done, plan.steps()[steps_done..])
   values = returned else return :interrupted
   expect accesses.size == sent.size
   expect Outcome { fields: after, fired, values, gave_up_on }

@@ -18,6 +18,7 @@
 11. No access is retried more often than I allowed, and with zero retries none is.
 12. A run that succeeds after retries leaves the settings, and what's remembered of them, as it would have with no failure.
 13. A retry never fires a trigger, clears a flag or sets a live field.
+14. No write carries a value that was assumed from a reset whose confirming wait didn't match.
 
 ## Other rules
 - A plan keeps the listed order, even where another would be shorter.

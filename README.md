@@ -78,12 +78,15 @@ Apart from the bus's own time, planning and running three changes took about 150
 ## Resets
 Mark a trigger that resets the block, as in `Field { name: "restart", kind: :trigger, at: 7, resets: true }`. Any of its codes resets, and no other kind of field can be marked.
 
-- Once it has fired, the driver remembers just what `assume_reset()` gives. The changes listed after it are planned from that, and if one would lack a neighbor, the whole request is refused before any access. So is a saved plan, on every run.
+- Once it has fired, and any wait that confirms it has matched, the driver remembers just what `assume_reset()` gives. The changes listed after it are planned from that, and if one would lack a neighbor, the whole request is refused before any access. So is a saved plan, on every run.
 - It may share a write with the changes just before it, but with none after it. `group_by_word` moves no change across it.
 - If the bus fails on that write, the block may or may not have been reset, so the driver forgets everything.
 - The simulator shows a `:reset` event, and every field is then as in a new block. Its `must_keep` bits survive.
 
 **The driver gives a reset no time unless you ask.** If your block needs some, list a `:pause` or a `:wait` just after the trigger.
+
+A wait **confirms** a reset if its reads are the next accesses after it in the same request. Thens and pauses may lie between, and so may the gets and clears that share its reads.
+- If the run gives up or is interrupted after the reset, and before that wait has matched, the driver forgets everything. A reset that no wait confirms is believed at once.
 
 ## Sequences
 A data sheet's procedure can be one request, which is refused whole, before any access or pause, or not at all.
@@ -132,7 +135,7 @@ The fan isn't set until the block is ready:
 - A wait shares all its reads with the gets and clears just before it, so name its word's clear-on-read flags there: `[:get("alarms"), :wait("busy", 0, 9, 100)]`.
 - For the wait and those gets, a clear-on-read field's value is every bit that any of the reads has shown. Any other field's is the last read's. **Collecting bits suits flags, and not a counter that clears when read:** counts of 1 and then 1 come back as 1, and not 2.
 - A block that isn't ready may read back anything, so the driver learns only from the read that matches. Wait for a value that such a block can't show by accident.
-- If the tries run out, the run stops with `GaveUp`, which names the field, and has the steps done and the values so far, including those of this wait and its gets. Nothing is forgotten or undone. `Interrupted` has those values too, if any of the wait's reads succeeded.
+- If the tries run out, the run stops with `GaveUp`, which names the field, and has the steps done and the values so far, including those of this wait and its gets. Nothing is undone, and nothing is forgotten unless the wait was to [confirm a reset](#resets). `Interrupted` has those values too, if any of the wait's reads succeeded.
 - The simulator shows a pause as an event, and doesn't sleep. Its `poke_before_read` gives a field a value just before the nth read of its word from now, counting from 1. Several can be pending, and they survive a reset.
 
 ## Retries
@@ -188,13 +191,13 @@ Proved, for every layout that's accepted, and within the limits below:
 - **Retries.** An access that fails is tried again unchanged, as often as you allowed and no more. The only exceptions are those under [Retries](#retries): it's in the table, it was canceled or timed out, or it was a wait's last try. Only `set_retries` changes the number ([reading.stet](reading.stet), [writing.stet](writing.stet)). If a retried write reaches the block twice, the second changes nothing and fires nothing, whatever flags were raised in between ([proved.stet](proved.stet)).
 - **Refusals.** A refused `run` or `apply` has made no read, write or pause, and has forgotten nothing. An accepted one never turns out to lack a neighbor partway through.
 - **Why a request is refused.** Either a change is invalid (an unknown field, the wrong kind, a bad value or no tries), or the planner has put together changes that would be unsafe whether or not it read their word. That no other way of sharing accesses would have worked is only tested. A saved plan is refused if it lacks a neighbor, and otherwise only if it was made for another layout.
-- **The memory.** What's remembered stays true through a run and the resets that it fires, even if a wait gives up or the bus fails, and whether or not a failed write landed. If a write that resets the block fails, everything is forgotten. `must_keep` bits are only learned by reading them. `assume` and `assume_reset` keep the memory true if you're right. `assume` takes any value that fits a setting or a write-only field, and forgets no other.
+- **The memory.** What's remembered stays true through a run and the resets that it fires, even if a wait gives up or the bus fails, and whether or not a failed write landed. Everything is forgotten if a write that resets the block fails, or if the run stops after a reset and before the wait that confirms it has matched. `must_keep` bits are only learned by reading them. `assume` and `assume_reset` keep the memory true if you're right. `assume` takes any value that fits a setting or a write-only field, and forgets no other.
 
 The proofs take these on trust. If one is false, a run can overwrite a neighbor or remember a wrong value, and still succeed:
 - What was remembered was true when the run began.
 - Each field behaves as its kind says, so writing a setting or a write-only field does nothing but store the value. **A retry could send a value twice to a queue or an unlock key that's declared as one of those.**
 - Settings, write-only fields and `must_keep` bits change only by the driver's writes to their own word, or by a marked trigger. An unmarked trigger leaves them alone.
-- A marked trigger gives the fields their `reset` values before the next access. If that's a wait, it has until the read that matches.
+- A marked trigger gives the fields their `reset` values before the next access. If that's a wait, it has until the read that matches, and needn't at all if none does.
 - Settings and `must_keep` bits read back as they were left. A wait's reads that don't match may show anything there, but **the read that matches is believed,** and so are the clear-on-read bits in all of them.
 - A write that your `Bus` answers with `:done` has reached the block unchanged. One that fails lands whole, before the next access, or never.
 
@@ -207,6 +210,6 @@ Where else the proofs stop:
 Only tested:
 - A valid layout is accepted, a refusal names the right field, and odd layouts and changes cause no panic.
 - Sharing accesses another way wouldn't have made a request's plan shorter, or saved it from refusal. Both are tried on random layouts with some fields remembered. The second is also tried on every word of three one-bit fields, with every request of four changes that has no `:then`, pause or wait.
-- `steps()` shows what's sent, `group_by_word` keeps what it promises, a failed write forgets no more than it was setting, and a wait that gives up forgets nothing.
+- `steps()` shows what's sent, `group_by_word` keeps what it promises, a failed write forgets no more than it was setting, and a wait that doesn't confirm a reset forgets nothing.
 - A run that succeeds after retries returns and remembers just what it would have with no failure, and has the same effects. Random runs on a lossy bus are compared with a twin that has no failures.
 - The simulator. Random sessions on random layouts compare the driver and the simulator with a plain planner and an ideal block, through resets, pauses, waits, saved plans and bus failures. Their units' `must_keep` bits differ from the `reset` values. Nothing has been run on real hardware.

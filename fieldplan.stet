@@ -174,7 +174,7 @@ pub Interrupted is Shown {
 
 // A wait for `field` ran out of tries. The `steps_done` steps before it took effect, and those
 // after it weren't tried. `values` has what had been read, and ends with those of the wait and its
-// gets.
+// gets. If its reads were the next accesses after a reset, the driver has forgotten everything.
 pub data GaveUp { field: Text, steps_done: Size, values: List<u64> }
 
 pub GaveUp is Shown {
@@ -293,14 +293,25 @@ fn Driver.carry_out(edit self, plan: Plan) -> List<u64> fails Interrupted | Gave
   }
 
   var values = List<u64>(), steps_done = 0
+
+  // From a reset until the wait that confirms it has matched, nothing is remembered.
+  var is_unconfirmed = false
   for at, stage in plan.stages {
     invariant identical(@layout, old @layout), @retries == old @retries, has_made(plan.stages[..at])
     invariant values == values_read(plan, read_word.calls)
-    invariant steps_done == steps_begun()
+    invariant steps_done == steps_begun(), steps_done == step_count(plan.stages[..at])
     invariant are_steady(@memories, @layout.masks)
     invariant if plan.is_for(old @layout) { (old self).stays_true_as(@memories) }
-    invariant if is_accepted { (old self).has_learned(plan.visits()[..at], @memories) }
+    invariant if plan.is_for(old @layout) {
+      is_unconfirmed == awaits_confirmation(plan.stages, at, @layout)
+        and (not is_unconfirmed or @knows_nothing() and has_just_reset(@layout))
+    }
 
+    invariant if is_accepted and not is_unconfirmed {
+      (old self).has_learned(plan.visits()[..at], @memories)
+    }
+
+    proof one_more_stage(plan, at, @layout)
     stop = match stage {
       :stop(stop) => stop
       :pause(0) => continue
@@ -312,7 +323,7 @@ fn Driver.carry_out(edit self, plan: Plan) -> List<u64> fails Interrupted | Gave
     }
 
     proof plans.safe_unless_forgotten(stop, plan.visits()[..at], @layout, old @memories)
-    spec before = @memories
+    spec var before = @memories
     masks = @layout.masks[stop.visit.word]
     width = @layout.words[stop.visit.word].width
 
@@ -329,6 +340,14 @@ fn Driver.carry_out(edit self, plan: Plan) -> List<u64> fails Interrupted | Gave
         :done(shown) => shown
         :gave_up(_, field) => fail GaveUp { field, steps_done, values }
         :failed(_) => fail Interrupted { steps_done, values }
+      }
+
+      if is_unconfirmed {
+        @believe_reset()
+        is_unconfirmed = false
+        spec before = @memories
+        proof only_reset_values_are_known(plan, at, old self)
+        prove if plan.is_for(old @layout) { (old self).stays_true_as(@memories) }
       }
 
       edit memory = @memories[stop.visit.word]
@@ -348,12 +367,31 @@ fn Driver.carry_out(edit self, plan: Plan) -> List<u64> fails Interrupted | Gave
 
       if not is_done { fail Interrupted { steps_done, values } }
       steps_done += 1
+      if stop.visit.resets(masks) {
+        is_unconfirmed = waits_first(plan.stages[at + 1..])
+        if not is_unconfirmed { @believe_reset() }
+      }
     }
 
-    proof if is_accepted { one_more_stop(old self, plan, at, stop, before, @memories) }
+    proof if is_accepted and not is_unconfirmed {
+      one_more_stop(old self, plan, at, stop, before, @memories)
+    }
   }
 
   values
+}
+
+// Whether the first access that these stages make is a wait's.
+fn waits_first(stages: [Stage]) -> Bool {
+  claim result == begins_with_a_wait(stages)
+
+  for at, stage in stages {
+    invariant begins_with_a_wait(stages) == begins_with_a_wait(stages[at..])
+
+    if stage is :stop(stop) { return stop.wait is not none }
+  }
+
+  false
 }
 
 // Makes a pause that's a step of the plan, and not part of a wait. Returns false if it was cut
@@ -372,13 +410,9 @@ fn report(reports: [Place], count: Size, word: u64, edit values: List<u64>) {
   for _ in 0..count { values.push(reports[values.size].extract(word)) }
 }
 
-// Makes a write that resets the block. Returns false if the bus failed.
+// Makes a write that resets the block, and forgets everything. Returns false if the bus failed.
 fn Driver.write_reset(edit self, stop: Stop, masks: Masks, width: Int) -> Bool {
-  claim if result {
-    every word, memory in @memories { memory.known == plans.known_after_reset(@layout, word) }
-  } else {
-    @knows_nothing()
-  }
+  claim @knows_nothing()
 
   var before = copy @memories[stop.visit.word]
 
@@ -388,9 +422,13 @@ fn Driver.write_reset(edit self, stop: Stop, masks: Masks, width: Int) -> Bool {
     every held: u64 { forgotten.is_true_of(held) }
   }
 
-  if not write_word(stop, masks, width, @retries, edit before) { return false }
-  @assume_reset()
-  prove every unseen: Unseen {
+  write_word(stop, masks, width, @retries, edit before)
+}
+
+// Takes the reset values as true, after a reset that the run has fired.
+fn Driver.believe_reset(edit self) {
+  claim every word, memory in @memories { memory.known == plans.known_after_reset(@layout, word) }
+  claim every unseen: Unseen {
     every write_number: Int {
       if unseen.word < @memories.size {
         @memories[unseen.word].is_true_of(unseen.after_reset(@layout, write_number))
@@ -400,7 +438,7 @@ fn Driver.write_reset(edit self, stop: Stop, masks: Masks, width: Int) -> Bool {
     reset_values_fit(@layout, @memories[unseen.word], unseen, write_number)
   }
 
-  true
+  @assume_reset()
 }
 
 // Returns false if the bus failed.

@@ -2,7 +2,7 @@
 
 import fieldplan { Bus, Change, Driver, GaveUp, Interrupted }
 import fieldplan/simulator { Block }
-import ./slow_drive { slow_layout, slow_rig }
+import ./slow_drive { slow_layout, slow_rig, take_traffic }
 
 fn remembered_fields(driver: Driver) -> List<Text> {
   names = slow_layout().words.flat_map(word => word.fields.map(field => field.name))
@@ -58,4 +58,51 @@ test "a restart stays believed once its wait has matched, or if it has none" {
   changes: List<Change> = [:fire("restart"), between, :wait("ready", 1, 2, 10)]
   expect rig.apply(changes) fails GaveUp { steps_done: 2, .. }
   expect rig.driver.remembered("limit") == 2
+}
+
+// Makes the nth read of 0x12 from now show this word.
+fn show_at_read(edit block: Block, word: u64, nth: Int) {
+  block.poke_before_read("ready", word & 1, nth)
+  block.poke_before_read("fan", (word >> 1) & 7, nth)
+  block.poke_before_read("level", word >> 4, nth)
+}
+
+test "a block that reads as all ones while it starts is waited for" {
+  var rig = slow_rig()
+  show_at_read(edit rig.block, 0xff, nth: 1)
+  show_at_read(edit rig.block, 0x01, nth: 2)
+  expect rig.apply([:fire("restart"), :wait("ready", 1, 5, 100), :set("fan", 3)]) == [1]
+  expect take_traffic(edit rig)
+    == [:wrote(0x10, 0x81), :read(0x12, 0xff), :paused(100), :read(0x12, 0x01), :wrote(0x12, 0x06)]
+}
+
+test "a word that stays all ones only matches in a wait that doesn't confirm a restart" {
+  var rig = slow_rig()
+  show_at_read(edit rig.block, 0xff, nth: 1)
+  ready: Change = :wait("ready", 1, 2, 100)
+  expect rig.apply([:fire("restart"), ready]) fails GaveUp { steps_done: 1, values: [1], .. }
+  expect take_traffic(edit rig)
+    == [:wrote(0x10, 0x81), :read(0x12, 0xff), :paused(100), :read(0x12, 0xff)]
+
+  expect rig.apply([ready]) == [1]
+  expect take_traffic(edit rig) == [:read(0x12, 0xff)]
+
+  show_at_read(edit rig.block, 0xff, nth: 1)
+  expect rig.apply([:fire("restart"), :wait("mode", 1, 1, 0), ready]) == [1, 1]
+}
+
+test "the flags of a read that's all ones are handed back" with Bus = Block(slow_layout()) {
+  var driver = slow_rig().driver
+  Bus.read.answer_next(:value(0xff))
+  Bus.poke_before_read("busy", 1, nth: 1)
+  changes: List<Change> = [:fire("restart"), :get("alarms"), :get("heat"), :wait("busy", 1, 2, 0)]
+  expect driver.apply(changes) == [7, 0, 1]
+}
+
+test "it's each read that's judged, and not the flags collected" with Bus = Block(slow_layout()) {
+  var driver = slow_rig().driver
+  Bus.read.answer_next(:value(0xff))
+  Bus.read.answer_next(:value(0xf1))
+  expect driver.apply([:fire("restart"), :get("alarms"), :wait("busy", 1, 2, 0)]) == [7, 1]
+  expect Bus.read.calls.size == 2
 }

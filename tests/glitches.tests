@@ -3,6 +3,7 @@
 import fieldplan { Bus, Driver, GaveUp, Interrupted, Layout, Plan, Refusal, Step, Word }
 import random
 import fieldplan/simulator { Block, BusFault, Event }
+import ./model { reads_needed, words_of_ones }
 import ./random_blocks { Style, largest, random_bits, random_words }
 import ./scripted_bus { ScriptedBus }
 
@@ -42,9 +43,10 @@ fn is_repeatable(words: [Word], step: Step) -> Bool {
 }
 
 // How a run should end, after how many steps and how many attempts. Nothing else changes a field
-// during these runs, so a wait matches at once or never, as it did for the twin.
+// during these runs, so a wait matches as soon as it can or never, as it did for the twin.
 fn predict(
   words: [Word],
+  ones: Set<u64>,
   steps: [Step],
   twin: Outcome,
   faults: [BusFault?],
@@ -55,7 +57,7 @@ fn predict(
     if step is :pause(_) { continue }
     allowed = if is_repeatable(words, step) { retries } else { 0 }
     var tries_left = if step is :wait(_, _, _, tries, _) { Int(tries) } else { allowed + 1 }
-    var failures = 0
+    var failures = 0, reads_left = reads_needed(words, ones, steps, at)
     loop {
       has_failed = faults.get(attempts) is some(some(_))
       attempts += 1
@@ -65,7 +67,8 @@ fn predict(
         return (:interrupted, at, attempts)
       }
 
-      if not has_failed and at != twin.steps_done { break }
+      if not has_failed { reads_left -= 1 }
+      if reads_left == 0 and at != twin.steps_done { break }
       if tries_left == 0 { return (:gave_up, at, attempts) }
     }
   }
@@ -87,6 +90,7 @@ fn play(seed: Int, style: Style) -> List<Ending> {
   if fields.is_empty() { return [] }
 
   layout = Layout(words)
+  ones = words_of_ones(words, Block(layout))
   var driver = Driver(layout), bus = ScriptedBus { block: Block(layout) }
   var twin = Driver(layout), twin_block = Block(layout)
   driver.assume_reset()
@@ -107,7 +111,7 @@ fn play(seed: Int, style: Style) -> List<Ending> {
     ideal = with Bus = edit twin_block { run(edit twin, plan) }
     outcome = with Bus = edit bus { run(edit driver, plan) }
     expect (outcome.ending, outcome.steps_done, bus.attempts)
-      == predict(words, plan.steps(), ideal, bus.faults, retries)
+      == predict(words, ones, plan.steps(), ideal, bus.faults, retries)
     if bus.faults.first_items(bus.attempts).any(fault => fault is not none) {
       endings.push(outcome.ending)
     }

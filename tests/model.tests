@@ -1,6 +1,8 @@
 // A plain version of the planner, which knows fields by name and has no masks or bits.
 
-import fieldplan { Change, Field, Word }
+import fieldplan { Bus, Change, Field, Step, Word }
+import fieldplan/simulator { Block }
+import ./random_blocks { largest }
 
 // A wait counts as one read.
 pub type Access = read(address: u64) | write(address: u64) | pause(microseconds: u64)
@@ -74,6 +76,12 @@ fn parts_of(words: [Word], changes: [Change]) -> List<Part> {
   }
 
   parts
+}
+
+// Whether the last of these changes is a wait that confirms a reset.
+pub fn confirms_a_reset(words: [Word], changes: [Change]) -> Bool {
+  accesses = parts_of(words, changes).filter(part => part is :group(_))
+  accesses.last_items(2) is [:group(before), :group(last)] and before.resets() and last.waits
 }
 
 fn readable_names(word: Word) -> List<Text> {
@@ -169,4 +177,38 @@ pub fn can_repeat(
   }
 
   true
+}
+
+pub fn value_in(word: u64, field: Field) -> u64 { (word >> field.at) & largest(field.width) }
+
+pub fn fires_a_reset(words: [Word], step: Step) -> Bool {
+  :write(address, bits, _) = step else return false
+  fields = words.filter(word => word.address == address).flat_map(word => word.fields)
+  fields.any(field => field.resets and value_in(bits, field) != 0)
+}
+
+// Whether the last access that was made is a reset, and the next is a wait's.
+pub fn awaits_confirmation(words: [Word], done: [Step], rest: [Step]) -> Bool {
+  done.last_where(step => step is not :pause(_)) is some(last)
+    and fires_a_reset(words, last)
+    and rest.first_where(step => step is not :pause(_)) is some(:wait(_, _, _, _, _))
+}
+
+// The addresses at which this block reads as all ones.
+pub fn words_of_ones(words: [Word], take block: Block) -> Set<u64> {
+  var addresses = Set<u64>()
+  for word in words {
+    answer = with Bus = edit block { Bus.read(word.address, word.width) }
+    if answer == :value(largest(word.width)) { addresses.add(word.address) }
+  }
+
+  addresses
+}
+
+// How many reads a step needs to get past, if it ever does and nothing else changes a field. `ones`
+// has the words that read as all ones after a reset. A wait can only confirm one there by its
+// second read, once the first has cleared a flag.
+pub fn reads_needed(words: [Word], ones: Set<u64>, steps: [Step], at: Size) -> Int {
+  :wait(address, _, _, _, _) = steps[at] else return 1
+  if ones.has(address) and awaits_confirmation(words, steps[..at], steps[at..]) { 2 } else { 1 }
 }

@@ -5,10 +5,11 @@ import fieldplan { Change, Field, GaveUp, Interrupted, Layout, Plan, Refusal, St
 import random
 import fieldplan/simulator { Block, BusFault, Event }
 import ./model {
-  Access, accesses_for, can_repeat, is_gap, is_reset, known_after_reset, look_up, name_of,
-  reserved_name,
+  Access, accesses_for, awaits_confirmation, can_repeat, confirms_a_reset, fires_a_reset, is_gap,
+  is_reset, known_after_reset, look_up, name_of, reads_needed, reserved_name, value_in,
+  words_of_ones,
 }
-import ./random_blocks { Style, largest, random_bits, random_trims, random_words }
+import ./random_blocks { Style, random_bits, random_trims, random_words }
 import ./rig { Rig }
 
 // A trigger acts on the block as its write leaves it, so `held` has each field's value then.
@@ -28,8 +29,6 @@ fn snapshot(block: Block, words: [Word]) -> Map<Text, u64> {
   Map.of(fields_of(words), field => (field.name, block.peek(field.name) else panic("no field")))
 }
 
-fn value_in(word: u64, field: Field) -> u64 { (word >> field.at) & largest(field.width) }
-
 fn fields_after_reset(words: [Word]) -> Map<Text, u64> {
   Map.of_pairs(
     words.flat_map(
@@ -39,10 +38,16 @@ fn fields_after_reset(words: [Word]) -> Map<Text, u64> {
 }
 
 // What would happen if each field could be reached alone, and the changes were made one by one.
-// Nothing else changes a field during these runs, so a wait matches at once or never.
-fn ideal_outcome(words: [Word], take fields: Map<Text, u64>, changes: [Change]) -> Outcome {
+// Nothing else changes a field during these runs, so a wait's field has its value at once or never.
+// `ones` has the words that read as all ones after a reset.
+fn ideal_outcome(
+  words: [Word],
+  ones: Set<u64>,
+  take fields: Map<Text, u64>,
+  changes: [Change],
+) -> Outcome {
   var outcome = Outcome { fields }
-  for change in changes {
+  for at, change in changes {
     match change {
       :set(name, value) => outcome.fields[name] = value
       :clear(name) => outcome.fields[name] = 0
@@ -52,8 +57,13 @@ fn ideal_outcome(words: [Word], take fields: Map<Text, u64>, changes: [Change]) 
         outcome.fired.push(Firing { trigger, code, held: outcome.fields })
       :get(name) | :wait(name, _, _, _) => {
         outcome.values.push(outcome.fields[name])
-        if look_up(words, name).1.kind is :clear_on_read { outcome.fields[name] = 0 }
-        if change is :wait(_, value, _, _) and outcome.values.last() != value {
+        (word, field) = look_up(words, name)
+        if field.kind is :clear_on_read { outcome.fields[name] = 0 }
+        :wait(_, value, tries, _) = change else continue
+        only_reads_ones = ones.has(word.address)
+          and confirms_a_reset(words, changes[..at + 1])
+          and (tries == 1 or not word.fields.any(other => other.kind is :clear_on_read))
+        if outcome.values.last() != value or only_reads_ones {
           outcome.gave_up_on = name
           break
         }
@@ -97,6 +107,14 @@ fn access_of(event: Event) -> Access? {
   }
 }
 
+fn access_for(step: Step) -> Access {
+  match step {
+    :read(address) | :wait(address, _, _, _, _) => :read(address)
+    :write(address, _, _) => :write(address)
+    :pause(microseconds) => :pause(microseconds)
+  }
+}
+
 // Whether the block saw the access that a plan showed its caller.
 fn is_step(event: Event, step: Step) -> Bool {
   match (event, step) {
@@ -109,11 +127,10 @@ fn is_step(event: Event, step: Step) -> Bool {
 }
 
 // What a step sends to the block. A wait that never matches sends all its tries.
-fn sent_by(step: Step, matches: Bool) -> List<Step> {
+fn sent_by(step: Step, matches_at: Int?) -> List<Step> {
   :wait(address, _, _, tries, pause) = step else return [step]
   var sent: List<Step> = [:read(address)]
-  if matches { return sent }
-  for _ in 1..tries {
+  for _ in 1..(matches_at else Int(tries)) {
     if pause > 0 { sent.push(:pause(pause)) }
     sent.push(:read(address))
   }
@@ -121,25 +138,20 @@ fn sent_by(step: Step, matches: Bool) -> List<Step> {
   sent
 }
 
-fn fires_a_reset(words: [Word], step: Step) -> Bool {
-  :write(address, bits, _) = step else return false
-  fields = fields_of(words.filter(word => word.address == address))
-  fields.any(field => field.resets and value_in(bits, field) != 0)
-}
-
-// Whether the last access that was made is a reset, and the next is a wait's.
-fn awaits_confirmation(words: [Word], done: [Step], rest: [Step]) -> Bool {
-  done.last_where(step => step is not :pause(_)) is some(last)
-    and fires_a_reset(words, last)
-    and rest.first_where(step => step is not :pause(_)) is some(:wait(_, _, _, _, _))
-}
-
 // `kept` names the reserved bits that the driver should know, since it can't be asked about those.
-data Session { words: List<Word>, trims: Map<u64, u64>, rig: Rig, kept: Set<Text> = Set() }
+// `ones` has the words that read as all ones after a reset.
+data Session {
+  words: List<Word>,
+  trims: Map<u64, u64>,
+  rig: Rig,
+  kept: Set<Text> = Set(),
+  ones: Set<u64> = Set(),
+}
 
 fn Session.install_new_block(edit self) {
   @rig.block = Block(Layout(@words))
   for address, bits in @trims { @rig.block.poke_kept(address, bits) }
+  @ones = words_of_ones(@words, @rig.block)
 }
 
 fn Session.known(self) -> Set<Text> {
@@ -225,9 +237,14 @@ fn Session.run(edit self, plan: Plan, changes: [Change], expected: [Access]) -> 
   expect fired.all(firing => named.has(firing.trigger))
   expect not events.any(event => event is :broke_reserved(_, _))
 
-  done = plan.steps()[..steps_done].flat_map(step => sent_by(step, matches: true))
-  unfinished = plan.steps().get(steps_done)
-  sent = done + if unfinished is some(step) { sent_by(step, matches: false) } else { [] }
+  steps = plan.steps()
+  var done = List<Step>()
+  for at, step in steps[..steps_done] {
+    done.append(sent_by(step, matches_at: reads_needed(@words, @ones, steps, at)))
+  }
+
+  sent = done
+    + if steps.get(steps_done) is some(step) { sent_by(step, matches_at: none) } else { [] }
   accesses = events.filter_map(access_of)
   for index, event in events.filter(event => access_of(event) is not none) {
     expect is_step(event, sent[index])
@@ -235,17 +252,17 @@ fn Session.run(edit self, plan: Plan, changes: [Change], expected: [Access]) -> 
 
   // The block is left as some first part of the request would leave it.
   expect any count in 0..=changes.size {
-    ideal = ideal_outcome(@words, before, changes[..count])
+    ideal = ideal_outcome(@words, @ones, before, changes[..count])
     ideal.fields == after and ideal.fired == fired
   }
 
-  @check_memory(known_before, changes, done, plan.steps()[steps_done..])
+  @check_memory(known_before, changes, done, steps[steps_done..])
   values = returned else return :interrupted
   expect accesses.size == sent.size
   expect Outcome { fields: after, fired, values, gave_up_on }
-    == ideal_outcome(@words, before, changes)
+    == ideal_outcome(@words, @ones, before, changes)
   if gave_up_on is not none { return :gave_up }
-  expect accesses == expected
+  expect steps.map(access_for) == expected
   :done
 }
 

@@ -87,6 +87,8 @@ Mark a trigger that resets the block, as in `Field { name: "restart", kind: :tri
 
 A wait **confirms** a reset if its reads are the next accesses after it in the same request. Thens and pauses may lie between, and so may the gets and clears that share its reads.
 - If the run gives up or is interrupted after the reset, and before that wait has matched, the driver forgets everything. A reset that no wait confirms is believed at once.
+- In that wait, a read with every bit of the word set never matches, since a block that's starting may read so. Otherwise it's like any read that doesn't match. Its clear-on-read flags are collected and handed back, **so those flags may be false,** and a wait for one of them can match on them at a later read.
+- **A word that really is all ones when it's ready needs its wait in a request of its own.** That wait confirms nothing, so call `forget()` if it fails.
 
 ## Sequences
 A data sheet's procedure can be one request, which is refused whole, before any access or pause, or not at all.
@@ -134,7 +136,7 @@ The fan isn't set until the block is ready:
 - A pause and a wait are each one step. A saved plan starts each wait afresh, and `group_by_word` moves no change across any of the three.
 - A wait shares all its reads with the gets and clears just before it, so name its word's clear-on-read flags there: `[:get("alarms"), :wait("busy", 0, 9, 100)]`.
 - For the wait and those gets, a clear-on-read field's value is every bit that any of the reads has shown. Any other field's is the last read's. **Collecting bits suits flags, and not a counter that clears when read:** counts of 1 and then 1 come back as 1, and not 2.
-- A block that isn't ready may read back anything, so the driver learns only from the read that matches. Wait for a value that such a block can't show by accident.
+- A block that isn't ready may read back anything, so the driver learns only from the read that matches. Wait for a value that such a block can't show by accident. Only a wait that confirms a reset passes over a read of all ones.
 - If the tries run out, the run stops with `GaveUp`, which names the field, and has the steps done and the values so far, including those of this wait and its gets. Nothing is undone, and nothing is forgotten unless the wait was to [confirm a reset](#resets). `Interrupted` has those values too, if any of the wait's reads succeeded.
 - The simulator shows a pause as an event, and doesn't sleep. Its `poke_before_read` gives a field a value just before the nth read of its word from now, counting from 1. Several can be pending, and they survive a reset.
 
@@ -187,7 +189,7 @@ Proved, for every layout that's accepted, and within the limits below:
 - **The bus.** `run` and `apply` make the plan's steps and no others, in order, with each word's address and width. They stop at the first step that doesn't get through or gives up. Each value returned comes from its own step's reads, and `Interrupted` and `GaveUp` have the right count and values ([proofs/fieldplan.stet](proofs/fieldplan.stet)).
 - **Each word written** sets, clears and fires what was asked, and nothing else, whatever flags are raised meanwhile. Its reserved bits are as declared. Its neighbors and `must_keep` bits get what the block holds at the time, so never a value from before a reset ([proved.stet](proved.stet)).
 - **Each read** clears only flags that were named.
-- **A wait** is only done once its reads have shown its value. It never reads after a match, or more often than its tries, and only gives up when it has used them all. Failed attempts count as tries. It pauses just after a read that didn't match, if there's a try left and the pause isn't zero. However the run ends, the wait and its gets return every clear-on-read bit that its successful reads showed in their fields ([reading.stet](reading.stet)).
+- **A wait** is only done once its reads have shown its value, and one that confirms a reset is never done at a read of all ones. It never reads after a match, or more often than its tries, and only gives up when it has used them all. Failed attempts count as tries. It pauses just after a read that didn't match, if there's a try left and the pause isn't zero. However the run ends, the wait and its gets return every clear-on-read bit that its successful reads showed in their fields ([reading.stet](reading.stet)).
 - **Retries.** An access that fails is tried again unchanged, as often as you allowed and no more. The only exceptions are those under [Retries](#retries): it's in the table, it was canceled or timed out, or it was a wait's last try. Only `set_retries` changes the number ([reading.stet](reading.stet), [writing.stet](writing.stet)). If a retried write reaches the block twice, the second changes nothing and fires nothing, whatever flags were raised in between ([proved.stet](proved.stet)).
 - **Refusals.** A refused `run` or `apply` has made no read, write or pause, and has forgotten nothing. An accepted one never turns out to lack a neighbor partway through.
 - **Why a request is refused.** Either a change is invalid (an unknown field, the wrong kind, a bad value or no tries), or the planner has put together changes that would be unsafe whether or not it read their word. That no other way of sharing accesses would have worked is only tested. A saved plan is refused if it lacks a neighbor, and otherwise only if it was made for another layout.

@@ -19,7 +19,8 @@ pub type Change =
   // Returns a field's value. If its flags clear when read, this clears them.
   | get(field: Str)
   // A `:get` that repeats until the field has the value, with a pause of that many microseconds
-  // between tries. A clear-on-read field's value is every bit that any of the reads has shown.
+  // between tries. A clear-on-read field's value is every bit that any of the reads has shown. If
+  // they're the next accesses after a reset, one that shows the whole word as ones never matches.
   | wait(field: Str, value: u64, tries: u64, pause: u64)
   // Keeps changes apart: nothing before it shares an access with anything after it.
   | then

@@ -202,12 +202,15 @@ pub fn Driver.run(edit self, plan: Plan) -> List<u64> fails Refusal | Interrupte
   claim never uses Bus.read except [read_word, pause_step, Bus.write]
   claim never uses Bus.pause except [read_word, pause_step, Bus.write]
   claim never uses Bus.write except [send_word, Bus.read, Bus.pause]
-  claim before read_word(stop, masks, width, _) { (old self).may_read(plan, stop, masks, width) }
+  claim before read_word(stop, masks, width, _, confirms) {
+    (old self).may_read(plan, stop, masks, width, confirms)
+  }
+
   claim before send_word(address, width, value, _) {
     (old self).may_write(plan, address, width, value)
   }
 
-  claim before read_word(_, _, _, retries) { retries == old @retries }
+  claim before read_word(_, _, _, retries, _) { retries == old @retries }
   claim before send_word(address, _, value, retries) {
     (old self).may_retry(plan, address, value, retries)
   }
@@ -235,15 +238,15 @@ pub fn Driver.apply(edit self, changes: [Change]) -> List<u64> fails Refusal | I
   claim never uses Bus.read except [read_word, pause_step, Bus.write]
   claim never uses Bus.pause except [read_word, pause_step, Bus.write]
   claim never uses Bus.write except [send_word, Bus.read, Bus.pause]
-  claim before read_word(stop, masks, width, _) {
-    (old self).may_read((old self).plan(changes), stop, masks, width)
+  claim before read_word(stop, masks, width, _, confirms) {
+    (old self).may_read((old self).plan(changes), stop, masks, width, confirms)
   }
 
   claim before send_word(address, width, value, _) {
     (old self).may_write((old self).plan(changes), address, width, value)
   }
 
-  claim before read_word(_, _, _, retries) { retries == old @retries }
+  claim before read_word(_, _, _, retries, _) { retries == old @retries }
   claim before send_word(address, _, value, retries) {
     (old self).may_retry((old self).plan(changes), address, value, retries)
   }
@@ -269,12 +272,15 @@ pub fn Driver.apply(edit self, changes: [Change]) -> List<u64> fails Refusal | I
 fn Driver.carry_out(edit self, plan: Plan) -> List<u64> fails Interrupted | GaveUp {
   spec is_accepted = plan.is_for(old @layout) and plan.is_safe(old @layout, old @memories)
 
-  claim before read_word(stop, masks, width, _) { (old self).may_read(plan, stop, masks, width) }
+  claim before read_word(stop, masks, width, _, confirms) {
+    (old self).may_read(plan, stop, masks, width, confirms)
+  }
+
   claim before send_word(address, width, value, _) {
     (old self).may_write(plan, address, width, value)
   }
 
-  claim before read_word(_, _, _, retries) { retries == old @retries }
+  claim before read_word(_, _, _, retries, _) { retries == old @retries }
   claim before send_word(address, _, value, retries) {
     (old self).may_retry(plan, address, value, retries)
   }
@@ -328,7 +334,7 @@ fn Driver.carry_out(edit self, plan: Plan) -> List<u64> fails Interrupted | Gave
     width = @layout.words[stop.visit.word].width
 
     if stop.reads {
-      reading = read_word(stop, masks, width, @retries)
+      reading = read_word(stop, masks, width, @retries, confirms: is_unconfirmed)
       proof next_reading_stage(plan.stages, at)
 
       // However the step ended, this may be the only record of the flags that it cleared.

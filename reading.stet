@@ -22,21 +22,22 @@ pub fn Reading.shown(self) -> u64? {
   }
 }
 
-pub fn read_word(stop: Stop, masks: Masks, width: Int, retries: u64) -> Reading {
+// `confirms` says that the step is a wait which confirms a reset.
+pub fn read_word(stop: Stop, masks: Masks, width: Int, retries: u64, confirms: Bool) -> Reading {
   // It reads again only to retry a failure, at once, or while a wait is unmet, after one pause.
   claim before Bus.read(address, read_width) {
     address == stop.address
       and read_width == width
       and (Bus.read.calls.size == 0
         or may_retry(stop, masks, retries)
-        or may_try_again(stop, masks))
+        or may_try_again(stop, masks, confirms))
       and Bus.pause.calls.size == pauses_between(stop, words_read() + 1)
   }
 
   claim before Bus.pause(microseconds) {
     microseconds > 0
       and microseconds == stop.wait?.pause
-      and may_try_again(stop, masks)
+      and may_try_again(stop, masks, confirms)
       and Bus.pause.calls.size == words_read() - 1
   }
 
@@ -54,9 +55,9 @@ pub fn read_word(stop: Stop, masks: Masks, width: Int, retries: u64) -> Reading 
     every Bus.read returned answer { answer is :value(_) }
   }
 
-  claim if result is :done(shown) { is_met(stop, shown) }
+  claim if result is :done(shown) { is_met(stop, masks, confirms, shown) }
   claim if result is :gave_up(shown, field) {
-    not is_met(stop, shown)
+    not is_met(stop, masks, confirms, shown)
       and field == stop.wait?.field
       and Bus.read.calls.size == stop.wait?.tries
   }
@@ -73,7 +74,9 @@ pub fn read_word(stop: Stop, masks: Masks, width: Int, retries: u64) -> Reading 
   var shown: u64? = none, attempts: u64 = 0, retries_left = allowed
   loop {
     invariant attempts == Bus.read.calls.size, pauses_are_done()
-    invariant attempts == 0 or may_retry(stop, masks, retries) or may_try_again(stop, masks)
+    invariant attempts == 0
+      or may_retry(stop, masks, retries)
+      or may_try_again(stop, masks, confirms)
     invariant retries_left + failures_in_a_row(Bus.read.calls) == allowed
     invariant if stop.wait is none { attempts == failures_in_a_row(Bus.read.calls) }
     invariant Bus.pause.calls.size == pauses_between(stop, words_read() + 1)
@@ -98,7 +101,10 @@ pub fn read_word(stop: Stop, masks: Masks, width: Int, retries: u64) -> Reading 
     wait = stop.wait else return :done(word)
     collected = word | ((shown else 0) & masks.clear_on_read)
     proof collecting_keeps_flags(shown, word, collected, masks)
-    if wait.place.extract(collected) == wait.value { return :done(collected) }
+
+    // A block that's still starting may read as all ones, which can't be told from a true read.
+    is_suspect = confirms and (~word & masks.described()) == 0
+    if not is_suspect and wait.place.extract(collected) == wait.value { return :done(collected) }
     if attempts == wait.tries { return :gave_up(collected, wait.field) }
     if wait.pause > 0 and Bus.pause(wait.pause) is not :done { return :failed(collected) }
     shown = collected

@@ -66,7 +66,7 @@ spec fn Unseen.reads_back(
   masks: Masks,
   writes: [CallOf<send_word>],
 ) -> Bool {
-  after read_word(stop, _, _, _) returned :done(value) {
+  after read_word(stop, _, _, _, _) returned :done(value) {
     stop.address != address
       or send_word.calls.size <= writes.size
         and agree_where_readable(
@@ -141,14 +141,22 @@ spec fn none_has_failed() -> Bool {
     and every pause_step returned is_done { is_done }
 }
 
-// Whether this read is the plan's next step.
-spec fn Driver.may_read(self, plan: Plan, stop: Stop, masks: Masks, width: Int) -> Bool {
+// Whether this read is the plan's next step, and is told rightly whether it confirms a reset.
+spec fn Driver.may_read(
+  self,
+  plan: Plan,
+  stop: Stop,
+  masks: Masks,
+  width: Int,
+  confirms: Bool,
+) -> Bool {
   not plan.is_for(@layout) or any at, stage in plan.stages {
     has_made(plan.stages[..at])
       and stage == :stop(stop)
       and stop.reads
       and @reaches(stop, stop.address, width)
       and masks == @layout.masks[stop.visit.word]
+      and confirms == awaits_confirmation(plan.stages, at, @layout)
   }
 }
 

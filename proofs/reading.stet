@@ -23,9 +23,18 @@ proof fn collecting_keeps_flags(shown: u64?, word: u64, collected: u64, masks: M
   }
 }
 
-spec fn is_met(stop: Stop, shown: u64) -> Bool {
-  wait = stop.wait else return true
-  wait.place.extract(shown) == wait.value
+// Whether the last read ends the step. One that's all ones never confirms a reset.
+spec fn is_met(stop: Stop, masks: Masks, confirms: Bool, shown: u64) -> Bool {
+  if stop.wait is some(wait) {
+    wait.place.extract(shown) == wait.value and not (confirms and has_read_all_ones(masks))
+  } else {
+    true
+  }
+}
+
+// A layout's masks describe just the bits of their word.
+spec fn has_read_all_ones(masks: Masks) -> Bool {
+  last Bus.read returned :value(word) and (word & masks.described()) == masks.described()
 }
 
 spec fn words_read() -> Int { Bus.read.calls.count(read => read.result is some(:value(_))) }
@@ -54,11 +63,11 @@ spec fn may_retry(stop: Stop, masks: Masks, retries: u64) -> Bool {
 }
 
 // Whether a wait is unmet, and has a try left.
-spec fn may_try_again(stop: Stop, masks: Masks) -> Bool {
+spec fn may_try_again(stop: Stop, masks: Masks, confirms: Bool) -> Bool {
   bus_has_answered()
     and Bus.read.calls.size < (stop.wait?.tries else 1)
     and shown_by(Bus.read.calls, masks) is some(shown)
-    and not is_met(stop, shown)
+    and not is_met(stop, masks, confirms, shown)
 }
 
 spec fn pauses_between(stop: Stop, read_count: Int) -> Int {

@@ -4,6 +4,7 @@ import fieldplan { Change, Driver, Field, Kind, Layout, Word }
 import random
 import ./model { fewest_accesses, is_gap, is_reset, look_up, name_of }
 import ./random_blocks { Style, random_words }
+import ./slow_drive { slow_rig }
 
 fn changes_to(field: Field) -> List<Change> {
   match field.kind {
@@ -98,4 +99,43 @@ test "between barriers, grouping loses no change, and keeps each word's order an
       start = end
     }
   }
+}
+
+test "grouping moves no setting past a trigger" {
+  changes: List<Change> = each(
+    [:fire("stop"), :set("gain", 5), :fire("start")],
+    [:set("gain", 4), :fire("start"), :set("gain", 5)],
+  )
+
+  expect slow_rig().driver.group_by_word(changes) == changes
+}
+
+test "the changes on each side of a trigger are still grouped" {
+  expect slow_rig().driver.group_by_word([
+    :set("mode", 2),
+    :set("gain", 4),
+    :set("fan", 1),
+    :set("limit", 3),
+    :fire("start"),
+    :set("gain", 5),
+    :set("fan", 2),
+    :set("limit", 6),
+  ])
+    == [
+      :set("fan", 1),
+      :set("gain", 4),
+      :set("limit", 3),
+      :set("mode", 2),
+      :fire("start"),
+      :set("fan", 2),
+      :set("gain", 5),
+      :set("limit", 6),
+    ]
+}
+
+test "values come back in the order of the grouped list" {
+  var rig = slow_rig()
+  rig.block.poke("level", 9)
+  grouped = rig.driver.group_by_word([:get("level"), :get("limit"), :get("fan")])
+  expect rig.apply(grouped) == [2, 9, 0]
 }

@@ -19,6 +19,7 @@
 12. A run that succeeds after retries leaves the settings, and what's remembered of them, as it would have with no failure.
 13. A retry never fires a trigger, clears a flag or sets a live field.
 14. No write carries a value that was assumed from a reset whose confirming wait didn't match.
+15. Grouping leaves every trigger with the same changes before it, and the same after it.
 
 ## Other rules
 - A plan keeps the listed order, even where another would be shorter.
@@ -39,6 +40,6 @@
 - A wait whose last try fails is interrupted, whatever retries are left.
 - Pauses that are next to each other aren't added up. Each is a step.
 - A wait always reads, even if its field is remembered to hold the value. It uses all its tries, even once the flags that it has collected can no longer match.
-- Grouping by word gathers the earlier changes to a wait's word just before the wait, so that its gets and clears can share the reads.
+- Grouping by word gathers the earlier changes to a wait's or a trigger's word just before it, so that they can share its accesses.
 - For the simulator's orders, a read whose request is lost doesn't count, and one whose reply is lost does. Of two orders for one field and one read, the later wins. A pause isn't an access, so `fail_after` doesn't count it. A new `fail_after` replaces what's left of the last, and one for zero times fails nothing.
 - A pause that a deadline or a cancel cuts short interrupts the run, and isn't counted as done, if the bus answers `:canceled`.

@@ -60,7 +60,7 @@ A word has 1 to 64 bits. Each is in exactly one field, or in one of the reserved
 | `plan(changes)` | Returns a plan, whose `steps()` you can print, or fails with a `Refusal` that names the field in the way. |
 | `run(plan)` | Runs it, and returns a value for each `:get` and `:wait`. You can keep a plan and run it again. It uses the neighbors' latest values, and is refused if it needs one that's been forgotten, and that it doesn't read or set first. |
 | `apply(changes)` | Does both. |
-| `group_by_word(changes)` | Reorders changes for a shorter plan, if their order doesn't matter. |
+| `group_by_word(changes)` | Reorders changes for a shorter plan, if the order between words doesn't matter. None moves across a trigger, a `:then`, a pause or a wait. **Values come back in the order of the grouped list.** |
 | `assume_reset()`, `assume(name, value)` | Tell it what the block holds. It starts out knowing nothing. |
 | `remembered(name)`, `forget()` | Show and drop what it remembers. |
 | `set_retries(count)` | Lets it try a failed access again, [where that's safe](#retries). |
@@ -79,7 +79,7 @@ Apart from the bus's own time, planning and running three changes took about 150
 Mark a trigger that resets the block, as in `Field { name: "restart", kind: :trigger, at: 7, resets: true }`. Any of its codes resets, and no other kind of field can be marked.
 
 - Once it has fired, and any wait that confirms it has matched, the driver remembers just what `assume_reset()` gives. The changes listed after it are planned from that, and if one would lack a neighbor, the whole request is refused before any access. So is a saved plan, on every run.
-- It may share a write with the changes just before it, but with none after it. `group_by_word` moves no change across it.
+- It may share a write with the changes just before it, but with none after it.
 - If the bus fails on that write, the block may or may not have been reset, so the driver forgets everything.
 - The simulator shows a `:reset` event, and every field is then as in a new block. Its `must_keep` bits survive.
 

@@ -154,7 +154,7 @@ pub fn Driver.plan(self, changes: [Change]) -> Plan fails Refusal uses nothing {
 
 // Reorders changes so that those to one word are together, for a shorter plan. Use it only if the
 // order between words doesn't matter. The change that's listed last stays last, and none moves
-// across a trigger that resets the block, a `:then`, a pause or a wait.
+// across a trigger, a `:then`, a pause or a wait. Values come back in the order of the new list.
 pub fn Driver.group_by_word(self, changes: [Change]) -> List<Change> fails Refusal {
   from changes
 

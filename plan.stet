@@ -206,7 +206,7 @@ fn Stop.revealed(self, masks: Masks) -> u64 {
 }
 
 // Gathers each word's changes where its last one stood, and keeps their order. No change moves
-// across a trigger that resets the block, a `:then`, a pause or a wait.
+// across a trigger, a `:then`, a pause or a wait.
 pub fn group_by_word(layout: Layout, changes: [Change]) -> List<Change> fails Refusal {
   from changes
 
@@ -223,8 +223,7 @@ pub fn group_by_word(layout: Layout, changes: [Change]) -> List<Change> fails Re
     group = (place.word, barriers)
     groups.push(group)
     last_use[group] = index
-    resets = (place.mask & layout.masks[place.word].resets) != 0
-    if resets or change is :wait(_, _, _, _) { barriers += 1 }
+    if place.kind is :trigger or change is :wait(_, _, _, _) { barriers += 1 }
   }
 
   var order = List.filled_by(changes.size, index => index)

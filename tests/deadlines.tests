@@ -1,0 +1,78 @@
+// Runs whose deadline passes, or whose work is canceled.
+
+import fieldplan { Bus, Change, Driver, Interrupted }
+import tasks
+import fieldplan/simulator { Block }
+import ./rig { Rig }
+import ./slow_drive { slow_rig, take_traffic }
+
+fn running_rig() -> Rig {
+  var rig = slow_rig()
+  _ = rig.apply([:set("rpm", 100)])
+  _ = rig.block.take_events()
+  rig
+}
+
+// Asks for writes once it's too late, and then stops the motor in a cleanup.
+fn work_too_late(edit rig: Rig) {
+  expect tasks.sleep(1h) is not :woke
+  expect rig.apply([:fire("restart")]) fails Interrupted { steps_done: 0, values: [] }
+  expect rig.apply([:set("rpm", 50)]) fails Interrupted { steps_done: 0, values: [] }
+  expect rig.block.take_events() == []
+  expect rig.driver.remembered("rpm") == 100
+
+  _ = as_cleanup(() => rig.apply([:fire("halt")]))
+  expect take_traffic(edit rig) == [:wrote(0x1a, 0xe4)]
+}
+
+test "a write that's past its deadline isn't made, and doesn't get a stop refused" {
+  var rig = running_rig()
+  _ = tasks.within(1s, () => work_too_late(edit rig))
+  _ = rig.apply([:fire("halt")])
+  expect take_traffic(edit rig) == [:wrote(0x1a, 0xe4)]
+}
+
+test "nor does one whose work has been canceled" {
+  var rig = running_rig()
+  _ = tasks.race(() => work_too_late(edit rig), () => tasks.sleep(1s))
+}
+
+// Each write is still going on when the deadline passes.
+data StuckBus { answer: Bus.write, writes: Size = 0 }
+
+StuckBus is Bus {
+  fn read(self, _address: u64, _width: Int) -> Bus.read { :failed }
+
+  fn write(edit self, _address: u64, _width: Int, _value: u64) -> Bus.write {
+    @writes += 1
+    expect tasks.sleep(1h) is not :woke
+    @answer
+  }
+
+  fn pause(self, _microseconds: u64) -> Bus.pause { :done }
+}
+
+fn interrupt_the_first_write(edit driver: Driver, answer: Bus.write, steps_done: Size) {
+  var bus = StuckBus { answer }
+  changes: List<Change> = [:set("gain", 5), :set("rpm", 50)]
+  _ = tasks.within(1s, () => {
+    with Bus = edit bus {
+      expect driver.apply(changes) fails Interrupted { steps_done, values: [] }
+    }
+  })
+
+  expect bus.writes == 1
+}
+
+test "a write that's done as the deadline passes counts, and the next isn't made" {
+  var driver = slow_rig().driver
+  interrupt_the_first_write(edit driver, :done, steps_done: 1)
+  expect driver.remembered("gain") == 5 and driver.remembered("rpm") == 0
+}
+
+test "a write that the bus was given and didn't complete is forgotten, even with a retry unsent" {
+  var driver = slow_rig().driver
+  driver.set_retries(each(0, 3))
+  interrupt_the_first_write(edit driver, each(:canceled, :failed), steps_done: 0)
+  expect driver.remembered("gain") is none and driver.remembered("rpm") == 0
+}

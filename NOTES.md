@@ -3,6 +3,7 @@
 ## Open questions
 1. **Is "where it can" as narrow as I took it?** A failed access may have reached the block, and the bus can't say. So one that fires a trigger, clears a flag or sets a live field is never retried (rule 13). A second would fire twice, lose a flag, erase a fault raised in between, or undo a trip. The last two matter only if the block acts between the attempts, so you may prefer to have those retried.
 2. **Should a wait's retries be on top of its tries?** The ticket gives each access its own allowance, but rule 9 says that a wait never reads more often than its tries, and a read whose reply is lost is a read. I kept rule 9, so every attempt uses up a try. On a bad link, a wait may give up after fewer pauses than it would have.
+3. **Is `may use tasks` an acceptable grant?** To keep a write that was never sent from making it forget, the driver asks Stet whether the work has been canceled. Each importer has to grant that, and there's no narrower grant. I took it that the ticket calls for this, since a `:canceled` doesn't say whether the `Bus` got the write.
 
 ## Rules that must always hold
 1. Changing one field never clears, triggers or alters another, unless it fires a trigger that my layout says resets the block.

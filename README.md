@@ -2,7 +2,7 @@
 
 Turns named field changes into safe word writes, for control blocks where reading or writing a neighboring field has consequences. You describe the block and say what to change. The package plans the reads and writes, or refuses before it touches anything.
 
-Add it with `stet add DIR drives/fieldplan`, where DIR is this folder.
+Add it with `stet add DIR drives/fieldplan`, where DIR is this folder. Then put `may use tasks` below its entry in your package.stet. It only uses that to ask whether your deadline has passed or your work has been canceled.
 
 ```stet
 import drives/fieldplan { Bus, Driver, Field, Layout, Word }
@@ -71,9 +71,11 @@ A word is only read for a `:get` or a `:wait`, to clear a flag, or for a neighbo
 
 For real hardware, provide the `Bus` port in [fieldplan.stet](fieldplan.stet), as [bench/main.stet](bench/main.stet) does for plain memory. Yours has to let the time pass in `pause`. If an access doesn't get through, the run stops with `Interrupted`, which says how far it got and has the values already read. It counts the plan's `steps()`, so use `plan` and `run` if you'll need to know which changes were made. The simulator's `fail_after` lets you try that.
 
+If your deadline has passed, or the work has been canceled, before a write's first attempt, that write isn't made and the run is interrupted. Nothing is forgotten on its account, so a cleanup can still rely on those fields. A write that your `Bus` was given and didn't complete counts as failed, whatever it answered.
+
 **The driver has to be the block's only writer.** If anything else changes a setting, including a reset that the driver didn't fire through a marked trigger, call `forget()` or `assume_reset()` before the next change.
 
-Apart from the bus's own time, planning and running three changes took about 150 ns, and running a saved plan of them 25 ns. A reset also takes up to about 15 ns for each word of the layout.
+Apart from the bus's own time, planning and running three changes took about 115 ns, and running a saved plan of them 40 ns. A reset also takes up to about 15 ns for each word of the layout.
 
 ## Resets
 Mark a trigger that resets the block, as in `Field { name: "restart", kind: :trigger, at: 7, resets: true }`. Any of its codes resets, and no other kind of field can be marked.
@@ -186,7 +188,7 @@ Each read or write that fails is tried again at once, up to that many more times
 Proved, for every layout that's accepted, and within the limits below:
 - **The layout.** The planner uses just the bits that you declared, for each field, each kind of field, the triggers that reset and each kind of reserved bit ([proofs/layout.stet](proofs/layout.stet)).
 - **The plan** makes each change once, and does nothing to a field that wasn't named. Changes keep their order, though some may share an access. Only another trigger can follow a trigger in one write, and nothing can follow a reset. Nothing after a `:then`, a pause or a wait shares an access with anything before it. Each pause and wait has the numbers that you gave ([proofs/plan.stet](proofs/plan.stet), [effects.stet](effects.stet)).
-- **The bus.** `run` and `apply` make the plan's steps and no others, in order, with each word's address and width. They stop at the first step that doesn't get through or gives up. Each value returned comes from its own step's reads, and `Interrupted` and `GaveUp` have the right count and values ([proofs/fieldplan.stet](proofs/fieldplan.stet)).
+- **The bus.** `run` and `apply` make the plan's steps and no others, in order, with each word's address and width. They stop at the first step that doesn't get through or gives up, and otherwise only for a deadline or a cancel. Each value returned comes from its own step's reads, and `Interrupted` and `GaveUp` have the right count and values ([proofs/fieldplan.stet](proofs/fieldplan.stet)).
 - **Each word written** sets, clears and fires what was asked, and nothing else, whatever flags are raised meanwhile. Its reserved bits are as declared. Its neighbors and `must_keep` bits get what the block holds at the time, so never a value from before a reset ([proved.stet](proved.stet)).
 - **Each read** clears only flags that were named.
 - **A wait** is only done once its reads have shown its value, and one that confirms a reset is never done at a read of all ones. It never reads after a match, or more often than its tries, and only gives up when it has used them all. Failed attempts count as tries. It pauses just after a read that didn't match, if there's a try left and the pause isn't zero. However the run ends, the wait and its gets return every clear-on-read bit that its successful reads showed in their fields ([reading.stet](reading.stet)).
@@ -213,5 +215,6 @@ Only tested:
 - A valid layout is accepted, a refusal names the right field, and odd layouts and changes cause no panic.
 - Sharing accesses another way wouldn't have made a request's plan shorter, or saved it from refusal. Both are tried on random layouts with some fields remembered. The second is also tried on every word of three one-bit fields, with every request of four changes that has no `:then`, pause or wait.
 - `steps()` shows what's sent, `group_by_word` keeps what it promises, a failed write forgets no more than it was setting, and a wait that doesn't confirm a reset forgets nothing.
+- A write isn't made once a deadline has passed or the work has been canceled, and nothing is forgotten for it. Random runs meet a deadline at any call of the bus.
 - A run that succeeds after retries returns and remembers just what it would have with no failure, and has the same effects. Random runs on a lossy bus are compared with a twin that has no failures.
 - The simulator. Random sessions on random layouts compare the driver and the simulator with a plain planner and an ideal block, through resets, pauses, waits, saved plans and bus failures. Their units' `must_keep` bits differ from the `reset` values. Nothing has been run on real hardware.

@@ -5,6 +5,7 @@ pub module
 
 part proofs/fieldplan
 
+import tasks
 import ./change { locate, positioned }
 import ./compose { compose, neighbors }
 import ./layout as layouts { Place }
@@ -161,9 +162,9 @@ pub fn Driver.group_by_word(self, changes: [Change]) -> List<Change> fails Refus
   plans.group_by_word(@layout, changes)
 }
 
-// The bus failed partway through a plan. The first `steps_done` steps took effect, the next one may
-// have, and the rest weren't tried. `values` has what had been read, which may be the only record
-// of a flag that was cleared.
+// The bus failed partway through a plan, or a deadline or a cancel ended it. The first `steps_done`
+// steps took effect, the next one may have, and the rest weren't tried. `values` has what had been
+// read, which may be the only record of a flag that was cleared.
 pub data Interrupted { steps_done: Size, values: List<u64> }
 
 pub Interrupted is Shown {
@@ -185,7 +186,7 @@ pub GaveUp is Shown {
 
 // Runs a plan, and returns a value for each `:get` and `:wait` in it, in order.
 pub fn Driver.run(edit self, plan: Plan) -> List<u64> fails Refusal | Interrupted | GaveUp
-    uses Bus {
+    uses Bus, tasks {
   claim if fails Refusal(_) { bus_is_unused() }
   claim if fails Refusal { @memories == old @memories }
   claim before write_word(stop, _, _, _, memory) {
@@ -229,7 +230,7 @@ pub fn Driver.run(edit self, plan: Plan) -> List<u64> fails Refusal | Interrupte
 
 // Plans the changes and runs them.
 pub fn Driver.apply(edit self, changes: [Change]) -> List<u64> fails Refusal | Interrupted | GaveUp
-    uses Bus {
+    uses Bus, tasks {
   claim if fails Refusal(_) { bus_is_unused() }
   claim if fails Refusal { @memories == old @memories }
   claim before write_word(stop, _, _, _, memory) { (stop.kept & ~memory.known) == 0 }
@@ -364,6 +365,8 @@ fn Driver.carry_out(edit self, plan: Plan) -> List<u64> fails Interrupted | Gave
     }
 
     if stop.visit.writes() {
+      if is_too_late() { fail Interrupted { steps_done, values } }
+
       proof if plan.is_for(old @layout) { resets_as_planned(stop, @layout) }
       is_done = if stop.visit.resets(masks) {
         @write_reset(stop, masks, width)
@@ -399,6 +402,10 @@ fn waits_first(stages: [Stage]) -> Bool {
 
   false
 }
+
+// Whether the deadline has passed or the work has been canceled. It's asked before each write,
+// since `:canceled` wouldn't say whether the bus had been given that write.
+fn is_too_late() -> Bool { tasks.is_canceled() }
 
 // Makes a pause that's a step of the plan, and not part of a wait. Returns false if it was cut
 // short.

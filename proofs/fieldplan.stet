@@ -234,11 +234,12 @@ spec fn has_finished(plan: Plan, values: [u64]) -> Bool {
   has_made(plan.stages) and values == values_read(plan, read_word.calls)
 }
 
-// Whether the bus really failed, and this counts all the other steps, and has all that was read.
+// Whether the bus really failed or the work was canceled, and this counts the steps that got
+// through, and has all that was read.
 spec fn Interrupted.tells_of(self, plan: Plan) -> Bool {
-  not none_has_failed()
+  (not none_has_failed() or last is_too_late returned true)
     and (every read_word returned reading { reading is not :gave_up(_, _) })
-    and @steps_done == steps_begun() - 1
+    and @steps_done == (if none_has_failed() { steps_begun() } else { steps_begun() - 1 })
     and @values == values_read(plan, read_word.calls)
 }
 

@@ -11,6 +11,7 @@ cd "$scratch"
 stet new user tool empty
 cd user
 stet add "$package" drives/fieldplan
+echo '  may use tasks' >> package.stet
 
 # Tries the example under a heading. What it prints is the indented text that follows it.
 try_example() {

@@ -192,12 +192,63 @@ test "each access has its own allowance" {
   ]
 }
 
-test "each of a wait's reads has its own allowance, and is retried with no pause" {
+test "each of a wait's reads has its own allowance, and is retried after the pause" {
   var driver = rig_with_retries(1).driver, bus = lossy_bus()
   bus.block.poke_before_read("ready", 1, nth: 2)
   with Bus = edit bus { expect driver.apply([:wait("ready", 1, 4, 100)]) == [1] }
-  expect take_attempts(edit bus.block)
-    == [:bus_failed(0x12), :read(0x12, 0x90), :paused(100), :bus_failed(0x12), :read(0x12, 0x91)]
+  expect take_attempts(edit bus.block) == [
+    :bus_failed(0x12),
+    :paused(100),
+    :read(0x12, 0x90),
+    :paused(100),
+    :bus_failed(0x12),
+    :paused(100),
+    :read(0x12, 0x91),
+  ]
+}
+
+// `ready` is 1, and the first three requests are lost.
+fn rig_on_a_bad_link(retries: u64) -> Rig {
+  var rig = rig_with_retries(retries)
+  rig.block.poke("ready", 1)
+  rig.block.fail_after(0, :request_lost, times: 3)
+  rig
+}
+
+test "a bad link doesn't cut a wait's time short" {
+  var rig = rig_on_a_bad_link(retries: 3)
+  expect rig.apply([:wait("ready", 1, 5, 100)]) == [1]
+  expect take_attempts(edit rig.block) == [
+    :bus_failed(0x12),
+    :paused(100),
+    :bus_failed(0x12),
+    :paused(100),
+    :bus_failed(0x12),
+    :paused(100),
+    :read(0x12, 0x91),
+  ]
+}
+
+test "a wait makes no pause after its last attempt, when its retries or its tries run out" {
+  (retries, tries) = each((2, 5), (5, 3))
+  var rig = rig_on_a_bad_link(u64(retries))
+  expect rig.apply([:wait("ready", 1, u64(tries), 100)]) fails Interrupted {
+    steps_done: 0,
+    values: [],
+  }
+
+  expect take_attempts(edit rig.block)
+    == [:bus_failed(0x12), :paused(100), :bus_failed(0x12), :paused(100), :bus_failed(0x12)]
+}
+
+test "a pause that's cut short after a failed attempt ends the wait"
+    with Bus = Block(remote_layout()) {
+  var driver = rig_with_retries(5).driver
+  Bus.fail_after(1, :request_lost)
+  Bus.pause.answer_next(:done)
+  Bus.pause.answer_next(:canceled)
+  expect driver.apply([:wait("ready", 1, 5, 100)]) fails Interrupted { steps_done: 0, values: [0] }
+  expect Bus.read.calls.size == 2
 }
 
 test "retries don't make a wait read more often than its tries" {

@@ -24,21 +24,22 @@ pub fn Reading.shown(self) -> u64? {
 
 // `confirms` says that the step is a wait which confirms a reset.
 pub fn read_word(stop: Stop, masks: Masks, width: Int, retries: u64, confirms: Bool) -> Reading {
-  // It reads again only to retry a failure, at once, or while a wait is unmet, after one pause.
+  // It reads again only to retry a failure, or while a wait is unmet. A wait has one pause between
+  // any two attempts, and none after the last. Any other step has none.
   claim before Bus.read(address, read_width) {
     address == stop.address
       and read_width == width
       and (Bus.read.calls.size == 0
         or may_retry(stop, masks, retries)
         or may_try_again(stop, masks, confirms))
-      and Bus.pause.calls.size == pauses_between(stop, words_read() + 1)
+      and Bus.pause.calls.size == pauses_between(stop, Bus.read.calls.size + 1)
   }
 
   claim before Bus.pause(microseconds) {
     microseconds > 0
       and microseconds == stop.wait?.pause
-      and may_try_again(stop, masks, confirms)
-      and Bus.pause.calls.size == words_read() - 1
+      and (may_retry(stop, masks, retries) or may_try_again(stop, masks, confirms))
+      and Bus.pause.calls.size == Bus.read.calls.size - 1
   }
 
   claim Bus.read.calls.size <= if stop.wait is some(wait) { wait.tries } else { retries + 1 }
@@ -47,7 +48,7 @@ pub fn read_word(stop: Stop, masks: Masks, width: Int, retries: u64, confirms: B
   claim if result is :failed(_) {
     Bus.read called and not may_retry(stop, masks, retries)
   } else {
-    Bus.pause.calls.size == pauses_between(stop, words_read())
+    Bus.pause.calls.size == pauses_between(stop, Bus.read.calls.size)
   }
 
   // A read that may have lost a flag is never passed over.

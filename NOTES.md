@@ -21,6 +21,7 @@
 13. A retry never fires a trigger, clears a flag or sets a live field.
 14. No write carries a value that was assumed from a reset whose confirming wait didn't match.
 15. Grouping leaves every trigger with the same changes before it, and the same after it.
+16. A wait that gives up has paused between every two of its tries, unless its pause is zero.
 
 ## Other rules
 - A plan keeps the listed order, even where another would be shorter.

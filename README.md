@@ -169,7 +169,7 @@ The third attempt gets through:
     write 0x18 <- 0x05
     gain changed from 0 to 5
 
-Each read or write that fails is tried again at once, up to that many more times. A retry isn't a step, and a saved plan uses the number that the driver has when it's run. Forgetting and resets leave the number alone.
+Each read or write that fails is tried again, up to that many more times. That's at once, except that a wait makes its pause between any two of its attempts. A retry isn't a step, and a saved plan uses the number that the driver has when it's run. Forgetting and resets leave the number alone.
 
 **Some accesses are never retried,** and interrupt the run at their first failure. One that failed may have reached the block, and the driver can't tell.
 
@@ -191,7 +191,7 @@ Proved, for every layout that's accepted, and within the limits below:
 - **The bus.** `run` and `apply` make the plan's steps and no others, in order, with each word's address and width. They stop at the first step that doesn't get through or gives up, and otherwise only for a deadline or a cancel. Each value returned comes from its own step's reads, and `Interrupted` and `GaveUp` have the right count and values ([proofs/fieldplan.stet](proofs/fieldplan.stet)).
 - **Each word written** sets, clears and fires what was asked, and nothing else, whatever flags are raised meanwhile. Its reserved bits are as declared. Its neighbors and `must_keep` bits get what the block holds at the time, so never a value from before a reset ([proved.stet](proved.stet)).
 - **Each read** clears only flags that were named.
-- **A wait** is only done once its reads have shown its value, and one that confirms a reset is never done at a read of all ones. It never reads after a match, or more often than its tries, and only gives up when it has used them all. Failed attempts count as tries. It pauses just after a read that didn't match, if there's a try left and the pause isn't zero. However the run ends, the wait and its gets return every clear-on-read bit that its successful reads showed in their fields ([reading.stet](reading.stet)).
+- **A wait** is only done once its reads have shown its value, and one that confirms a reset is never done at a read of all ones. It never reads after a match, or more often than its tries, and only gives up when it has used them all. Failed attempts count as tries. Unless its pause is zero, it makes it once between any two attempts, whether the first failed or didn't match, and never after its last try. However the run ends, the wait and its gets return every clear-on-read bit that its successful reads showed in their fields ([reading.stet](reading.stet)).
 - **Retries.** An access that fails is tried again unchanged, as often as you allowed and no more. The only exceptions are those under [Retries](#retries): it's in the table, it was canceled or timed out, or it was a wait's last try. Only `set_retries` changes the number ([reading.stet](reading.stet), [writing.stet](writing.stet)). If a retried write reaches the block twice, the second changes nothing and fires nothing, whatever flags were raised in between ([proved.stet](proved.stet)).
 - **Refusals.** A refused `run` or `apply` has made no read, write or pause, and has forgotten nothing. An accepted one never turns out to lack a neighbor partway through.
 - **Why a request is refused.** Either a change is invalid (an unknown field, the wrong kind, a bad value or no tries), or the planner has put together changes that would be unsafe whether or not it read their word. That no other way of sharing accesses would have worked is only tested. A saved plan is refused if it lacks a neighbor, and otherwise only if it was made for another layout.

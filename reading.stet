@@ -80,7 +80,7 @@ pub fn read_word(stop: Stop, masks: Masks, width: Int, retries: u64, confirms: B
       or may_try_again(stop, masks, confirms)
     invariant retries_left + failures_in_a_row(Bus.read.calls) == allowed
     invariant if stop.wait is none { attempts == failures_in_a_row(Bus.read.calls) }
-    invariant Bus.pause.calls.size == pauses_between(stop, words_read() + 1)
+    invariant Bus.pause.calls.size == pauses_between(stop, attempts + 1)
     invariant shown == shown_by(Bus.read.calls, masks)
     invariant every Bus.read returned answer { has_flags_of(shown, answer, masks) }
     invariant if masks.clear_on_read != 0 {
@@ -91,24 +91,26 @@ pub fn read_word(stop: Stop, masks: Masks, width: Int, retries: u64, confirms: B
 
     answer = Bus.read(stop.address, width)
     attempts += 1
-    :value(word) = answer else {
+    if answer is :value(word) {
+      wait = stop.wait else return :done(word)
+      collected = word | ((shown else 0) & masks.clear_on_read)
+      proof collecting_keeps_flags(shown, word, collected, masks)
+
+      // A block that's still starting may read as all ones, which can't be told from a true read.
+      is_suspect = confirms and (~word & masks.described()) == 0
+      if not is_suspect and wait.place.extract(collected) == wait.value { return :done(collected) }
+      if attempts == wait.tries { return :gave_up(collected, wait.field) }
+      shown = collected
+      retries_left = allowed
+    } else {
       // A failed attempt may have been a read too, so it uses up one of a wait's tries.
       is_last = retries_left == 0 or attempts == stop.wait?.tries
       if answer is not :failed | :malformed or is_last { return :failed(shown) }
       retries_left -= 1
-      continue
     }
 
-    wait = stop.wait else return :done(word)
-    collected = word | ((shown else 0) & masks.clear_on_read)
-    proof collecting_keeps_flags(shown, word, collected, masks)
-
-    // A block that's still starting may read as all ones, which can't be told from a true read.
-    is_suspect = confirms and (~word & masks.described()) == 0
-    if not is_suspect and wait.place.extract(collected) == wait.value { return :done(collected) }
-    if attempts == wait.tries { return :gave_up(collected, wait.field) }
-    if wait.pause > 0 and Bus.pause(wait.pause) is not :done { return :failed(collected) }
-    shown = collected
-    retries_left = allowed
+    if stop.wait is some(wait) and wait.pause > 0 {
+      if Bus.pause(wait.pause) is not :done { return :failed(shown) }
+    }
   }
 }

@@ -37,8 +37,6 @@ spec fn has_read_all_ones(masks: Masks) -> Bool {
   last Bus.read returned :value(word) and (word & masks.described()) == masks.described()
 }
 
-spec fn words_read() -> Int { Bus.read.calls.count(read => read.result is some(:value(_))) }
-
 // How many of these reads have failed since the last that succeeded.
 spec fn failures_in_a_row(reads: [CallOf<Bus.read>]) -> Int {
   claim result >= 0

@@ -1,9 +1,7 @@
 # Notes
 
 ## Open questions
-1. **Is "where it can" as narrow as I took it?** A failed access may have reached the block, and the bus can't say. So one that fires a trigger, clears a flag or sets a live field is never retried (rule 13). A second would fire twice, lose a flag, erase a fault raised in between, or undo a trip. The last two matter only if the block acts between the attempts, so you may prefer to have those retried.
-2. **Should a wait's retries be on top of its tries?** The ticket gives each access its own allowance, but rule 9 says that a wait never reads more often than its tries, and a read whose reply is lost is a read. I kept rule 9, so every attempt uses up a try. On a bad link, a wait may give up after fewer pauses than it would have.
-3. **Is `may use tasks` an acceptable grant?** To keep a write that was never sent from making it forget, the driver asks Stet whether the work has been canceled. Each importer has to grant that, and there's no narrower grant. I took it that the ticket calls for this, since a `:canceled` doesn't say whether the `Bus` got the write.
+1. **Is `may use tasks` an acceptable grant?** To keep a write that was never sent from making it forget, the driver asks Stet whether the work has been canceled. Each importer has to grant that, and there's no narrower grant. I took it that the ticket calls for this, since a `:canceled` doesn't say whether the `Bus` got the write.
 
 ## Rules that must always hold
 1. Changing one field never clears, triggers or alters another, unless it fires a trigger that my layout says resets the block.
@@ -14,11 +12,11 @@
 6. `must_keep` bits are only ever written with a value that was read from the block.
 7. No write carries a neighbor's value from before a reset that the package fired, or may have fired.
 8. A sequence is refused whole, before any access or pause, or not at all.
-9. Nothing listed after a wait is done unless a read showed its value, and a wait never reads more often than its tries.
+9. Nothing listed after a wait is done unless a read showed its value, and a wait never reads more often than its tries. Each attempt uses one up.
 10. Each flag that a wait's successful reads clear is handed back, however the run ends, unless I asked to clear it.
 11. No access is retried more often than I allowed, and with zero retries none is.
 12. A run that succeeds after retries leaves the settings, and what's remembered of them, as it would have with no failure.
-13. A retry never fires a trigger, clears a flag or sets a live field.
+13. An access that fires a trigger, may clear a flag or sets a live field is never retried.
 14. No write carries a value that was assumed from a reset whose confirming wait didn't match.
 15. Grouping leaves every trigger with the same changes before it, and the same after it.
 16. A wait that gives up has paused between every two of its tries, unless its pause is zero.
@@ -41,6 +39,7 @@
 - A write is retried even if its word has triggers or flags, so long as it leaves them alone. A read isn't if its word has any clear-on-read flag, even one that I only asked to clear.
 - A wait whose last try fails is interrupted, whatever retries are left.
 - Pauses that are next to each other aren't added up. Each is a step.
+- Only a word's own bits count toward a read of all ones, whatever the bus gives above them.
 - A wait always reads, even if its field is remembered to hold the value. It uses all its tries, even once the flags that it has collected can no longer match.
 - Grouping by word gathers the earlier changes to a wait's or a trigger's word just before it, so that they can share its accesses.
 - For the simulator's orders, a read whose request is lost doesn't count, and one whose reply is lost does. Of two orders for one field and one read, the later wins. A pause isn't an access, so `fail_after` doesn't count it. A new `fail_after` replaces what's left of the last, and one for zero times fails nothing.

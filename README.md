@@ -88,7 +88,7 @@ Mark a trigger that resets the block, as in `Field { name: "restart", kind: :tri
 **The driver gives a reset no time unless you ask.** If your block needs some, list a `:pause` or a `:wait` just after the trigger.
 
 A wait **confirms** a reset if its reads are the next accesses after it in the same request. Thens and pauses may lie between, and so may the gets and clears that share its reads.
-- If the run gives up or is interrupted after the reset, and before that wait has matched, the driver forgets everything. A reset that no wait confirms is believed at once.
+- If the run gives up or is interrupted after the reset, and before that wait has matched, the driver forgets everything. A stop in your cleanup then has to set its word's write-only fields too, as in `[:set("rpm", 0), :fire("halt")]`. A reset that no wait confirms is believed at once.
 - In that wait, a read with every bit of the word set never matches, since a block that's starting may read so. Otherwise it's like any read that doesn't match. Its clear-on-read flags are collected and handed back, **so those flags may be false,** and a wait for one of them can match on them at a later read.
 - **A word that really is all ones when it's ready needs its wait in a request of its own.** That wait confirms nothing, so call `forget()` if it fails.
 
@@ -188,7 +188,7 @@ Each read or write that fails is tried again, up to that many more times. That's
 Proved, for every layout that's accepted, and within the limits below:
 - **The layout.** The planner uses just the bits that you declared, for each field, each kind of field, the triggers that reset and each kind of reserved bit ([proofs/layout.stet](proofs/layout.stet)).
 - **The plan** makes each change once, and does nothing to a field that wasn't named. Changes keep their order, though some may share an access. Only another trigger can follow a trigger in one write, and nothing can follow a reset. Nothing after a `:then`, a pause or a wait shares an access with anything before it. Each pause and wait has the numbers that you gave ([proofs/plan.stet](proofs/plan.stet), [effects.stet](effects.stet)).
-- **The bus.** `run` and `apply` make the plan's steps and no others, in order, with each word's address and width. They stop at the first step that doesn't get through or gives up, and otherwise only for a deadline or a cancel. Each value returned comes from its own step's reads, and `Interrupted` and `GaveUp` have the right count and values ([proofs/fieldplan.stet](proofs/fieldplan.stet)).
+- **The bus.** `run` and `apply` make the plan's steps and no others, in order, with each word's address and width. They stop at the first step that doesn't get through or gives up. They otherwise stop only when their check for a deadline or a cancel says to, and that check is only tested. Each value returned comes from its own step's reads, and `Interrupted` and `GaveUp` have the right count and values ([proofs/fieldplan.stet](proofs/fieldplan.stet)).
 - **Each word written** sets, clears and fires what was asked, and nothing else, whatever flags are raised meanwhile. Its reserved bits are as declared. Its neighbors and `must_keep` bits get what the block holds at the time, so never a value from before a reset ([proved.stet](proved.stet)).
 - **Each read** clears only flags that were named.
 - **A wait** is only done once its reads have shown its value, and one that confirms a reset is never done at a read of all ones. It never reads after a match, or more often than its tries, and only gives up when it has used them all. Failed attempts count as tries. Unless its pause is zero, it makes it once between any two attempts, whether the first failed or didn't match, and never after its last try. However the run ends, the wait and its gets return every clear-on-read bit that its successful reads showed in their fields ([reading.stet](reading.stet)).

@@ -394,9 +394,7 @@ fn Driver.carry_out(edit self, plan: Plan) -> List<u64> fails Interrupted | Gave
 fn waits_first(stages: [Stage]) -> Bool {
   claim result == begins_with_a_wait(stages)
 
-  for at, stage in stages {
-    invariant begins_with_a_wait(stages) == begins_with_a_wait(stages[at..])
-
+  for stage in stages {
     if stage is :stop(stop) { return stop.wait is not none }
   }
 

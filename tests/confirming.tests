@@ -60,6 +60,45 @@ test "a restart stays believed once its wait has matched, or if it has none" {
   expect rig.driver.remembered("limit") == 2
 }
 
+test "a wait in a request of its own confirms nothing, so the restart stays believed" {
+  var rig = slow_rig()
+  _ = rig.apply([:set("limit", 7)])
+  _ = rig.apply([:fire("restart")])
+  expect rig.apply([:wait("ready", 1, 2, 10)]) fails GaveUp { steps_done: 0, values: [0], .. }
+  expect rig.driver.remembered("limit") == 2
+}
+
+test "each restart in a request is confirmed by its own wait" {
+  var rig = slow_rig()
+  first: List<Change> = [:fire("restart"), :wait("ready", 0, 1, 0), :set("limit", 7)]
+  second: List<Change> = [:fire("restart"), :then, :pause(5), :wait("ready", 1, 2, 10)]
+  expect rig.apply(first + second) fails GaveUp { steps_done: 5, values: [0, 0], .. }
+  expect take_traffic(edit rig) == [
+    :wrote(0x10, 0x81),
+    :read(0x12, 0x00),
+    :wrote(0x18, 0x71),
+    :wrote(0x10, 0x81),
+    :paused(5),
+    :read(0x12, 0x00),
+    :paused(10),
+    :read(0x12, 0x00),
+  ]
+
+  expect remembered_fields(rig.driver) == []
+}
+
+test "a saved plan whose restart wasn't confirmed is refused, and a new one reads again" {
+  var rig = slow_rig()
+  plan = rig.driver.plan([:fire("restart"), :wait("ready", 1, 2, 10)])
+  expect rig.run(plan) fails GaveUp { steps_done: 1, .. }
+  _ = rig.block.take_events()
+
+  expect rig.run(plan) fails :forgotten("mode")
+  expect rig.block.take_events() == []
+  _ = rig.apply([:fire("restart")])
+  expect take_traffic(edit rig) == [:read(0x10, 0xe1), :wrote(0x10, 0x81)]
+}
+
 // Makes the nth read of 0x12 from now show this word.
 fn show_at_read(edit block: Block, word: u64, nth: Int) {
   block.poke_before_read("ready", word & 1, nth)
@@ -74,6 +113,27 @@ test "a block that reads as all ones while it starts is waited for" {
   expect rig.apply([:fire("restart"), :wait("ready", 1, 5, 100), :set("fan", 3)]) == [1]
   expect take_traffic(edit rig)
     == [:wrote(0x10, 0x81), :read(0x12, 0xff), :paused(100), :read(0x12, 0x01), :wrote(0x12, 0x06)]
+}
+
+test "a lost read and then one of all ones each use a try, and the restart is still confirmed" {
+  var rig = slow_rig()
+  rig.driver.set_retries(1)
+  rig.block.fail_after(1, :request_lost)
+  show_at_read(edit rig.block, 0xff, nth: 1)
+  show_at_read(edit rig.block, 0x01, nth: 2)
+  expect rig.apply([:fire("restart"), :wait("ready", 1, 3, 10), :set("gain", 5)]) == [1]
+  expect rig.block.take_events() == [
+    :wrote(0x10, 0x81),
+    :fired("restart", 1),
+    :reset,
+    :bus_failed(0x12),
+    :paused(10),
+    :read(0x12, 0xff),
+    :paused(10),
+    :read(0x12, 0x01),
+    :wrote(0x18, 0x25),
+    :changed("gain", 1, 5),
+  ]
 }
 
 test "a word that stays all ones only matches in a wait that doesn't confirm a restart" {
@@ -105,4 +165,12 @@ test "it's each read that's judged, and not the flags collected" with Bus = Bloc
   Bus.read.answer_next(:value(0xf1))
   expect driver.apply([:fire("restart"), :get("alarms"), :wait("busy", 1, 2, 0)]) == [7, 1]
   expect Bus.read.calls.size == 2
+}
+
+test "a wait can match later on the flags of a read that was all ones"
+    with Bus = Block(slow_layout()) {
+  var driver = slow_rig().driver
+  Bus.read.answer_next(:value(0xff))
+  expect driver.apply([:fire("restart"), :wait("alarms", 7, 3, 10)]) == [7]
+  expect Bus.read.calls.map(call => call.result) == [some(:value(0xff)), some(:value(0x00))]
 }

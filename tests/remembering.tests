@@ -2,6 +2,7 @@ import fieldplan { Field, Interrupted, Layout, Word }
 import fieldplan/simulator { BusFault }
 import ./drive { control, tuning }
 import ./rig { Rig }
+import ./slow_drive { slow_rig, take_traffic }
 
 test "after a reset, write-only neighbors keep their reset values" {
   var rig = Rig()
@@ -81,4 +82,17 @@ test "an old plan doesn't rely on memory for a neighbor that it reads first" {
 
   _ = rig.run(plan)
   expect rig.block.take_events().last_items(2) == [:wrote(control, 0x858b), :fired("start", 1)]
+}
+
+test "after a failed write, a stop is refused unless it sets its write-only neighbor" {
+  var rig = slow_rig()
+  rig.block.fail_after(0, :reply_lost)
+  expect rig.apply([:set("rpm", 100)]) fails Interrupted { steps_done: 0, values: [] }
+  expect rig.block.peek("rpm") == 100
+  _ = rig.block.take_events()
+
+  expect rig.apply([:fire("halt")]) fails :unreadable_neighbor("rpm")
+  expect rig.block.take_events() == []
+  _ = rig.apply([:set("rpm", 0), :fire("halt")])
+  expect take_traffic(edit rig) == [:wrote(0x1a, 0x80)]
 }

@@ -2,6 +2,7 @@ import fieldplan { Bus, Change, Driver, Field, Interrupted, Layout, Word }
 import fieldplan/simulator { Block, BusFault }
 import ./drive { control, drive_layout, motion, thermal }
 import ./rig { Rig }
+import ./slow_drive { slow_rig, take_traffic }
 
 test "changing a setting leaves the faults beside it" {
   var rig = Rig()
@@ -143,4 +144,18 @@ test "a trigger doesn't act on a value that's listed after it" {
   // Preset 1 is loaded with 5, and then preset 2 with 6.
   writes = rig.block.take_events().filter(event => event is :wrote(_, _))
   expect writes == [:wrote(0, 0x95), :wrote(0, 0xa6)]
+}
+
+// The driver can't prevent this, so README.md warns of it.
+test "getting a live field and setting it back undoes a trip that came in between" {
+  var rig = slow_rig()
+  rig.block.poke("run", 1)
+  expect rig.apply([:set("dir", 1)]) fails :live_neighbor("run")
+  expect rig.block.take_events() == []
+
+  expect rig.apply([:get("run")]) == [1]
+  rig.block.poke("run", 0)
+  _ = rig.apply([:set("run", 1), :set("dir", 1)])
+  expect take_traffic(edit rig) == [:read(0x1c, 0x01), :wrote(0x1c, 0x03)]
+  expect rig.block.peek("run") == 1
 }

@@ -64,6 +64,16 @@ pub fn slow_layout() -> Layout {
         Field { name: "halt", kind: :trigger, at: 7 },
       ],
     },
+    Word {
+      address: 0x1c,
+      width: 8,
+      reset: 0x00,
+      fields: [
+        Field { name: "run", kind: :live, at: 0 },
+        Field { name: "dir", kind: :setting, at: 1 },
+      ],
+      must_be_zero: 0xfc,
+    },
   ])
 }
 

@@ -1,6 +1,45 @@
 // Makes a plan's writing step, which is one write, or as many attempts at it as are allowed.
 
+part proofs/writing
+
+import ./compose { compose, neighbors }
 import ./fieldplan { Bus }
+import ./masks { Masks }
+import ./memory { Memory, steady_bits }
+import ./plan { Stop }
+
+// Makes the stop's write, and keeps what's remembered of its word true. Returns false if the bus
+// failed.
+pub fn write_word(stop: Stop, masks: Masks, width: Int, retries: u64, edit memory: Memory) -> Bool {
+  require (stop.kept & ~memory.known) == 0
+  claim if (old memory).is_steady(masks) { memory.is_steady(masks) }
+  claim if result and (old memory).is_steady(masks) {
+    memory.known == (old memory.known | (stop.visit.patch.set & steady_bits(masks)))
+  }
+
+  // What's remembered afterward is true of the word that was sent. If the bus failed, it's also
+  // true of what was there before.
+  claim every send_word(_, _, value, _) returned _ {
+    if is_planned_for(stop, masks) and (old memory).is_steady(masks) { memory.is_true_of(value) }
+  }
+
+  claim every held: u64 {
+    if not result and (old memory).is_true_of(held) { memory.is_true_of(held) }
+  }
+
+  word = stop.bits | (memory.bits & stop.kept)
+  proof a_write_carries_what_is_held(stop, masks, memory, word)
+  proof a_write_keeps_memory_true(stop, masks, memory, word)
+  proof repeats_if_it_only_stores(stop, masks, memory, word)
+
+  // Until the bus answers, the fields being set could hold either their old values or their new.
+  memory.forget(stop.visit.patch.set)
+  allowed = if stop.visit.can_repeat_write(masks) { retries } else { 0 }
+  if not send_word(stop.address, width, word, allowed).is_done { return false }
+  memory.learn(stop.visit.patch.set & steady_bits(masks), word)
+  prove if is_planned_for(stop, masks) and (old memory).is_steady(masks) { memory.is_true_of(word) }
+  true
+}
 
 // A write, and whether its last attempt succeeded. Any that failed may have reached the block too.
 pub data Sent { address: u64, value: u64, is_done: Bool }
@@ -30,8 +69,4 @@ pub fn send_word(address: u64, width: Int, value: u64, retries: u64) -> Sent {
 
     retries_left -= 1
   }
-}
-
-spec fn all_were_dropped() -> Bool {
-  every Bus.write returned answer { answer is :failed | :malformed }
 }

@@ -3,7 +3,7 @@
 
 pub module
 
-part running, proofs/fieldplan
+part running, resetting, proofs/fieldplan
 
 import tasks
 import ./change { locate, positioned }
@@ -14,7 +14,7 @@ import ./memory { Memory, known_bits_are_held, learnable_bits, steady_bits }
 import ./plan as plans { Stage, Stop }
 import ./reading { Reading, read_word }
 import ./visit { Visit }
-import ./writing { is_planned_for, send_word, write_word }
+import ./writing { is_planned_for, send_word, word_to_send, write_word }
 
 pub type Kind = word_masks.Kind
 pub type Field = layouts.Field
@@ -189,7 +189,7 @@ pub fn Driver.run(edit self, plan: Plan) -> List<u64> fails Refusal | Interrupte
     uses Bus, tasks {
   claim if fails Refusal(_) { bus_is_unused() }
   claim if fails Refusal { @memories == old @memories }
-  claim before write_word(stop, _, _, _, memory) {
+  claim before word_to_send(stop, _, memory) {
     if plan.is_for(old @layout) { (stop.kept & ~memory.known) == 0 }
   }
 
@@ -233,7 +233,7 @@ pub fn Driver.apply(edit self, changes: [Change]) -> List<u64> fails Refusal | I
     uses Bus, tasks {
   claim if fails Refusal(_) { bus_is_unused() }
   claim if fails Refusal { @memories == old @memories }
-  claim before write_word(stop, _, _, _, memory) { (stop.kept & ~memory.known) == 0 }
+  claim before word_to_send(stop, _, memory) { (stop.kept & ~memory.known) == 0 }
 
   // It keeps to its plan as `run` does.
   claim never uses Bus.read except [read_word, pause_step, Bus.write]

@@ -1,7 +1,9 @@
-// Carries out a plan that has been accepted, a step at a time.
+// Carries out a plan that has been accepted, a step at a time. The helpers here and in
+// resetting.stet that are `inline` made a run measurably slower as calls.
 
 part of fieldplan
 
+// Makes the plan's steps in order, and stops at the first that doesn't get through or gives up.
 fn Driver.carry_out(edit self, plan: Plan) -> List<u64> fails Interrupted | GaveUp {
   spec is_accepted = plan.is_for(old @layout) and plan.is_safe(old @layout, old @memories)
 
@@ -27,94 +29,56 @@ fn Driver.carry_out(edit self, plan: Plan) -> List<u64> fails Interrupted | Gave
   claim if plan.is_for(old @layout) { (old self).stays_true_as(@memories) }
 
   // A plan that was accepted never turns out to lack a neighbor once it has begun.
-  claim before write_word(stop, _, _, _, memory) {
+  claim before word_to_send(stop, _, memory) {
     if is_accepted { (stop.kept & ~memory.known) == 0 }
   }
 
   var values = List<u64>(), steps_done = 0
-
-  // From a reset until the wait that confirms it has matched, nothing is remembered.
-  var is_unconfirmed = false
   for at, stage in plan.stages {
     invariant identical(@layout, old @layout), @retries == old @retries, has_made(plan.stages[..at])
     invariant values == values_read(plan, read_word.calls)
     invariant steps_done == steps_begun(), steps_done == step_count(plan.stages[..at])
     invariant are_steady(@memories, @layout.masks)
     invariant if plan.is_for(old @layout) { (old self).stays_true_as(@memories) }
-    invariant if plan.is_for(old @layout) {
-      is_unconfirmed == awaits_confirmation(plan.stages, at, @layout)
-        and (not is_unconfirmed or @knows_nothing() and has_just_reset(@layout))
+    invariant if plan.is_for(old @layout) and awaits_confirmation(plan.stages, at, @layout) {
+      @knows_nothing() and has_just_reset(@layout)
     }
 
-    invariant if is_accepted and not is_unconfirmed {
+    invariant if is_accepted and not awaits_confirmation(plan.stages, at, @layout) {
       (old self).has_learned(plan.visits()[..at], @memories)
     }
 
     proof one_more_stage(plan, at, @layout)
-    stop = match stage {
-      :stop(stop) => stop
-      :pause(0) => continue
-      :pause(microseconds) => {
-        if not pause_step(microseconds) { fail Interrupted { steps_done, values } }
-        steps_done += 1
-        continue
-      }
+    if stage is :pause(microseconds) and microseconds > 0 {
+      if not pause_step(microseconds) { fail Interrupted { steps_done, values } }
+      steps_done += 1
     }
 
+    :stop(stop) = stage else continue
     proof plans.safe_unless_forgotten(stop, plan.visits()[..at], @layout, old @memories)
-    spec var before = @memories
-    masks = @layout.masks[stop.visit.word]
-    width = @layout.words[stop.visit.word].width
+    proof only_reset_values_are_known(plan, at, old self)
+    spec before = @memories
 
     if stop.reads {
-      reading = read_word(stop, masks, width, @retries, confirms: is_unconfirmed)
       proof next_reading_stage(plan.stages, at)
-
-      // However the step ended, this may be the only record of the flags that it cleared.
-      if reading.shown() is some(shown) {
-        report(plan.reports, stop.report_count, shown, edit values)
-      }
-
-      word = match reading {
-        :done(shown) => shown
+      match @read_step(plan, at, stop, edit values) {
+        :done(_) => steps_done += 1
         :gave_up(_, field) => fail GaveUp { field, steps_done, values }
         :failed(_) => fail Interrupted { steps_done, values }
       }
 
-      if is_unconfirmed {
-        @believe_reset()
-        is_unconfirmed = false
-        spec before = @memories
-        proof only_reset_values_are_known(plan, at, old self)
-        prove if plan.is_for(old @layout) { (old self).stays_true_as(@memories) }
-      }
-
-      edit memory = @memories[stop.visit.word]
-      prove (learnable_bits(masks) & ~steady_bits(masks)) == 0
-      memory.learn(learnable_bits(masks), word)
-      prove memory.is_steady(masks)
-      steps_done += 1
+      prove if plan.is_for(old @layout) { (old self).stays_true_as(@memories) }
     }
 
     if stop.visit.writes() {
-      if is_too_late() { fail Interrupted { steps_done, values } }
-
       proof if plan.is_for(old @layout) { resets_as_planned(stop, @layout) }
-      is_done = if stop.visit.resets(masks) {
-        @write_reset(stop, masks, width)
-      } else {
-        write_word(stop, masks, width, @retries, edit @memories[stop.visit.word])
-      }
-
-      if not is_done { fail Interrupted { steps_done, values } }
+      if not @write_step(plan, at, stop) { fail Interrupted { steps_done, values } }
       steps_done += 1
-      if stop.visit.resets(masks) {
-        is_unconfirmed = waits_first(plan.stages[at + 1..])
-        if not is_unconfirmed { @believe_reset() }
-      }
     }
 
-    proof if is_accepted and not is_unconfirmed {
+    proof if is_accepted
+        and not awaits_confirmation(plan.stages, at, @layout)
+        and not awaits_confirmation(plan.stages, at + 1, @layout) {
       one_more_stop(old self, plan, at, stop, before, @memories)
     }
   }
@@ -122,15 +86,46 @@ fn Driver.carry_out(edit self, plan: Plan) -> List<u64> fails Interrupted | Gave
   values
 }
 
-// Whether the first access that these stages make is a wait's.
-fn waits_first(stages: [Stage]) -> Bool {
-  claim result == begins_with_a_wait(stages)
-
-  for stage in stages {
-    if stage is :stop(stop) { return stop.wait is not none }
+// Makes the read or the wait of the plan's stage `at`, adds its values, and learns from it.
+inline fn Driver.read_step(
+  edit self,
+  plan: Plan,
+  at: Size,
+  stop: Stop,
+  edit values: List<u64>,
+) -> Reading {
+  masks = @layout.masks[stop.visit.word]
+  width = @layout.words[stop.visit.word].width
+  reading = if is_reset_unconfirmed(plan.stages, at, @layout) {
+    @confirm_reset(stop, masks, width)
+  } else {
+    read_word(stop, masks, width, @retries, confirms: false)
   }
 
-  false
+  // However the step ended, this may be the only record of the flags that it cleared.
+  if reading.shown() is some(shown) { report(plan.reports, stop.report_count, shown, edit values) }
+
+  if reading is :done(word) {
+    edit memory = @memories[stop.visit.word]
+    prove (learnable_bits(masks) & ~steady_bits(masks)) == 0
+    memory.learn(learnable_bits(masks), word)
+    prove memory.is_steady(masks)
+  }
+
+  reading
+}
+
+// Makes the write of the plan's stage `at`. Returns false if it was too late, or the bus failed.
+inline fn Driver.write_step(edit self, plan: Plan, at: Size, stop: Stop) -> Bool {
+  if is_too_late() { return false }
+
+  masks = @layout.masks[stop.visit.word]
+  width = @layout.words[stop.visit.word].width
+  if stop.visit.resets(masks) {
+    @fire_reset(plan, at, stop, masks, width)
+  } else {
+    write_word(stop, masks, width, @retries, edit @memories[stop.visit.word])
+  }
 }
 
 // Whether the deadline has passed or the work has been canceled. It's asked before each write,
@@ -151,35 +146,4 @@ fn report(reports: [Place], count: Size, word: u64, edit values: List<u64>) {
   claim values == with_reports(old values, reports, count, word)
 
   for _ in 0..count { values.push(reports[values.size].extract(word)) }
-}
-
-// Makes a write that resets the block, and forgets everything. Returns false if the bus failed.
-fn Driver.write_reset(edit self, stop: Stop, masks: Masks, width: Int) -> Bool {
-  claim @knows_nothing()
-
-  var before = copy @memories[stop.visit.word]
-
-  // Until the bus answers, the block may or may not have been reset.
-  @forget()
-  prove every forgotten in @memories {
-    every held: u64 { forgotten.is_true_of(held) }
-  }
-
-  write_word(stop, masks, width, @retries, edit before)
-}
-
-// Takes the reset values as true, after a reset that the run has fired.
-fn Driver.believe_reset(edit self) {
-  claim every word, memory in @memories { memory.known == plans.known_after_reset(@layout, word) }
-  claim every unseen: Unseen {
-    every write_number: Int {
-      if unseen.word < @memories.size {
-        @memories[unseen.word].is_true_of(unseen.after_reset(@layout, write_number))
-      }
-    }
-  } by {
-    reset_values_fit(@layout, @memories[unseen.word], unseen, write_number)
-  }
-
-  @assume_reset()
 }

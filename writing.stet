@@ -11,7 +11,6 @@ import ./plan { Stop }
 // Makes the stop's write, and keeps what's remembered of its word true. Returns false if the bus
 // failed.
 pub fn write_word(stop: Stop, masks: Masks, width: Int, retries: u64, edit memory: Memory) -> Bool {
-  require (stop.kept & ~memory.known) == 0
   claim if (old memory).is_steady(masks) { memory.is_steady(masks) }
   claim if result and (old memory).is_steady(masks) {
     memory.known == (old memory.known | (stop.visit.patch.set & steady_bits(masks)))
@@ -27,10 +26,8 @@ pub fn write_word(stop: Stop, masks: Masks, width: Int, retries: u64, edit memor
     if not result and (old memory).is_true_of(held) { memory.is_true_of(held) }
   }
 
-  word = stop.bits | (memory.bits & stop.kept)
-  proof a_write_carries_what_is_held(stop, masks, memory, word)
+  word = word_to_send(stop, masks, memory)
   proof a_write_keeps_memory_true(stop, masks, memory, word)
-  proof repeats_if_it_only_stores(stop, masks, memory, word)
 
   // Until the bus answers, the fields being set could hold either their old values or their new.
   memory.forget(stop.visit.patch.set)
@@ -39,6 +36,16 @@ pub fn write_word(stop: Stop, masks: Masks, width: Int, retries: u64, edit memor
   memory.learn(stop.visit.patch.set & steady_bits(masks), word)
   prove if is_planned_for(stop, masks) and (old memory).is_steady(masks) { memory.is_true_of(word) }
   true
+}
+
+// Returns the word that the stop writes, with its neighbors' remembered values.
+pub fn word_to_send(stop: Stop, masks: Masks, memory: Memory) -> u64 {
+  require (stop.kept & ~memory.known) == 0
+
+  word = stop.bits | (memory.bits & stop.kept)
+  proof a_write_carries_what_is_held(stop, masks, memory, word)
+  proof repeats_if_it_only_stores(stop, masks, memory, word)
+  word
 }
 
 // A write, and whether its last attempt succeeded. Any that failed may have reached the block too.

@@ -1,0 +1,81 @@
+// When a reset that a run fires is believed.
+//
+// Everything is forgotten before its write is sent. If the plan's next access is a wait's, that
+// wait confirms the reset, and the reset values are only believed once it has matched. Otherwise
+// they're believed as soon as the write is done. So a run that stops in between has nothing to
+// undo.
+
+part of fieldplan
+
+// Whether the last access before stage `at` is a reset, and the next is a wait's.
+inline fn is_reset_unconfirmed(stages: [Stage], at: Size, layout: Layout) -> Bool {
+  claim result == awaits_confirmation(stages, at, layout)
+
+  waits_first(stages[at..]) and resets_last(stages[..at], layout)
+}
+
+fn waits_first(stages: [Stage]) -> Bool {
+  claim result == begins_with_a_wait(stages)
+
+  for stage in stages {
+    if stage is :stop(stop) { return stop.wait is not none }
+  }
+
+  false
+}
+
+fn resets_last(stages: [Stage], layout: Layout) -> Bool {
+  claim result == ends_with_a_reset(stages, layout)
+
+  for stage in reverse stages {
+    if stage is :stop(stop) { return stop.visit.resets(layout.masks[stop.visit.word]) }
+  }
+
+  false
+}
+
+// Makes the write of the plan's stage `at`, which resets the block. Returns false if the bus
+// failed.
+inline fn Driver.fire_reset(
+  edit self,
+  plan: Plan,
+  at: Size,
+  stop: Stop,
+  masks: Masks,
+  width: Int,
+) -> Bool {
+  word = word_to_send(stop, masks, @memories[stop.visit.word])
+
+  // Until the bus answers, the block may or may not have been reset.
+  @forget()
+  prove every forgotten in @memories {
+    every held: u64 { forgotten.is_true_of(held) }
+  }
+
+  if not send_word(stop.address, width, word, retries: 0).is_done { return false }
+  if not is_reset_unconfirmed(plan.stages, at + 1, @layout) { @believe_reset() }
+  true
+}
+
+// Makes the wait that confirms a reset.
+inline fn Driver.confirm_reset(edit self, stop: Stop, masks: Masks, width: Int) -> Reading {
+  reading = read_word(stop, masks, width, @retries, confirms: true)
+  if reading is :done(_) { @believe_reset() }
+  reading
+}
+
+// Takes the reset values as true, after a reset that the run has fired.
+fn Driver.believe_reset(edit self) {
+  claim every word, memory in @memories { memory.known == plans.known_after_reset(@layout, word) }
+  claim every unseen: Unseen {
+    every write_number: Int {
+      if unseen.word < @memories.size {
+        @memories[unseen.word].is_true_of(unseen.after_reset(@layout, write_number))
+      }
+    }
+  } by {
+    reset_values_fit(@layout, @memories[unseen.word], unseen, write_number)
+  }
+
+  @assume_reset()
+}

@@ -25,7 +25,7 @@ pub fn Memory.after_reset(masks: Masks, reset: u64?) -> Memory {
 
 pub fn Memory.learn(edit self, mask: u64, word: u64) {
   claim @known == (old @known | mask)
-  claim (mask & ~@known) == 0 and (@bits & mask) == (word & mask)
+  claim (@bits & mask) == (word & mask)
   claim every held: u64 {
     if (old self).is_true_of(held) and ((word ^ held) & mask) == 0 { @is_true_of(held) }
   }

@@ -3,7 +3,7 @@
 
 pub module
 
-part running, resetting, proofs/fieldplan
+part running, resetting, proofs/fieldplan, proofs/promise
 
 import tasks
 import ./change { locate, positioned }
@@ -187,42 +187,34 @@ pub GaveUp is Shown {
 // Runs a plan, and returns a value for each `:get` and `:wait` in it, in order.
 pub fn Driver.run(edit self, plan: Plan) -> List<u64> fails Refusal | Interrupted | GaveUp
     uses Bus, tasks {
-  claim if fails Refusal(_) { bus_is_unused() }
-  claim if fails Refusal { @memories == old @memories }
-  claim before word_to_send(stop, _, memory) {
-    if plan.is_for(old @layout) { (stop.kept & ~memory.known) == 0 }
-  }
-
+  // It checks the plan, and can only vouch for one that was made for this layout.
   claim if not plan.has_digest_of(old @layout) { fails Refusal }
   claim if plan.is_for(old @layout) {
     (fails Refusal) == (not plan.is_safe(old @layout, old @memories))
+      and (old self).stays_true_as(@memories)
   }
 
-  // The bus gets the plan's steps, in order, until one fails or gives up, and the memory stays
-  // true. The bus's operations are listed so that its provider may use a bus of its own.
-  claim never uses Bus.read except [read_word, pause_step, Bus.write]
-  claim never uses Bus.pause except [read_word, pause_step, Bus.write]
-  claim never uses Bus.write except [send_word, Bus.read, Bus.pause]
-  claim before read_word(stop, masks, width, _, confirms) {
-    (old self).may_read(plan, stop, masks, width, confirms)
+  claim before word_to_send(stop, _, memory) {
+    if plan.is_for(old @layout) { has_its_neighbors(stop, memory) }
   }
 
-  claim before send_word(address, width, value, _) {
-    (old self).may_write(plan, address, width, value)
+  // The rest is the promise in proofs/promise.stet.
+  claim before read_word(stop, masks, width, retries, confirms) {
+    (old self).may_read(plan, stop, masks, width, retries, confirms)
   }
 
-  claim before read_word(_, _, _, retries, _) { retries == old @retries }
-  claim before send_word(address, _, value, retries) {
-    (old self).may_retry(plan, address, value, retries)
+  claim before send_word(address, width, value, retries) {
+    (old self).may_write(plan, address, width, value, retries)
   }
 
   claim before pause_step(microseconds) { may_pause(plan, microseconds) }
   claim if succeeds { has_finished(plan, result) }
-  claim if fails Interrupted(interrupted) { interrupted.tells_of(plan) }
-  claim if fails GaveUp(gave_up) { gave_up.tells_of(plan) }
-  claim if fails Interrupted(it) { @believes_no_unconfirmed_reset(plan, it.steps_done) }
-  claim if fails GaveUp(it) { @believes_no_unconfirmed_reset(plan, it.steps_done) }
-  claim if plan.is_for(old @layout) { (old self).stays_true_as(@memories) }
+  claim if fails Interrupted(it) { @was_interrupted(plan, it) }
+  claim if fails GaveUp(it) { @has_given_up(plan, it) }
+  claim if fails Refusal(_) { (old self).has_done_nothing(@memories) }
+  claim never uses Bus.read except [read_word, pause_step, Bus.write]
+  claim never uses Bus.pause except [read_word, pause_step, Bus.write]
+  claim never uses Bus.write except [send_word, Bus.read, Bus.pause]
 
   plan.check(@layout, @memories)
   @carry_out(plan)
@@ -231,41 +223,30 @@ pub fn Driver.run(edit self, plan: Plan) -> List<u64> fails Refusal | Interrupte
 // Plans the changes and runs them.
 pub fn Driver.apply(edit self, changes: [Change]) -> List<u64> fails Refusal | Interrupted | GaveUp
     uses Bus, tasks {
-  claim if fails Refusal(_) { bus_is_unused() }
-  claim if fails Refusal { @memories == old @memories }
-  claim before word_to_send(stop, _, memory) { (stop.kept & ~memory.known) == 0 }
+  spec plan = (old self).plan(changes)
 
-  // It keeps to its plan as `run` does.
+  // It makes its own plan, which always suits this layout.
+  claim (fails Refusal) == (not (old self).plan(changes) succeeds)
+  claim (old self).stays_true_as(@memories)
+  claim before word_to_send(stop, _, memory) { has_its_neighbors(stop, memory) }
+
+  // The rest is the promise in proofs/promise.stet.
+  claim before read_word(stop, masks, width, retries, confirms) {
+    (old self).may_read(plan, stop, masks, width, retries, confirms)
+  }
+
+  claim before send_word(address, width, value, retries) {
+    (old self).may_write(plan, address, width, value, retries)
+  }
+
+  claim before pause_step(microseconds) { may_pause(plan, microseconds) }
+  claim if succeeds { has_finished(plan, result) }
+  claim if fails Interrupted(it) { @was_interrupted(plan, it) }
+  claim if fails GaveUp(it) { @has_given_up(plan, it) }
+  claim if fails Refusal(_) { (old self).has_done_nothing(@memories) }
   claim never uses Bus.read except [read_word, pause_step, Bus.write]
   claim never uses Bus.pause except [read_word, pause_step, Bus.write]
   claim never uses Bus.write except [send_word, Bus.read, Bus.pause]
-  claim before read_word(stop, masks, width, _, confirms) {
-    (old self).may_read((old self).plan(changes), stop, masks, width, confirms)
-  }
-
-  claim before send_word(address, width, value, _) {
-    (old self).may_write((old self).plan(changes), address, width, value)
-  }
-
-  claim before read_word(_, _, _, retries, _) { retries == old @retries }
-  claim before send_word(address, _, value, retries) {
-    (old self).may_retry((old self).plan(changes), address, value, retries)
-  }
-
-  claim before pause_step(microseconds) { may_pause((old self).plan(changes), microseconds) }
-  claim (fails Refusal) == (not (old self).plan(changes) succeeds)
-  claim if succeeds { has_finished((old self).plan(changes), result) }
-  claim if fails Interrupted(interrupted) { interrupted.tells_of((old self).plan(changes)) }
-  claim if fails GaveUp(gave_up) { gave_up.tells_of((old self).plan(changes)) }
-  claim if fails Interrupted(it) {
-    @believes_no_unconfirmed_reset((old self).plan(changes), it.steps_done)
-  }
-
-  claim if fails GaveUp(it) {
-    @believes_no_unconfirmed_reset((old self).plan(changes), it.steps_done)
-  }
-
-  claim (old self).stays_true_as(@memories)
 
   @carry_out(@plan(changes))
 }

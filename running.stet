@@ -7,31 +7,25 @@ part of fieldplan
 fn Driver.carry_out(edit self, plan: Plan) -> List<u64> fails Interrupted | GaveUp {
   spec is_accepted = plan.is_for(old @layout) and plan.is_safe(old @layout, old @memories)
 
-  claim before read_word(stop, masks, width, _, confirms) {
-    (old self).may_read(plan, stop, masks, width, confirms)
+  // It refuses nothing, so its callers have to have accepted the plan.
+  claim if plan.is_for(old @layout) { (old self).stays_true_as(@memories) }
+  claim before word_to_send(stop, _, memory) {
+    if is_accepted { has_its_neighbors(stop, memory) }
   }
 
-  claim before send_word(address, width, value, _) {
-    (old self).may_write(plan, address, width, value)
+  // The rest is the promise in proofs/promise.stet.
+  claim before read_word(stop, masks, width, retries, confirms) {
+    (old self).may_read(plan, stop, masks, width, retries, confirms)
   }
 
-  claim before read_word(_, _, _, retries, _) { retries == old @retries }
-  claim before send_word(address, _, value, retries) {
-    (old self).may_retry(plan, address, value, retries)
+  claim before send_word(address, width, value, retries) {
+    (old self).may_write(plan, address, width, value, retries)
   }
 
   claim before pause_step(microseconds) { may_pause(plan, microseconds) }
   claim if succeeds { has_finished(plan, result) }
-  claim if fails Interrupted(interrupted) { interrupted.tells_of(plan) }
-  claim if fails GaveUp(gave_up) { gave_up.tells_of(plan) }
-  claim if fails Interrupted(it) { @believes_no_unconfirmed_reset(plan, it.steps_done) }
-  claim if fails GaveUp(it) { @believes_no_unconfirmed_reset(plan, it.steps_done) }
-  claim if plan.is_for(old @layout) { (old self).stays_true_as(@memories) }
-
-  // A plan that was accepted never turns out to lack a neighbor once it has begun.
-  claim before word_to_send(stop, _, memory) {
-    if is_accepted { (stop.kept & ~memory.known) == 0 }
-  }
+  claim if fails Interrupted(it) { @was_interrupted(plan, it) }
+  claim if fails GaveUp(it) { @has_given_up(plan, it) }
 
   var values = List<u64>(), steps_done = 0
   for at, stage in plan.stages {

@@ -111,6 +111,9 @@ spec fn bus_is_unused() -> Bool {
   Bus.read never called and Bus.write never called and Bus.pause never called
 }
 
+// A write can only be composed if all the neighbors that it carries are remembered.
+spec fn has_its_neighbors(stop: Stop, memory: Memory) -> Bool { (stop.kept & ~memory.known) == 0 }
+
 spec fn is_read(stage: Stage) -> Bool { stage is :stop(stop) and stop.reads }
 spec fn is_write(stage: Stage) -> Bool { stage is :stop(stop) and stop.visit.writes() }
 spec fn is_pause(stage: Stage) -> Bool { stage is :pause(microseconds) and microseconds > 0 }
@@ -142,7 +145,7 @@ spec fn none_has_failed() -> Bool {
 }
 
 // Whether this read is the plan's next step, and is told rightly whether it confirms a reset.
-spec fn Driver.may_read(
+spec fn Driver.is_next_read(
   self,
   plan: Plan,
   stop: Stop,
@@ -168,15 +171,8 @@ spec fn Driver.may_retry(self, plan: Plan, address: u64, value: u64, retries: u6
   }
 }
 
-// Whether this pause is the plan's next step.
-spec fn may_pause(plan: Plan, microseconds: u64) -> Bool {
-  microseconds > 0 and any at, stage in plan.stages {
-    has_made(plan.stages[..at]) and stage == :pause(microseconds)
-  }
-}
-
 // Whether this write is the plan's next step, and carries what its neighbors really hold.
-spec fn Driver.may_write(self, plan: Plan, address: u64, width: Int, value: u64) -> Bool {
+spec fn Driver.is_next_write(self, plan: Plan, address: u64, width: Int, value: u64) -> Bool {
   not plan.is_for(@layout) or any at, stage in plan.stages {
     read_word.calls.size == read_count(plan.stages[..at + 1])
       and send_word.calls.size == write_count(plan.stages[..at])
@@ -228,10 +224,6 @@ spec fn with_reports(values: [u64], reports: [Place], count: Int, word: u64) -> 
   earlier = with_reports(values, reports, count - 1, word)
   place = reports.get(earlier.size) else return earlier
   earlier + [place.extract(word)]
-}
-
-spec fn has_finished(plan: Plan, values: [u64]) -> Bool {
-  has_made(plan.stages) and values == values_read(plan, read_word.calls)
 }
 
 // Whether the bus really failed or the work was canceled, and this counts the steps that got

@@ -2,7 +2,8 @@
 
 import fieldplan { Bus, Change, Driver, GaveUp, Interrupted }
 import fieldplan/simulator { Block }
-import ./slow_drive { slow_layout, slow_rig, take_traffic }
+import ./rig { take_traffic }
+import ./slow_drive { slow_layout, slow_rig }
 
 fn remembered_fields(driver: Driver) -> List<Text> {
   names = slow_layout().words.flat_map(word => word.fields.map(field => field.name))
@@ -73,7 +74,7 @@ test "each restart in a request is confirmed by its own wait" {
   first: List<Change> = [:fire("restart"), :wait("ready", 0, 1, 0), :set("limit", 7)]
   second: List<Change> = [:fire("restart"), :then, :pause(5), :wait("ready", 1, 2, 10)]
   expect rig.apply(first + second) fails GaveUp { steps_done: 5, values: [0, 0], .. }
-  expect take_traffic(edit rig) == [
+  expect take_traffic(edit rig.block) == [
     :wrote(0x10, 0x81),
     :read(0x12, 0x00),
     :wrote(0x18, 0x71),
@@ -96,7 +97,7 @@ test "a saved plan whose restart wasn't confirmed is refused, and a new one read
   expect rig.run(plan) fails :forgotten("mode")
   expect rig.block.take_events() == []
   _ = rig.apply([:fire("restart")])
-  expect take_traffic(edit rig) == [:read(0x10, 0xe1), :wrote(0x10, 0x81)]
+  expect take_traffic(edit rig.block) == [:read(0x10, 0xe1), :wrote(0x10, 0x81)]
 }
 
 // Makes the nth read of 0x12 from now show this word.
@@ -111,7 +112,7 @@ test "a block that reads as all ones while it starts is waited for" {
   show_at_read(edit rig.block, 0xff, nth: 1)
   show_at_read(edit rig.block, 0x01, nth: 2)
   expect rig.apply([:fire("restart"), :wait("ready", 1, 5, 100), :set("fan", 3)]) == [1]
-  expect take_traffic(edit rig)
+  expect take_traffic(edit rig.block)
     == [:wrote(0x10, 0x81), :read(0x12, 0xff), :paused(100), :read(0x12, 0x01), :wrote(0x12, 0x06)]
 }
 
@@ -141,11 +142,11 @@ test "a word that stays all ones only matches in a wait that doesn't confirm a r
   show_at_read(edit rig.block, 0xff, nth: 1)
   ready: Change = :wait("ready", 1, 2, 100)
   expect rig.apply([:fire("restart"), ready]) fails GaveUp { steps_done: 1, values: [1], .. }
-  expect take_traffic(edit rig)
+  expect take_traffic(edit rig.block)
     == [:wrote(0x10, 0x81), :read(0x12, 0xff), :paused(100), :read(0x12, 0xff)]
 
   expect rig.apply([ready]) == [1]
-  expect take_traffic(edit rig) == [:read(0x12, 0xff)]
+  expect take_traffic(edit rig.block) == [:read(0x12, 0xff)]
 
   show_at_read(edit rig.block, 0xff, nth: 1)
   expect rig.apply([:fire("restart"), :wait("mode", 1, 1, 0), ready]) == [1, 1]

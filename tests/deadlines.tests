@@ -3,8 +3,8 @@
 import fieldplan { Bus, Change, Driver, Interrupted }
 import tasks
 import fieldplan/simulator { Block }
-import ./rig { Rig }
-import ./slow_drive { slow_rig, take_traffic }
+import ./rig { Rig, take_traffic }
+import ./slow_drive { slow_rig }
 
 fn running_rig() -> Rig {
   var rig = slow_rig()
@@ -22,14 +22,14 @@ fn work_too_late(edit rig: Rig) {
   expect rig.driver.remembered("rpm") == 100
 
   _ = as_cleanup(() => rig.apply([:fire("halt")]))
-  expect take_traffic(edit rig) == [:wrote(0x1a, 0xe4)]
+  expect take_traffic(edit rig.block) == [:wrote(0x1a, 0xe4)]
 }
 
 test "a write that's past its deadline isn't made, and doesn't get a stop refused" {
   var rig = running_rig()
   _ = tasks.within(1s, () => work_too_late(edit rig))
   _ = rig.apply([:fire("halt")])
-  expect take_traffic(edit rig) == [:wrote(0x1a, 0xe4)]
+  expect take_traffic(edit rig.block) == [:wrote(0x1a, 0xe4)]
 }
 
 test "nor does one whose work has been canceled" {

@@ -5,6 +5,7 @@ import random
 import fieldplan/simulator { Block, BusFault, Event }
 import ./model { reads_needed, words_of_ones }
 import ./random_blocks { Style, largest, random_bits, random_words }
+import ./rig { is_traffic }
 import ./scripted_bus { ScriptedBus }
 
 type Ending = done | gave_up | interrupted
@@ -77,8 +78,7 @@ fn predict(
 }
 
 fn take_effects(edit block: Block) -> List<Event> {
-  block.take_events()
-    .filter(event => event is not :read(_, _) | :wrote(_, _) | :bus_failed(_) | :paused(_))
+  block.take_events().filter(event => not is_traffic(event))
 }
 
 // Plays until a run is interrupted, since the twins then differ. Returns how each run that met a

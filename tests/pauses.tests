@@ -2,8 +2,8 @@
 
 import fieldplan { Change, Interrupted, Layout }
 import fieldplan/simulator { BusFault }
-import ./rig { Rig }
-import ./slow_drive { slow_rig, take_traffic }
+import ./rig { Rig, take_traffic }
+import ./slow_drive { slow_rig }
 
 test "a then or a pause keeps changes apart, and only a pause that takes time is a step" {
   var rig = slow_rig()
@@ -22,7 +22,7 @@ test "a then or a pause keeps changes apart, and only a pause that takes time is
 
   expect plan.steps().size == 5
   expect rig.run(plan) == []
-  expect take_traffic(edit rig) == [
+  expect take_traffic(edit rig.block) == [
     :wrote(0x10, 0x05),
     :wrote(0x10, 0x46),
     :paused(500),

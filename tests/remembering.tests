@@ -1,8 +1,8 @@
 import fieldplan { Field, Interrupted, Layout, Word }
 import fieldplan/simulator { BusFault }
 import ./drive { control, tuning }
-import ./rig { Rig }
-import ./slow_drive { slow_rig, take_traffic }
+import ./rig { Rig, take_traffic }
+import ./slow_drive { slow_rig }
 
 test "after a reset, write-only neighbors keep their reset values" {
   var rig = Rig()
@@ -94,5 +94,5 @@ test "after a failed write, a stop is refused unless it sets its write-only neig
   expect rig.apply([:fire("halt")]) fails :unreadable_neighbor("rpm")
   expect rig.block.take_events() == []
   _ = rig.apply([:set("rpm", 0), :fire("halt")])
-  expect take_traffic(edit rig) == [:wrote(0x1a, 0x80)]
+  expect take_traffic(edit rig.block) == [:wrote(0x1a, 0x80)]
 }

@@ -2,13 +2,13 @@
 
 import fieldplan { Change, Interrupted }
 import fieldplan/simulator { BusFault }
-import ./rig { Rig }
-import ./trimmed_drive { take_accesses, trimmed_rig }
+import ./rig { Rig, take_traffic }
+import ./trimmed_drive { trimmed_rig }
 
 fn rig_at_speed() -> Rig {
   var rig = trimmed_rig()
   _ = rig.apply([:set("speed", 1500)])
-  expect take_accesses(edit rig) == [:wrote(0x12, 0x15dc)]
+  expect take_traffic(edit rig.block) == [:wrote(0x12, 0x15dc)]
   rig
 }
 
@@ -22,18 +22,18 @@ fn rig_with_limit() -> Rig {
 test "a change after a restart doesn't bring back its neighbor's old value" {
   var rig = rig_at_speed()
   _ = rig.apply([:fire("restart"), :set("ramp", 3)])
-  expect take_accesses(edit rig) == [:wrote(0x10, 0x81), :wrote(0x12, 0x3064)]
+  expect take_traffic(edit rig.block) == [:wrote(0x10, 0x81), :wrote(0x12, 0x3064)]
   expect rig.block.peek("speed") == 100 and rig.driver.remembered("speed") == 100
 }
 
 test "a restart shares a write with what's before it, and not even with a trigger after it" {
   var rig = trimmed_rig()
   _ = rig.apply([:set("mode", 2), :fire("restart"), :fire("start")])
-  expect take_accesses(edit rig) == [:wrote(0x10, 0x82), :wrote(0x10, 0x05)]
+  expect take_traffic(edit rig.block) == [:wrote(0x10, 0x82), :wrote(0x10, 0x05)]
   expect rig.block.peek("mode") == 1
 
   _ = rig.apply([:fire("start"), :fire("restart")])
-  expect take_accesses(edit rig) == [:wrote(0x10, 0x85)]
+  expect take_traffic(edit rig.block) == [:wrote(0x10, 0x85)]
 }
 
 test "a change that would lack a neighbor after a restart is refused before any access" {
@@ -51,7 +51,7 @@ test "a restart forgets the fields that have no reset value" {
   _ = rig.apply([:set("fan", 2), :fire("restart")])
 
   // The fan's only neighbor is remembered, so there's nothing to read.
-  expect take_accesses(edit rig) == [:wrote(0x14, 0x92), :wrote(0x10, 0x81)]
+  expect take_traffic(edit rig.block) == [:wrote(0x14, 0x92), :wrote(0x10, 0x81)]
   expect rig.driver.remembered(each("fan", "limit")) is none
 }
 
@@ -60,7 +60,8 @@ test "a change after a restart can rely on a reset value that wasn't remembered 
   rig.driver.forget()
   plan = rig.driver.plan([:fire("restart"), :set("ramp", 3)])
   _ = rig.run(plan)
-  expect take_accesses(edit rig) == [:read(0x10, 0x85), :wrote(0x10, 0x81), :wrote(0x12, 0x3064)]
+  expect take_traffic(edit rig.block)
+    == [:read(0x10, 0x85), :wrote(0x10, 0x81), :wrote(0x12, 0x3064)]
 }
 
 test "if a restart's write fails, everything is forgotten" {
@@ -85,9 +86,9 @@ test "a saved plan that restarts uses the reset values on its next run" {
   var rig = rig_at_speed()
   plan = rig.driver.plan([:set("ramp", 3), :fire("restart")])
   _ = rig.run(plan)
-  expect take_accesses(edit rig) == [:wrote(0x12, 0x35dc), :wrote(0x10, 0x81)]
+  expect take_traffic(edit rig.block) == [:wrote(0x12, 0x35dc), :wrote(0x10, 0x81)]
   _ = rig.run(plan)
-  expect take_accesses(edit rig) == [:wrote(0x12, 0x3064), :wrote(0x10, 0x81)]
+  expect take_traffic(edit rig.block) == [:wrote(0x12, 0x3064), :wrote(0x10, 0x81)]
 }
 
 test "a saved plan is refused once its own restart has lost a neighbor" {
@@ -105,7 +106,7 @@ test "a trim is read again after a restart" {
   _ = rig.apply([:set("gain", 4)])
   _ = rig.block.take_events()
   _ = rig.apply([:fire("restart"), :set("gain", 5)])
-  expect take_accesses(edit rig) == [:wrote(0x10, 0x81), :read(0x20, 0xa1), :wrote(0x20, 0xa5)]
+  expect take_traffic(edit rig.block) == [:wrote(0x10, 0x81), :read(0x20, 0xa1), :wrote(0x20, 0xa5)]
 }
 
 test "grouping moves no change across a restart" {

@@ -1,47 +1,16 @@
 // Accesses that are tried again when the bus drops them.
 
-import fieldplan { Bus, Change, Driver, Field, GaveUp, Interrupted, Layout, Word }
+import fieldplan { Bus, Change, GaveUp, Interrupted }
 import tasks
 import fieldplan/simulator { Block, BusFault, Event }
-import ./rig { Rig }
+import ./rig { Rig, take_traffic }
 import ./scripted_bus { ScriptedBus }
-
-fn remote_layout() -> Layout {
-  Layout([
-    Word {
-      address: 0x12,
-      width: 8,
-      fields: [
-        Field { name: "ready", kind: :status, at: 0 },
-        Field { name: "fan", kind: :setting, at: 1, width: 3 },
-        Field { name: "level", kind: :setting, at: 4, width: 4 },
-      ],
-    },
-    Word {
-      address: 0x16,
-      width: 8,
-      fields: [
-        Field { name: "speed", kind: :write_only, at: 0, width: 4 },
-        Field { name: "ramp", kind: :write_only, at: 4, width: 4 },
-      ],
-    },
-    Word {
-      address: 0x18,
-      width: 8,
-      reset: 0x21,
-      fields: [
-        Field { name: "gain", kind: :setting, at: 0, width: 4 },
-        Field { name: "limit", kind: :setting, at: 4, width: 4 },
-      ],
-    },
-  ])
-}
+import ./slow_drive { slow_layout, slow_rig }
 
 // A new block in which `level` is 9, and a driver that has been told of the reset.
 fn remote_rig() -> Rig {
-  var rig = Rig(remote_layout())
+  var rig = slow_rig()
   rig.block.poke("level", 9)
-  rig.driver.assume_reset()
   rig
 }
 
@@ -49,11 +18,6 @@ fn rig_with_retries(retries: u64) -> Rig {
   var rig = remote_rig()
   rig.driver.set_retries(retries)
   rig
-}
-
-// The accesses, failures and pauses since the block's events were last taken.
-fn take_attempts(edit block: Block) -> List<Event> {
-  block.take_events().filter(event => event is not :changed(_, _, _))
 }
 
 fn start_up() -> List<Change> {
@@ -64,7 +28,7 @@ test "a write that's lost is sent again, and its fields are remembered" {
   var rig = rig_with_retries(each(2, u64.max_value()))
   rig.block.fail_after(0, :request_lost)
   expect rig.apply([:set("gain", 5)]) == []
-  expect take_attempts(edit rig.block) == [:bus_failed(0x18), :wrote(0x18, 0x25)]
+  expect take_traffic(edit rig.block) == [:bus_failed(0x18), :wrote(0x18, 0x25)]
   expect rig.block.peek("gain") == 5 and rig.block.peek("limit") == 2
   expect rig.driver.remembered("gain") == 5 and rig.driver.remembered("limit") == 2
 }
@@ -73,7 +37,7 @@ test "a write that never gets through interrupts the run" {
   var rig = rig_with_retries(2)
   rig.block.fail_after(1, :request_lost, times: 3)
   expect rig.apply(start_up()) fails Interrupted { steps_done: 1, values: [] }
-  expect take_attempts(edit rig.block)
+  expect take_traffic(edit rig.block)
     == [Event.wrote(0x18, 0x25)] + List.filled(3, Event.bus_failed(0x16))
   expect rig.driver.remembered("gain") == 5
   expect rig.driver.remembered("speed") is none
@@ -83,7 +47,7 @@ test "the run goes on if the last attempt that's allowed gets through" {
   var rig = rig_with_retries(3)
   rig.block.fail_after(1, :request_lost, times: 3)
   expect rig.apply(start_up()) == []
-  expect take_attempts(edit rig.block) == [
+  expect take_traffic(edit rig.block) == [
     :wrote(0x18, 0x25),
     :bus_failed(0x16),
     :bus_failed(0x16),
@@ -101,14 +65,13 @@ test "a saved plan uses the retries that the driver has when it's run" {
   expect plan.steps().size == 1
   rig.block.fail_after(0, :reply_lost)
   expect rig.run(plan) fails Interrupted { steps_done: 0, values: [] }
-  expect take_attempts(edit rig.block) == [:wrote(0x18, 0x25), :bus_failed(0x18)]
+  expect take_traffic(edit rig.block) == [:wrote(0x18, 0x25), :bus_failed(0x18)]
   expect rig.driver.remembered("gain") is none
 
   rig.driver.set_retries(1)
   rig.block.fail_after(0, :reply_lost)
   expect rig.run(plan) == []
-  expect take_attempts(edit rig.block)
-    == [:wrote(0x18, 0x25), :bus_failed(0x18), :wrote(0x18, 0x25)]
+  expect take_traffic(edit rig.block) == [:wrote(0x18, 0x25), :bus_failed(0x18), :wrote(0x18, 0x25)]
 
   rig.driver.set_retries(0)
   rig.block.fail_after(0, each(BusFault.all))
@@ -122,14 +85,14 @@ test "retries don't change what's planned or refused" {
   expect rig.block.take_events() == []
 }
 
-test "a write is tried again if the call broke" with Bus = Block(remote_layout()) {
+test "a write is tried again if the call broke" with Bus = Block(slow_layout()) {
   var driver = rig_with_retries(1).driver
   Bus.write.answer_next(:malformed)
   expect driver.apply([:set("gain", 5)]) == []
   expect Bus.write.calls.map(call => call.args.value) == [0x25, 0x25]
 }
 
-test "a write that's canceled isn't tried again" with Bus = Block(remote_layout()) {
+test "a write that's canceled isn't tried again" with Bus = Block(slow_layout()) {
   var driver = rig_with_retries(5).driver
   Bus.write.answer_next(:failed)
   Bus.write.answer_next(each(:canceled, :timed_out))
@@ -141,7 +104,7 @@ test "a read whose reply is lost is made again" {
   var rig = rig_with_retries(1)
   rig.block.fail_after(0, :reply_lost)
   expect rig.apply([:set("fan", 3)]) == []
-  expect take_attempts(edit rig.block)
+  expect take_traffic(edit rig.block)
     == [:read(0x12, 0x90), :bus_failed(0x12), :read(0x12, 0x90), :wrote(0x12, 0x96)]
 }
 
@@ -149,7 +112,7 @@ test "a read that never gets through interrupts the run, with the values so far"
   var rig = rig_with_retries(2)
   rig.block.fail_after(1, :request_lost, times: 3)
   expect rig.apply([:get("limit"), :set("fan", 3)]) fails Interrupted { steps_done: 1, values: [2] }
-  expect take_attempts(edit rig.block)
+  expect take_traffic(edit rig.block)
     == [Event.read(0x18, 0x21)] + List.filled(3, Event.bus_failed(0x12))
 }
 
@@ -158,10 +121,10 @@ test "forgetting leaves the retries alone" {
   rig.driver.forget()
   rig.block.fail_after(0, :request_lost)
   expect rig.apply([:set("gain", 5)]) == []
-  expect take_attempts(edit rig.block) == [:bus_failed(0x18), :read(0x18, 0x21), :wrote(0x18, 0x25)]
+  expect take_traffic(edit rig.block) == [:bus_failed(0x18), :read(0x18, 0x21), :wrote(0x18, 0x25)]
 }
 
-test "a broken read is retried, and a canceled one isn't" with Bus = Block(remote_layout()) {
+test "a broken read is retried, and a canceled one isn't" with Bus = Block(slow_layout()) {
   var driver = rig_with_retries(5).driver
   Bus.read.answer_next(:malformed)
   Bus.read.answer_next(each(:canceled, :timed_out))
@@ -181,7 +144,7 @@ test "each access has its own allowance" {
     expect driver.apply([:get("level"), :set("gain", 5), :pause(10), :get("limit")]) == [9, 2]
   }
 
-  expect take_attempts(edit bus.block) == [
+  expect take_traffic(edit bus.block) == [
     :bus_failed(0x12),
     :read(0x12, 0x90),
     :bus_failed(0x18),
@@ -196,7 +159,7 @@ test "each of a wait's reads has its own allowance, and is retried after the pau
   var driver = rig_with_retries(1).driver, bus = lossy_bus()
   bus.block.poke_before_read("ready", 1, nth: 2)
   with Bus = edit bus { expect driver.apply([:wait("ready", 1, 4, 100)]) == [1] }
-  expect take_attempts(edit bus.block) == [
+  expect take_traffic(edit bus.block) == [
     :bus_failed(0x12),
     :paused(100),
     :read(0x12, 0x90),
@@ -218,7 +181,7 @@ fn rig_on_a_bad_link(retries: u64) -> Rig {
 test "a bad link doesn't cut a wait's time short" {
   var rig = rig_on_a_bad_link(retries: 3)
   expect rig.apply([:wait("ready", 1, 5, 100)]) == [1]
-  expect take_attempts(edit rig.block) == [
+  expect take_traffic(edit rig.block) == [
     :bus_failed(0x12),
     :paused(100),
     :bus_failed(0x12),
@@ -237,12 +200,12 @@ test "a wait makes no pause after its last attempt, when its retries or its trie
     values: [],
   }
 
-  expect take_attempts(edit rig.block)
+  expect take_traffic(edit rig.block)
     == [:bus_failed(0x12), :paused(100), :bus_failed(0x12), :paused(100), :bus_failed(0x12)]
 }
 
 test "a pause that's cut short after a failed attempt ends the wait"
-    with Bus = Block(remote_layout()) {
+    with Bus = Block(slow_layout()) {
   var driver = rig_with_retries(5).driver
   Bus.fail_after(1, :request_lost)
   Bus.pause.answer_next(:done)

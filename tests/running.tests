@@ -1,8 +1,8 @@
 import fieldplan { Bus, Change, Driver, Field, Interrupted, Layout, Word }
 import fieldplan/simulator { Block, BusFault }
 import ./drive { control, drive_layout, motion, thermal }
-import ./rig { Rig }
-import ./slow_drive { slow_rig, take_traffic }
+import ./rig { Rig, take_traffic }
+import ./slow_drive { slow_rig }
 
 test "changing a setting leaves the faults beside it" {
   var rig = Rig()
@@ -156,6 +156,6 @@ test "getting a live field and setting it back undoes a trip that came in betwee
   expect rig.apply([:get("run")]) == [1]
   rig.block.poke("run", 0)
   _ = rig.apply([:set("run", 1), :set("dir", 1)])
-  expect take_traffic(edit rig) == [:read(0x1c, 0x01), :wrote(0x1c, 0x03)]
+  expect take_traffic(edit rig.block) == [:read(0x1c, 0x01), :wrote(0x1c, 0x03)]
   expect rig.block.peek("run") == 1
 }

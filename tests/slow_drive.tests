@@ -1,7 +1,6 @@
 // A drive whose data sheet gives sequences, and which takes time to get ready.
 
 import fieldplan { Field, Layout, Word }
-import fieldplan/simulator { Event }
 import ./rig { Rig }
 
 pub fn slow_layout() -> Layout {
@@ -82,9 +81,4 @@ pub fn slow_rig() -> Rig {
   var rig = Rig(slow_layout())
   rig.driver.assume_reset()
   rig
-}
-
-// The reads, writes and pauses that have reached the block since its events were last taken.
-pub fn take_traffic(edit rig: Rig) -> List<Event> {
-  rig.block.take_events().filter(event => event is :read(_, _) | :wrote(_, _) | :paused(_))
 }

@@ -1,7 +1,6 @@
 // A drive that can be restarted, and whose `must_keep` bits hold a factory trim.
 
 import fieldplan { Field, Layout, Word }
-import fieldplan/simulator { Event }
 import ./rig { Rig }
 
 fn trimmed_layout() -> Layout {
@@ -61,9 +60,4 @@ pub fn trimmed_rig() -> Rig {
   rig.block.poke_kept(0x22, 0x50)
   rig.driver.assume_reset()
   rig
-}
-
-// The reads and writes that have reached the block since its events were last taken.
-pub fn take_accesses(edit rig: Rig) -> List<Event> {
-  rig.block.take_events().filter(event => event is :read(_, _) | :wrote(_, _))
 }

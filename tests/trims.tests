@@ -1,14 +1,15 @@
 // How `must_keep` bits are learned.
 
-import ./trimmed_drive { take_accesses, trimmed_rig }
+import ./rig { take_traffic }
+import ./trimmed_drive { trimmed_rig }
 
 test "a trim is read once, and isn't taken from the reset value" {
   var rig = trimmed_rig()
   expect rig.driver.remembered("gain") == 1
   _ = rig.apply([:set("gain", 3)])
-  expect take_accesses(edit rig) == [:read(0x20, 0xa1), :wrote(0x20, 0xa3)]
+  expect take_traffic(edit rig.block) == [:read(0x20, 0xa1), :wrote(0x20, 0xa3)]
   _ = rig.apply([:set("gain", 4)])
-  expect take_accesses(edit rig) == [:wrote(0x20, 0xa4)]
+  expect take_traffic(edit rig.block) == [:wrote(0x20, 0xa4)]
 }
 
 test "a trim isn't read at the cost of a flag" {
@@ -17,7 +18,7 @@ test "a trim isn't read at the cost of a flag" {
   expect rig.apply([:set("bias", 1)]) fails :unsafe_to_read("reserved bit 4 of word 0x22", "hot")
   expect rig.block.take_events() == []
   expect rig.apply([:get("hot"), :set("bias", 1)]) == [1]
-  expect take_accesses(edit rig) == [:read(0x22, 0x58), :wrote(0x22, 0x51)]
+  expect take_traffic(edit rig.block) == [:read(0x22, 0x58), :wrote(0x22, 0x51)]
 }
 
 test "a trim has to be read again after a reset, or once it's forgotten" {
@@ -29,5 +30,5 @@ test "a trim has to be read again after a reset, or once it's forgotten" {
 
   expect rig.run(plan) fails :forgotten("reserved bit 4 of word 0x20")
   _ = rig.apply([:set("gain", 4)])
-  expect take_accesses(edit rig) == [:read(0x20, 0xa1), :wrote(0x20, 0xa4)]
+  expect take_traffic(edit rig.block) == [:read(0x20, 0xa1), :wrote(0x20, 0xa4)]
 }

@@ -2,8 +2,8 @@
 
 import fieldplan { Change, GaveUp, Interrupted }
 import fieldplan/simulator { BusFault, Event }
-import ./rig { Rig }
-import ./slow_drive { slow_rig, take_traffic }
+import ./rig { Rig, take_traffic }
+import ./slow_drive { slow_rig }
 
 fn rig_ready_at_third_read() -> Rig {
   var rig = slow_rig()
@@ -37,7 +37,7 @@ test "a change after a wait takes its neighbor from the read that matched" {
   ]
 
   expect rig.run(plan) == [1]
-  expect take_traffic(edit rig) == [
+  expect take_traffic(edit rig.block) == [
     :wrote(0x10, 0x81),
     :read(0x12, 0x00),
     :paused(100),
@@ -56,7 +56,7 @@ test "a wait that runs out of tries stops the run, and teaches the driver nothin
     values: [0],
   }
 
-  expect take_traffic(edit rig)
+  expect take_traffic(edit rig.block)
     == [:wrote(0x10, 0x81), :read(0x12, 0x00), :paused(100), :read(0x12, 0x00)]
   expect rig.driver.remembered("mode") is none
   expect rig.driver.remembered("level") is none
@@ -78,13 +78,13 @@ test "a read that doesn't match changes nothing that's remembered of its word" {
 test "a wait that matches at once makes one read and no pause, even for a remembered field" {
   var rig = slow_rig()
   expect rig.apply([:wait("mode", 1, u64.max_value(), 100)]) == [1]
-  expect take_traffic(edit rig) == [:read(0x10, 0xe1)]
+  expect take_traffic(edit rig.block) == [:read(0x10, 0xe1)]
 }
 
 test "the gets before a wait collect its reads' flags, and take the rest from the last" {
   var rig = rig_with_alarms()
   expect rig.apply(watch_alarms(9)) == [5, 7, 0]
-  expect take_traffic(edit rig) == [:read(0x14, 0x23), :read(0x14, 0x29), :read(0x14, 0x70)]
+  expect take_traffic(edit rig.block) == [:read(0x14, 0x23), :read(0x14, 0x29), :read(0x14, 0x70)]
 }
 
 test "flags that don't clear when read aren't collected" {
@@ -103,14 +103,14 @@ test "the flags that a wait has cleared are handed back if the bus fails" {
   var rig = rig_with_alarms()
   rig.block.fail_after(2, :request_lost)
   expect rig.apply(watch_alarms(9)) fails Interrupted { steps_done: 0, values: [5, 2, 1] }
-  expect take_traffic(edit rig) == [:read(0x14, 0x23), :read(0x14, 0x29)]
+  expect take_traffic(edit rig.block) == [:read(0x14, 0x23), :read(0x14, 0x29), :bus_failed(0x14)]
 }
 
 test "a wait whose first read fails has no values" {
   var rig = rig_with_alarms()
   rig.block.fail_after(0, :request_lost)
   expect rig.apply(watch_alarms(9)) fails Interrupted { steps_done: 0, values: [] }
-  expect take_traffic(edit rig) == []
+  expect take_traffic(edit rig.block) == [:bus_failed(0x14)]
 }
 
 test "a sequence with a wait is refused whole" {
@@ -137,10 +137,10 @@ test "a saved plan starts its wait afresh on every run" {
   rig.block.poke_before_read("alarms", 4, nth: 3)
   plan = rig.driver.plan([:clear("alarms"), :wait("alarms", 6, 3, 0)])
   expect rig.run(plan) == [6]
-  expect take_traffic(edit rig) == [:read(0x14, 0x02), :read(0x14, 0x04), :read(0x14, 0x08)]
+  expect take_traffic(edit rig.block) == [:read(0x14, 0x02), :read(0x14, 0x04), :read(0x14, 0x08)]
 
   expect rig.run(plan) fails GaveUp { field: "alarms", steps_done: 1, values: [0] }
-  expect take_traffic(edit rig) == List.filled(4, Event.read(0x14, 0x00))
+  expect take_traffic(edit rig.block) == List.filled(4, Event.read(0x14, 0x00))
 }
 
 test "grouping moves no change across a wait" {

@@ -1,31 +1,13 @@
 // Random requests on a bus that drops accesses, beside a twin whose bus drops none.
 
-import fieldplan { Bus, Driver, GaveUp, Interrupted, Layout, Plan, Refusal, Step, Word }
+import fieldplan { Bus, Driver, Layout, Step, Word }
 import random
 import fieldplan/simulator { Block, BusFault, Event }
 import ./model { reads_needed, words_of_ones }
+import ./outcome { Ending, Outcome, outcome_of }
 import ./random_blocks { Style, largest, random_bits, random_words }
-import ./rig { is_traffic }
+import ./rig { expect_memory_is_true, is_traffic }
 import ./scripted_bus { ScriptedBus }
-
-type Ending = done | gave_up | interrupted
-data Outcome { ending: Ending, steps_done: Size, values: List<u64> }
-
-fn run(edit driver: Driver, plan: Plan) -> Outcome {
-  values = driver.run(plan) catch failure {
-    return match failure {
-      GaveUp(it) => Outcome { ending: :gave_up, steps_done: it.steps_done, values: it.values }
-      Interrupted(it) => Outcome {
-        ending: :interrupted,
-        steps_done: it.steps_done,
-        values: it.values,
-      }
-      Refusal(refusal) => fail refusal
-    }
-  }
-
-  Outcome { ending: :done, steps_done: plan.steps().size, values }
-}
 
 // Whether an access fires no trigger, clears no flag and sets no live field.
 fn is_repeatable(words: [Word], step: Step) -> Bool {
@@ -52,7 +34,7 @@ fn predict(
   twin: Outcome,
   faults: [BusFault?],
   retries: Int,
-) -> (Ending, Size, Size) {
+) -> (Ending, Size?, Size) {
   var attempts: Size = 0
   for at, step in steps {
     if step is :pause(_) { continue }
@@ -69,12 +51,12 @@ fn predict(
       }
 
       if not has_failed { reads_left -= 1 }
-      if reads_left == 0 and at != twin.steps_done { break }
+      if reads_left == 0 and twin.stopped_after != at { break }
       if tries_left == 0 { return (:gave_up, at, attempts) }
     }
   }
 
-  (:done, steps.size, attempts)
+  (:done, none, attempts)
 }
 
 fn take_effects(edit block: Block) -> List<Event> {
@@ -108,9 +90,9 @@ fn play(seed: Int, style: Style) -> List<Ending> {
     bus.attempts = 0
 
     plan = driver.plan(style.draw(edit rng, fields)) catch _ { continue }
-    ideal = with Bus = edit twin_block { run(edit twin, plan) }
-    outcome = with Bus = edit bus { run(edit driver, plan) }
-    expect (outcome.ending, outcome.steps_done, bus.attempts)
+    ideal = with Bus = edit twin_block { outcome_of(() => twin.run(plan)) }
+    outcome = with Bus = edit bus { outcome_of(() => driver.run(plan)) }
+    expect (outcome.ending, outcome.stopped_after, bus.attempts)
       == predict(words, ones, plan.steps(), ideal, bus.faults, retries)
     if bus.faults.first_items(bus.attempts).any(fault => fault is not none) {
       endings.push(outcome.ending)
@@ -121,9 +103,7 @@ fn play(seed: Int, style: Style) -> List<Ending> {
     ideal_effects = take_effects(edit twin_block)
     expect effects == ideal_effects.first_items(effects.size)
     expect outcome.values == ideal.values.first_items(outcome.values.size)
-    for field in fields {
-      if driver.remembered(field.name) is some(value) { expect bus.block.peek(field.name) == value }
-    }
+    expect_memory_is_true(driver, bus.block, fields)
 
     if outcome.ending is :interrupted { break }
     expect outcome == ideal and effects == ideal_effects

@@ -1,11 +1,13 @@
 // Random requests whose deadline passes before they begin, or during any call of the bus.
 
-import fieldplan { Bus, Driver, GaveUp, Interrupted, Layout, Refusal }
+import fieldplan { Bus, Driver, Layout }
 import random
 import tasks
 import fieldplan/simulator { Block }
 import ./model { look_up }
+import ./outcome { outcome_of }
 import ./random_blocks { Style, random_words }
+import ./rig { expect_memory_is_true }
 
 // The deadline passes during the last of `calls_left` calls, once that has reached the block.
 // `lost_write` is the address of a write that it then answered with `:canceled`.
@@ -50,31 +52,24 @@ fn play(seed: Int, style: Style) -> Bool {
   }
 
   plan = driver.plan(style.draw(edit rng, fields)) catch _ { return false }
-  steps_done = tasks.limit_waits(if bus.calls_left == 0 { 0s } else { 1h }, () => {
-    with Bus = edit bus {
-      _ = driver.run(plan) catch failure {
-        return match failure {
-          Interrupted(it) => some(it.steps_done)
-          GaveUp(_) => none
-          Refusal(refusal) => fail refusal
-        }
-      }
-    }
-
-    none
+  outcome = tasks.limit_waits(if bus.calls_left == 0 { 0s } else { 1h }, () => {
+    with Bus = edit bus { outcome_of(() => driver.run(plan)) }
   })
+
+  expect_memory_is_true(driver, bus.block, fields)
 
   // Only what reached the block is a reason to forget.
   was_reset = bus.block.take_events().has(:reset)
   for name in steady {
-    if driver.remembered(name) is some(value) {
-      expect bus.block.peek(name) == value
-    } else {
+    if driver.remembered(name) is none {
       expect was_reset or bus.lost_write == look_up(words, name).0.address
     }
   }
 
-  steps_done is some(at) and plan.steps()[at] is :write(_, _, _) and bus.lost_write is none
+  outcome.ending is :interrupted
+    and outcome.stopped_after is some(at)
+    and plan.steps()[at] is :write(_, _, _)
+    and bus.lost_write is none
 }
 
 test "whenever a deadline passes, only a write that the bus was given can make a run forget" (

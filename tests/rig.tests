@@ -1,6 +1,6 @@
 // A driver that's wired to a simulated block.
 
-import fieldplan { Bus, Change, Driver, Layout, Plan }
+import fieldplan { Bus, Change, Driver, Field, Layout, Plan }
 import fieldplan/simulator { Block, Event }
 import ./drive { drive_layout }
 
@@ -25,3 +25,10 @@ pub fn is_traffic(event: Event) -> Bool {
 
 // The reads, writes, failures and pauses since the block's events were last taken.
 pub fn take_traffic(edit block: Block) -> List<Event> { block.take_events().filter(is_traffic) }
+
+// Checks that whatever the driver remembers of these fields is what the block holds.
+pub fn expect_memory_is_true(driver: Driver, block: Block, fields: [Field]) {
+  for field in fields {
+    if driver.remembered(field.name) is some(value) { expect block.peek(field.name) == value }
+  }
+}

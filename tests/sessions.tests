@@ -1,7 +1,7 @@
 // Long sessions on random blocks, while the hardware raises flags, triggers reset it and the bus
 // fails.
 
-import fieldplan { Change, Field, GaveUp, Interrupted, Layout, Plan, Refusal, Step, Word }
+import fieldplan { Change, Field, Layout, Plan, Step, Word }
 import random
 import fieldplan/simulator { Block, BusFault, Event }
 import ./model {
@@ -9,14 +9,15 @@ import ./model {
   is_reset, known_after_reset, look_up, name_of, reads_needed, reserved_name, value_in,
   words_of_ones,
 }
+import ./outcome { outcome_of }
 import ./random_blocks { Style, random_bits, random_trims, random_words }
-import ./rig { Rig }
+import ./rig { Rig, expect_memory_is_true }
 
 // A trigger acts on the block as its write leaves it, so `held` has each field's value then.
 data Firing { trigger: Text, code: u64, held: Map<Text, u64> }
 
 // All that a caller can observe of a request.
-data Outcome {
+data Observed {
   fields: Map<Text, u64>,
   fired: List<Firing> = [],
   values: List<u64> = [],
@@ -45,8 +46,8 @@ fn ideal_outcome(
   ones: Set<u64>,
   take fields: Map<Text, u64>,
   changes: [Change],
-) -> Outcome {
-  var outcome = Outcome { fields }
+) -> Observed {
+  var outcome = Observed { fields }
   for at, change in changes {
     match change {
       :set(name, value) => outcome.fields[name] = value
@@ -155,12 +156,12 @@ fn Session.install_new_block(edit self) {
 }
 
 fn Session.known(self) -> Set<Text> {
+  fields = fields_of(@words)
+  expect_memory_is_true(@rig.driver, @rig.block, fields)
+
   var known = copy @kept
-  for field in fields_of(@words) {
-    if @rig.driver.remembered(field.name) is some(value) {
-      expect @rig.block.peek(field.name) == value
-      known.add(field.name)
-    }
+  for field in fields {
+    if @rig.driver.remembered(field.name) is not none { known.add(field.name) }
   }
 
   known
@@ -207,25 +208,10 @@ fn Session.check_memory(
 }
 
 // Runs a plan and checks its effects. `expected` has the accesses that it makes if it finishes.
-fn Session.run(edit self, plan: Plan, changes: [Change], expected: [Access]) -> Ending {
+fn Session.run(edit self, plan: Plan, changes: [Change], expected: [Access]) -> Fate {
   before = snapshot(@rig.block, @words)
   known_before = @known()
-  var steps_done = plan.steps().size, gave_up_on: Text? = none
-  returned: List<u64>? = (some(@rig.run(plan))) catch failure {
-    match failure {
-      Interrupted(interrupted) => {
-        steps_done = interrupted.steps_done
-        none
-      }
-      GaveUp(gave_up) => {
-        steps_done = gave_up.steps_done
-        gave_up_on = gave_up.field
-        gave_up.values
-      }
-      Refusal(refusal) => fail refusal
-    }
-  }
-
+  outcome = outcome_of(() => @rig.run(plan))
   after = snapshot(@rig.block, @words)
   events = @rig.block.take_events()
   fired = fired_in(@words, events, before)
@@ -238,6 +224,7 @@ fn Session.run(edit self, plan: Plan, changes: [Change], expected: [Access]) -> 
   expect not events.any(event => event is :broke_reserved(_, _))
 
   steps = plan.steps()
+  steps_done = outcome.stopped_after else steps.size
   var done = List<Step>()
   for at, step in steps[..steps_done] {
     done.append(sent_by(step, matches_at: reads_needed(@words, @ones, steps, at)))
@@ -257,31 +244,28 @@ fn Session.run(edit self, plan: Plan, changes: [Change], expected: [Access]) -> 
   }
 
   @check_memory(known_before, changes, done, steps[steps_done..])
-  values = returned else return :interrupted
+  if outcome.ending is :interrupted { return :interrupted }
   expect accesses.size == sent.size
-  expect Outcome { fields: after, fired, values, gave_up_on }
+  expect Observed { fields: after, fired, values: outcome.values, gave_up_on: outcome.gave_up_on }
     == ideal_outcome(@words, @ones, before, changes)
-  if gave_up_on is not none { return :gave_up }
+  if outcome.ending is :gave_up { return :gave_up }
   expect steps.map(access_for) == expected
   :done
 }
 
-type Ending = done | restarted | refused | interrupted | gave_up | repeated | forgotten
+// What became of a request.
+type Fate = done | restarted | refused | interrupted | gave_up | repeated | forgotten
 
 // Checks a request against the plain planner, and runs it if it's accepted.
-fn Session.request(edit self, changes: [Change]) -> Ending {
+fn Session.request(edit self, changes: [Change]) -> Fate {
   expected = accesses_for(@words, @known(), changes)
   plan = @rig.driver.plan(changes) catch _ {
     expect expected is none
     return :refused
   }
 
-  ending = @run(plan, changes, expected else panic("it should have been refused"))
-  if ending is :done and changes.any(change => is_reset(@words, change)) {
-    :restarted
-  } else {
-    ending
-  }
+  fate = @run(plan, changes, expected else panic("it should have been refused"))
+  if fate is :done and changes.any(change => is_reset(@words, change)) { :restarted } else { fate }
 }
 
 data Saved { plan: Plan, changes: List<Change>, accesses: List<Access> }
@@ -295,15 +279,15 @@ fn Session.save(self, changes: [Change]) -> Saved? {
 }
 
 // An old plan has to be as harmless as a new one. It's refused just when it lacks a neighbor.
-fn Session.repeat(edit self, saved: Saved) -> Ending {
+fn Session.repeat(edit self, saved: Saved) -> Fate {
   if not can_repeat(@words, @known(), saved.changes, saved.accesses) {
     expect @rig.run(saved.plan) fails :forgotten(_)
     expect @rig.block.take_events() == []
     return :forgotten
   }
 
-  ending = @run(saved.plan, saved.changes, saved.accesses)
-  if ending is :done { :repeated } else { ending }
+  fate = @run(saved.plan, saved.changes, saved.accesses)
+  if fate is :done { :repeated } else { fate }
 }
 
 fn Session.reset(edit self) {
@@ -318,8 +302,8 @@ fn Session.set_from_outside(edit self, field: Field, value: u64) {
   @rig.driver.assume(field.name, value)
 }
 
-fn play(seed: Int, style: Style) -> List<Ending> {
-  var rng = random.new(seed), endings = List<Ending>()
+fn play(seed: Int, style: Style) -> List<Fate> {
+  var rng = random.new(seed), fates = List<Fate>()
   words = random_words(edit rng)
   fields = fields_of(words)
   if fields.is_empty() { return [] }
@@ -366,28 +350,28 @@ fn play(seed: Int, style: Style) -> List<Ending> {
     }
 
     beforehand = session.save(changes)
-    ending = session.request(changes)
-    endings.push(ending)
+    fate = session.request(changes)
+    fates.push(fate)
 
     // A plan that's made afterward relies on more, but a reset may have lost what it would need.
-    if ending is :done | :restarted {
-      kept = if ending is :done { session.save(changes) } else { beforehand }
+    if fate is :done | :restarted {
+      kept = if fate is :done { session.save(changes) } else { beforehand }
       saved.push(kept else panic("the request was just carried out"))
     }
 
-    if rng.choice(saved) is some(earlier) { endings.push(session.repeat(earlier)) }
+    if rng.choice(saved) is some(earlier) { fates.push(session.repeat(earlier)) }
   }
 
-  endings
+  fates
 }
 
 test "a session on any block keeps the rules" (seed: Int) { _ = play(seed, each(Style.all)) }
 
 test "sessions often end in each way" {
   style = each(Style.all)
-  var endings = List<Ending>()
-  for seed in 0..500 { endings.append(play(seed, style)) }
-  for kind in Ending.all {
-    if (kind, style) != (:gave_up, :plain) { expect endings.count(ending => ending == kind) > 500 }
+  var fates = List<Fate>()
+  for seed in 0..500 { fates.append(play(seed, style)) }
+  for kind in Fate.all {
+    if (kind, style) != (:gave_up, :plain) { expect fates.count(fate => fate == kind) > 500 }
   }
 }

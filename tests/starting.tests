@@ -5,6 +5,7 @@ import random
 import fieldplan/simulator { Block }
 import ./model { words_of_ones }
 import ./random_blocks { largest, random_change, random_words }
+import ./rig { expect_memory_is_true }
 
 // Until the block has started, each read gives `ones` and doesn't reach it.
 data StartingBus { block: Block, ones: u64, reads_until_started: Size }
@@ -71,9 +72,7 @@ fn play(seed: Int) -> (Bool, Size)? {
 
   expect has_matched == (early_reads < tries)
   expect not bus.block.take_events().any(event => event is :broke_reserved(_, _))
-  for field in word.fields {
-    if driver.remembered(field.name) is some(value) { expect bus.block.peek(field.name) == value }
-  }
+  expect_memory_is_true(driver, bus.block, word.fields)
 
   (has_matched, early_reads)
 }

@@ -1,14 +1,14 @@
 // Waits on random words, whose fields read back anything until the block is ready.
 
-import fieldplan { Change, Field, GaveUp, Interrupted, Layout, Refusal }
+import fieldplan { Change, Field, Layout }
 import random
 import fieldplan/simulator { BusFault, Event }
+import ./outcome { Ending, Outcome, outcome_of }
 import ./random_blocks { largest, random_words }
 import ./rig { Rig }
 
-type Ending = matched | gave_up | interrupted
-
-// A field's value after reads that showed these, in the ticket's words.
+// A field's value after reads that showed these. For a clear-on-read field that's every bit that
+// any of them showed, and for any other it's the last read's.
 fn collected(field: Field, shown: [u64]) -> u64 {
   if field.kind is not :clear_on_read { return shown[shown.size - 1] }
   var bits: u64 = 0
@@ -42,20 +42,13 @@ fn play(seed: Int) -> (Ending, Int)? {
       expected = :interrupted
     } else {
       reads += 1
-      if collected(awaited, shown[awaited.name][..reads]) == value { expected = :matched }
+      if collected(awaited, shown[awaited.name][..reads]) == value { expected = :done }
     }
   }
 
   var changes = fields[..fields.size - 1].map(field => Change.get(field.name))
   changes.extend([:wait(awaited.name, value, u64(tries), pause), :pause(99)])
-  (ending, values) = (Ending.matched, rig.apply(changes)) catch failure {
-    match failure {
-      GaveUp(gave_up) => (Ending.gave_up, gave_up.values)
-      Interrupted(interrupted) => (Ending.interrupted, interrupted.values)
-      Refusal(refusal) => fail refusal
-    }
-  }
-
+  Outcome { ending, values, .. } = outcome_of(() => rig.apply(changes))
   expect ending == expected
   expect values
     == if reads == 0 {
@@ -65,14 +58,14 @@ fn play(seed: Int) -> (Ending, Int)? {
     }
 
   for field in fields {
-    is_learned = ending is :matched and field.kind is :setting
+    is_learned = ending is :done and field.kind is :setting
     expect rig.driver.remembered(field.name)
       == if is_learned { some(shown[field.name][reads - 1]) } else { none }
   }
 
   attempts = if ending is :interrupted { reads + 1 } else { reads }
   var pauses = List.filled(if pause == 0 { 0 } else { attempts - 1 }, Event.paused(pause))
-  if ending is :matched { pauses.push(:paused(99)) }
+  if ending is :done { pauses.push(:paused(99)) }
   events = rig.block.take_events()
   expect events.filter(event => event is :paused(_)) == pauses
   expect events.count(event => event is :read(_, _)) <= attempts

@@ -4,7 +4,8 @@ import fieldplan { Bus, Change, Driver, Interrupted }
 import tasks
 import fieldplan/simulator { Block }
 import ./rig { Rig, take_traffic }
-import ./slow_drive { slow_rig }
+import ./slow_bus { LateAnswer, SlowBus, during_call }
+import ./slow_drive { slow_layout, slow_rig }
 
 fn running_rig() -> Rig {
   var rig = slow_rig()
@@ -37,36 +38,21 @@ test "nor does one whose work has been canceled" {
   _ = tasks.race(() => work_too_late(edit rig), () => tasks.sleep(1s))
 }
 
-// Each write is still going on when the deadline passes.
-data StuckBus { answer: Bus.write, writes: Size = 0 }
-
-StuckBus is Bus {
-  fn read(self, _address: u64, _width: Int) -> Bus.read { :failed }
-
-  fn write(edit self, _address: u64, _width: Int, _value: u64) -> Bus.write {
-    @writes += 1
-    expect tasks.sleep(1h) is not :woke
-    @answer
-  }
-
-  fn pause(self, _microseconds: u64) -> Bus.pause { :done }
-}
-
-fn interrupt_the_first_write(edit driver: Driver, answer: Bus.write, steps_done: Size) {
-  var bus = StuckBus { answer }
+fn interrupt_the_first_write(edit driver: Driver, late: LateAnswer, steps_done: Size) {
+  var bus = SlowBus { block: Block(slow_layout()), late }
   changes: List<Change> = [:set("gain", 5), :set("rpm", 50)]
-  _ = tasks.within(1s, () => {
+  _ = tasks.within(during_call(1), () => {
     with Bus = edit bus {
       expect driver.apply(changes) fails Interrupted { steps_done, values: [] }
     }
   })
 
-  expect bus.writes == 1
+  expect take_traffic(edit bus.block) == [:wrote(0x18, 0x25)]
 }
 
 test "a write that's done as the deadline passes counts, and the next isn't made" {
   var driver = slow_rig().driver
-  interrupt_the_first_write(edit driver, :done, steps_done: 1)
+  interrupt_the_first_write(edit driver, :finished, steps_done: 1)
   expect driver.remembered("gain") == 5 and driver.remembered("rpm") == 0
 }
 

@@ -6,6 +6,7 @@ import fieldplan/simulator { Block }
 import ./drive { drive_layout, thermal }
 import ./random_blocks { largest }
 import ./rig { Rig }
+import ./slow_bus { SlowBus, during_call }
 
 test "any change to a field at the edges of a word is made, or is refused before any access" {
   (at, width) = each((0, 1), (0, 63), (0, 64), (1, 63), (63, 1))
@@ -42,33 +43,12 @@ test "any change to a field at the edges of a word is made, or is refused before
   }
 }
 
-// Each access reaches the block at once, and its reply takes 100 ms.
-type SlowBus { block: Block }
-
-SlowBus is Bus {
-  fn read(edit self, address: u64, width: Int) -> Bus.read {
-    reply = with Bus = edit @block { Bus.read(address, width) }
-    _ = tasks.sleep(100ms)
-    reply
-  }
-
-  fn write(edit self, address: u64, width: Int, value: u64) -> Bus.write {
-    reply = with Bus = edit @block { Bus.write(address, width, value) }
-    _ = tasks.sleep(100ms)
-    reply
-  }
-
-  fn pause(edit self, microseconds: u64) -> Bus.pause {
-    if tasks.sleep(1us * Int(microseconds)) is not :woke { return :canceled }
-    with Bus = edit @block { Bus.pause(microseconds) }
-  }
-}
-
 test "a deadline that passes during a read loses no flag, and nothing is written after it" {
-  var driver = Driver(drive_layout()), bus = SlowBus { block: Block(drive_layout()) }
+  var driver = Driver(drive_layout())
+  var bus = SlowBus { block: Block(drive_layout()), late: :finished }
   bus.block.poke("overheated", 1)
   changes: List<Change> = [:get("overheated"), :get("fan_failed"), :set("fan", 3)]
-  _ = tasks.within(50ms, () => {
+  _ = tasks.within(during_call(1), () => {
     with Bus = edit bus {
       expect driver.apply(changes) fails Interrupted { steps_done: 1, values: [1, 0] }
     }
@@ -78,9 +58,10 @@ test "a deadline that passes during a read loses no flag, and nothing is written
 }
 
 test "a pause that a deadline cuts short isn't done, and nothing is written after it" {
-  var driver = Driver(drive_layout()), bus = SlowBus { block: Block(drive_layout()) }
+  var driver = Driver(drive_layout())
+  var bus = SlowBus { block: Block(drive_layout()), late: :canceled }
   changes: List<Change> = [:pause(10_000), :pause(100_000), :set("speed", 3)]
-  _ = tasks.within(50ms, () => {
+  _ = tasks.within(during_call(2), () => {
     with Bus = edit bus {
       expect driver.apply(changes) fails Interrupted { steps_done: 1, values: [] }
     }
@@ -90,14 +71,15 @@ test "a pause that a deadline cuts short isn't done, and nothing is written afte
 }
 
 test "a deadline that passes during a wait loses no flag, and ends its tries" {
-  var driver = Driver(drive_layout()), bus = SlowBus { block: Block(drive_layout()) }
+  var driver = Driver(drive_layout())
+  var bus = SlowBus { block: Block(drive_layout()), late: each(:finished, :canceled) }
   bus.block.poke("overheated", 1)
   changes: List<Change> = [
     :get("overheated"),
     :wait("fan_failed", 1, u64.max_value(), each(0, 100_000)),
     :set("fan", 3),
   ]
-  _ = tasks.within(150ms, () => {
+  _ = tasks.within(during_call(2), () => {
     with Bus = edit bus {
       expect driver.apply(changes) fails Interrupted { steps_done: 0, values: [1, 0] }
     }

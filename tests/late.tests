@@ -8,33 +8,7 @@ import ./model { look_up }
 import ./outcome { outcome_of }
 import ./random_blocks { Style, random_words }
 import ./rig { expect_memory_is_true }
-
-// The deadline passes during the last of `calls_left` calls, once that has reached the block.
-// `lost_write` is the address of a write that it then answered with `:canceled`.
-data LateBus { block: Block, calls_left: Size, finishes: Bool, lost_write: u64? = none }
-
-fn LateBus.is_cut_short(edit self) -> Bool {
-  @calls_left -= 1
-  @calls_left == 0 and tasks.sleep(2h) is not :woke and not @finishes
-}
-
-LateBus is Bus {
-  fn read(edit self, address: u64, width: Int) -> Bus.read {
-    answer = with Bus = edit @block { Bus.read(address, width) }
-    if @is_cut_short() { :canceled } else { answer }
-  }
-
-  fn write(edit self, address: u64, width: Int, value: u64) -> Bus.write {
-    answer = with Bus = edit @block { Bus.write(address, width, value) }
-    if not @is_cut_short() { return answer }
-    @lost_write = address
-    :canceled
-  }
-
-  fn pause(edit self, _microseconds: u64) -> Bus.pause {
-    if @is_cut_short() { :canceled } else { :done }
-  }
-}
+import ./slow_bus { SlowBus, during_call }
 
 // Returns whether the run was interrupted at a write that the bus never got.
 fn play(seed: Int, style: Style) -> Bool {
@@ -45,17 +19,23 @@ fn play(seed: Int, style: Style) -> Bool {
 
   layout = Layout(words)
   var driver = Driver(layout)
-  var bus = LateBus { block: Block(layout), calls_left: rng.below(4), finishes: rng.below(2) == 0 }
+  last_call: Size = rng.below(4)
+  var bus = SlowBus {
+    block: Block(layout),
+    late: if rng.below(2) == 0 { :finished } else { :canceled },
+  }
+
   steady = fields.filter(field => field.kind is :setting | :write_only).map(field => field.name)
   for name in steady {
     driver.assume(name, bus.block.peek(name) else panic("no field"))
   }
 
   plan = driver.plan(style.draw(edit rng, fields)) catch _ { return false }
-  outcome = tasks.limit_waits(if bus.calls_left == 0 { 0s } else { 1h }, () => {
+  outcome = tasks.limit_waits(during_call(last_call), () => {
     with Bus = edit bus { outcome_of(() => driver.run(plan)) }
   })
 
+  expect bus.calls <= last_call
   expect_memory_is_true(driver, bus.block, fields)
 
   // Only what reached the block is a reason to forget.

@@ -5,6 +5,7 @@ import tasks
 import fieldplan/simulator { Block, BusFault, Event }
 import ./rig { Rig, take_traffic }
 import ./scripted_bus { ScriptedBus }
+import ./slow_bus { SlowBus, during_call }
 import ./slow_drive { slow_layout, slow_rig }
 
 // A new block in which `level` is 9, and a driver that has been told of the reset.
@@ -226,36 +227,18 @@ test "retries don't make a wait read more often than its tries" {
   expect rig.block.take_events().count(event => event is :read(_, _)) == 3
 }
 
-// Each access takes 100 ms to fail, unless it's cut short.
-type DeadBus { attempts: Size = 0 }
-
-fn DeadBus.is_cut_short(edit self) -> Bool {
-  @attempts += 1
-  tasks.sleep(100ms) is not :woke
-}
-
-DeadBus is Bus {
-  fn read(edit self, _address: u64, _width: Int) -> Bus.read {
-    if @is_cut_short() { :canceled } else { :failed }
-  }
-
-  fn write(edit self, _address: u64, _width: Int, _value: u64) -> Bus.write {
-    if @is_cut_short() { :canceled } else { :failed }
-  }
-
-  fn pause(self, _microseconds: u64) -> Bus.pause { :done }
-}
-
 test "a deadline or a cancel ends the retries, however many are left" {
-  var driver = rig_with_retries(u64.max_value()).driver, bus = DeadBus {}
+  var driver = slow_rig().driver, bus = SlowBus { block: Block(slow_layout()), late: :canceled }
+  driver.set_retries(u64.max_value())
+  bus.block.fail_after(0, :request_lost, times: 1000)
   change: Change = each(:get("level"), :set("gain", 5))
-  _ = tasks.within(250ms, () => {
+  _ = tasks.within(during_call(3), () => {
     with Bus = edit bus {
       expect driver.apply([change]) fails Interrupted { steps_done: 0, .. }
     }
   })
 
-  expect bus.attempts == 3
+  expect bus.calls == 3
 
   _ = tasks.race(
     () => {
@@ -263,8 +246,8 @@ test "a deadline or a cancel ends the retries, however many are left" {
         expect driver.apply([change]) fails Interrupted { steps_done: 0, .. }
       }
     },
-    () => tasks.sleep(150ms),
+    () => tasks.sleep(during_call(2)),
   )
 
-  expect bus.attempts == 5
+  expect bus.calls == 5
 }

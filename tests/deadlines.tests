@@ -3,6 +3,7 @@
 import fieldplan { Bus, Change, Driver, Interrupted }
 import tasks
 import fieldplan/simulator { Block }
+import ./drive { drive_layout, thermal }
 import ./rig { Rig, take_traffic }
 import ./slow_bus { LateAnswer, SlowBus, during_call }
 import ./slow_drive { slow_layout, slow_rig }
@@ -61,4 +62,74 @@ test "a write that the bus was given and didn't complete is forgotten, even with
   driver.set_retries(each(0, 3))
   interrupt_the_first_write(edit driver, each(:canceled, :failed), steps_done: 0)
   expect driver.remembered("gain") is none and driver.remembered("rpm") == 0
+}
+
+test "a deadline that passes during a read loses no flag, and nothing is written after it" {
+  var driver = Driver(drive_layout())
+  var bus = SlowBus { block: Block(drive_layout()), late: :finished }
+  bus.block.poke("overheated", 1)
+  changes: List<Change> = [:get("overheated"), :get("fan_failed"), :set("fan", 3)]
+  _ = tasks.within(during_call(1), () => {
+    with Bus = edit bus {
+      expect driver.apply(changes) fails Interrupted { steps_done: 1, values: [1, 0] }
+    }
+  })
+
+  expect bus.block.take_events() == [:read(thermal, 0x100), :cleared("overheated", 1)]
+}
+
+test "a pause that a deadline cuts short isn't done, and nothing is written after it" {
+  var driver = Driver(drive_layout())
+  var bus = SlowBus { block: Block(drive_layout()), late: :canceled }
+  changes: List<Change> = [:pause(10_000), :pause(100_000), :set("speed", 3)]
+  _ = tasks.within(during_call(2), () => {
+    with Bus = edit bus {
+      expect driver.apply(changes) fails Interrupted { steps_done: 1, values: [] }
+    }
+  })
+
+  expect bus.block.take_events() == [:paused(10_000)]
+}
+
+test "a deadline that passes during a wait loses no flag, and ends its tries" {
+  var driver = Driver(drive_layout())
+  var bus = SlowBus { block: Block(drive_layout()), late: each(:finished, :canceled) }
+  bus.block.poke("overheated", 1)
+  changes: List<Change> = [
+    :get("overheated"),
+    :wait("fan_failed", 1, u64.max_value(), each(0, 100_000)),
+    :set("fan", 3),
+  ]
+  _ = tasks.within(during_call(2), () => {
+    with Bus = edit bus {
+      expect driver.apply(changes) fails Interrupted { steps_done: 0, values: [1, 0] }
+    }
+  })
+
+  expect not bus.block.take_events().any(event => event is :wrote(_, _))
+}
+
+test "a deadline or a cancel ends the retries, however many are left" {
+  var driver = slow_rig().driver, bus = SlowBus { block: Block(slow_layout()), late: :canceled }
+  driver.set_retries(u64.max_value())
+  bus.block.fail_after(0, :request_lost, times: 1000)
+  change: Change = each(:get("level"), :set("gain", 5))
+  _ = tasks.within(during_call(3), () => {
+    with Bus = edit bus {
+      expect driver.apply([change]) fails Interrupted { steps_done: 0, .. }
+    }
+  })
+
+  expect bus.calls == 3
+
+  _ = tasks.race(
+    () => {
+      with Bus = edit bus {
+        expect driver.apply([change]) fails Interrupted { steps_done: 0, .. }
+      }
+    },
+    () => tasks.sleep(during_call(2)),
+  )
+
+  expect bus.calls == 5
 }

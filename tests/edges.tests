@@ -1,12 +1,8 @@
-// Requests and buses that the random sessions don't draw.
+// Fields at the edges of a 64-bit word, which the random sessions seldom draw.
 
-import fieldplan { Bus, Change, Driver, Field, Interrupted, Kind, Layout, Refusal, Word }
-import tasks
-import fieldplan/simulator { Block }
-import ./drive { drive_layout, thermal }
+import fieldplan { Change, Field, Kind, Layout, Refusal, Word }
 import ./random_blocks { largest }
 import ./rig { Rig }
-import ./slow_bus { SlowBus, during_call }
 
 test "any change to a field at the edges of a word is made, or is refused before any access" {
   (at, width) = each((0, 1), (0, 63), (0, 64), (1, 63), (63, 1))
@@ -41,51 +37,6 @@ test "any change to a field at the edges of a word is made, or is refused before
       :then | :pause(_) => panic("each change here names a field")
     }
   }
-}
-
-test "a deadline that passes during a read loses no flag, and nothing is written after it" {
-  var driver = Driver(drive_layout())
-  var bus = SlowBus { block: Block(drive_layout()), late: :finished }
-  bus.block.poke("overheated", 1)
-  changes: List<Change> = [:get("overheated"), :get("fan_failed"), :set("fan", 3)]
-  _ = tasks.within(during_call(1), () => {
-    with Bus = edit bus {
-      expect driver.apply(changes) fails Interrupted { steps_done: 1, values: [1, 0] }
-    }
-  })
-
-  expect bus.block.take_events() == [:read(thermal, 0x100), :cleared("overheated", 1)]
-}
-
-test "a pause that a deadline cuts short isn't done, and nothing is written after it" {
-  var driver = Driver(drive_layout())
-  var bus = SlowBus { block: Block(drive_layout()), late: :canceled }
-  changes: List<Change> = [:pause(10_000), :pause(100_000), :set("speed", 3)]
-  _ = tasks.within(during_call(2), () => {
-    with Bus = edit bus {
-      expect driver.apply(changes) fails Interrupted { steps_done: 1, values: [] }
-    }
-  })
-
-  expect bus.block.take_events() == [:paused(10_000)]
-}
-
-test "a deadline that passes during a wait loses no flag, and ends its tries" {
-  var driver = Driver(drive_layout())
-  var bus = SlowBus { block: Block(drive_layout()), late: each(:finished, :canceled) }
-  bus.block.poke("overheated", 1)
-  changes: List<Change> = [
-    :get("overheated"),
-    :wait("fan_failed", 1, u64.max_value(), each(0, 100_000)),
-    :set("fan", 3),
-  ]
-  _ = tasks.within(during_call(2), () => {
-    with Bus = edit bus {
-      expect driver.apply(changes) fails Interrupted { steps_done: 0, values: [1, 0] }
-    }
-  })
-
-  expect not bus.block.take_events().any(event => event is :wrote(_, _))
 }
 
 test "a wait compares all of a field at the edges of a word" {

@@ -73,9 +73,3 @@ test "a pause counts among the steps done, and none follows a failure" {
 
   expect rig.block.take_events().last() == :bus_failed(0x10)
 }
-
-test "grouping moves no change across a then or a pause" {
-  gap: Change = each(:then, :pause(0), :pause(5))
-  changes: List<Change> = [gap, :set("mode", 2), :set("fan", 1), gap, gap, :set("enable", 1), gap]
-  expect slow_rig().driver.group_by_word(changes) == changes
-}

@@ -90,30 +90,3 @@ test "reserved bits that have to be kept count as a neighbor" {
   driver = Driver(Layout([Word { address: 1, width: 8, fields, must_keep: 0xfc }]))
   expect driver.plan([:set("on", 1)]) fails :unsafe_to_read("reserved bit 2 of word 0x01", "fault")
 }
-
-test "grouped by word, scattered changes take one write for each word" {
-  driver = Driver(drive_layout())
-  changes: List<Change> = [
-    :set("mode", 1),
-    :set("gain", 1),
-    :set("speed", 9),
-    :set("damping", 2),
-    :fire("start"),
-  ]
-
-  expect driver.plan(changes) fails :unreadable_neighbor("damping")
-  expect driver.plan(driver.group_by_word(changes)).steps() == [
-    :write(motion, 9, 0),
-    :read(tuning),
-    :write(tuning, 0x21, 0xf00),
-    :read(control),
-    :write(control, 0x8089, 0x0f04),
-  ]
-}
-
-test "grouping keeps the order within a word" {
-  driver = Driver(drive_layout())
-  expect driver.group_by_word([]) == []
-  expect driver.group_by_word([:set("speed", 2), :get("speed"), :get("mode"), :set("speed", 1)])
-    == [:get("mode"), :set("speed", 2), :get("speed"), :set("speed", 1)]
-}

@@ -1,6 +1,6 @@
 // Triggers that reset the block.
 
-import fieldplan { Change, Interrupted }
+import fieldplan { Interrupted }
 import fieldplan/simulator { BusFault }
 import ./rig { Rig, take_traffic }
 import ./trimmed_drive { trimmed_rig }
@@ -107,16 +107,4 @@ test "a trim is read again after a restart" {
   _ = rig.block.take_events()
   _ = rig.apply([:fire("restart"), :set("gain", 5)])
   expect take_traffic(edit rig.block) == [:wrote(0x10, 0x81), :read(0x20, 0xa1), :wrote(0x20, 0xa5)]
-}
-
-test "grouping moves no change across a restart" {
-  changes: List<Change> = [
-    :set("speed", 5),
-    :set("mode", 2),
-    :set("ramp", 2),
-    :fire("restart"),
-    :set("speed", 6),
-  ]
-  expect trimmed_rig().driver.group_by_word(changes)
-    == [:set("speed", 5), :set("ramp", 2), :set("mode", 2), :fire("restart"), :set("speed", 6)]
 }

@@ -1,11 +1,9 @@
 // Accesses that are tried again when the bus drops them.
 
 import fieldplan { Bus, Change, GaveUp, Interrupted }
-import tasks
 import fieldplan/simulator { Block, BusFault, Event }
 import ./rig { Rig, take_traffic }
 import ./scripted_bus { ScriptedBus }
-import ./slow_bus { SlowBus, during_call }
 import ./slow_drive { slow_layout, slow_rig }
 
 // A new block in which `level` is 9, and a driver that has been told of the reset.
@@ -225,29 +223,4 @@ test "retries don't make a wait read more often than its tries" {
   rig.block.fail_after(1, :reply_lost, times: 2)
   expect rig.apply([wait]) fails Interrupted { steps_done: 0, values: [0] }
   expect rig.block.take_events().count(event => event is :read(_, _)) == 3
-}
-
-test "a deadline or a cancel ends the retries, however many are left" {
-  var driver = slow_rig().driver, bus = SlowBus { block: Block(slow_layout()), late: :canceled }
-  driver.set_retries(u64.max_value())
-  bus.block.fail_after(0, :request_lost, times: 1000)
-  change: Change = each(:get("level"), :set("gain", 5))
-  _ = tasks.within(during_call(3), () => {
-    with Bus = edit bus {
-      expect driver.apply([change]) fails Interrupted { steps_done: 0, .. }
-    }
-  })
-
-  expect bus.calls == 3
-
-  _ = tasks.race(
-    () => {
-      with Bus = edit bus {
-        expect driver.apply([change]) fails Interrupted { steps_done: 0, .. }
-      }
-    },
-    () => tasks.sleep(during_call(2)),
-  )
-
-  expect bus.calls == 5
 }

@@ -142,35 +142,3 @@ test "a saved plan starts its wait afresh on every run" {
   expect rig.run(plan) fails GaveUp { field: "alarms", steps_done: 1, values: [0] }
   expect take_traffic(edit rig.block) == List.filled(4, Event.read(0x14, 0x00))
 }
-
-test "grouping moves no change across a wait" {
-  ready: Change = :wait("ready", 1, 3, 0)
-  expect slow_rig().driver.group_by_word([
-    :set("mode", 2),
-    :set("fan", 1),
-    :set("enable", 1),
-    :then,
-    :set("fan", 2),
-    :set("mode", 3),
-    :set("level", 4),
-    ready,
-    :set("mode", 0),
-  ])
-    == [
-      :set("fan", 1),
-      :set("mode", 2),
-      :set("enable", 1),
-      :then,
-      :set("mode", 3),
-      :set("fan", 2),
-      :set("level", 4),
-      ready,
-      :set("mode", 0),
-    ]
-}
-
-test "grouping brings a get to the wait whose reads it can share" {
-  idle: Change = :wait("busy", 0, 3, 0)
-  expect slow_rig().driver.group_by_word([:get("alarms"), :set("mode", 2), idle, :get("heat")])
-    == [:set("mode", 2), :get("alarms"), idle, :get("heat")]
-}

@@ -2,8 +2,8 @@
 
 import fieldplan { Bus, Change, Driver, GaveUp, Interrupted }
 import fieldplan/simulator { Block }
-import ./rig { take_traffic }
-import ./slow_drive { slow_layout, slow_rig }
+import ./support/rig { take_traffic }
+import ./support/slow_drive { slow_layout, slow_rig }
 
 fn remembered_fields(driver: Driver) -> List<Text> {
   names = slow_layout().words.flat_map(word => word.fields.map(field => field.name))

@@ -3,10 +3,10 @@
 import fieldplan { Bus, Change, Driver, Interrupted }
 import tasks
 import fieldplan/simulator { Block }
-import ./drive { drive_layout, thermal }
-import ./rig { Rig, take_traffic }
-import ./slow_bus { LateAnswer, SlowBus, during_call }
-import ./slow_drive { slow_layout, slow_rig }
+import ./support/drive { drive_layout, thermal }
+import ./support/rig { Rig, take_traffic }
+import ./support/slow_bus { LateAnswer, SlowBus, during_call }
+import ./support/slow_drive { slow_layout, slow_rig }
 
 fn running_rig() -> Rig {
   var rig = slow_rig()

@@ -1,8 +1,8 @@
 // Fields at the edges of a 64-bit word, which the random sessions seldom draw.
 
 import fieldplan { Change, Field, Kind, Layout, Refusal, Word }
-import ./random_blocks { largest }
-import ./rig { Rig }
+import ./support/random_blocks { largest }
+import ./support/rig { Rig }
 
 test "any change to a field at the edges of a word is made, or is refused before any access" {
   (at, width) = each((0, 1), (0, 63), (0, 64), (1, 63), (63, 1))

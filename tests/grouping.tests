@@ -1,9 +1,9 @@
 // What `group_by_word` moves, and what it moves nothing across.
 
 import fieldplan { Change, Driver }
-import ./drive { control, drive_layout, motion, tuning }
-import ./slow_drive { slow_rig }
-import ./trimmed_drive { trimmed_rig }
+import ./support/drive { control, drive_layout, motion, tuning }
+import ./support/slow_drive { slow_rig }
+import ./support/trimmed_drive { trimmed_rig }
 
 test "grouped by word, scattered changes take one write for each word" {
   driver = Driver(drive_layout())

@@ -2,8 +2,8 @@
 
 import fieldplan { Change, Driver, Layout, Word }
 import random
-import ./model { is_gap, look_up, name_of }
-import ./random_blocks { Style, random_words }
+import ./support/model { is_gap, look_up, name_of }
+import ./support/random_blocks { Style, random_words }
 
 fn is_trigger(change: Change) -> Bool { change is :fire(_) | :fire_with(_, _) }
 

@@ -2,8 +2,8 @@
 
 import fieldplan { Change, Interrupted, Layout }
 import fieldplan/simulator { BusFault }
-import ./rig { Rig, take_traffic }
-import ./slow_drive { slow_rig }
+import ./support/rig { Rig, take_traffic }
+import ./support/slow_drive { slow_rig }
 
 test "a then or a pause keeps changes apart, and only a pause that takes time is a step" {
   var rig = slow_rig()

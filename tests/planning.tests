@@ -1,5 +1,7 @@
+// The steps that a request is planned as, and why one is refused.
+
 import fieldplan { Change, Driver, Field, Layout, Step, Word }
-import ./drive { control, drive_layout, motion, power, thermal, tuning }
+import ./support/drive { control, drive_layout, motion, power, thermal, tuning }
 
 fn steps(changes: [Change]) -> List<Step> { Driver(drive_layout()).plan(changes).steps() }
 

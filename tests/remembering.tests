@@ -1,8 +1,10 @@
+// What the driver remembers and forgets, and which plans can rely on that.
+
 import fieldplan { Field, Interrupted, Layout, Word }
 import fieldplan/simulator { BusFault }
-import ./drive { control, tuning }
-import ./rig { Rig, take_traffic }
-import ./slow_drive { slow_rig }
+import ./support/drive { control, tuning }
+import ./support/rig { Rig, take_traffic }
+import ./support/slow_drive { slow_rig }
 
 test "after a reset, write-only neighbors keep their reset values" {
   var rig = Rig()

@@ -2,8 +2,8 @@
 
 import fieldplan { Interrupted }
 import fieldplan/simulator { BusFault }
-import ./rig { Rig, take_traffic }
-import ./trimmed_drive { trimmed_rig }
+import ./support/rig { Rig, take_traffic }
+import ./support/trimmed_drive { trimmed_rig }
 
 fn rig_at_speed() -> Rig {
   var rig = trimmed_rig()

@@ -2,9 +2,9 @@
 
 import fieldplan { Bus, Change, GaveUp, Interrupted }
 import fieldplan/simulator { Block, BusFault, Event }
-import ./rig { Rig, take_traffic }
-import ./scripted_bus { ScriptedBus }
-import ./slow_drive { slow_layout, slow_rig }
+import ./support/rig { Rig, take_traffic }
+import ./support/scripted_bus { ScriptedBus }
+import ./support/slow_drive { slow_layout, slow_rig }
 
 // A new block in which `level` is 9, and a driver that has been told of the reset.
 fn remote_rig() -> Rig {

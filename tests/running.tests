@@ -1,8 +1,10 @@
+// What running a plan does to the block, now or later, and when the bus fails.
+
 import fieldplan { Bus, Change, Driver, Field, Interrupted, Layout, Word }
 import fieldplan/simulator { Block, BusFault }
-import ./drive { control, drive_layout, motion, thermal }
-import ./rig { Rig, take_traffic }
-import ./slow_drive { slow_rig }
+import ./support/drive { control, drive_layout, motion, thermal }
+import ./support/rig { Rig, take_traffic }
+import ./support/slow_drive { slow_rig }
 
 test "changing a setting leaves the faults beside it" {
   var rig = Rig()

@@ -3,8 +3,8 @@
 
 import fieldplan { Change, Driver, Field, Kind, Layout, Word }
 import random
-import ./model { fewest_accesses }
-import ./random_blocks { Style, random_words }
+import ./support/model { fewest_accesses }
+import ./support/random_blocks { Style, random_words }
 
 fn changes_to(field: Field) -> List<Change> {
   match field.kind {

@@ -1,6 +1,8 @@
+// The simulated block, reached without a driver.
+
 import fieldplan { Bus, Field, Layout, Word }
 import fieldplan/simulator { Block, BusFault, Event, NotKept }
-import ./drive { control, drive_layout, motion, thermal, tuning }
+import ./support/drive { control, drive_layout, motion, thermal, tuning }
 
 fn read_word(edit block: Block, address: u64) -> Bus.read {
   with Bus = edit block { Bus.read(address, 16) }

@@ -1,7 +1,7 @@
 // How `must_keep` bits are learned.
 
-import ./rig { take_traffic }
-import ./trimmed_drive { trimmed_rig }
+import ./support/rig { take_traffic }
+import ./support/trimmed_drive { trimmed_rig }
 
 test "a trim is read once, and isn't taken from the reset value" {
   var rig = trimmed_rig()

@@ -2,9 +2,9 @@
 
 import fieldplan { Change, Interrupted }
 import fieldplan/simulator { BusFault }
-import ./drive { control, power, thermal }
-import ./rig { Rig }
-import ./slow_drive { slow_rig }
+import ./support/drive { control, power, thermal }
+import ./support/rig { Rig }
+import ./support/slow_drive { slow_rig }
 
 // The driver has retries, and remembers all that a write to `control` needs.
 fn retrying_rig() -> Rig {

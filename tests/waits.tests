@@ -2,8 +2,8 @@
 
 import fieldplan { Change, GaveUp, Interrupted }
 import fieldplan/simulator { BusFault, Event }
-import ./rig { Rig, take_traffic }
-import ./slow_drive { slow_rig }
+import ./support/rig { Rig, take_traffic }
+import ./support/slow_drive { slow_rig }
 
 fn rig_ready_at_third_read() -> Rig {
   var rig = slow_rig()

@@ -3,11 +3,11 @@
 import fieldplan { Bus, Driver, Layout, Step, Word }
 import random
 import fieldplan/simulator { Block, BusFault, Event }
-import ./model { reads_needed, words_of_ones }
-import ./outcome { Ending, Outcome, outcome_of }
-import ./random_blocks { Style, largest, random_bits, random_words }
-import ./rig { expect_memory_is_true, is_traffic }
-import ./scripted_bus { ScriptedBus }
+import ./support/model { reads_needed, words_of_ones }
+import ./support/outcome { Ending, Outcome, outcome_of }
+import ./support/random_blocks { Style, largest, random_bits, random_words }
+import ./support/rig { expect_memory_is_true, is_traffic }
+import ./support/scripted_bus { ScriptedBus }
 
 // Whether an access fires no trigger, clears no flag and sets no live field.
 fn is_repeatable(words: [Word], step: Step) -> Bool {

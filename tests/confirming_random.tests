@@ -3,9 +3,9 @@
 import fieldplan { Bus, Change, Driver, Field, GaveUp, Layout, Word }
 import random
 import fieldplan/simulator { Block }
-import ./model { words_of_ones }
-import ./random_blocks { largest, random_change, random_words }
-import ./rig { expect_memory_is_true }
+import ./support/model { words_of_ones }
+import ./support/random_blocks { largest, random_change, random_words }
+import ./support/rig { expect_memory_is_true }
 
 // Until the block has started, each read gives `ones` and doesn't reach it.
 data StartingBus { block: Block, ones: u64, reads_until_started: Size }

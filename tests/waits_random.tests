@@ -3,9 +3,9 @@
 import fieldplan { Change, Field, Layout }
 import random
 import fieldplan/simulator { BusFault, Event }
-import ./outcome { Ending, Outcome, outcome_of }
-import ./random_blocks { largest, random_words }
-import ./rig { Rig }
+import ./support/outcome { Ending, Outcome, outcome_of }
+import ./support/random_blocks { largest, random_words }
+import ./support/rig { Rig }
 
 // A field's value after reads that showed these. For a clear-on-read field that's every bit that
 // any of them showed, and for any other it's the last read's.

@@ -4,11 +4,11 @@ import fieldplan { Bus, Driver, Layout }
 import random
 import tasks
 import fieldplan/simulator { Block }
-import ./model { look_up }
-import ./outcome { outcome_of }
-import ./random_blocks { Style, random_words }
-import ./rig { expect_memory_is_true }
-import ./slow_bus { SlowBus, during_call }
+import ./support/model { look_up }
+import ./support/outcome { outcome_of }
+import ./support/random_blocks { Style, random_words }
+import ./support/rig { expect_memory_is_true }
+import ./support/slow_bus { SlowBus, during_call }
 
 // Returns whether the run was interrupted at a write that the bus never got.
 fn play(seed: Int, style: Style) -> Bool {

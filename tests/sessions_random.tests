@@ -4,14 +4,14 @@
 import fieldplan { Change, Field, Layout, Plan, Step, Word }
 import random
 import fieldplan/simulator { Block, BusFault, Event }
-import ./model {
+import ./support/model {
   Access, accesses_for, awaits_confirmation, can_repeat, confirms_a_reset, fires_a_reset, is_gap,
   is_reset, known_after_reset, look_up, name_of, reads_needed, reserved_name, value_in,
   words_of_ones,
 }
-import ./outcome { outcome_of }
-import ./random_blocks { Style, random_bits, random_trims, random_words }
-import ./rig { Rig, expect_memory_is_true }
+import ./support/outcome { outcome_of }
+import ./support/random_blocks { Style, random_bits, random_trims, random_words }
+import ./support/rig { Rig, expect_memory_is_true }
 
 // A trigger acts on the block as its write leaves it, so `held` has each field's value then.
 data Firing { trigger: Text, code: u64, held: Map<Text, u64> }

@@ -3,7 +3,8 @@
 
 pub module
 
-part running, resetting, proofs/fieldplan, proofs/promise
+part running, resetting
+part proofs/promise, proofs/steps, proofs/block, proofs/remembering, proofs/confirming
 
 import tasks
 import ./change { locate, positioned }

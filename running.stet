@@ -42,7 +42,7 @@ fn Driver.carry_out(edit self, plan: Plan) -> List<u64> fails Interrupted | Gave
       (old self).has_learned(plan.visits()[..at], @memories)
     }
 
-    proof one_more_stage(plan, at, @layout)
+    proof confirmation_across_a_stage(plan, at, @layout)
     if stage is :pause(microseconds) and microseconds > 0 {
       if not pause_step(microseconds) { fail Interrupted { steps_done, values } }
       steps_done += 1

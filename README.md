@@ -187,12 +187,12 @@ Each read or write that fails is tried again, up to that many more times. That's
 ## What's proved, and what isn't
 Proved, for every layout that's accepted, and within the limits below:
 - **The layout.** The planner uses just the bits that you declared, for each field, each kind of field, the triggers that reset and each kind of reserved bit ([proofs/layout.stet](proofs/layout.stet)).
-- **The plan** makes each change once, and does nothing to a field that wasn't named. Changes keep their order, though some may share an access. Only another trigger can follow a trigger in one write, and nothing can follow a reset. Nothing after a `:then`, a pause or a wait shares an access with anything before it. Each pause and wait has the numbers that you gave ([proofs/plan.stet](proofs/plan.stet), [effects.stet](effects.stet)).
-- **The bus.** `run` and `apply` make the plan's steps and no others, in order, with each word's address and width. They stop at the first step that doesn't get through or gives up. They otherwise stop only when their check for a deadline or a cancel says to, and that check is only tested. Each value returned comes from its own step's reads, and `Interrupted` and `GaveUp` have the right count and values ([proofs/fieldplan.stet](proofs/fieldplan.stet)).
-- **Each word written** sets, clears and fires what was asked, and nothing else, whatever flags are raised meanwhile. Its reserved bits are as declared. Its neighbors and `must_keep` bits get what the block holds at the time, so never a value from before a reset ([proved.stet](proved.stet)).
+- **The plan** makes each change once, and does nothing to a field that wasn't named. Changes keep their order, though some may share an access. Only another trigger can follow a trigger in one write, and nothing can follow a reset. Nothing after a `:then`, a pause or a wait shares an access with anything before it. Each pause and wait has the numbers that you gave ([proofs/plan.stet](proofs/plan.stet), [proofs/effects.stet](proofs/effects.stet)).
+- **The bus.** `run` and `apply` make the plan's steps and no others, in order, with each word's address and width. They stop at the first step that doesn't get through or gives up. They otherwise stop only when their check for a deadline or a cancel says to, and that check is only tested. Each value returned comes from its own step's reads, and `Interrupted` and `GaveUp` have the right count and values ([proofs/promise.stet](proofs/promise.stet)).
+- **Each word written** sets, clears and fires what was asked, and nothing else, whatever flags are raised meanwhile. Its reserved bits are as declared. Its neighbors and `must_keep` bits get what the block holds at the time, so never a value from before a reset ([proofs/write_laws.stet](proofs/write_laws.stet)).
 - **Each read** clears only flags that were named.
 - **A wait** is only done once its reads have shown its value, and one that confirms a reset is never done at a read of all ones. It never reads after a match, or more often than its tries, and only gives up when it has used them all. Failed attempts count as tries. Unless its pause is zero, it makes it once between any two attempts, whether the first failed or didn't match, and never after its last try. However the run ends, the wait and its gets return every clear-on-read bit that its successful reads showed in their fields ([reading.stet](reading.stet)).
-- **Retries.** An access that fails is tried again unchanged, as often as you allowed and no more. The only exceptions are those under [Retries](#retries): it's in the table, it was canceled or timed out, or it was a wait's last try. Only `set_retries` changes the number ([reading.stet](reading.stet), [writing.stet](writing.stet)). If a retried write reaches the block twice, the second changes nothing and fires nothing, whatever flags were raised in between ([proved.stet](proved.stet)).
+- **Retries.** An access that fails is tried again unchanged, as often as you allowed and no more. The only exceptions are those under [Retries](#retries): it's in the table, it was canceled or timed out, or it was a wait's last try. Only `set_retries` changes the number ([reading.stet](reading.stet), [writing.stet](writing.stet)). If a retried write reaches the block twice, the second changes nothing and fires nothing, whatever flags were raised in between ([proofs/write_laws.stet](proofs/write_laws.stet)).
 - **Refusals.** A refused `run` or `apply` has made no read, write or pause, and has forgotten nothing. An accepted one never turns out to lack a neighbor partway through.
 - **Why a request is refused.** Either a change is invalid (an unknown field, the wrong kind, a bad value or no tries), or the planner has put together changes that would be unsafe whether or not it read their word. That no other way of sharing accesses would have worked is only tested. A saved plan is refused if it lacks a neighbor, and otherwise only if it was made for another layout.
 - **The memory.** What's remembered stays true through a run and the resets that it fires, even if a wait gives up or the bus fails, and whether or not a failed write landed. Everything is forgotten if a write that resets the block fails, or if the run stops after a reset and before the wait that confirms it has matched. `must_keep` bits are only learned by reading them. `assume` and `assume_reset` keep the memory true if you're right. `assume` takes any value that fits a setting or a write-only field, and forgets no other.

@@ -1,7 +1,7 @@
 // What a caller can ask for, and what each request means in bits.
 
 import ./compose { Patch }
-import ./effects { asked_by, done_by_action, is_valid }
+import ./proofs/effects { asked_by, done_by_action, is_valid }
 import ./layout { Layout, Place }
 import ./masks { Kind }
 

@@ -5,7 +5,7 @@ part proofs/plan
 
 import ./change { Change, Refusal, action_for, locate }
 import ./compose { compose, neighbors }
-import ./effects { asked_by, asked_of, done_by_action, done_by_visit, is_valid, merged }
+import ./proofs/effects { asked_by, asked_of, done_by_action, done_by_visit, is_valid, merged }
 import ./layout { Layout, Place, hex }
 import ./masks { Masks }
 import ./memory { Memory, learnable_bits, steady_bits }

@@ -2,7 +2,7 @@
 
 import ./change { Action }
 import ./compose { Patch, neighbors }
-import ./effects { merged }
+import ./proofs/effects { merged }
 import ./layout { Place }
 import ./masks { Masks }
 import ./memory { learnable_bits }

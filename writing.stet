@@ -1,12 +1,16 @@
 // Makes a plan's writing step, which is one write, or as many attempts at it as are allowed.
 
-part proofs/writing
+part proofs/writing, proofs/write_laws
 
-import ./compose { compose, neighbors }
+import ./change { Change }
+import ./compose { Patch, compose, neighbors }
 import ./fieldplan { Bus }
-import ./masks { Masks }
+import ./layout { Field, Layout, Place, bits_below }
+import ./masks { Kind, Masks }
 import ./memory { Memory, steady_bits }
 import ./plan { Stop }
+import ./proofs/effects { Effect, asked_by, done_by_visit }
+import ./visit { Visit }
 
 // Makes the stop's write, and keeps what's remembered of its word true. Returns false if the bus
 // failed.

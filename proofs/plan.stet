@@ -137,7 +137,7 @@ spec fn Stop.suits(self, layout: Layout) -> Bool {
 spec fn is_idle(visit: Visit) -> Bool { visit.fetched == 0 and not visit.writes() }
 
 // Whether the stop reads what it fetches and clears no other flag, and its write is one that the
-// law in proved.stet covers.
+// law in write_laws.stet covers.
 pub spec fn Stop.is_sound(self, layout: Layout) -> Bool {
   if not @suits(layout) { return false }
   masks = layout.masks[@visit.word]

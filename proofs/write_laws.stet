@@ -1,13 +1,8 @@
 // The laws that a composed word obeys, stated against what the hardware does with it, and against
-// what the caller declared and asked for.
+// what the caller declared and asked for. No code uses them, so they're a part of writing.stet to
+// have them proved wherever the package is.
 
-import ./change { Change }
-import ./compose { Patch, compose, neighbors }
-import ./effects { Effect, asked_by, done_by_visit }
-import ./layout { Field, Layout, Place, bits_below }
-import ./masks { Kind, Masks }
-import ./plan { Stop }
-import ./visit { Visit }
+part of writing
 
 // What a word holds after `written` is written to it, and before any reset that it fires.
 spec fn after_write(masks: Masks, held: u64, written: u64) -> u64 {

@@ -1,10 +1,10 @@
 // What a request asks of each field, and what an access does to it, in terms that can be compared.
 
-import ./change { Action, Change }
-import ./compose { Patch }
-import ./layout { Place }
-import ./masks { Masks }
-import ./visit { Visit }
+import ../change { Action, Change }
+import ../compose { Patch }
+import ../layout { Place }
+import ../masks { Masks }
+import ../visit { Visit }
 
 pub spec type Effect =
   // These bits of the word are overwritten, so that the field holds the value.

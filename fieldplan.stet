@@ -12,7 +12,7 @@ import ./compose { compose, neighbors }
 import ./layout as layouts { Place }
 import ./masks as word_masks { Masks }
 import ./memory { Memory, known_bits_are_held, learnable_bits, steady_bits }
-import ./plan as plans { Stage, Stop }
+import ./plan as plans { Stage, Exchange }
 import ./reading { Reading, read_word }
 import ./visit { Visit }
 import ./writing { is_planned_for, send_word, word_to_send, write_word }
@@ -195,13 +195,13 @@ pub fn Driver.run(edit self, plan: Plan) -> List<u64> fails Refusal | Interrupte
       and (old self).stays_true_as(@memories)
   }
 
-  claim before word_to_send(stop, _, memory) {
-    if plan.is_for(old @layout) { has_its_neighbors(stop, memory) }
+  claim before word_to_send(exchange, _, memory) {
+    if plan.is_for(old @layout) { has_its_neighbors(exchange, memory) }
   }
 
   // The rest is the promise in proofs/promise.stet.
-  claim before read_word(stop, masks, width, retries, confirms) {
-    (old self).may_read(plan, stop, masks, width, retries, confirms)
+  claim before read_word(exchange, masks, width, retries, confirms) {
+    (old self).may_read(plan, exchange, masks, width, retries, confirms)
   }
 
   claim before send_word(address, width, value, retries) {
@@ -229,11 +229,11 @@ pub fn Driver.apply(edit self, changes: [Change]) -> List<u64> fails Refusal | I
   // It makes its own plan, which always suits this layout.
   claim (fails Refusal) == (not (old self).plan(changes) succeeds)
   claim (old self).stays_true_as(@memories)
-  claim before word_to_send(stop, _, memory) { has_its_neighbors(stop, memory) }
+  claim before word_to_send(exchange, _, memory) { has_its_neighbors(exchange, memory) }
 
   // The rest is the promise in proofs/promise.stet.
-  claim before read_word(stop, masks, width, retries, confirms) {
-    (old self).may_read(plan, stop, masks, width, retries, confirms)
+  claim before read_word(exchange, masks, width, retries, confirms) {
+    (old self).may_read(plan, exchange, masks, width, retries, confirms)
   }
 
   claim before send_word(address, width, value, retries) {

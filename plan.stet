@@ -1,5 +1,15 @@
 // Turns a list of changes into reads, writes and pauses, or refuses it. Nothing here touches the
 // bus.
+//
+// These are the units of a plan, from the caller's side to the bus's:
+// - A *visit* is some changes to one word that can share a read and then a write. It says what's to
+//   be done to which bits, whatever is remembered.
+// - An *exchange* is a visit and how it's to be made: whether the word is read, any wait that
+//   repeats that read, and what's written.
+// - A *stage* is an exchange or a pause, and a plan is a list of stages.
+// - A *step* is one read, wait, write or pause, as the caller sees and counts them. An exchange
+//   makes one or two, a pause makes one, and a `:then` makes none. Retries and a wait's tries are
+//   *attempts* within a step.
 
 part proofs/plan
 
@@ -20,17 +30,17 @@ pub type Plan {
   internal readonly reports: List<Place>,
 }
 
-// A `:then` is a pause of zero, which keeps the stops around it apart and makes no step.
-pub type Stage = stop(Stop) | pause(microseconds: u64)
+// A `:then` is a pause of zero, which keeps the exchanges around it apart and makes no step.
+pub type Stage = exchange(Exchange) | pause(microseconds: u64)
 
 // A visit, and how it's to be made.
-pub data Stop {
+pub data Exchange {
   visit: Visit,
   address: u64,
-  // How many of the plan's reports come from this stop's read.
+  // How many of the plan's reports come from this exchange's read.
   report_count: Size = 0,
   reads: Bool = false,
-  // If there's a wait, the read is repeated for it. It's the stop's last change.
+  // If there's a wait, the read is repeated for it. It's the exchange's last change.
   wait: Wait? = none,
   // The word to write is `bits`, with the present values of the neighbors in `kept`.
   bits: u64 = 0,
@@ -65,11 +75,13 @@ pub fn Plan.steps(self) -> List<Step> {
   var steps = List<Step>()
   for stage in @stages {
     match stage {
-      :stop(Stop { address, wait: some(wait), .. }) =>
+      :exchange(Exchange { address, wait: some(wait), .. }) =>
         steps.push(:wait(address, wait.field, wait.value, wait.tries, wait.pause))
-      :stop(stop) => {
-        if stop.reads { steps.push(:read(stop.address)) }
-        if stop.visit.writes() { steps.push(:write(stop.address, stop.bits, stop.kept)) }
+      :exchange(exchange) => {
+        if exchange.reads { steps.push(:read(exchange.address)) }
+        if exchange.visit.writes() {
+          steps.push(:write(exchange.address, exchange.bits, exchange.kept))
+        }
       }
       :pause(0) => {}
       :pause(microseconds) => steps.push(:pause(microseconds))
@@ -91,7 +103,7 @@ pub fn make_plan(layout: Layout, memories: [Memory], changes: [Change]) -> Plan 
   // Valid changes are only refused if a visit would do harm, whether or not its word was read.
   claim if fails and gather(layout, changes) returns draft {
     any at, stage in draft.stages {
-      stage is :stop(Stop { visit, .. })
+      stage is :exchange(Exchange { visit, .. })
         and not is_safe_after(draft.visits()[..at], visit, false, layout, memories)
         and not is_safe_after(draft.visits()[..at], visit, true, layout, memories)
     }
@@ -107,22 +119,22 @@ pub fn make_plan(layout: Layout, memories: [Memory], changes: [Change]) -> Plan 
         and plan.stages[i].is_safe_after(visits[..i], layout, memories)
     }
 
-    :stop(stop) = edit stage else continue
-    word = stop.visit.word
+    :exchange(exchange) = edit stage else continue
+    word = exchange.visit.word
     masks = layout.masks[word]
     known = outlook.known(layout, memories, word)
-    stop.reads = stop.visit.needs_read(masks, known) catch hazard {
+    exchange.reads = exchange.visit.needs_read(masks, known) catch hazard {
       fail explain(layout, word, hazard)
     }
 
-    if stop.visit.writes() {
-      stop.bits = compose(masks, stop.visit.patch, present: 0)
-      stop.kept = neighbors(masks, stop.visit.patch)
+    if exchange.visit.writes() {
+      exchange.bits = compose(masks, exchange.visit.patch, present: 0)
+      exchange.kept = neighbors(masks, exchange.visit.patch)
     }
 
     spec before = outlook
-    outlook.pass(stop, masks, known)
-    proof one_more_visit(before, outlook, visits, at, stop.visit, layout, memories)
+    outlook.pass(exchange, masks, known)
+    proof one_more_visit(before, outlook, visits, at, exchange.visit, layout, memories)
   }
 
   plan
@@ -136,7 +148,7 @@ internal fn Plan.check(self, layout: Layout, memories: [Memory]) fails Refusal {
 
   if @layout_digest != layout.digest { fail :wrong_layout }
 
-  // Usually nothing has been forgotten, and it's quicker not to follow what each stop reveals.
+  // Usually nothing has been forgotten, and it's quicker not to follow what each exchange reveals.
   if @stages.all(stage => stage.can_rely_on(memories, layout)) {
     proof safe_if_all_is_remembered(self, layout, memories)
     return
@@ -150,26 +162,26 @@ internal fn Plan.check(self, layout: Layout, memories: [Memory]) fails Refusal {
         and every i in 0..at { @stages[i].is_safe_after(visits[..i], layout, memories) }
     }
 
-    :stop(stop) = stage else continue
-    word = stop.visit.word
+    :exchange(exchange) = stage else continue
+    word = exchange.visit.word
     masks = layout.masks[word]
     known = outlook.known(layout, memories, word)
-    forgotten = stop.kept & ~(known | stop.revealed(masks))
-    proof safe_unless_forgotten(stop, visits[..at], layout, memories)
+    forgotten = exchange.kept & ~(known | exchange.revealed(masks))
+    proof safe_unless_forgotten(exchange, visits[..at], layout, memories)
     if forgotten != 0 { fail :forgotten(layout.name_at(word, forgotten)) }
 
-    outlook.pass(stop, masks, known)
+    outlook.pass(exchange, masks, known)
   }
 }
 
 // Whether the memories have all the stage's neighbors, and it leaves them for those that follow.
 fn Stage.can_rely_on(self, memories: [Memory], layout: Layout) -> Bool {
-  :stop(stop) = self else return true
-  word = stop.visit.word
-  (stop.kept & ~memories[word].known) == 0 and not stop.visit.resets(layout.masks[word])
+  :exchange(exchange) = self else return true
+  word = exchange.visit.word
+  (exchange.kept & ~memories[word].known) == 0 and not exchange.visit.resets(layout.masks[word])
 }
 
-// What a plan's earlier stops will have added to the memories, or to the reset values if one of
+// What a plan's earlier exchanges will have added to the memories, or to the reset values if one of
 // them resets the block. Once a block has been set up there's nothing left to learn, and this stays
 // empty.
 data Outlook { was_reset: Bool = false, learned: Map<Size, u64> = Map() }
@@ -185,23 +197,23 @@ fn Outlook.known(self, layout: Layout, memories: [Memory], word: Size) -> u64 {
     }
 }
 
-// Moves past a stop. `known` is what's known of its word before it.
-fn Outlook.pass(edit self, stop: Stop, masks: Masks, known: u64) {
-  claim if stop.visit.is_safe(masks, known, stop.reads) and not is_idle(stop.visit) {
-    @has_passed(old self, stop.visit, masks, known)
+// Moves past an exchange. `known` is what's known of its word before it.
+fn Outlook.pass(edit self, exchange: Exchange, masks: Masks, known: u64) {
+  claim if exchange.visit.is_safe(masks, known, exchange.reads) and not is_idle(exchange.visit) {
+    @has_passed(old self, exchange.visit, masks, known)
   }
 
-  if stop.visit.resets(masks) {
+  if exchange.visit.resets(masks) {
     self = Outlook { was_reset: true }
     return
   }
 
-  known_after = known | stop.revealed(masks) | (stop.visit.patch.set & steady_bits(masks))
-  proof a_safe_stop_settles(stop, masks, known)
-  if known_after != known { @learned[stop.visit.word] = known_after }
+  known_after = known | exchange.revealed(masks) | (exchange.visit.patch.set & steady_bits(masks))
+  proof a_safe_exchange_settles(exchange, masks, known)
+  if known_after != known { @learned[exchange.visit.word] = known_after }
 }
 
-fn Stop.revealed(self, masks: Masks) -> u64 {
+fn Exchange.revealed(self, masks: Masks) -> u64 {
   if @reads { learnable_bits(masks) } else { 0 }
 }
 
@@ -231,7 +243,7 @@ pub fn group_by_word(layout: Layout, changes: [Change]) -> List<Change> fails Re
   order.map(index => changes[index])
 }
 
-// Groups each run of changes that can share their accesses into one stop.
+// Groups each run of changes that can share their accesses into one exchange.
 fn gather(layout: Layout, changes: [Change]) -> Plan fails Refusal {
   claim succeeds == are_valid(changes, layout)
   claim if succeeds {
@@ -260,31 +272,32 @@ fn gather(layout: Layout, changes: [Change]) -> Plan fails Refusal {
     if action is :write(patch) and patch.touched() == 0 { continue }
 
     masks = layout.masks[place.word]
-    shares = stages.last() is some(:stop(last))
+    shares = stages.last() is some(:exchange(last))
       and last.wait is none
       and last.visit.can_add(masks, place, action)
     if not shares {
-      stages.push(:stop(Stop {
+      stages.push(:exchange(Exchange {
         visit: Visit { word: place.word },
         address: layout.words[place.word].address,
       }))
     }
 
     spec before = stages
-    :stop(stop) = edit stages[stages.size - 1] else panic("the last stage is a stop by now")
-    proof one_more_change(layout, stop.visit, stop.changes, change, place, action)
-    stop.visit.add(place, action)
-    stop.changes = proof_only(stop.changes + [change])
+    :exchange(exchange) =
+      edit stages[stages.size - 1] else panic("the last stage is an exchange by now")
+    proof one_more_change(layout, exchange.visit, exchange.changes, change, place, action)
+    exchange.visit.add(place, action)
+    exchange.changes = proof_only(exchange.changes + [change])
     if action is :report {
       reports.push(place)
-      stop.report_count += 1
+      exchange.report_count += 1
     }
 
     if change is :wait(_, value, tries, pause) {
-      stop.wait = Wait { field, place, value, tries, pause }
+      exchange.wait = Wait { field, place, value, tries, pause }
     }
 
-    proof last_stop_grows(before, stages, changes[..at], change)
+    proof last_exchange_grows(before, stages, changes[..at], change)
   }
 
   Plan { layout_digest: layout.digest, stages, reports }

@@ -2,7 +2,7 @@
 //
 // Everything is forgotten before its write is sent. If the plan's next access is a wait's, that
 // wait confirms the reset, and the reset values are only believed once it has matched. Otherwise
-// they're believed as soon as the write is done. So a run that stops in between has nothing to
+// they're believed as soon as the write is done. So a run that ends in between has nothing to
 // undo.
 
 part of fieldplan
@@ -18,7 +18,7 @@ fn waits_first(stages: [Stage]) -> Bool {
   claim result == begins_with_a_wait(stages)
 
   for stage in stages {
-    if stage is :stop(stop) { return stop.wait is not none }
+    if stage is :exchange(exchange) { return exchange.wait is not none }
   }
 
   false
@@ -28,7 +28,9 @@ fn resets_last(stages: [Stage], layout: Layout) -> Bool {
   claim result == ends_with_a_reset(stages, layout)
 
   for stage in reverse stages {
-    if stage is :stop(stop) { return stop.visit.resets(layout.masks[stop.visit.word]) }
+    if stage is :exchange(exchange) {
+      return exchange.visit.resets(layout.masks[exchange.visit.word])
+    }
   }
 
   false
@@ -40,11 +42,11 @@ inline fn Driver.fire_reset(
   edit self,
   plan: Plan,
   at: Size,
-  stop: Stop,
+  exchange: Exchange,
   masks: Masks,
   width: Int,
 ) -> Bool {
-  word = word_to_send(stop, masks, @memories[stop.visit.word])
+  word = word_to_send(exchange, masks, @memories[exchange.visit.word])
 
   // Until the bus answers, the block may or may not have been reset.
   @forget()
@@ -52,14 +54,14 @@ inline fn Driver.fire_reset(
     every held: u64 { forgotten.is_true_of(held) }
   }
 
-  if not send_word(stop.address, width, word, retries: 0).is_done { return false }
+  if not send_word(exchange.address, width, word, retries: 0).is_done { return false }
   if not is_reset_unconfirmed(plan.stages, at + 1, @layout) { @believe_reset() }
   true
 }
 
 // Makes the wait that confirms a reset.
-inline fn Driver.confirm_reset(edit self, stop: Stop, masks: Masks, width: Int) -> Reading {
-  reading = read_word(stop, masks, width, @retries, confirms: true)
+inline fn Driver.confirm_reset(edit self, exchange: Exchange, masks: Masks, width: Int) -> Reading {
+  reading = read_word(exchange, masks, width, @retries, confirms: true)
   if reading is :done(_) { @believe_reset() }
   reading
 }

@@ -3,19 +3,19 @@
 
 part of fieldplan
 
-// Makes the plan's steps in order, and stops at the first that doesn't get through or gives up.
+// Makes the plan's steps in order, and ends at the first that doesn't get through or gives up.
 fn Driver.carry_out(edit self, plan: Plan) -> List<u64> fails Interrupted | GaveUp {
   spec is_accepted = plan.is_for(old @layout) and plan.is_safe(old @layout, old @memories)
 
   // It refuses nothing, so its callers have to have accepted the plan.
   claim if plan.is_for(old @layout) { (old self).stays_true_as(@memories) }
-  claim before word_to_send(stop, _, memory) {
-    if is_accepted { has_its_neighbors(stop, memory) }
+  claim before word_to_send(exchange, _, memory) {
+    if is_accepted { has_its_neighbors(exchange, memory) }
   }
 
   // The rest is the promise in proofs/promise.stet.
-  claim before read_word(stop, masks, width, retries, confirms) {
-    (old self).may_read(plan, stop, masks, width, retries, confirms)
+  claim before read_word(exchange, masks, width, retries, confirms) {
+    (old self).may_read(plan, exchange, masks, width, retries, confirms)
   }
 
   claim before send_word(address, width, value, retries) {
@@ -48,14 +48,14 @@ fn Driver.carry_out(edit self, plan: Plan) -> List<u64> fails Interrupted | Gave
       steps_done += 1
     }
 
-    :stop(stop) = stage else continue
-    proof plans.safe_unless_forgotten(stop, plan.visits()[..at], @layout, old @memories)
+    :exchange(exchange) = stage else continue
+    proof plans.safe_unless_forgotten(exchange, plan.visits()[..at], @layout, old @memories)
     proof only_reset_values_are_known(plan, at, old self)
     spec before = @memories
 
-    if stop.reads {
+    if exchange.reads {
       proof next_reading_stage(plan.stages, at)
-      match @read_step(plan, at, stop, edit values) {
+      match @read_step(plan, at, exchange, edit values) {
         :done(_) => steps_done += 1
         :gave_up(_, field) => fail GaveUp { field, steps_done, values }
         :failed(_) => fail Interrupted { steps_done, values }
@@ -64,16 +64,16 @@ fn Driver.carry_out(edit self, plan: Plan) -> List<u64> fails Interrupted | Gave
       prove if plan.is_for(old @layout) { (old self).stays_true_as(@memories) }
     }
 
-    if stop.visit.writes() {
-      proof if plan.is_for(old @layout) { resets_as_planned(stop, @layout) }
-      if not @write_step(plan, at, stop) { fail Interrupted { steps_done, values } }
+    if exchange.visit.writes() {
+      proof if plan.is_for(old @layout) { resets_as_planned(exchange, @layout) }
+      if not @write_step(plan, at, exchange) { fail Interrupted { steps_done, values } }
       steps_done += 1
     }
 
     proof if is_accepted
         and not awaits_confirmation(plan.stages, at, @layout)
         and not awaits_confirmation(plan.stages, at + 1, @layout) {
-      one_more_stop(old self, plan, at, stop, before, @memories)
+      one_more_exchange(old self, plan, at, exchange, before, @memories)
     }
   }
 
@@ -85,22 +85,24 @@ inline fn Driver.read_step(
   edit self,
   plan: Plan,
   at: Size,
-  stop: Stop,
+  exchange: Exchange,
   edit values: List<u64>,
 ) -> Reading {
-  masks = @layout.masks[stop.visit.word]
-  width = @layout.words[stop.visit.word].width
+  masks = @layout.masks[exchange.visit.word]
+  width = @layout.words[exchange.visit.word].width
   reading = if is_reset_unconfirmed(plan.stages, at, @layout) {
-    @confirm_reset(stop, masks, width)
+    @confirm_reset(exchange, masks, width)
   } else {
-    read_word(stop, masks, width, @retries, confirms: false)
+    read_word(exchange, masks, width, @retries, confirms: false)
   }
 
   // However the step ended, this may be the only record of the flags that it cleared.
-  if reading.shown() is some(shown) { report(plan.reports, stop.report_count, shown, edit values) }
+  if reading.shown() is some(shown) {
+    report(plan.reports, exchange.report_count, shown, edit values)
+  }
 
   if reading is :done(word) {
-    edit memory = @memories[stop.visit.word]
+    edit memory = @memories[exchange.visit.word]
     prove (learnable_bits(masks) & ~steady_bits(masks)) == 0
     memory.learn(learnable_bits(masks), word)
     prove memory.is_steady(masks)
@@ -110,15 +112,15 @@ inline fn Driver.read_step(
 }
 
 // Makes the write of the plan's stage `at`. Returns false if it was too late, or the bus failed.
-inline fn Driver.write_step(edit self, plan: Plan, at: Size, stop: Stop) -> Bool {
+inline fn Driver.write_step(edit self, plan: Plan, at: Size, exchange: Exchange) -> Bool {
   if is_too_late() { return false }
 
-  masks = @layout.masks[stop.visit.word]
-  width = @layout.words[stop.visit.word].width
-  if stop.visit.resets(masks) {
-    @fire_reset(plan, at, stop, masks, width)
+  masks = @layout.masks[exchange.visit.word]
+  width = @layout.words[exchange.visit.word].width
+  if exchange.visit.resets(masks) {
+    @fire_reset(plan, at, exchange, masks, width)
   } else {
-    write_word(stop, masks, width, @retries, edit @memories[stop.visit.word])
+    write_word(exchange, masks, width, @retries, edit @memories[exchange.visit.word])
   }
 }
 

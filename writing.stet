@@ -8,47 +8,58 @@ import ./fieldplan { Bus }
 import ./layout { Field, Layout, Place, bits_below }
 import ./masks { Kind, Masks }
 import ./memory { Memory, steady_bits }
-import ./plan { Stop }
+import ./plan { Exchange }
 import ./proofs/effects { Effect, asked_by, done_by_visit }
 import ./visit { Visit }
 
-// Makes the stop's write, and keeps what's remembered of its word true. Returns false if the bus
-// failed.
-pub fn write_word(stop: Stop, masks: Masks, width: Int, retries: u64, edit memory: Memory) -> Bool {
+// Makes the exchange's write, and keeps what's remembered of its word true. Returns false if the
+// bus failed.
+pub fn write_word(
+  exchange: Exchange,
+  masks: Masks,
+  width: Int,
+  retries: u64,
+  edit memory: Memory,
+) -> Bool {
   claim if (old memory).is_steady(masks) { memory.is_steady(masks) }
   claim if result and (old memory).is_steady(masks) {
-    memory.known == (old memory.known | (stop.visit.patch.set & steady_bits(masks)))
+    memory.known == (old memory.known | (exchange.visit.patch.set & steady_bits(masks)))
   }
 
   // What's remembered afterward is true of the word that was sent. If the bus failed, it's also
   // true of what was there before.
   claim every send_word(_, _, value, _) returned _ {
-    if is_planned_for(stop, masks) and (old memory).is_steady(masks) { memory.is_true_of(value) }
+    if is_planned_for(exchange, masks) and (old memory).is_steady(masks) {
+      memory.is_true_of(value)
+    }
   }
 
   claim every held: u64 {
     if not result and (old memory).is_true_of(held) { memory.is_true_of(held) }
   }
 
-  word = word_to_send(stop, masks, memory)
-  proof a_write_keeps_memory_true(stop, masks, memory, word)
+  word = word_to_send(exchange, masks, memory)
+  proof a_write_keeps_memory_true(exchange, masks, memory, word)
 
   // Until the bus answers, the fields being set could hold either their old values or their new.
-  memory.forget(stop.visit.patch.set)
-  allowed = if stop.visit.can_repeat_write(masks) { retries } else { 0 }
-  if not send_word(stop.address, width, word, allowed).is_done { return false }
-  memory.learn(stop.visit.patch.set & steady_bits(masks), word)
-  prove if is_planned_for(stop, masks) and (old memory).is_steady(masks) { memory.is_true_of(word) }
+  memory.forget(exchange.visit.patch.set)
+  allowed = if exchange.visit.can_repeat_write(masks) { retries } else { 0 }
+  if not send_word(exchange.address, width, word, allowed).is_done { return false }
+  memory.learn(exchange.visit.patch.set & steady_bits(masks), word)
+  prove if is_planned_for(exchange, masks) and (old memory).is_steady(masks) {
+    memory.is_true_of(word)
+  }
+
   true
 }
 
-// Returns the word that the stop writes, with its neighbors' remembered values.
-pub fn word_to_send(stop: Stop, masks: Masks, memory: Memory) -> u64 {
-  require (stop.kept & ~memory.known) == 0
+// Returns the word that the exchange writes, with its neighbors' remembered values.
+pub fn word_to_send(exchange: Exchange, masks: Masks, memory: Memory) -> u64 {
+  require (exchange.kept & ~memory.known) == 0
 
-  word = stop.bits | (memory.bits & stop.kept)
-  proof a_write_carries_what_is_held(stop, masks, memory, word)
-  proof repeats_if_it_only_stores(stop, masks, memory, word)
+  word = exchange.bits | (memory.bits & exchange.kept)
+  proof a_write_carries_what_is_held(exchange, masks, memory, word)
+  proof repeats_if_it_only_stores(exchange, masks, memory, word)
   word
 }
 

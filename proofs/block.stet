@@ -47,8 +47,8 @@ spec fn Unseen.reads_back(
   masks: Masks,
   writes: [CallOf<send_word>],
 ) -> Bool {
-  after read_word(stop, _, _, _, _) returned :done(value) {
-    stop.address != address
+  after read_word(exchange, _, _, _, _) returned :done(value) {
+    exchange.address != address
       or send_word.calls.size <= writes.size
         and agree_where_readable(
           masks,
@@ -88,25 +88,25 @@ spec fn has_just_reset(layout: Layout) -> Bool {
   }
 }
 
-// The word that's sent resets the block just when its stop is meant to.
-proof fn resets_as_planned(stop: Stop, layout: Layout) {
-  spec masks = layout.masks[stop.visit.word]
+// The word that's sent resets the block just when its exchange is meant to.
+proof fn resets_as_planned(exchange: Exchange, layout: Layout) {
+  spec masks = layout.masks[exchange.visit.word]
 
-  require stop.is_sound(layout), stop.visit.writes()
+  require exchange.is_sound(layout), exchange.visit.writes()
 
   claim every value: u64 {
-    if (value & ~stop.kept) == stop.bits {
-      layout.is_reset_by(stop.address, value) == stop.visit.resets(masks)
+    if (value & ~exchange.kept) == exchange.bits {
+      layout.is_reset_by(exchange.address, value) == exchange.visit.resets(masks)
     }
   } by {
-    only_pulses_fire(stop, masks, value)
+    only_pulses_fire(exchange, masks, value)
   }
 }
 
-proof fn only_pulses_fire(stop: Stop, masks: Masks, value: u64) {
-  require is_planned_for(stop, masks), masks.covers(:trigger, masks.resets)
-  claim if (value & ~stop.kept) == stop.bits {
-    (value & masks.resets) == (stop.visit.patch.pulses & masks.resets)
+proof fn only_pulses_fire(exchange: Exchange, masks: Masks, value: u64) {
+  require is_planned_for(exchange, masks), masks.covers(:trigger, masks.resets)
+  claim if (value & ~exchange.kept) == exchange.bits {
+    (value & masks.resets) == (exchange.visit.patch.pulses & masks.resets)
   }
 }
 

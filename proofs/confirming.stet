@@ -7,19 +7,19 @@ part of fieldplan
 // between a reset and the end of the wait that confirms it.
 spec fn Driver.believes_no_unconfirmed_reset(self, plan: Plan, steps_done: Int) -> Bool {
   not plan.is_for(@layout)
-    or not stops_unconfirmed(plan.stages, steps_done, @layout)
+    or not ends_unconfirmed(plan.stages, steps_done, @layout)
     or @knows_nothing()
 }
 
-spec fn stops_unconfirmed(stages: [Stage], steps_done: Int, layout: Layout) -> Bool {
+spec fn ends_unconfirmed(stages: [Stage], steps_done: Int, layout: Layout) -> Bool {
   opaque
   any at in 0..stages.size {
-    stops_in(stages, at, steps_done) and awaits_confirmation(stages, at, layout)
+    ends_in(stages, at, steps_done) and awaits_confirmation(stages, at, layout)
   }
 }
 
 // Whether the step that follows those that are done is this stage's.
-spec fn stops_in(stages: [Stage], at: Int, steps_done: Int) -> Bool {
+spec fn ends_in(stages: [Stage], at: Int, steps_done: Int) -> Bool {
   0 <= at < stages.size and step_count(stages[..at]) <= steps_done < step_count(stages[..at + 1])
 }
 
@@ -33,14 +33,14 @@ spec fn awaits_confirmation(stages: [Stage], at: Int, layout: Layout) -> Bool {
 
 spec fn ends_with_a_reset(stages: [Stage], layout: Layout) -> Bool {
   last = stages.last() else return false
-  :stop(stop) = last else return ends_with_a_reset(stages[..stages.size - 1], layout)
-  layout.masks.get(stop.visit.word) is some(masks) and stop.visit.resets(masks)
+  :exchange(exchange) = last else return ends_with_a_reset(stages[..stages.size - 1], layout)
+  layout.masks.get(exchange.visit.word) is some(masks) and exchange.visit.resets(masks)
 }
 
 spec fn begins_with_a_wait(stages: [Stage]) -> Bool {
   first = stages.first() else return false
-  :stop(stop) = first else return begins_with_a_wait(stages[1..])
-  stop.wait is not none
+  :exchange(exchange) = first else return begins_with_a_wait(stages[1..])
+  exchange.wait is not none
 }
 
 // Says how stage `at` changes whether a reset awaits confirmation, and that a run which ends in it
@@ -54,22 +54,22 @@ proof fn confirmation_across_a_stage(plan: Plan, at: Size, layout: Layout) {
   spec done = step_count(stages[..at])
 
   claim if not awaits and (is_read(stage) or is_write(stage) or is_pause(stage)) {
-    not stops_unconfirmed(stages, done, layout)
+    not ends_unconfirmed(stages, done, layout)
   }
 
   claim if not awaits and is_read(stage) and is_write(stage) {
-    not stops_unconfirmed(stages, done + 1, layout)
+    not ends_unconfirmed(stages, done + 1, layout)
   }
 
-  claim if awaits and plan.is_for(layout) and stage is :stop(stop) {
-    stop.reads and not stop.visit.writes()
+  claim if awaits and plan.is_for(layout) and stage is :exchange(exchange) {
+    exchange.reads and not exchange.visit.writes()
   }
 
   claim awaits_confirmation(stages, at + 1, layout) == match stage {
     :pause(_) => awaits
-    :stop(stop) => layout.masks.get(stop.visit.word) is some(masks)
-      and stop.visit.writes()
-      and stop.visit.resets(masks)
+    :exchange(exchange) => layout.masks.get(exchange.visit.word) is some(masks)
+      and exchange.visit.writes()
+      and exchange.visit.resets(masks)
       and begins_with_a_wait(stages[at + 1..])
   }
 

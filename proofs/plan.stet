@@ -19,14 +19,14 @@ internal spec fn Plan.fulfills(self, layout: Layout, changes: [Change]) -> Bool 
 }
 
 // Whether the stages' changes, end to end, are the request. Each `:then` and pause is a stage of
-// its own, so no stop has changes from both sides of one.
+// its own, so no exchange has changes from both sides of one.
 spec fn divide(stages: [Stage], changes: [Change]) -> Bool {
   stages.flat_map(stage => stage.changes()) == changes.flat_map(change => as_planned(change))
 }
 
 spec fn Stage.changes(self) -> [Change] {
   match self {
-    :stop(stop) => stop.changes
+    :exchange(exchange) => exchange.changes
     :pause(microseconds) => [:pause(microseconds)]
   }
 }
@@ -46,10 +46,10 @@ spec fn places_to_report(layout: Layout, changes: [Change]) -> [Place] {
 spec fn is_reported(change: Change) -> Bool { change is :get(_) | :wait(_, _, _, _) }
 
 spec fn Stage.does_its_changes(self, layout: Layout) -> Bool {
-  if self is :stop(stop) { stop.does_its_changes(layout) } else { true }
+  if self is :exchange(exchange) { exchange.does_its_changes(layout) } else { true }
 }
 
-pub spec fn Stop.does_its_changes(self, layout: Layout) -> Bool {
+pub spec fn Exchange.does_its_changes(self, layout: Layout) -> Bool {
   not @changes.is_empty()
     and (every change in @changes { change is not :then | :pause(_) })
     and does_just(@visit, @changes, layout)
@@ -103,7 +103,7 @@ spec fn is_reset(change: Change, layout: Layout) -> Bool {
   place_of(change, layout) is some(place) and (place.mask & layout.masks[place.word].resets) != 0
 }
 
-// Nothing shares the reads of a wait that's listed before it, and the stop waits just as it was
+// Nothing shares the reads of a wait that's listed before it, and the exchange waits just as it was
 // asked.
 spec fn waits_come_last(wait: Wait?, changes: [Change], layout: Layout) -> Bool {
   opaque
@@ -123,10 +123,10 @@ spec fn is_wait_for(wait: Wait?, change: Change, layout: Layout) -> Bool {
 }
 
 spec fn Stage.is_drafted(self, layout: Layout) -> Bool {
-  if self is :stop(stop) { stop.suits(layout) and stop.kept == 0 } else { true }
+  if self is :exchange(exchange) { exchange.suits(layout) and exchange.kept == 0 } else { true }
 }
 
-spec fn Stop.suits(self, layout: Layout) -> Bool {
+spec fn Exchange.suits(self, layout: Layout) -> Bool {
   @visit.word < layout.masks.size
     and @address == layout.words[@visit.word].address
     and @visit.patch.suits(layout.masks[@visit.word])
@@ -136,9 +136,9 @@ spec fn Stop.suits(self, layout: Layout) -> Bool {
 
 spec fn is_idle(visit: Visit) -> Bool { visit.fetched == 0 and not visit.writes() }
 
-// Whether the stop reads what it fetches and clears no other flag, and its write is one that the
-// law in write_laws.stet covers.
-pub spec fn Stop.is_sound(self, layout: Layout) -> Bool {
+// Whether the exchange reads what it fetches and clears no other flag, and its write is one that
+// the law in write_laws.stet covers.
+pub spec fn Exchange.is_sound(self, layout: Layout) -> Bool {
   if not @suits(layout) { return false }
   masks = layout.masks[@visit.word]
 
@@ -151,7 +151,7 @@ pub spec fn Stop.is_sound(self, layout: Layout) -> Bool {
 }
 
 spec fn Stage.is_sound(self, layout: Layout) -> Bool {
-  if self is :stop(stop) { stop.is_sound(layout) } else { true }
+  if self is :exchange(exchange) { exchange.is_sound(layout) } else { true }
 }
 
 // What's true of any plan that was made for this layout, whatever was remembered then.
@@ -172,12 +172,12 @@ internal spec fn Plan.is_safe(self, layout: Layout, memories: [Memory]) -> Bool 
 internal spec fn Plan.visits(self) -> [Visit?] { @stages.map(stage => stage.visit()) }
 
 spec fn Stage.visit(self) -> Visit? {
-  if self is :stop(stop) { stop.visit } else { none }
+  if self is :exchange(exchange) { exchange.visit } else { none }
 }
 
 spec fn Stage.is_safe_after(self, earlier: [Visit?], layout: Layout, memories: [Memory]) -> Bool {
-  :stop(stop) = self else return true
-  is_safe_after(earlier, stop.visit, stop.reads, layout, memories)
+  :exchange(exchange) = self else return true
+  is_safe_after(earlier, exchange.visit, exchange.reads, layout, memories)
 }
 
 spec fn is_safe_after(
@@ -258,8 +258,9 @@ spec fn Plan.fills_in(self, draft: Plan) -> Bool {
 }
 
 spec fn Stage.fills_in(self, draft: Stage) -> Bool {
-  (:stop(stop), :stop(drafted)) = (self, draft) else return self == draft
-  stop == Stop { ..drafted, reads: stop.reads, bits: stop.bits, kept: stop.kept }
+  (:exchange(exchange), :exchange(drafted)) = (self, draft) else return self == draft
+  exchange
+    == Exchange { ..drafted, reads: exchange.reads, bits: exchange.bits, kept: exchange.kept }
 }
 
 proof fn only_clearing_no_bits_is_idle(change: Change, place: Place, action: change.Action) {
@@ -323,7 +324,7 @@ proof fn any_code_resets(
   prove place.kind is :trigger
 }
 
-proof fn last_stop_grows(before: [Stage], after: [Stage], changes: [Change], change: Change) {
+proof fn last_exchange_grows(before: [Stage], after: [Stage], changes: [Change], change: Change) {
   spec last = before.size - 1
 
   require before.size > 0, after.size == before.size, after[..last] == before[..last]
@@ -354,27 +355,27 @@ proof fn one_more_visit(
   claim after.follows(visits[..at + 1], layout, memories)
 }
 
-proof fn a_safe_stop_settles(stop: Stop, masks: Masks, known: u64) {
-  claim if stop.visit.is_safe(masks, known, stop.reads) and not is_idle(stop.visit) {
-    (known | stop.revealed(masks) | (stop.visit.patch.set & steady_bits(masks)))
-      == (known | settles(stop.visit, masks))
+proof fn a_safe_exchange_settles(exchange: Exchange, masks: Masks, known: u64) {
+  claim if exchange.visit.is_safe(masks, known, exchange.reads) and not is_idle(exchange.visit) {
+    (known | exchange.revealed(masks) | (exchange.visit.patch.set & steady_bits(masks)))
+      == (known | settles(exchange.visit, masks))
   }
 }
 
 pub proof fn safe_unless_forgotten(
-  stop: Stop,
+  exchange: Exchange,
   earlier: [Visit?],
   layout: Layout,
   memories: [Memory],
 ) {
-  spec masks = layout.masks[stop.visit.word]
-  spec known = known_by(earlier, stop.visit.word, layout, memories)
+  spec masks = layout.masks[exchange.visit.word]
+  spec known = known_by(earlier, exchange.visit.word, layout, memories)
 
   require memories.size == layout.words.size
 
-  claim if stop.is_sound(layout) {
-    is_safe_after(earlier, stop.visit, stop.reads, layout, memories)
-      == ((stop.kept & ~(known | stop.revealed(masks))) == 0)
+  claim if exchange.is_sound(layout) {
+    is_safe_after(earlier, exchange.visit, exchange.reads, layout, memories)
+      == ((exchange.kept & ~(known | exchange.revealed(masks))) == 0)
   }
 }
 
@@ -389,9 +390,15 @@ proof fn safe_if_all_is_remembered(plan: Plan, layout: Layout, memories: [Memory
     prove every at, stage in plan.stages {
       stage.is_safe_after(plan.visits()[..at], layout, memories)
     } by {
-      if stage is :stop(stop) {
-        only_a_reset_forgets(plan.visits()[..at], stop.visit.word, stop.kept, layout, memories)
-        safe_unless_forgotten(stop, plan.visits()[..at], layout, memories)
+      if stage is :exchange(exchange) {
+        only_a_reset_forgets(
+          plan.visits()[..at],
+          exchange.visit.word,
+          exchange.kept,
+          layout,
+          memories,
+        )
+        safe_unless_forgotten(exchange, plan.visits()[..at], layout, memories)
       }
     }
   }

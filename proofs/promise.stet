@@ -12,13 +12,13 @@ part of fieldplan
 spec fn Driver.may_read(
   self,
   plan: Plan,
-  stop: Stop,
+  exchange: Exchange,
   masks: Masks,
   width: Int,
   retries: u64,
   confirms: Bool,
 ) -> Bool {
-  @is_next_read(plan, stop, masks, width, confirms) and retries == @retries
+  @is_next_read(plan, exchange, masks, width, confirms) and retries == @retries
 }
 
 // A write has to be the plan's next step, and only have retries if it's safe to repeat.

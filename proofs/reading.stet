@@ -24,8 +24,8 @@ proof fn collecting_keeps_flags(shown: u64?, word: u64, collected: u64, masks: M
 }
 
 // Whether the last read ends the step. One that's all ones never confirms a reset.
-spec fn is_met(stop: Stop, masks: Masks, confirms: Bool, shown: u64) -> Bool {
-  if stop.wait is some(wait) {
+spec fn is_met(exchange: Exchange, masks: Masks, confirms: Bool, shown: u64) -> Bool {
+  if exchange.wait is some(wait) {
     wait.place.extract(shown) == wait.value and not (confirms and has_read_all_ones(masks))
   } else {
     true
@@ -52,22 +52,22 @@ spec fn pauses_are_done() -> Bool {
 spec fn bus_has_answered() -> Bool { last Bus.read returned :value(_) and pauses_are_done() }
 
 // Whether the last read was dropped, can't have cleared a flag, and has a retry and a try left.
-spec fn may_retry(stop: Stop, masks: Masks, retries: u64) -> Bool {
+spec fn may_retry(exchange: Exchange, masks: Masks, retries: u64) -> Bool {
   (last Bus.read returned answer and answer is :failed | :malformed)
     and masks.clear_on_read == 0
     and failures_in_a_row(Bus.read.calls) <= retries
-    and (if stop.wait is some(wait) { Bus.read.calls.size < wait.tries } else { true })
+    and (if exchange.wait is some(wait) { Bus.read.calls.size < wait.tries } else { true })
     and pauses_are_done()
 }
 
 // Whether a wait is unmet, and has a try left.
-spec fn may_try_again(stop: Stop, masks: Masks, confirms: Bool) -> Bool {
+spec fn may_try_again(exchange: Exchange, masks: Masks, confirms: Bool) -> Bool {
   bus_has_answered()
-    and Bus.read.calls.size < (stop.wait?.tries else 1)
+    and Bus.read.calls.size < (exchange.wait?.tries else 1)
     and shown_by(Bus.read.calls, masks) is some(shown)
-    and not is_met(stop, masks, confirms, shown)
+    and not is_met(exchange, masks, confirms, shown)
 }
 
-spec fn pauses_between(stop: Stop, read_count: Int) -> Int {
-  if stop.wait is some(wait) and wait.pause > 0 { read_count - 1 } else { 0 }
+spec fn pauses_between(exchange: Exchange, read_count: Int) -> Int {
+  if exchange.wait is some(wait) and wait.pause > 0 { read_count - 1 } else { 0 }
 }

@@ -23,7 +23,9 @@ spec fn can_assume(place: Place, value: u64) -> Bool {
 }
 
 // A write can only be composed if all the neighbors that it carries are remembered.
-spec fn has_its_neighbors(stop: Stop, memory: Memory) -> Bool { (stop.kept & ~memory.known) == 0 }
+spec fn has_its_neighbors(exchange: Exchange, memory: Memory) -> Bool {
+  (exchange.kept & ~memory.known) == 0
+}
 
 spec fn Driver.has_learned(self, visits: [Visit?], memories: [Memory]) -> Bool {
   memories.size == @memories.size and every word, memory in memories {
@@ -31,46 +33,46 @@ spec fn Driver.has_learned(self, visits: [Visit?], memories: [Memory]) -> Bool {
   }
 }
 
-spec fn known_after(stop: Stop, masks: Masks, known: u64) -> u64 {
-  after_read = if stop.reads { known | learnable_bits(masks) } else { known }
-  if stop.visit.writes() {
-    after_read | (stop.visit.patch.set & steady_bits(masks))
+spec fn known_after(exchange: Exchange, masks: Masks, known: u64) -> u64 {
+  after_read = if exchange.reads { known | learnable_bits(masks) } else { known }
+  if exchange.visit.writes() {
+    after_read | (exchange.visit.patch.set & steady_bits(masks))
   } else {
     after_read
   }
 }
 
-proof fn one_more_stop(
+proof fn one_more_exchange(
   start: Driver,
   plan: Plan,
   at: Size,
-  stop: Stop,
+  exchange: Exchange,
   before: [Memory],
   after: [Memory],
 ) {
   spec visits = plan.visits()
-  spec word = stop.visit.word
+  spec word = exchange.visit.word
   spec masks = start.layout.masks[word]
 
   require at < plan.stages.size,
-    plan.stages[at] == :stop(stop),
+    plan.stages[at] == :exchange(exchange),
     plan.is_for(start.layout),
     plan.is_safe(start.layout, start.memories)
   require start.has_learned(visits[..at], before), after.size == before.size
-  require if stop.visit.resets(masks) {
+  require if exchange.visit.resets(masks) {
     every other, memory in after { memory.known == plans.known_after_reset(start.layout, other) }
   } else {
-    after[word].known == known_after(stop, masks, before[word].known)
+    after[word].known == known_after(exchange, masks, before[word].known)
       and every other, memory in before { other == word or after[other] == memory }
   }
 
   claim start.has_learned(visits[..at + 1], after)
 
-  a_safe_stop_is_learned(stop, masks, before[word].known)
+  a_safe_exchange_is_learned(exchange, masks, before[word].known)
 }
 
-proof fn a_safe_stop_is_learned(stop: Stop, masks: Masks, known: u64) {
-  require stop.visit.is_safe(masks, known, stop.reads),
-    stop.visit.fetched != 0 or stop.visit.writes()
-  claim known_after(stop, masks, known) == (known | plans.settles(stop.visit, masks))
+proof fn a_safe_exchange_is_learned(exchange: Exchange, masks: Masks, known: u64) {
+  require exchange.visit.is_safe(masks, known, exchange.reads),
+    exchange.visit.fetched != 0 or exchange.visit.writes()
+  claim known_after(exchange, masks, known) == (known | plans.settles(exchange.visit, masks))
 }

@@ -7,8 +7,8 @@ spec fn bus_is_unused() -> Bool {
   Bus.read never called and Bus.write never called and Bus.pause never called
 }
 
-spec fn is_read(stage: Stage) -> Bool { stage is :stop(stop) and stop.reads }
-spec fn is_write(stage: Stage) -> Bool { stage is :stop(stop) and stop.visit.writes() }
+spec fn is_read(stage: Stage) -> Bool { stage is :exchange(exchange) and exchange.reads }
+spec fn is_write(stage: Stage) -> Bool { stage is :exchange(exchange) and exchange.visit.writes() }
 spec fn is_pause(stage: Stage) -> Bool { stage is :pause(microseconds) and microseconds > 0 }
 
 spec fn read_count(stages: [Stage]) -> Int { stages.count(stage => is_read(stage)) }
@@ -41,17 +41,17 @@ spec fn none_has_failed() -> Bool {
 spec fn Driver.is_next_read(
   self,
   plan: Plan,
-  stop: Stop,
+  exchange: Exchange,
   masks: Masks,
   width: Int,
   confirms: Bool,
 ) -> Bool {
   not plan.is_for(@layout) or any at, stage in plan.stages {
     has_made(plan.stages[..at])
-      and stage == :stop(stop)
-      and stop.reads
-      and @reaches(stop, stop.address, width)
-      and masks == @layout.masks[stop.visit.word]
+      and stage == :exchange(exchange)
+      and exchange.reads
+      and @reaches(exchange, exchange.address, width)
+      and masks == @layout.masks[exchange.visit.word]
       and confirms == awaits_confirmation(plan.stages, at, @layout)
   }
 }
@@ -71,40 +71,40 @@ spec fn Driver.is_next_write(self, plan: Plan, address: u64, width: Int, value: 
       and send_word.calls.size == write_count(plan.stages[..at])
       and pause_step.calls.size == pause_count(plan.stages[..at])
       and none_has_failed()
-      and stage is :stop(stop)
-      and stop.visit.writes()
-      and @reaches(stop, address, width)
-      and @is_composed(stop, value)
+      and stage is :exchange(exchange)
+      and exchange.visit.writes()
+      and @reaches(exchange, address, width)
+      and @is_composed(exchange, value)
   }
 }
 
-spec fn Driver.is_composed(self, stop: Stop, value: u64) -> Bool {
-  (value & ~stop.kept) == stop.bits and every unseen: Unseen {
-    unseen.word != stop.visit.word
+spec fn Driver.is_composed(self, exchange: Exchange, value: u64) -> Bool {
+  (value & ~exchange.kept) == exchange.bits and every unseen: Unseen {
+    unseen.word != exchange.visit.word
       or not @could_face(unseen)
       or value == compose(
         @layout.masks[unseen.word],
-        stop.visit.patch,
+        exchange.visit.patch,
         unseen.stored(@layout, send_word.calls),
       )
   }
 }
 
-spec fn Driver.reaches(self, stop: Stop, address: u64, width: Int) -> Bool {
-  @layout.words.get(stop.visit.word) is some(word)
+spec fn Driver.reaches(self, exchange: Exchange, address: u64, width: Int) -> Bool {
+  @layout.words.get(exchange.visit.word) is some(word)
     and address == word.address
     and width == word.width
 }
 
-// The value of each `:get` and `:wait`, taken from what its own stop's reads showed, however they
-// ended.
+// The value of each `:get` and `:wait`, taken from what its own exchange's reads showed, however
+// they ended.
 spec fn values_read(plan: Plan, reads: [CallOf<read_word>]) -> [u64] {
   last = reads.last() else return []
   earlier = values_read(plan, reads[..reads.size - 1])
-  some(:stop(stop)) = reading_stage(plan.stages, reads.size - 1) else return earlier
+  some(:exchange(exchange)) = reading_stage(plan.stages, reads.size - 1) else return earlier
   reading = last.result else return earlier
   word = reading.shown() else return earlier
-  with_reports(earlier, plan.reports, stop.report_count, word)
+  with_reports(earlier, plan.reports, exchange.report_count, word)
 }
 
 spec fn reading_stage(stages: [Stage], read_number: Int) -> Stage? {

@@ -57,24 +57,29 @@ pub proof fn a_second_write_does_nothing(masks: Masks, held: u64, written: u64, 
   claim (written & masks.trigger) == 0
 }
 
-// The laws below are about any stop of an accepted plan, and this is the word that `Driver.run` is
-// proved to write for it.
-spec fn word_for(stop: Stop, layout: Layout, held: u64) -> u64 {
-  compose(layout.masks.get(stop.visit.word) else Masks {}, stop.visit.patch, held)
+// The laws below are about any exchange of an accepted plan, and this is the word that `Driver.run`
+// is proved to write for it.
+spec fn word_for(exchange: Exchange, layout: Layout, held: u64) -> u64 {
+  compose(layout.masks.get(exchange.visit.word) else Masks {}, exchange.visit.patch, held)
 }
 
-pub proof fn reserved_bits_are_written_as_declared(layout: Layout, stop: Stop, held: u64) {
-  require stop.is_sound(layout)
+pub proof fn reserved_bits_are_written_as_declared(layout: Layout, exchange: Exchange, held: u64) {
+  require exchange.is_sound(layout)
 
-  spec word = layout.words[stop.visit.word]
-  spec written = word_for(stop, layout, held)
+  spec word = layout.words[exchange.visit.word]
+  spec written = word_for(exchange, layout, held)
 
   claim (written & word.must_be_zero) == 0
   claim (written & word.must_be_one) == word.must_be_one
   claim (written & word.must_keep) == (held & word.must_keep)
   claim (written & ~bits_below(word.width)) == 0
 
-  a_write_does_only_what_was_asked(layout.masks[stop.visit.word], stop.visit.patch, held, held)
+  a_write_does_only_what_was_asked(
+    layout.masks[exchange.visit.word],
+    exchange.visit.patch,
+    held,
+    held,
+  )
 }
 
 // The bits that have no effect when they're written to a field of this kind.
@@ -86,42 +91,48 @@ spec fn harmless(kind: Kind, held: u64) -> u64 {
   }
 }
 
-pub proof fn an_unnamed_field_is_left_alone(layout: Layout, stop: Stop, field: Field, held: u64) {
-  require stop.is_sound(layout), stop.does_its_changes(layout)
-  require layout.words[stop.visit.word].fields.has(field)
-  require every change in stop.changes { change.field() != field.name }
+pub proof fn an_unnamed_field_is_left_alone(
+  layout: Layout,
+  exchange: Exchange,
+  field: Field,
+  held: u64,
+) {
+  require exchange.is_sound(layout), exchange.does_its_changes(layout)
+  require layout.words[exchange.visit.word].fields.has(field)
+  require every change in exchange.changes { change.field() != field.name }
 
-  claim (word_for(stop, layout, held) & field.bits()) == (harmless(field.kind, held) & field.bits())
-  claim not (stop.reads and field.kind is :clear_on_read)
+  claim (word_for(exchange, layout, held) & field.bits())
+    == (harmless(field.kind, held) & field.bits())
+  claim not (exchange.reads and field.kind is :clear_on_read)
 
   place = layout.places[field.name]
-  effects.nothing_is_asked_unless_named(field.name, place, stop.changes)
-  untouched_bits_are_harmless(layout.masks[place.word], stop.visit, place, held)
+  effects.nothing_is_asked_unless_named(field.name, place, exchange.changes)
+  untouched_bits_are_harmless(layout.masks[place.word], exchange.visit, place, held)
 }
 
 pub proof fn each_change_is_made(
   layout: Layout,
-  stop: Stop,
+  exchange: Exchange,
   name: Str,
   change: Change,
   place: Place,
   effect: Effect,
   held: u64,
 ) {
-  require stop.is_sound(layout), stop.does_its_changes(layout), stop.changes.has(change)
+  require exchange.is_sound(layout), exchange.does_its_changes(layout), exchange.changes.has(change)
   require change.field() == name,
     layout.places.get(name) == place,
     asked_by(change, place).has(effect)
 
-  claim stop.address == layout.words[place.word].address
+  claim exchange.address == layout.words[place.word].address
   claim if effect is :fetch {
-    stop.reads
+    exchange.reads
   } else {
-    stop.visit.writes() and has_effect(word_for(stop, layout, held), place, effect)
+    exchange.visit.writes() and has_effect(word_for(exchange, layout, held), place, effect)
   }
 
-  effects.each_change_is_asked(name, change, place, stop.changes, effect)
-  touched_bits_take_effect(layout.masks[place.word], stop.visit, place, effect, held)
+  effects.each_change_is_asked(name, change, place, exchange.changes, effect)
+  touched_bits_take_effect(layout.masks[place.word], exchange.visit, place, effect, held)
 }
 
 spec fn has_effect(written: u64, place: Place, effect: Effect) -> Bool {

@@ -54,7 +54,7 @@ pub unique type Driver { layout: Layout, memories: List<Memory>, retries: u64 = 
   claim every method except [set_retries] { @retries == old @retries }
   claim every pub method except [run, apply] { bus_is_unused() }
   // Only the block can say what its `must_keep` bits hold.
-  claim every pub method except [run, apply] { (old self).knows_the_kept_bits_in(@memories) }
+  claim every pub method except [run, apply] { (old self).knows_the_must_keep_bits_in(@memories) }
 
 // Makes a driver that remembers nothing yet, and has no retries.
 pub fn Driver.new(take layout: Layout) -> Driver {
@@ -119,7 +119,7 @@ pub fn Driver.assume(edit self, field: Str, value: u64) fails Refusal {
   place = locate(@layout, field)
   if place.kind is not :setting | :write_only { fail :wrong_kind(field, place.kind) }
   prove (place.mask & ~steady_bits(@layout.masks[place.word])) == 0
-  proof word_masks.no_field_is_kept(@layout.masks[place.word], place.kind, place.mask)
+  proof word_masks.no_field_has_must_keep_bits(@layout.masks[place.word], place.kind, place.mask)
   @memories[place.word].learn(place.mask, positioned(field, place, value))
 }
 

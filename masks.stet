@@ -88,7 +88,7 @@ pub spec fn Masks.are_disjoint(self) -> Bool {
 
 spec fn are_apart(a: u64, b: u64, c: u64) -> Bool { (a & b) == 0 and ((a | b) & c) == 0 }
 
-pub proof fn no_field_is_kept(masks: Masks, kind: Kind, bits: u64) {
+pub proof fn no_field_has_must_keep_bits(masks: Masks, kind: Kind, bits: u64) {
   require masks.are_disjoint(), masks.covers(kind, bits)
   claim (bits & masks.must_keep) == 0
 }

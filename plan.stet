@@ -22,7 +22,7 @@ import ./memory { Memory, learnable_bits, steady_bits }
 import ./visit { Hazard, Visit }
 
 // The reads and writes that carry out a request. It holds no neighbor's value, only which
-// bits to keep, so it can be run again after they've changed.
+// bits to carry, so it can be run again after they've changed.
 pub type Plan {
   layout_digest: [u8; 32],
   internal readonly stages: List<Stage>,
@@ -42,9 +42,9 @@ pub data Exchange {
   reads: Bool = false,
   // If there's a wait, the read is repeated for it. It's the exchange's last change.
   wait: Wait? = none,
-  // The word to write is `bits`, with the present values of the neighbors in `kept`.
+  // The word to write is `bits`, with the present values of the neighbors in `carried`.
   bits: u64 = 0,
-  kept: u64 = 0,
+  carried: u64 = 0,
   // The part of the request that it carries out.
   changes: ProofOnly<List<Change>> = proof_only([]),
 }
@@ -53,7 +53,8 @@ pub data Wait { field: Text, place: Place, value: u64, tries: u64, pause: u64 } 
 
 pub type Step =
   | read(address: u64)
-  // Sends `bits`, and in `kept` whatever the word holds by then.
+  // Sends `bits`, and in `kept` whatever the word holds by then. That mask has the bits of every
+  // neighbor that's written back, and not only the `must_keep` ones.
   | write(address: u64, bits: u64, kept: u64)
   | pause(microseconds: u64)
   | wait(address: u64, field: Text, value: u64, tries: u64, pause: u64)
@@ -80,7 +81,7 @@ pub fn Plan.steps(self) -> List<Step> {
       :exchange(exchange) => {
         if exchange.reads { steps.push(:read(exchange.address)) }
         if exchange.visit.writes() {
-          steps.push(:write(exchange.address, exchange.bits, exchange.kept))
+          steps.push(:write(exchange.address, exchange.bits, exchange.carried))
         }
       }
       :pause(0) => {}
@@ -129,7 +130,7 @@ pub fn make_plan(layout: Layout, memories: [Memory], changes: [Change]) -> Plan 
 
     if exchange.visit.writes() {
       exchange.bits = compose(masks, exchange.visit.patch, present: 0)
-      exchange.kept = neighbors(masks, exchange.visit.patch)
+      exchange.carried = neighbors(masks, exchange.visit.patch)
     }
 
     spec before = outlook
@@ -166,7 +167,7 @@ internal fn Plan.check(self, layout: Layout, memories: [Memory]) fails Refusal {
     word = exchange.visit.word
     masks = layout.masks[word]
     known = outlook.known(layout, memories, word)
-    forgotten = exchange.kept & ~(known | exchange.revealed(masks))
+    forgotten = exchange.carried & ~(known | exchange.revealed(masks))
     proof safe_unless_forgotten(exchange, visits[..at], layout, memories)
     if forgotten != 0 { fail :forgotten(layout.name_at(word, forgotten)) }
 
@@ -178,7 +179,7 @@ internal fn Plan.check(self, layout: Layout, memories: [Memory]) fails Refusal {
 fn Stage.can_rely_on(self, memories: [Memory], layout: Layout) -> Bool {
   :exchange(exchange) = self else return true
   word = exchange.visit.word
-  (exchange.kept & ~memories[word].known) == 0 and not exchange.visit.resets(layout.masks[word])
+  (exchange.carried & ~memories[word].known) == 0 and not exchange.visit.resets(layout.masks[word])
 }
 
 // What a plan's earlier exchanges will have added to the memories, or to the reset values if one of

@@ -36,7 +36,7 @@ pub fn read_word(
     address == exchange.address
       and read_width == width
       and (Bus.read.calls.size == 0
-        or may_retry(exchange, masks, retries)
+        or may_retry_read(exchange, masks, retries)
         or may_try_again(exchange, masks, confirms))
       and Bus.pause.calls.size == pauses_between(exchange, Bus.read.calls.size + 1)
   }
@@ -44,7 +44,7 @@ pub fn read_word(
   claim before Bus.pause(microseconds) {
     microseconds > 0
       and microseconds == exchange.wait?.pause
-      and (may_retry(exchange, masks, retries) or may_try_again(exchange, masks, confirms))
+      and (may_retry_read(exchange, masks, retries) or may_try_again(exchange, masks, confirms))
       and Bus.pause.calls.size == Bus.read.calls.size - 1
   }
 
@@ -52,7 +52,7 @@ pub fn read_word(
   claim result.shown() == shown_by(Bus.read.calls, masks)
   claim (result is :failed(_)) == (not bus_has_answered())
   claim if result is :failed(_) {
-    Bus.read called and not may_retry(exchange, masks, retries)
+    Bus.read called and not may_retry_read(exchange, masks, retries)
   } else {
     Bus.pause.calls.size == pauses_between(exchange, Bus.read.calls.size)
   }
@@ -82,7 +82,7 @@ pub fn read_word(
   loop {
     invariant attempts == Bus.read.calls.size, pauses_are_done()
     invariant attempts == 0
-      or may_retry(exchange, masks, retries)
+      or may_retry_read(exchange, masks, retries)
       or may_try_again(exchange, masks, confirms)
     invariant retries_left + failures_in_a_row(Bus.read.calls) == allowed
     invariant if exchange.wait is none { attempts == failures_in_a_row(Bus.read.calls) }

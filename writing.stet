@@ -55,9 +55,9 @@ pub fn write_word(
 
 // Returns the word that the exchange writes, with its neighbors' remembered values.
 pub fn word_to_send(exchange: Exchange, masks: Masks, memory: Memory) -> u64 {
-  require (exchange.kept & ~memory.known) == 0
+  require (exchange.carried & ~memory.known) == 0
 
-  word = exchange.bits | (memory.bits & exchange.kept)
+  word = exchange.bits | (memory.bits & exchange.carried)
   proof a_write_carries_what_is_held(exchange, masks, memory, word)
   proof repeats_if_it_only_stores(exchange, masks, memory, word)
   word

@@ -8,8 +8,8 @@ part of fieldplan
 // claims hold for every such case.
 spec data Unseen { word: Size, start: u64, failed_write_lands: Bool, left_by_resets: [u64] }
 
-// What the word's settings, write-only fields and kept bits hold after these writes. A write's
-// attempts all send one value, so it's the same whether one of them lands or several.
+// What the word's settings, write-only fields and `must_keep` bits hold after these writes. A
+// write's attempts all send one value, so it's the same whether one of them lands or several.
 spec fn Unseen.stored(self, layout: Layout, writes: [CallOf<send_word>]) -> u64 {
   call = writes.last() else return @start
   last = call.result else return @start
@@ -37,9 +37,9 @@ spec fn blend(mask: u64, inside: u64, outside: u64) -> u64 {
   (inside & mask) | (outside & ~mask)
 }
 
-// Whether each read of the word gave what its settings and kept bits held at the time. Of a wait's
-// reads that's only asked of the one that matched, so the others may give anything. Inside the
-// `after`, the calls are only those that followed that read.
+// Whether each read of the word gave what its settings and `must_keep` bits held at the time. Of a
+// wait's reads that's only asked of the one that matched, so the others may give anything. Inside
+// the `after`, the calls are only those that followed that read.
 spec fn Unseen.reads_back(
   self,
   layout: Layout,
@@ -95,7 +95,7 @@ proof fn resets_as_planned(exchange: Exchange, layout: Layout) {
   require exchange.is_sound(layout), exchange.visit.writes()
 
   claim every value: u64 {
-    if (value & ~exchange.kept) == exchange.bits {
+    if (value & ~exchange.carried) == exchange.bits {
       layout.is_reset_by(exchange.address, value) == exchange.visit.resets(masks)
     }
   } by {
@@ -105,7 +105,7 @@ proof fn resets_as_planned(exchange: Exchange, layout: Layout) {
 
 proof fn only_pulses_fire(exchange: Exchange, masks: Masks, value: u64) {
   require is_planned_for(exchange, masks), masks.covers(:trigger, masks.resets)
-  claim if (value & ~exchange.kept) == exchange.bits {
+  claim if (value & ~exchange.carried) == exchange.bits {
     (value & masks.resets) == (exchange.visit.patch.pulses & masks.resets)
   }
 }

@@ -53,11 +53,11 @@ proof fn confirmation_across_a_stage(plan: Plan, at: Size, layout: Layout) {
   spec awaits = awaits_confirmation(stages, at, layout)
   spec done = step_count(stages[..at])
 
-  claim if not awaits and (is_read(stage) or is_write(stage) or is_pause(stage)) {
+  claim if not awaits and (makes_a_read(stage) or makes_a_write(stage) or makes_a_pause(stage)) {
     not ends_unconfirmed(stages, done, layout)
   }
 
-  claim if not awaits and is_read(stage) and is_write(stage) {
+  claim if not awaits and makes_a_read(stage) and makes_a_write(stage) {
     not ends_unconfirmed(stages, done + 1, layout)
   }
 

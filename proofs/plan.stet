@@ -68,13 +68,13 @@ spec fn does_just(visit: Visit, changes: [Change], layout: Layout) -> Bool {
 
 // A visit reads before it writes, so its changes have to be listed that way.
 spec fn reads_come_first(visit: Visit, changes: [Change], layout: Layout) -> Bool {
-  (visit.writes() or every change in changes { is_read(change, layout) })
+  (visit.writes() or every change in changes { is_made_by_reading(change, layout) })
     and every at in 1..changes.size {
-      if is_read(changes[at], layout) { is_read(changes[at - 1], layout) }
+      if is_made_by_reading(changes[at], layout) { is_made_by_reading(changes[at - 1], layout) }
     }
 }
 
-spec fn is_read(change: Change, layout: Layout) -> Bool {
+spec fn is_made_by_reading(change: Change, layout: Layout) -> Bool {
   opaque
   place_of(change, layout) is some(place) and asked_by(change, place) == [:fetch]
 }
@@ -123,7 +123,7 @@ spec fn is_wait_for(wait: Wait?, change: Change, layout: Layout) -> Bool {
 }
 
 spec fn Stage.is_drafted(self, layout: Layout) -> Bool {
-  if self is :exchange(exchange) { exchange.suits(layout) and exchange.kept == 0 } else { true }
+  if self is :exchange(exchange) { exchange.suits(layout) and exchange.carried == 0 } else { true }
 }
 
 spec fn Exchange.suits(self, layout: Layout) -> Bool {
@@ -144,9 +144,9 @@ pub spec fn Exchange.is_sound(self, layout: Layout) -> Bool {
 
   (if @reads { (masks.clear_on_read & ~@visit.fetched) == 0 } else { @visit.fetched == 0 })
     and if @visit.writes() {
-      @bits == compose(masks, @visit.patch, 0) and @kept == neighbors(masks, @visit.patch)
+      @bits == compose(masks, @visit.patch, 0) and @carried == neighbors(masks, @visit.patch)
     } else {
-      @kept == 0
+      @carried == 0
     }
 }
 
@@ -260,7 +260,7 @@ spec fn Plan.fills_in(self, draft: Plan) -> Bool {
 spec fn Stage.fills_in(self, draft: Stage) -> Bool {
   (:exchange(exchange), :exchange(drafted)) = (self, draft) else return self == draft
   exchange
-    == Exchange { ..drafted, reads: exchange.reads, bits: exchange.bits, kept: exchange.kept }
+    == Exchange { ..drafted, reads: exchange.reads, bits: exchange.bits, carried: exchange.carried }
 }
 
 proof fn only_clearing_no_bits_is_idle(change: Change, place: Place, action: change.Action) {
@@ -291,7 +291,7 @@ proof fn one_more_change(
   claim resets_come_last(merged(visit, place, action), changes + [change], layout)
   claim not is_idle(merged(visit, place, action))
 
-  prove is_read(change, layout) == (action is not :write(_))
+  prove is_made_by_reading(change, layout) == (action is not :write(_))
   prove if is_reset(change, layout) {
     merged(visit, place, action).resets(layout.masks[place.word])
   } by {
@@ -375,7 +375,7 @@ pub proof fn safe_unless_forgotten(
 
   claim if exchange.is_sound(layout) {
     is_safe_after(earlier, exchange.visit, exchange.reads, layout, memories)
-      == ((exchange.kept & ~(known | exchange.revealed(masks))) == 0)
+      == ((exchange.carried & ~(known | exchange.revealed(masks))) == 0)
   }
 }
 
@@ -394,7 +394,7 @@ proof fn safe_if_all_is_remembered(plan: Plan, layout: Layout, memories: [Memory
         only_a_reset_forgets(
           plan.visits()[..at],
           exchange.visit.word,
-          exchange.kept,
+          exchange.carried,
           layout,
           memories,
         )

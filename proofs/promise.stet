@@ -30,7 +30,8 @@ spec fn Driver.may_write(
   value: u64,
   retries: u64,
 ) -> Bool {
-  @is_next_write(plan, address, width, value) and @may_retry(plan, address, value, retries)
+  @is_next_write(plan, address, width, value)
+    and @limits_write_retries(plan, address, value, retries)
 }
 
 // A pause has to be the plan's next step.

@@ -52,7 +52,7 @@ spec fn pauses_are_done() -> Bool {
 spec fn bus_has_answered() -> Bool { last Bus.read returned :value(_) and pauses_are_done() }
 
 // Whether the last read was dropped, can't have cleared a flag, and has a retry and a try left.
-spec fn may_retry(exchange: Exchange, masks: Masks, retries: u64) -> Bool {
+spec fn may_retry_read(exchange: Exchange, masks: Masks, retries: u64) -> Bool {
   (last Bus.read returned answer and answer is :failed | :malformed)
     and masks.clear_on_read == 0
     and failures_in_a_row(Bus.read.calls) <= retries

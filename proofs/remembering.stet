@@ -12,7 +12,7 @@ spec fn Driver.knows_nothing(self) -> Bool {
 }
 
 // Whether the driver already remembers all that these memories say of `must_keep` bits.
-spec fn Driver.knows_the_kept_bits_in(self, memories: [Memory]) -> Bool {
+spec fn Driver.knows_the_must_keep_bits_in(self, memories: [Memory]) -> Bool {
   memories.size == @memories.size and every word, memory in @memories {
     memory.includes(memories[word], @layout.masks[word].must_keep)
   }
@@ -24,7 +24,7 @@ spec fn can_assume(place: Place, value: u64) -> Bool {
 
 // A write can only be composed if all the neighbors that it carries are remembered.
 spec fn has_its_neighbors(exchange: Exchange, memory: Memory) -> Bool {
-  (exchange.kept & ~memory.known) == 0
+  (exchange.carried & ~memory.known) == 0
 }
 
 spec fn Driver.has_learned(self, visits: [Visit?], memories: [Memory]) -> Bool {

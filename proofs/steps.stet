@@ -7,13 +7,17 @@ spec fn bus_is_unused() -> Bool {
   Bus.read never called and Bus.write never called and Bus.pause never called
 }
 
-spec fn is_read(stage: Stage) -> Bool { stage is :exchange(exchange) and exchange.reads }
-spec fn is_write(stage: Stage) -> Bool { stage is :exchange(exchange) and exchange.visit.writes() }
-spec fn is_pause(stage: Stage) -> Bool { stage is :pause(microseconds) and microseconds > 0 }
+spec fn makes_a_read(stage: Stage) -> Bool { stage is :exchange(exchange) and exchange.reads }
 
-spec fn read_count(stages: [Stage]) -> Int { stages.count(stage => is_read(stage)) }
-spec fn write_count(stages: [Stage]) -> Int { stages.count(stage => is_write(stage)) }
-spec fn pause_count(stages: [Stage]) -> Int { stages.count(stage => is_pause(stage)) }
+spec fn makes_a_write(stage: Stage) -> Bool {
+  stage is :exchange(exchange) and exchange.visit.writes()
+}
+
+spec fn makes_a_pause(stage: Stage) -> Bool { stage is :pause(microseconds) and microseconds > 0 }
+
+spec fn read_count(stages: [Stage]) -> Int { stages.count(stage => makes_a_read(stage)) }
+spec fn write_count(stages: [Stage]) -> Int { stages.count(stage => makes_a_write(stage)) }
+spec fn pause_count(stages: [Stage]) -> Int { stages.count(stage => makes_a_pause(stage)) }
 
 spec fn step_count(stages: [Stage]) -> Int {
   read_count(stages) + write_count(stages) + pause_count(stages)
@@ -57,7 +61,13 @@ spec fn Driver.is_next_read(
 }
 
 // Whether a write has the driver's retries if it's safe to repeat, and otherwise none.
-spec fn Driver.may_retry(self, plan: Plan, address: u64, value: u64, retries: u64) -> Bool {
+spec fn Driver.limits_write_retries(
+  self,
+  plan: Plan,
+  address: u64,
+  value: u64,
+  retries: u64,
+) -> Bool {
   not plan.is_for(@layout) or any index, word in @layout.words {
     word.address == address
       and retries == if @layout.masks[index].only_stores(value) { @retries } else { 0 }
@@ -79,7 +89,7 @@ spec fn Driver.is_next_write(self, plan: Plan, address: u64, width: Int, value: 
 }
 
 spec fn Driver.is_composed(self, exchange: Exchange, value: u64) -> Bool {
-  (value & ~exchange.kept) == exchange.bits and every unseen: Unseen {
+  (value & ~exchange.carried) == exchange.bits and every unseen: Unseen {
     unseen.word != exchange.visit.word
       or not @could_face(unseen)
       or value == compose(
@@ -109,7 +119,7 @@ spec fn values_read(plan: Plan, reads: [CallOf<read_word>]) -> [u64] {
 
 spec fn reading_stage(stages: [Stage], read_number: Int) -> Stage? {
   opaque
-  stages.filter(stage => is_read(stage)).get(read_number)
+  stages.filter(stage => makes_a_read(stage)).get(read_number)
 }
 
 spec fn with_reports(values: [u64], reports: [Place], count: Int, word: u64) -> [u64] {
@@ -136,7 +146,7 @@ spec fn GaveUp.tells_of(self, plan: Plan) -> Bool {
 }
 
 proof fn next_reading_stage(stages: [Stage], at: Size) {
-  require at < stages.size, is_read(stages[at])
+  require at < stages.size, makes_a_read(stages[at])
   claim reading_stage(stages, read_count(stages[..at])) == stages[at]
 
   prove stages == stages[..at] + [stages[at]] + stages[at + 1..]

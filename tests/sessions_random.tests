@@ -139,13 +139,13 @@ fn sent_by(step: Step, matches_at: Int?) -> List<Step> {
   sent
 }
 
-// `kept` names the reserved bits that the driver should know, since it can't be asked about those.
-// `ones` has the words that read as all ones after a reset.
+// `known_trims` names the `must_keep` bits that the driver should know, since it can't be asked
+// about those. `ones` has the words that read as all ones after a reset.
 data Session {
   words: List<Word>,
   trims: Map<u64, u64>,
   rig: Rig,
-  kept: Set<Text> = Set(),
+  known_trims: Set<Text> = Set(),
   ones: Set<u64> = Set(),
 }
 
@@ -159,7 +159,7 @@ fn Session.known(self) -> Set<Text> {
   fields = fields_of(@words)
   expect_memory_is_true(@rig.driver, @rig.block, fields)
 
-  var known = copy @kept
+  var known = copy @known_trims
   for field in fields {
     if @rig.driver.remembered(field.name) is not none { known.add(field.name) }
   }
@@ -179,21 +179,21 @@ fn Session.check_memory(
   failed = rest.first()
   may_have_reset = failed is some(step) and fires_a_reset(@words, step)
   if may_have_reset or awaits_confirmation(@words, done, rest) {
-    @kept = Set()
+    @known_trims = Set()
     expect @known().is_empty()
     return
   }
 
   last_reset = done.find_last_where(step => fires_a_reset(@words, step))
   (start, steps) = if last_reset is some(at) {
-    @kept = Set()
+    @known_trims = Set()
     (known_after_reset(@words), done[at + 1..])
   } else {
     (known_before, done)
   }
 
   for word in @words {
-    if steps.has(:read(word.address)) { @kept.add(reserved_name(word)) }
+    if steps.has(:read(word.address)) { @known_trims.add(reserved_name(word)) }
   }
 
   for name in start.difference(@known()) {
@@ -201,7 +201,7 @@ fn Session.check_memory(
     expect failed is some(:write(address, _, _)) and address == look_up(@words, name).0.address
   }
 
-  for name in @known().difference(start).difference(@kept) {
+  for name in @known().difference(start).difference(@known_trims) {
     address = look_up(@words, name).0.address
     expect steps.any(step => step is :read(reached) | :write(reached, _, _) and reached == address)
   }
@@ -293,7 +293,7 @@ fn Session.repeat(edit self, saved: Saved) -> Fate {
 fn Session.reset(edit self) {
   @install_new_block()
   @rig.driver.assume_reset()
-  @kept = Set()
+  @known_trims = Set()
 }
 
 // Changes a field behind the driver's back, as a boot loader might, and then tells the driver.
@@ -338,7 +338,7 @@ fn play(seed: Int, style: Style) -> List<Fate> {
 
     if rng.below(20) == 0 {
       session.rig.driver.forget()
-      session.kept = Set()
+      session.known_trims = Set()
     }
 
     // A value that's drawn at random would seldom match a wide field.
@@ -355,8 +355,8 @@ fn play(seed: Int, style: Style) -> List<Fate> {
 
     // A plan that's made afterward relies on more, but a reset may have lost what it would need.
     if fate is :done | :restarted {
-      kept = if fate is :done { session.save(changes) } else { beforehand }
-      saved.push(kept else panic("the request was just carried out"))
+      reusable = if fate is :done { session.save(changes) } else { beforehand }
+      saved.push(reusable else panic("the request was just carried out"))
     }
 
     if rng.choice(saved) is some(earlier) { fates.push(session.repeat(earlier)) }

@@ -46,6 +46,12 @@ inline fn Driver.fire_reset(
   masks: Masks,
   width: Int,
 ) -> Bool {
+  claim if result and not awaits_confirmation(plan.stages, at + 1, @layout) {
+    every index, memory in @memories { memory.known == plans.known_after_reset(@layout, index) }
+  } else {
+    @knows_nothing()
+  }
+
   word = word_to_send(exchange, masks, @memories[exchange.visit.word])
 
   // Until the bus answers, the block may or may not have been reset.

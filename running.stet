@@ -51,6 +51,7 @@ fn Driver.carry_out(edit self, plan: Plan) -> List<u64> fails Interrupted | Gave
     :exchange(exchange) = stage else continue
     proof plans.safe_unless_forgotten(exchange, plan.visits()[..at], @layout, old @memories)
     proof only_reset_values_are_known(plan, at, old self)
+    proof only_reset_values_are_known(plan, at + 1, old self)
     spec before = @memories
 
     if exchange.reads {
@@ -68,11 +69,12 @@ fn Driver.carry_out(edit self, plan: Plan) -> List<u64> fails Interrupted | Gave
       proof if plan.is_for(old @layout) { resets_as_planned(exchange, @layout) }
       if not @write_step(plan, at, exchange) { fail Interrupted { steps_done, values } }
       steps_done += 1
+      prove if plan.is_for(old @layout) { (old self).stays_true_as(@memories) }
     }
 
     proof if is_accepted
         and not awaits_confirmation(plan.stages, at, @layout)
-        and not awaits_confirmation(plan.stages, at + 1, @layout) {
+        and not exchange.visit.resets(@layout.masks[exchange.visit.word]) {
       one_more_exchange(old self, plan, at, exchange, before, @memories)
     }
   }

@@ -59,12 +59,9 @@ proof fn one_more_exchange(
     plan.is_for(start.layout),
     plan.is_safe(start.layout, start.memories)
   require start.has_learned(visits[..at], before), after.size == before.size
-  require if exchange.visit.resets(masks) {
-    every other, memory in after { memory.known == plans.known_after_reset(start.layout, other) }
-  } else {
-    after[word].known == known_after(exchange, masks, before[word].known)
-      and every other, memory in before { other == word or after[other] == memory }
-  }
+  require not exchange.visit.resets(masks)
+  require after[word].known == known_after(exchange, masks, before[word].known)
+  require every other, memory in before { other == word or after[other] == memory }
 
   claim start.has_learned(visits[..at + 1], after)
 

@@ -20,7 +20,6 @@
 - Clearing a clear-on-read flag is a read, so it never moves ahead of a write. A word's flags of that kind have to be listed with no write between them.
 - `must_keep` bits aren't read before every write, so a write undoes any change that the block has made to them since they were read. If they aren't remembered and can't safely be read, the request is refused.
 - Clearing no bits makes no access. A value that's too large, or a trigger's code of zero, is refused.
-- After a failed write, the fields that it was setting are forgotten, and their neighbors aren't, unless it would have reset the block. Nothing is undone.
 - An access that ends with `:malformed` is retried like one that ends with `:failed`. A pause is never retried.
 - Pauses that are next to each other aren't added up.
 - A pause that a deadline or a cancel cuts short interrupts the run, and isn't counted as done, if the bus answers `:canceled`.

@@ -34,7 +34,8 @@ pub type Step = plans.Step
 // either whole, before the next access, or not at all.
 //
 // The driver does the retrying, where that's safe. Answer `:failed` for an access that was dropped
-// or took too long, since `:canceled` and `:timed_out` are never retried.
+// or took too long, since `:canceled` and `:timed_out` are never retried. A write that's answered
+// so mustn't land later, or it can undo later writes.
 //
 // A pause lets at least that much time pass, and can't fail. If a deadline or a cancel cuts its
 // sleep short, it answers `:canceled`, as any provider may.

@@ -24,6 +24,6 @@ try_example() {
   diff ../expected ../printed
 }
 
-try_example '# fieldplan'
+try_example '## Make a change'
 try_example '## Sequences'
 try_example '## Retries'

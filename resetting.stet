@@ -14,7 +14,8 @@ inline fn is_reset_unconfirmed(stages: [Stage], at: Size, layout: Layout) -> Boo
   waits_first(stages[at..]) and resets_last(stages[..at], layout)
 }
 
-fn waits_first(stages: [Stage]) -> Bool {
+// Whether the first access that these stages make is a wait's.
+inline fn waits_first(stages: [Stage]) -> Bool {
   claim result == begins_with_a_wait(stages)
 
   for stage in stages {
@@ -24,7 +25,8 @@ fn waits_first(stages: [Stage]) -> Bool {
   false
 }
 
-fn resets_last(stages: [Stage], layout: Layout) -> Bool {
+// Whether the last access that these stages make is a reset.
+inline fn resets_last(stages: [Stage], layout: Layout) -> Bool {
   claim result == ends_with_a_reset(stages, layout)
 
   for stage in reverse stages {
@@ -36,17 +38,16 @@ fn resets_last(stages: [Stage], layout: Layout) -> Bool {
   false
 }
 
-// Makes the write of the plan's stage `at`, which resets the block. Returns false if the bus
-// failed.
+// Makes a write that resets the block, and that's followed by the stages in `later`. Returns false
+// if the bus failed.
 inline fn Driver.fire_reset(
   edit self,
-  plan: Plan,
-  at: Size,
   exchange: Exchange,
   masks: Masks,
   width: Int,
+  later: [Stage],
 ) -> Bool {
-  claim if result and not awaits_confirmation(plan.stages, at + 1, @layout) {
+  claim if result and not begins_with_a_wait(later) {
     every index, memory in @memories { memory.known == plans.known_after_reset(@layout, index) }
   } else {
     @knows_nothing()
@@ -61,7 +62,7 @@ inline fn Driver.fire_reset(
   }
 
   if not send_word(exchange.address, width, word, retries: 0).is_done { return false }
-  if not is_reset_unconfirmed(plan.stages, at + 1, @layout) { @believe_reset() }
+  if not waits_first(later) { @believe_reset() }
   true
 }
 

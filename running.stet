@@ -120,7 +120,7 @@ inline fn Driver.write_step(edit self, plan: Plan, at: Size, exchange: Exchange)
   masks = @layout.masks[exchange.visit.word]
   width = @layout.words[exchange.visit.word].width
   if exchange.visit.resets(masks) {
-    @fire_reset(plan, at, exchange, masks, width)
+    @fire_reset(exchange, masks, width, later: plan.stages[at + 1..])
   } else {
     write_word(exchange, masks, width, @retries, edit @memories[exchange.visit.word])
   }

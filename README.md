@@ -173,7 +173,7 @@ The fan isn't set until the block is ready:
 ## Resets
 Mark a trigger that resets the block with `resets: true`, as `restart` is marked above. Any of its codes resets, and no other kind of field can be marked.
 
-- Once the reset is done, the driver remembers just what `assume_reset()` gives. The changes listed after it are planned from that. If one of them would lack a neighbor, the whole request is refused before any access. So is a saved plan, on every run.
+- Once it has fired, and any wait that confirms it has matched, the driver remembers just what `assume_reset()` gives. The changes listed after it are planned from that. If one of them would lack a neighbor, the whole request is refused before any access. So is a saved plan, on every run.
 - The trigger may share a write with the changes just before it, but with none after it.
 - If the bus fails on that write, the block may or may not have been reset, so the driver forgets everything.
 - The simulator shows a `:reset` event, and every field is then as in a new block. Its `must_keep` bits survive.
@@ -240,7 +240,7 @@ The block gets what you asked for, and nothing else ([proofs/write_laws.stet](pr
 
 A plan follows your layout and your request ([proofs/layout.stet](proofs/layout.stet), [proofs/plan.stet](proofs/plan.stet)).
 - It uses just the bits that you declared for each field, each reset trigger and each reserved mask.
-- It makes each change once and in order, with the pauses and waits that you gave.
+- It makes each change once and in order, though some may share an access. Each pause and wait has the numbers that you gave.
 - Changes never share an access across a reset, a `:then`, a pause or a wait. Only another trigger can follow a trigger in one write.
 
 A run follows its plan ([proofs/promise.stet](proofs/promise.stet)).
@@ -255,7 +255,7 @@ A refusal is harmless, and has a reason ([fieldplan.stet](fieldplan.stet), [plan
 
 Waits and retries keep to their limits ([reading.stet](reading.stet), [writing.stet](writing.stet)).
 - A wait is only done once its reads have shown its value. A read of all ones never confirms a reset.
-- A wait reads until it matches or has used all its tries, and no longer. Failed attempts count, and it never gives up early.
+- A wait never reads after a match, or more often than its tries. It only gives up when it has used them all, and failed attempts count.
 - It pauses once between any two attempts, unless its pause is zero, and never after its last try.
 - However the run ends, a wait and its gets return every clear-on-read bit that its successful reads showed in their fields.
 - An access that fails is tried again unchanged, as often as you allowed and no more, apart from the exceptions under [Retries](#retries). Only `set_retries` changes the number.
